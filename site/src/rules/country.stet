@@ -1,0 +1,72 @@
+// Trevalia as the class inherits it. Nothing here ever changes.
+import ./gauge { Gauge }
+
+pub const town_count = 17
+pub const line_count = 25
+
+// A town's size sets how much it sends and receives.
+pub table Town | title: Str    | goods: Str  | size: Int {
+  skarn        | "Skarn"       | "iron ore"  | 1
+  highfell     | "Highfell"    | "slate"     | 2
+  tarnwick     | "Tarnwick"    | "timber"    | 2
+  greyscar     | "Greyscar"    | "coal"      | 3
+  northgate    | "Northgate"   | "wool"      | 1
+  threeways    | "Threeways"   | "books"     | 2
+  wendle       | "Wendle"      | "cheese"    | 1
+  saltby       | "Saltby"      | "salt"      | 2
+  aldmoor      | "Aldmoor"     | "cloth"     | 2
+  eastport     | "Eastport"    | "tea"       | 3
+  kingsferry   | "Kingsferry"  | "herring"   | 1
+  marlow       | "Marlow"      | "pottery"   | 1
+  westhaven    | "Westhaven"   | "rope"      | 2
+  barleigh     | "Barleigh"    | "grain"     | 2
+  port_regent  | "Port Regent" | "machinery" | 3
+  pippin       | "Pippin"      | "cider"     | 1
+  lowmouth     | "Lowmouth"    | "oysters"   | 2
+}
+
+pub type Miles = Int where 1 <= it <= 100
+
+pub table Line          | start: Town | end: Town    | miles: Miles | first_gauge: Gauge {
+  skarn_highfell        | :skarn      | :highfell    | 56           | :narrow
+  skarn_tarnwick        | :skarn      | :tarnwick    | 52           | :narrow
+  highfell_greyscar     | :highfell   | :greyscar    | 52           | :narrow
+  tarnwick_greyscar     | :tarnwick   | :greyscar    | 54           | :narrow
+  highfell_northgate    | :highfell   | :northgate   | 53           | :narrow
+  greyscar_threeways    | :greyscar   | :threeways   | 61           | :narrow
+  tarnwick_wendle       | :tarnwick   | :wendle      | 57           | :narrow
+  greyscar_wendle       | :greyscar   | :wendle      | 58           | :narrow
+  northgate_saltby      | :northgate  | :saltby      | 56           | :standard
+  northgate_threeways   | :northgate  | :threeways   | 61           | :standard
+  threeways_aldmoor     | :threeways  | :aldmoor     | 63           | :standard
+  saltby_aldmoor        | :saltby     | :aldmoor     | 53           | :standard
+  saltby_eastport       | :saltby     | :eastport    | 60           | :standard
+  eastport_kingsferry   | :eastport   | :kingsferry  | 55           | :standard
+  aldmoor_marlow        | :aldmoor    | :marlow      | 59           | :standard
+  aldmoor_eastport      | :aldmoor    | :eastport    | 54           | :standard
+  wendle_westhaven      | :wendle     | :westhaven   | 53           | :broad
+  wendle_barleigh       | :wendle     | :barleigh    | 59           | :broad
+  threeways_barleigh    | :threeways  | :barleigh    | 55           | :broad
+  westhaven_port_regent | :westhaven  | :port_regent | 60           | :broad
+  barleigh_port_regent  | :barleigh   | :port_regent | 49           | :broad
+  barleigh_pippin       | :barleigh   | :pippin      | 56           | :broad
+  marlow_pippin         | :marlow     | :pippin      | 56           | :broad
+  pippin_lowmouth       | :pippin     | :lowmouth    | 66           | :broad
+  kingsferry_lowmouth   | :kingsferry | :lowmouth    | 60           | :broad
+}
+
+pub fn Line.title(self) -> Text { "{@start.title} to {@end.title}" }
+
+pub fn Line.touches(self, town: Town) -> Bool { @start == town or @end == town }
+
+pub fn Line.other_end(self, town: Town) -> Town {
+  if town == @start { @end } else { @start }
+}
+
+pub fn Town.lines(self) -> List<Line> { Line.all.filter(line => line.touches(self)) }
+
+// Each town has a platform for each gauge. A crate or a train in a town is at one of them.
+pub data Platform { town: Town, gauge: Gauge }
+
+expect Town.all.size == town_count and Line.all.size == line_count
+expect Line.all.all(line => line.name == "{line.start.name}_{line.end.name}")

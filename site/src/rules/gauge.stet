@@ -1,0 +1,12 @@
+// The three widths of track, and what a line can be laid with.
+
+pub table Gauge | title: Str | width: Str   | company: Str {
+  narrow        | "Narrow"   | "3 ft"       | "Highland Mineral"
+  standard      | "Standard" | "4 ft 8½ in" | "Eastern Counties"
+  broad         | "Broad"    | "7 ft"       | "Great Southern"
+}
+
+// A third rail shares one of the first two, so that wagons of a second width can use the line.
+pub data Track { gauge: Gauge, third_rail: Gauge? = none }
+
+pub fn Track.fits(self, wheels: Gauge) -> Bool { @gauge == wheels or @third_rail == some(wheels) }

@@ -1,0 +1,213 @@
+// The track and the trains on it. Other modules can only change a Railway through these methods, so
+// its claims hold whatever they ask for.
+import ./country { Line, Platform, Town, line_count, town_count }
+import ./gauge { Gauge, Track }
+
+pub const ticks_per_mile = 2
+
+// How long a whole train takes to pass one spot. A run lasts until its last wagon is off the line.
+pub const train_ticks = 26
+
+// A train follows another no closer than this.
+const headway_ticks = train_ticks + 8
+
+// How long the gangs take over a line.
+pub const work_ticks = 140
+
+// A conversion first closes the line and waits for it to clear, and then relays it. A third rail
+// goes in between trains.
+pub type Work =
+  | clearing(to: Gauge)
+  | relaying(to: Gauge, ticks: Int)
+  | adding_rail(gauge: Gauge, ticks: Int)
+
+pub data Section { track: Track, work: Work? = none }
+
+pub fn Section.is_closed(self) -> Bool { @work is some(:clearing(_) | :relaying(_, _)) }
+
+pub fn Section.is_torn_up(self) -> Bool { @work is some(:relaying(_, _)) }
+
+pub data Run { line: Line, ticks: Int = 0 }
+
+// A train is an engine and three wagons, which stay coupled. It stands in `town`, or if it has a
+// run, it's on its way there.
+pub data Train { wheels: Gauge, town: Town, run: Run? = none }
+
+pub fn Train.platform(self) -> Platform { Platform { town: @town, gauge: @wheels } }
+
+pub fn Train.is_on(self, line: Line) -> Bool { @run is some(run) and run.line == line }
+
+pub type Railway {
+  pub readonly sections: List<Section>,
+  pub readonly sheds: List<Bool>,
+  pub readonly trains: List<Train> = [],
+} where sections.size == line_count and sheds.size == town_count
+  // No wagon is ever on track of the wrong width, or on a line whose rails are being moved.
+  claim every train in @trains { has_rails_under(train, @sections) }
+  // A third rail never takes the place of one that's in use.
+  claim every section in @sections {
+    if section.work is some(:adding_rail(_, _)) { section.track.third_rail is none }
+  }
+  // Trains that share a line are going the same way, so they never meet head-on.
+  claim every one in @trains {
+    every other in @trains {
+      if one.run is some(run) and other.is_on(run.line) { one.town == other.town }
+    }
+  }
+  claim every train in @trains {
+    if train.run is some(run) { run.line.touches(train.town) }
+  }
+
+spec fn has_rails_under(train: Train, sections: [Section]) -> Bool {
+  run = train.run else return true
+  section = sections.get(Int(run.line)) else return false
+  (section.track.gauge == train.wheels or section.track.third_rail == some(train.wheels))
+    and section.work is not some(:relaying(_, _))
+}
+
+pub fn Railway.new() -> Railway {
+  Railway {
+    sections: Line.all.map(line => Section { track: Track { gauge: line.first_gauge } }),
+    sheds: List.filled(town_count, false),
+  }
+}
+
+pub fn Railway.section(self, line: Line) -> Section { @sections[Int(line)] }
+
+pub fn Railway.has_shed(self, town: Town) -> Bool { @sheds[Int(town)] }
+
+// ## Trains
+
+pub fn Railway.add_train(edit self, at: Platform) {
+  @trains.push(Train { wheels: at.gauge, town: at.town })
+}
+
+// Every line is a single track, so a train waits for any that's coming the other way.
+pub fn Railway.can_depart(self, train: Train, line: Line) -> Bool {
+  train.run is none
+    and line.touches(train.town)
+    and @section(line).track.fits(train.wheels)
+    and not @section(line).is_closed()
+    and not @trains.any(other => other.blocks(line, train.town))
+}
+
+fn Train.blocks(self, line: Line, entrance: Town) -> Bool {
+  @run is some(run) and run.line == line and (@town == entrance or run.ticks < headway_ticks)
+}
+
+// Returns whether the train set off.
+pub fn Railway.depart(edit self, id: Size, line: Line) -> Bool {
+  require id < @trains.size
+  claim result == old @can_depart(@trains[id], line)
+  claim if result { @trains[id].is_on(line) and not @section(line).is_closed() }
+  claim if not result { identical(self, old self) }
+  claim @sections == old @sections
+
+  train = @trains[id]
+  if not @can_depart(train, line) { return false }
+  @trains[id] = Train { ..train, town: line.other_end(train.town), run: Run { line } }
+  true
+}
+
+// Moves a train on by one tick, and returns whether that brought it in.
+pub fn Railway.roll(edit self, id: Size) -> Bool {
+  require id < @trains.size
+  claim @sections == old @sections
+
+  run = @trains[id].run else return false
+  has_arrived = run.ticks >= run.line.miles * ticks_per_mile + train_ticks - 1
+  @trains[id].run = if has_arrived { none } else { Run { ..run, ticks: run.ticks + 1 } }
+  has_arrived
+}
+
+// Returns whether the wheels were changed.
+pub fn Railway.change_wheels(edit self, id: Size, to: Gauge) -> Bool {
+  require id < @trains.size
+  claim result == old (@trains[id].run is none and @has_shed(@trains[id].town))
+  claim if result { @trains[id].wheels == to } else { identical(self, old self) }
+  claim @sections == old @sections
+
+  if @trains[id].run is not none or not @has_shed(@trains[id].town) { return false }
+  @trains[id].wheels = to
+  true
+}
+
+// ## Works
+
+pub type Project =
+  | convert(line: Line, to: Gauge)
+  | third_rail(line: Line, gauge: Gauge)
+  | shed(Town)
+
+// A line has one job on it at a time, and a project has to change something.
+pub fn Railway.allows(self, project: Project) -> Bool {
+  match project {
+    :convert(line, to) => @section(line).work is none
+      and @section(line).track != Track { gauge: to }
+    :third_rail(line, gauge) => {
+      Section { track, work } = @section(line)
+      work is none and track.third_rail is none and track.gauge != gauge
+    }
+    :shed(town) => not @has_shed(town)
+  }
+}
+
+// Returns whether the project was begun. No rail moves yet.
+pub fn Railway.begin(edit self, project: Project) -> Bool {
+  claim result == old @allows(project)
+  claim if not result { identical(self, old self) }
+  claim every line: Line { @section(line).track == (old self).section(line).track }
+
+  if not @allows(project) { return false }
+  match project {
+    :convert(line, to) => @sections[Int(line)].work = :clearing(to)
+    :third_rail(line, gauge) => @sections[Int(line)].work = :adding_rail(gauge, 0)
+    :shed(town) => @sheds[Int(town)] = true
+  }
+
+  true
+}
+
+// Gives the gangs on a line one tick, and returns the project if that finished it.
+pub fn Railway.work_on(edit self, line: Line) -> Project? {
+  spec before = old @section(line)
+  spec is_in_use = any train in old @trains { train.is_on(line) }
+
+  // A line is converted only after its last wagon has left, and the gangs start as soon as it has.
+  claim if is_in_use {
+    every gauge: Gauge {
+      if before.track.fits(gauge) { @section(line).track.fits(gauge) }
+    }
+  }
+
+  claim if before.work is some(:clearing(_)) { @section(line).is_torn_up() == not is_in_use }
+  claim if result is some(:convert(_, to)) {
+    not is_in_use and @section(line) == Section { track: Track { gauge: to } }
+  }
+
+  claim every other: Line {
+    other == line or @section(other) == (old self).section(other)
+  }
+
+  claim @trains == old @trains
+
+  edit section = @sections[Int(line)]
+  match try section.work {
+    :clearing(to) => if not @trains.any(train => train.is_on(line)) {
+      section.work = :relaying(to, 0)
+    }
+    :relaying(to, ticks) if ticks < work_ticks => section.work = :relaying(to, ticks + 1)
+    :adding_rail(gauge, ticks) if ticks < work_ticks =>
+      section.work = :adding_rail(gauge, ticks + 1)
+    :relaying(to, _) => {
+      section = Section { track: Track { gauge: to } }
+      return :convert(line, to)
+    }
+    :adding_rail(gauge, _) => {
+      section = Section { track: Track { ..section.track, third_rail: gauge } }
+      return :third_rail(line, gauge)
+    }
+  }
+
+  none
+}

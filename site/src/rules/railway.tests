@@ -1,0 +1,73 @@
+const line = Line.greyscar_threeways
+
+fn with_trains(platforms: [(Town, Gauge)]) -> Railway {
+  var railway = Railway()
+  for (town, gauge) in platforms { railway.add_train(Platform { town, gauge }) }
+  railway
+}
+
+fn pass(edit railway: Railway, ticks: Int) {
+  for _ in 0..ticks {
+    for id in 0..railway.trains.size { _ = railway.roll(id) }
+    _ = railway.work_on(line)
+  }
+}
+
+test "a train only takes a line of its own width, from its own town" {
+  var railway = with_trains([(:threeways, :broad), (:skarn, :narrow), (:threeways, :narrow)])
+  expect not railway.depart(0, line) and not railway.depart(1, line)
+  expect railway.depart(2, line)
+
+  pass(edit railway, 61 * 2 + 25)
+  expect railway.trains[2].is_on(line)
+  pass(edit railway, 1)
+  expect railway.trains[2] == Train { wheels: :narrow, town: :greyscar }
+}
+
+test "a train follows another at a distance, and waits for one that's coming" {
+  var railway = with_trains([(:greyscar, :narrow), (:greyscar, :narrow), (:threeways, :narrow)])
+  expect railway.depart(0, line) and not railway.depart(1, line)
+  pass(edit railway, 40)
+  expect not railway.depart(2, line) and railway.depart(1, line)
+  pass(edit railway, 148)
+  expect railway.depart(2, line)
+}
+
+test "a conversion closes the line, and waits for the last wagon" {
+  var railway = with_trains([(:greyscar, :narrow), (:greyscar, :narrow), (:threeways, :broad)])
+  expect railway.depart(0, line) and railway.begin(:convert(line, :broad))
+  pass(edit railway, 147)
+  expect railway.section(line)
+    == Section { track: Track { gauge: :narrow }, work: :clearing(:broad) }
+  expect not railway.depart(1, line)
+
+  pass(edit railway, 1)
+  expect railway.section(line).is_torn_up() and not railway.depart(2, line)
+  pass(edit railway, work_ticks + 1)
+  expect not railway.depart(1, line) and railway.depart(2, line)
+}
+
+test "a third rail goes in under traffic, and then both widths run" {
+  var railway = with_trains([(:threeways, :narrow), (:threeways, :broad), (:threeways, :standard)])
+  expect railway.begin(:third_rail(line, :broad))
+  expect not railway.depart(1, line) and railway.depart(0, line)
+  pass(edit railway, work_ticks + 1)
+  expect not railway.depart(2, line) and railway.depart(1, line)
+  expect not railway.allows(:third_rail(line, :standard))
+    and railway.allows(:convert(line, :narrow))
+}
+
+test "a project that changes nothing is refused, and so is a second on the same line" {
+  var railway = Railway()
+  expect not railway.begin(:convert(line, :narrow))
+    and not railway.begin(:third_rail(line, :narrow))
+  expect railway.begin(:convert(line, :broad)) and not railway.begin(:convert(line, :standard))
+  expect railway.begin(:shed(:marlow)) and not railway.begin(:shed(:marlow))
+}
+
+test "wheels are only changed in a shed" {
+  var railway = with_trains([(:threeways, :broad)])
+  expect not railway.change_wheels(0, :narrow)
+  expect railway.begin(:shed(:threeways)) and railway.change_wheels(0, :narrow)
+  expect railway.depart(0, line)
+}
