@@ -1,0 +1,95 @@
+// Every crate in the country, and what holds it. Other modules can only ship a crate, move one or
+// deliver one, so they can't lose or copy any.
+import ./country { Platform, Town }
+
+// `id` counts the crates that were shipped before this one.
+pub data Crate { id: Int, from: Town, to: Town }
+
+pub type Hold = heap(Platform) | train(Int) | porter(Int)
+
+pub type Cargo {
+  pub readonly holds: Map<Hold, List<Crate>> = Map(),
+  pub readonly shipped: Int = 0,
+  pub readonly delivered: Int = 0,
+}
+  // Each crate that was shipped has been delivered, or is in a heap, in a wagon or on a shoulder.
+  claim @shipped == @delivered + count(@holds)
+
+spec fn count(holds: Map<Hold, List<Crate>>) -> Int { holds.values().sum(crates => crates.size) }
+
+pub fn Cargo.new() -> Cargo { Cargo {} }
+
+// The crates are in the order in which they came.
+pub fn Cargo.at(self, hold: Hold) -> [Crate] {
+  if @holds.get(hold) is some(crates) { crates } else { [] }
+}
+
+pub fn Cargo.under_way(self) -> Int {
+  claim result == count(@holds)
+
+  @shipped - @delivered
+}
+
+pub fn Cargo.ship(edit self, from: Platform, to: Town) {
+  spec crate = Crate { id: old @shipped, from: from.town, to }
+  claim @at(:heap(from)) == (old self).at(:heap(from)) + [crate]
+  claim @shipped == old @shipped + 1 and @delivered == old @delivered
+
+  @holds.get_or_insert(:heap(from), []).push(Crate { id: @shipped, from: from.town, to })
+  @shipped += 1
+}
+
+// Every transfer goes through here, whether it's loading, unloading or a porter's carry.
+pub fn Cargo.transfer(edit self, from: Hold, index: Size, to: Hold) {
+  require index < @at(from).size and from != to
+
+  // A transfer never changes the number of crates.
+  claim count(@holds) == count(old @holds)
+  claim @shipped == old @shipped and @delivered == old @delivered
+
+  // The crate that's put down is the one that was picked up, and no other moves.
+  claim @at(from) == (old self).at(from).without(index)
+  claim @at(to) == (old self).at(to) + [(old self).at(from)[index]]
+  claim every other: Hold {
+    other == from or other == to or @at(other) == (old self).at(other)
+  }
+
+  crate = @holds.get_or_insert(from, []).remove(index)
+  @holds.get_or_insert(to, []).push(crate)
+}
+
+// Hands over the crates in a heap that are addressed to its town, and returns them.
+pub fn Cargo.deliver(edit self, platform: Platform) -> List<Crate> {
+  spec heap = (old self).at(:heap(platform))
+  claim result == heap.filter(crate => crate.to == platform.town)
+  claim @at(:heap(platform)) == heap.filter(crate => crate.to != platform.town)
+  claim @delivered == old @delivered + result.size and @shipped == old @shipped
+
+  edit crates = @holds.get_or_insert(:heap(platform), [])
+  arrived = crates.filter(crate => crate.to == platform.town)
+  crates.retain(crate => crate.to != platform.town)
+  @delivered += arrived.size
+  arrived
+}
+
+// Moves up to `most` of the crates that are wanted, starting with those that came first.
+pub fn Cargo.transfer_where(
+  edit self,
+  from: Hold,
+  to: Hold,
+  most: Int,
+  is_wanted: fn(Crate) -> Bool,
+) {
+  require from != to
+  claim count(@holds) == count(old @holds)
+
+  var index: Size = 0, moved = 0
+  while index < @at(from).size and moved < most {
+    if is_wanted(@at(from)[index]) {
+      @transfer(from, index, to)
+      moved += 1
+    } else {
+      index += 1
+    }
+  }
+}
