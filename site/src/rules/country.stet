@@ -68,5 +68,23 @@ pub fn Town.lines(self) -> List<Line> { Line.all.filter(line => line.touches(sel
 // Each town has a platform for each gauge. A crate or a train in a town is at one of them.
 pub data Platform { town: Town, gauge: Gauge }
 
+pub const platform_count = town_count * 3
+
+pub type PlatformIndex = Int where 0 <= it < platform_count
+
+pub fn Platform.index(self) -> PlatformIndex {
+  claim Platform.at(result) == self
+
+  Int(@town) * 3 + Int(@gauge)
+}
+
+pub fn Platform.at(index: PlatformIndex) -> Platform {
+  Platform { town: Town.all[index / 3], gauge: Gauge.all[index % 3] }
+}
+
+pub fn Platform.all() -> List<Platform> {
+  List.filled_by(platform_count, index => Platform.at(index))
+}
+
 expect Town.all.size == town_count and Line.all.size == line_count
 expect Line.all.all(line => line.name == "{line.start.name}_{line.end.name}")

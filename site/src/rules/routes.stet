@@ -1,0 +1,134 @@
+// The cheapest route from every platform to every town, counting both miles and handling.
+import ./cheapest { Edge, Way }
+import ./country { Platform, Town, platform_count, town_count }
+import ./gauge { Gauge }
+import ./layout { Layout, Move, Step }
+
+fn edge_of(step: Step) -> Edge {
+  Edge { from: step.from.index(), to: step.to().index(), price: step.move.price() }
+}
+
+// A signpost on each platform, which points the cheapest way to a set of goals.
+pub type Signposts { steps: List<Step>, is_goal: List<Bool>, ways: List<Way?> }
+  where ways.size == platform_count
+  claim cheapest.is_solved(@ways, @steps.map(edge_of), @is_goal)
+
+pub fn Signposts.new(steps: [Step], is_goal: fn(Platform) -> Bool) -> Signposts {
+  goals = List.filled_by(platform_count, index => is_goal(Platform.at(index)))
+  Signposts { steps, is_goal: goals, ways: cheapest.search(steps.map(edge_of), goals) }
+}
+
+// It's none if there's no way.
+pub fn Signposts.cost(self, from: Platform) -> Int? { @ways[from.index()]?.cost }
+
+// It's none at a goal, or if there's no way.
+pub fn Signposts.next(self, from: Platform) -> Step? {
+  way = try @ways[from.index()]
+  @steps[try way.first]
+}
+
+pub type Routes { by_town: List<Signposts> } where by_town.size == town_count
+
+pub fn Routes.new(layout: Layout) -> Routes {
+  claim every to: Town { leads_cheaply_to(result.to(to), to, layout) }
+
+  steps = layout.steps()
+  Routes { by_town: Town.all.map(town => signposts_to(town, steps)) }
+}
+
+fn signposts_to(town: Town, steps: [Step]) -> Signposts {
+  claim result.steps == steps
+  claim every platform: Platform { result.is_goal[platform.index()] == (platform.town == town) }
+
+  Signposts(steps, platform => platform.town == town)
+}
+
+pub fn Routes.to(self, town: Town) -> read Signposts { @by_town[Int(town)] }
+
+// What a crate on this platform should do next.
+pub fn Routes.next(self, from: Platform, to: Town) -> Move? { @to(to).next(from)?.move }
+
+// A cart takes a new crate to whichever of its town's platforms has the cheapest way.
+pub fn Routes.best_start(self, from: Town, to: Town) -> Platform? {
+  claim if result is some(start) { start.town == from and @to(to).cost(start) is not none }
+  claim every gauge: Gauge {
+    if @to(to).cost(Platform { town: from, gauge }) is some(other) {
+      result is some(start) and @to(to).cost(start) is some(cost) and cost <= other
+    }
+  }
+
+  var best: Platform? = none, least = 0
+  for gauge in Gauge.all {
+    start = Platform { town: from, gauge }
+    if @to(to).cost(start) is some(cost) and (best is none or cost < least) {
+      (best, least) = (start, cost)
+    }
+  }
+
+  best
+}
+
+// The steps that a new crate would take, or none if it couldn't get there.
+pub fn Routes.journey(self, from: Town, to: Town) -> List<Step>? {
+  var at = try @best_start(from, to), steps = List<Step>()
+  while @to(to).next(at) is some(step) {
+    steps.push(step)
+    at = step.to()
+  }
+
+  steps
+}
+
+// ## Why those routes are the cheapest
+
+// Whether the signposts were worked out for this town, from all the steps that the layout allows.
+spec fn leads_cheaply_to(signposts: Signposts, town: Town, layout: Layout) -> Bool {
+  (every step: Step { signposts.steps.has(step) == layout.allows(step) })
+    and every platform: Platform {
+      signposts.is_goal.get(platform.index()) == some(platform.town == town)
+    }
+}
+
+spec fn is_journey(steps: [Step], from: Platform, to: Town, layout: Layout) -> Bool {
+  step = steps.first() else return from.town == to
+  step.from == from and layout.allows(step) and is_journey(steps[1..], step.to(), to, layout)
+}
+
+// If the layout allows any journey, the signposts have one too, and it costs no more.
+pub proof fn no_journey_is_cheaper(
+  signposts: Signposts,
+  layout: Layout,
+  from: Platform,
+  to: Town,
+  steps: [Step],
+) {
+  require leads_cheaply_to(signposts, to, layout) and is_journey(steps, from, to, layout)
+  claim signposts.cost(from) is some(cost) and cost <= steps.sum(step => step.move.price())
+
+  if steps.size > 0 {
+    no_journey_is_cheaper(signposts, layout, steps[0].to(), to, steps[1..])
+  }
+}
+
+// Each signpost points along a step that's allowed, which takes exactly its price off the cost. The
+// cost is never negative, and the signposts only stop in the town. So following them gets there,
+// for the cost that they gave.
+pub proof fn each_step_pays_its_way(
+  signposts: Signposts,
+  layout: Layout,
+  from: Platform,
+  to: Town,
+) {
+  require leads_cheaply_to(signposts, to, layout)
+  claim if signposts.cost(from) is some(cost) {
+    match signposts.next(from) {
+      none => from.town == to and cost == 0
+      some(step) => step.from == from
+        and layout.allows(step)
+        and cost > 0
+        and signposts.cost(step.to()) == some(cost - step.move.price())
+    }
+  }
+
+  claim if signposts.cost(from) is none { signposts.next(from) is none }
+}
