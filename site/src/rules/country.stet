@@ -1,28 +1,29 @@
 // Trevalia as the class inherits it. Nothing here ever changes.
+import ./calendar { Season }
 import ./gauge { Gauge }
 
 pub const town_count = 17
 pub const line_count = 25
 
 // A town's size sets how much it sends and receives.
-pub table Town | title: Str    | goods: Str  | size: Int {
-  skarn        | "Skarn"       | "iron ore"  | 1
-  highfell     | "Highfell"    | "slate"     | 2
-  tarnwick     | "Tarnwick"    | "timber"    | 2
-  greyscar     | "Greyscar"    | "coal"      | 3
-  northgate    | "Northgate"   | "wool"      | 1
-  threeways    | "Threeways"   | "books"     | 2
-  wendle       | "Wendle"      | "cheese"    | 1
-  saltby       | "Saltby"      | "salt"      | 2
-  aldmoor      | "Aldmoor"     | "cloth"     | 2
-  eastport     | "Eastport"    | "tea"       | 3
-  kingsferry   | "Kingsferry"  | "herring"   | 1
-  marlow       | "Marlow"      | "pottery"   | 1
-  westhaven    | "Westhaven"   | "rope"      | 2
-  barleigh     | "Barleigh"    | "grain"     | 2
-  port_regent  | "Port Regent" | "machinery" | 3
-  pippin       | "Pippin"      | "cider"     | 1
-  lowmouth     | "Lowmouth"    | "oysters"   | 2
+pub table Town | title: Str    | goods: Str  | size: Int | busy_season: Season {
+  skarn        | "Skarn"       | "iron ore"  | 1         | :summer
+  highfell     | "Highfell"    | "slate"     | 2         | :summer
+  tarnwick     | "Tarnwick"    | "timber"    | 2         | :spring
+  greyscar     | "Greyscar"    | "coal"      | 3         | :winter
+  northgate    | "Northgate"   | "wool"      | 1         | :spring
+  threeways    | "Threeways"   | "books"     | 2         | :winter
+  wendle       | "Wendle"      | "cheese"    | 1         | :summer
+  saltby       | "Saltby"      | "salt"      | 2         | :summer
+  aldmoor      | "Aldmoor"     | "cloth"     | 2         | :autumn
+  eastport     | "Eastport"    | "tea"       | 3         | :spring
+  kingsferry   | "Kingsferry"  | "herring"   | 1         | :autumn
+  marlow       | "Marlow"      | "pottery"   | 1         | :winter
+  westhaven    | "Westhaven"   | "rope"      | 2         | :spring
+  barleigh     | "Barleigh"    | "grain"     | 2         | :autumn
+  port_regent  | "Port Regent" | "machinery" | 3         | :summer
+  pippin       | "Pippin"      | "cider"     | 1         | :autumn
+  lowmouth     | "Lowmouth"    | "oysters"   | 2         | :winter
 }
 
 pub type Miles = Int where 1 <= it <= 100

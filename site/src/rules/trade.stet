@@ -1,0 +1,41 @@
+// The merchants, who send each town's goods all over the country.
+import random
+import ./calendar
+import ./cargo { Cargo, Crate }
+import ./country { Town, town_count }
+import ./routes { Routes }
+
+const crates_per_lot = 3
+
+// `unpaid` counts the crates that each town has sent, and that haven't yet arrived.
+pub type Trade { rng: random.Rng, unpaid: List<Int> }
+
+pub fn Trade.new(seed: Int) -> Trade {
+  Trade { rng: random.new(seed), unpaid: List.filled(town_count, 0) }
+}
+
+// A town stops sending once it has this many crates under way. So the heaps can't grow for ever,
+// and a quicker railway gets more trade.
+pub fn credit(town: Town) -> Int { 12 * town.size }
+
+pub fn Trade.tick(edit self, edit cargo: Cargo, routes: Routes, now: Int) {
+  for from in Town.all {
+    eagerness = if calendar.season(now) == from.busy_season { 3 } else { 1 }
+    if @rng.below(700) >= from.size * eagerness { continue }
+    if @unpaid[Int(from)] + crates_per_lot > credit(from) { continue }
+
+    to = @pick_customer(from)
+    start = routes.best_start(from, to) else continue
+    for _ in 0..crates_per_lot { cargo.ship(start, to) }
+    @unpaid[Int(from)] += crates_per_lot
+  }
+}
+
+fn Trade.pick_customer(edit self, seller: Town) -> Town {
+  weights = Town.all.map(town => if town == seller { 0.0 } else { F64(town.size) })
+  Town.all[@rng.weighted(weights) else panic("every town has a size")]
+}
+
+pub fn Trade.settle(edit self, delivered: [Crate]) {
+  for crate in delivered { @unpaid[Int(crate.from)] -= 1 }
+}
