@@ -3,7 +3,7 @@ import ./calendar { Season }
 import ./gauge { Gauge }
 
 pub const town_count = 17
-pub const line_count = 25
+pub const line_count = 26
 
 // A town's size sets how much it sends and receives.
 pub table Town | title: Str    | goods: Str  | size: Int | busy_season: Season {
@@ -17,43 +17,44 @@ pub table Town | title: Str    | goods: Str  | size: Int | busy_season: Season {
   saltby       | "Saltby"      | "salt"      | 2         | :summer
   aldmoor      | "Aldmoor"     | "cloth"     | 2         | :autumn
   eastport     | "Eastport"    | "tea"       | 3         | :spring
-  kingsferry   | "Kingsferry"  | "herring"   | 1         | :autumn
+  kingsferry   | "Kingsferry"  | "herring"   | 2         | :autumn
   marlow       | "Marlow"      | "pottery"   | 1         | :winter
   westhaven    | "Westhaven"   | "rope"      | 2         | :spring
   barleigh     | "Barleigh"    | "grain"     | 2         | :autumn
   port_regent  | "Port Regent" | "machinery" | 3         | :summer
-  pippin       | "Pippin"      | "cider"     | 1         | :autumn
-  lowmouth     | "Lowmouth"    | "oysters"   | 2         | :winter
+  pippin       | "Pippin"      | "cider"     | 2         | :autumn
+  lowmouth     | "Lowmouth"    | "oysters"   | 3         | :winter
 }
 
 pub type Miles = Int where 1 <= it <= 100
 
-pub table Line          | start: Town | end: Town    | miles: Miles | first_gauge: Gauge {
-  skarn_highfell        | :skarn      | :highfell    | 56           | :narrow
-  skarn_tarnwick        | :skarn      | :tarnwick    | 52           | :narrow
-  highfell_greyscar     | :highfell   | :greyscar    | 52           | :narrow
-  tarnwick_greyscar     | :tarnwick   | :greyscar    | 54           | :narrow
-  highfell_northgate    | :highfell   | :northgate   | 53           | :narrow
-  greyscar_threeways    | :greyscar   | :threeways   | 61           | :narrow
-  tarnwick_wendle       | :tarnwick   | :wendle      | 57           | :narrow
-  greyscar_wendle       | :greyscar   | :wendle      | 58           | :narrow
-  northgate_saltby      | :northgate  | :saltby      | 56           | :standard
-  northgate_threeways   | :northgate  | :threeways   | 61           | :standard
-  threeways_aldmoor     | :threeways  | :aldmoor     | 63           | :standard
-  saltby_aldmoor        | :saltby     | :aldmoor     | 53           | :standard
-  saltby_eastport       | :saltby     | :eastport    | 60           | :standard
-  eastport_kingsferry   | :eastport   | :kingsferry  | 55           | :standard
-  aldmoor_marlow        | :aldmoor    | :marlow      | 59           | :standard
-  aldmoor_eastport      | :aldmoor    | :eastport    | 54           | :standard
-  wendle_westhaven      | :wendle     | :westhaven   | 53           | :broad
-  wendle_barleigh       | :wendle     | :barleigh    | 59           | :broad
-  threeways_barleigh    | :threeways  | :barleigh    | 55           | :broad
-  westhaven_port_regent | :westhaven  | :port_regent | 60           | :broad
-  barleigh_port_regent  | :barleigh   | :port_regent | 49           | :broad
-  barleigh_pippin       | :barleigh   | :pippin      | 56           | :broad
-  marlow_pippin         | :marlow     | :pippin      | 56           | :broad
-  pippin_lowmouth       | :pippin     | :lowmouth    | 66           | :broad
-  kingsferry_lowmouth   | :kingsferry | :lowmouth    | 60           | :broad
+pub table Line          | start: Town  | end: Town    | miles: Miles | first_gauge: Gauge {
+  skarn_highfell        | :skarn       | :highfell    | 56           | :narrow
+  skarn_tarnwick        | :skarn       | :tarnwick    | 52           | :narrow
+  highfell_greyscar     | :highfell    | :greyscar    | 52           | :narrow
+  tarnwick_greyscar     | :tarnwick    | :greyscar    | 54           | :narrow
+  highfell_northgate    | :highfell    | :northgate   | 53           | :narrow
+  greyscar_threeways    | :greyscar    | :threeways   | 61           | :narrow
+  tarnwick_wendle       | :tarnwick    | :wendle      | 57           | :narrow
+  greyscar_wendle       | :greyscar    | :wendle      | 58           | :narrow
+  northgate_saltby      | :northgate   | :saltby      | 56           | :standard
+  northgate_threeways   | :northgate   | :threeways   | 61           | :standard
+  threeways_aldmoor     | :threeways   | :aldmoor     | 63           | :standard
+  saltby_aldmoor        | :saltby      | :aldmoor     | 53           | :standard
+  saltby_eastport       | :saltby      | :eastport    | 60           | :standard
+  eastport_kingsferry   | :eastport    | :kingsferry  | 55           | :standard
+  aldmoor_marlow        | :aldmoor     | :marlow      | 57           | :standard
+  aldmoor_eastport      | :aldmoor     | :eastport    | 54           | :standard
+  wendle_westhaven      | :wendle      | :westhaven   | 53           | :broad
+  wendle_barleigh       | :wendle      | :barleigh    | 59           | :broad
+  threeways_barleigh    | :threeways   | :barleigh    | 55           | :broad
+  westhaven_port_regent | :westhaven   | :port_regent | 60           | :broad
+  barleigh_port_regent  | :barleigh    | :port_regent | 49           | :broad
+  barleigh_marlow       | :barleigh    | :marlow      | 60           | :broad
+  port_regent_pippin    | :port_regent | :pippin      | 66           | :broad
+  marlow_pippin         | :marlow      | :pippin      | 52           | :broad
+  pippin_lowmouth       | :pippin      | :lowmouth    | 66           | :broad
+  kingsferry_lowmouth   | :kingsferry  | :lowmouth    | 60           | :broad
 }
 
 pub fn Line.title(self) -> Text { "{@start.title} to {@end.title}" }

@@ -27,13 +27,22 @@ pub fn Signposts.next(self, from: Platform) -> Step? {
   @steps[try way.first]
 }
 
-pub type Routes { by_town: List<Signposts> } where by_town.size == town_count
+// The steps from this platform to a goal. There are none if there's no way.
+pub fn Signposts.follow(self, from: Platform) -> List<Step> {
+  var steps = List<Step>()
+  while @next(steps.last()?.to() else from) is some(step) { steps.push(step) }
+  steps
+}
+
+// `steps` has all that the layout allows.
+pub type Routes { pub readonly steps: List<Step>, by_town: List<Signposts> }
+  where by_town.size == town_count
 
 pub fn Routes.new(layout: Layout) -> Routes {
   claim every to: Town { leads_cheaply_to(result.to(to), to, layout) }
 
   steps = layout.steps()
-  Routes { by_town: Town.all.map(town => signposts_to(town, steps)) }
+  Routes { steps, by_town: Town.all.map(town => signposts_to(town, steps)) }
 }
 
 fn signposts_to(town: Town, steps: [Step]) -> Signposts {
@@ -70,13 +79,7 @@ pub fn Routes.best_start(self, from: Town, to: Town) -> Platform? {
 
 // The steps that a new crate would take, or none if it couldn't get there.
 pub fn Routes.journey(self, from: Town, to: Town) -> List<Step>? {
-  var at = try @best_start(from, to), steps = List<Step>()
-  while @to(to).next(at) is some(step) {
-    steps.push(step)
-    at = step.to()
-  }
-
-  steps
+  @to(to).follow(try @best_start(from, to))
 }
 
 // ## Why those routes are the cheapest

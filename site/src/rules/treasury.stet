@@ -1,0 +1,27 @@
+// The money, in pounds. Deliveries earn it, and projects spend it.
+import ./railway { Project }
+
+const inheritance = 600
+const fare = 1
+
+pub fn price(project: Project) -> Size {
+  match project {
+    :convert(line, _) => 2 * line.miles
+    :third_rail(line, _) => 4 * line.miles
+    :shed(_) => 400
+  }
+}
+
+pub type Treasury { pub readonly pounds: Size = inheritance }
+
+pub fn Treasury.new() -> Treasury { Treasury {} }
+
+pub fn Treasury.earn(edit self, crates: Size) { @pounds += crates * fare }
+
+pub fn Treasury.can_pay_for(self, project: Project) -> Bool { @pounds >= price(project) }
+
+pub fn Treasury.pay_for(edit self, project: Project) {
+  proved require @can_pay_for(project)
+
+  @pounds -= price(project)
+}

@@ -1,0 +1,131 @@
+// The whole country in motion. It's all whole numbers, and the same seed gives the same history.
+import ./cargo { Cargo, Crate }
+import ./country { Line, Platform, Town }
+import ./gauge { Gauge }
+import ./layout { Layout }
+import ./porters { Porters }
+import ./railway { Project, Railway, Train }
+import ./routes { Routes }
+import ./survey
+import ./trade { Trade }
+import ./traffic { Traffic }
+import ./treasury { Treasury }
+
+const trains_per_company = 7
+
+pub type Event = begun(Project) | finished(Project) | train_delivered(Platform)
+
+pub data News { tick: Int, event: Event }
+
+// `plan` is the layout once the gangs have finished, and `routes` are for what's open today.
+pub type World {
+  pub readonly now: Int = 0,
+  pub readonly railway: Railway,
+  pub readonly cargo: Cargo,
+  pub readonly routes: Routes,
+  pub readonly traffic: Traffic,
+  pub readonly porters: Porters,
+  pub readonly treasury: Treasury = Treasury(),
+  pub readonly plan: Layout,
+  pub readonly news: List<News> = [],
+  trade: Trade,
+}
+
+pub fn World.new(seed: Int) -> World {
+  var railway = Railway(), traffic = Traffic()
+  for gauge in Gauge.all {
+    for line in Line.all.filter(line => line.first_gauge == gauge)[..trains_per_company] {
+      traffic.add_train(edit railway, Platform { town: line.end, gauge })
+    }
+  }
+
+  World {
+    railway,
+    cargo: Cargo(),
+    routes: Routes(Layout.open(railway)),
+    traffic,
+    porters: Porters(),
+    plan: Layout.planned(railway),
+    trade: Trade(seed),
+  }
+}
+
+pub fn World.can_order(self, project: Project) -> Bool {
+  @railway.allows(project) and @treasury.can_pay_for(project)
+}
+
+// Returns whether the project was begun.
+pub fn World.order(edit self, project: Project) -> Bool {
+  claim result == (old self).can_order(project)
+  claim @treasury.pounds == old @treasury.pounds - if result { treasury.price(project) } else { 0 }
+  claim identical(@cargo, old @cargo)
+
+  if not @treasury.can_pay_for(project) or not @railway.begin(project) { return false }
+  @treasury.pay_for(project)
+
+  // A shed goes up at once.
+  @track_changed(if project is :shed(_) { :finished(project) } else { :begun(project) })
+  true
+}
+
+fn World.track_changed(edit self, event: Event) {
+  @routes = Routes(Layout.open(@railway))
+  @plan = Layout.planned(@railway)
+  @news.push(News { tick: @now, event })
+}
+
+// Freight would wait for ever on track that no wagon can reach, so such track is given a train.
+fn World.serve_all_track(edit self) {
+  for platform in survey.unserved(@plan, @railway.trains) {
+    @traffic.add_train(edit @railway, platform)
+    @news.push(News { tick: @now, event: :train_delivered(platform) })
+  }
+}
+
+pub fn World.tick(edit self) {
+  @now += 1
+  @trade.tick(edit @cargo, @routes, @now)
+  @carry_freight()
+  @deliver()
+  for line in Line.all {
+    project = @railway.work_on(line) else continue
+    @track_changed(:finished(project))
+    @serve_all_track()
+  }
+}
+
+fn World.carry_freight(edit self) {
+  // Whatever the trains and the porters do, there are as many crates afterward as before.
+  claim @cargo.under_way() == (old @cargo).under_way()
+
+  @traffic.tick(edit @railway, edit @cargo, @routes)
+  @porters.tick(edit @cargo, @routes, @now)
+}
+
+// Crates only come to a town by train, so there's no need to look at the other platforms.
+fn World.deliver(edit self) {
+  for train in @railway.trains {
+    if train.run is not none { continue }
+    arrived = @cargo.deliver(train.platform())
+    @trade.settle(arrived)
+    @treasury.earn(arrived.size)
+  }
+}
+
+// How many crates are waiting for a porter in this town.
+pub fn World.backlog(self, town: Town) -> Int { porters.backlog(town, @cargo, @routes) }
+
+pub fn World.is_stranded(self, train: Train) -> Bool {
+  train.run is none and survey.is_stranded(train, @plan)
+}
+
+pub fn World.stranded_in(self, town: Town) -> Int {
+  @railway.trains.count(train => train.town == town and @is_stranded(train))
+}
+
+// How many more trains would have nowhere to go after a project, if they stayed where they are.
+pub fn World.would_strand(self, project: Project) -> Int {
+  after = @plan.after(project)
+  @railway.trains.count(train => survey.is_stranded(train, after))
+    - @railway.trains.count(train => survey.is_stranded(train, @plan))
+}

@@ -1,0 +1,141 @@
+import ./cargo { Hold }
+
+fn run(edit world: World, seconds: Int) {
+  for _ in 0..seconds * 20 { world.tick() }
+}
+
+test "crates heap up where the gauges meet, and nowhere else" {
+  // A quiet border's heap comes and goes, so this watches for a while.
+  var world = World(1), highest = List.filled(Town.all.size, 0)
+  for _ in 0..300 {
+    run(edit world, 1)
+    for town in Town.all {
+      highest[Int(town)] = max(highest[Int(town)], world.backlog(town))
+    }
+  }
+
+  borders = [Town.northgate, :threeways, :wendle, :kingsferry, :marlow]
+  for town in Town.all {
+    expect if borders.has(town) { highest[Int(town)] >= 5 } else { highest[Int(town)] == 0 }
+  }
+
+  expect highest[Int(Town.threeways)] > 30 and world.cargo.delivered > 400
+}
+
+test "a shed clears its town's heap, by changing the wheels of loaded trains" {
+  var world = World(1)
+  run(edit world, 180)
+  expect world.order(:shed(:threeways))
+  run(edit world, 120)
+  expect Gauge.all.sum(gauge => world.cargo.at(:heap(Platform { town: :threeways, gauge })).size)
+    < 40
+  expect world.backlog(:threeways) == 0 and world.traffic.wheel_changes > 10
+}
+
+// What a crate in this hold has been charged since the tick before, by the prices in README.md.
+fn charge(hold: Hold, before: World, world: World) -> Int {
+  match hold {
+    :heap(_) => 0
+    :porter(id) => if world.porters.errands[id]?.ticks == some(0) { 90 } else { 0 }
+    :train(id) => {
+      (train, earlier) = (world.railway.trains[id], before.railway.trains[id])
+      if train.run is some(run) and earlier.run is none { return run.line.miles }
+      if train.wheels == earlier.wheels { 0 } else { 30 }
+    }
+  }
+}
+
+test "every crate really travels by a cheapest route" {
+  var world = World(2), paid = Map<Crate, Int>(), checked = 0
+  for project in [Project.shed(:wendle), :third_rail(:threeways_aldmoor, :narrow)] {
+    _ = world.order(project)
+  }
+
+  run(edit world, 8)
+  first_id = world.cargo.shipped
+  for _ in 0..3000 {
+    before = world
+    world.tick()
+    var under_way = Set<Int>()
+    for hold, crates in world.cargo.holds {
+      expect crates.size <= match hold {
+        :heap(_) => 999
+        :train(_) => 12
+        :porter(_) => 1
+      }
+
+      for crate in crates {
+        under_way.add(crate.id)
+        if crate.id >= first_id { paid.get_or_insert(crate, 0) += charge(hold, before, world) }
+      }
+    }
+
+    for crate, total in paid {
+      if under_way.has(crate.id) { continue }
+      expect world.routes.journey(crate.from, crate.to)
+          .map(steps => steps.sum(step => step.move.price()))
+        == some(total)
+      checked += 1
+    }
+
+    paid.retain((crate, _) => under_way.has(crate.id))
+  }
+
+  expect checked > 200
+}
+
+test "a project is paid for, deliveries earn it back, and one that's too dear is refused" {
+  var world = World(1)
+  expect world.order(:shed(:marlow)) and world.order(:convert(:skarn_highfell, :broad))
+  expect world.treasury.pounds == 600 - 400 - 112
+  expect not world.order(:convert(:skarn_tarnwick, :broad))
+  run(edit world, 60)
+  expect world.treasury.pounds == 88 + world.cargo.delivered
+}
+
+test "a conversion strands the train that it leaves behind, and a shed sets it free" {
+  var world = World(1)
+  project: Project = :convert(:highfell_northgate, :standard)
+  expect world.would_strand(project) == 1 and world.order(project)
+  run(edit world, 60)
+  expect world.stranded_in(:northgate) == 1
+  id = world.railway.trains.find_where(train => world.is_stranded(train)) else panic("none")
+
+  expect world.would_strand(:shed(:northgate)) == -1 and world.order(:shed(:northgate))
+  run(edit world, 60)
+  expect world.railway.trains[id].town != :northgate or world.railway.trains[id].wheels != :narrow
+}
+
+test "track that no wagon can reach is given a train" {
+  var world = World(1)
+  expect world.order(:convert(:skarn_highfell, :broad))
+  run(edit world, 8)
+  expect world.news.last()?.event
+    == some(:train_delivered(Platform { town: :skarn, gauge: :broad }))
+  expect world.railway.trains.size == 22
+}
+
+fn oldest_crate(world: World) -> Int {
+  world.cargo.holds.values().flat_map(crates => crates.map(crate => crate.id)).min()
+    else world.cargo.shipped
+}
+
+test "whatever is ordered and whenever, every crate gets there in the end" (
+  orders: List<(Project, u8)>,
+) {
+  set_time_limit(120s)
+  var world = World(3)
+  run(edit world, 20)
+  for (project, ticks) in orders {
+    world.treasury.earn(400)
+    _ = world.order(project)
+    for _ in 0..ticks { world.tick() }
+  }
+
+  shipped = world.cargo.shipped
+  deadline = world.now + 20 * 60 * 30
+  while oldest_crate(world) < shipped {
+    expect world.now < deadline
+    run(edit world, 5)
+  }
+}
