@@ -1,0 +1,37 @@
+// Opening the page with a GPU, and looking at places on its map.
+import shading { Vec2 }
+import test_tabs { BrowserTab, TestColor, css, open_blank_tab, wait }
+
+// The window leaves the map 1050 by 832 pixels, which is three to every four of its units.
+pub fn open_map() -> BrowserTab {
+  tab = open_blank_tab()
+  tab.add_gpu()
+  tab.resize(1370, 832)
+  tab.set_frame_rate(5)
+  tab.visit("/")
+  wait(600ms)
+  tab
+}
+
+// Lets time pass without drawing, which is much quicker, and then draws again.
+pub fn skip(tab: BrowserTab, time: Duration) {
+  tab.set_gpu_drawing(false)
+  wait(time)
+  tab.set_gpu_drawing(true)
+  wait(400ms)
+}
+
+pub fn seen(tab: BrowserTab, at: Vec2) -> TestColor {
+  tab.color_at(css("canvas"), F64(at.x) * 0.75, F64(at.y) * 0.75)
+}
+
+pub type Hue = red | green | blue | gray
+
+// The channel that's clearly the strongest.
+pub fn hue(color: TestColor) -> Hue {
+  if color.r > max(color.g, color.b) + 8 { return :red }
+  if color.g > max(color.r, color.b) + 8 { return :green }
+  if color.b > max(color.r, color.g) + 8 { :blue } else { :gray }
+}
+
+pub fn is_dark(color: TestColor) -> Bool { color.r + color.g + color.b < 400 }

@@ -1,0 +1,74 @@
+// The map on the page: its canvas, and the gestures that move it.
+import browser
+import gpu
+import graphics
+import extra/gestures
+import extra/zoomable/buttons
+import ./game
+import ./picture/scene { Scene }
+import ./viewport
+
+var screen: HTMLCanvasElement? = none
+var has_gpu: Bool? = none
+var pointers = gestures.Pointers.new()
+
+// A browser may take its GPU away, as after a long sleep, and then have none for a while.
+task find_gpu {
+  loop {
+    @has_gpu = await gpu.start()
+    if @has_gpu == true {
+      await gpu.lost()
+      @has_gpu = none
+    }
+
+    await sleep(2s)
+  }
+}
+
+task keep_time {
+  var last_frame = await Window.next_frame()
+  loop {
+    now = await Window.next_frame()
+
+    // A hidden tab gets no frames, so the gap is limited.
+    game.pass(min(now - last_frame, 250.0) / 1000.0)
+    last_frame = now
+  }
+}
+
+task draw {
+  run while @has_gpu == true and @screen is some(canvas)
+
+  var scene = Scene()
+  loop {
+    _ = await Window.next_frame()
+    graphics.resize_to_display(canvas)
+    viewport.resize(F64(max(canvas.client_width, 1)), F64(max(canvas.client_height, 1)))
+    scene.draw(canvas, viewport.camera, game.world, game.between)
+  }
+}
+
+pub view MapView() {
+  <div class="map">
+    <canvas
+      role="img"
+      aria-label="A map of Trevalia, whose railways have three widths of track."
+      tabindex="0"
+      on.mount={@screen = element}
+      on.pointerdown={@pointers.press(event)}
+      on.pointermove={if @pointers.move(event) is some(motion) { viewport.follow(motion) }}
+      on.pointerup={@pointers.lift(event)}
+      on.pointercancel={@pointers.cancel(event)}
+      on.wheel.prevent={viewport.follow(gestures.wheel(event, always_zooms: true))}
+      on.keydown={if viewport.motion_for(event) is some(motion) { viewport.follow(motion) }}
+    ></canvas>
+    <buttons.Buttons
+      can_zoom_in={viewport.can_zoom_in}
+      can_zoom_out={viewport.can_zoom_out}
+      on.zoom={viewport.zoom_by(value)}
+    />
+    if @has_gpu == false {
+      <p class="alert warning">"The map needs a browser that has WebGPU."</p>
+    }
+  </div>
+}
