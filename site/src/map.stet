@@ -5,7 +5,9 @@ import graphics
 import extra/gestures
 import extra/zoomable/buttons
 import ./game
+import ./picture/atlas
 import ./picture/scene { Scene }
+import ./rules/country { Town }
 import ./viewport
 
 var screen: HTMLCanvasElement? = none
@@ -62,6 +64,9 @@ pub view MapView() {
       on.wheel.prevent={viewport.follow(gestures.wheel(event, always_zooms: true))}
       on.keydown={if viewport.motion_for(event) is some(motion) { viewport.follow(motion) }}
     ></canvas>
+    if @has_gpu == true {
+      for town in Town.all { <TownName town={town}/> }
+    }
     <buttons.Buttons
       can_zoom_in={viewport.can_zoom_in}
       can_zoom_out={viewport.can_zoom_out}
@@ -71,4 +76,17 @@ pub view MapView() {
       <p class="alert warning">"The map needs a browser that has WebGPU."</p>
     }
   </div>
+}
+
+view TownName(town: Town) {
+  at = viewport.to_screen(atlas.site(town).label)
+
+  <span
+    class="name"
+    style.left="{at.x}px"
+    style.top="{at.y}px"
+    style.font-size="{(viewport.scale * 19.0).clamp(9.0, 24.0)}px"
+  >
+    {town.title}
+  </span>
 }

@@ -1,19 +1,25 @@
 // Draws the world, from the ground up.
 import browser
 import gpu
-import graphics { Frame, Texture }
+import graphics { Frame, RenderPass, Texture }
 import shading { Camera2d, Vec2, transparent }
+import ../rules/country { Town }
 import ../rules/world { World }
 import ./atlas
 import ./land
 import ./look { Look, paper }
+import ./scenery
+import ./sketch { Shape, Sketch }
+import ./stations
 import ./territory
 import ./tracks
 
 // What's kept on the GPU from frame to frame. It's made again if the GPU is lost.
-pub type Scene { chart: Texture }
+pub type Scene { chart: Texture, scenery: gpu.Buffer<Shape> }
 
-pub fn Scene.new() -> Scene { Scene { chart: land.draw_chart() } }
+pub fn Scene.new() -> Scene {
+  Scene { chart: land.draw_chart(), scenery: gpu.Buffer.of(scenery.shapes()) }
+}
 
 // `between` is the share of the next tick that has passed.
 pub fn Scene.draw(
@@ -35,6 +41,9 @@ pub fn Scene.draw(
     )
   })
 
+  var sketch = Sketch {}
+  for town in Town.all { stations.draw(edit sketch, town, look) }
+
   frame.render_to_screen(paper, (edit pass) => {
     pass.camera = camera
     pass.fill(pixel => land.color_at(pixel, @chart, territory.wash_at(pixel, sways, look), look))
@@ -44,5 +53,16 @@ pub fn Scene.draw(
       stretch => stretch.quad(),
       (pixel, stretch) => stretch.color_at(pixel.position_2d(), look),
     )
+    draw_shapes(edit pass, @scenery, look)
+    draw_shapes(edit pass, gpu.Buffer.of(sketch.shapes), look)
   })
+}
+
+fn draw_shapes(edit pass: RenderPass, shapes: gpu.Buffer<Shape>, look: Look) {
+  pass.draw_quads(
+    shapes,
+    :alpha,
+    shape => shape.quad(look),
+    (pixel, shape) => shape.color_at(pixel.position_2d(), look),
+  )
 }
