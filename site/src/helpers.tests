@@ -1,6 +1,7 @@
 // Opening the page with a GPU, and looking at places on its map.
 import shading { Vec2 }
 import test_tabs { BrowserTab, TestColor, css, open_blank_tab, wait }
+import ./rules/world { World }
 
 // The window leaves the map 1050 by 832 pixels, which is three to every four of its units.
 pub fn open_map() -> BrowserTab {
@@ -35,3 +36,15 @@ pub fn hue(color: TestColor) -> Hue {
 }
 
 pub fn is_dark(color: TestColor) -> Bool { color.r + color.g + color.b < 400 }
+
+// The world is the same on every run, so a test can keep a copy to say where things should be. This
+// is the page's world when `open_map` returns, a year and three frames after it began.
+pub fn twin() -> World {
+  var world = World(1)
+  advance(edit world, 96s + 600ms)
+  world
+}
+
+pub fn advance(edit world: World, time: Duration) {
+  for _ in 0..time.ms() / 50 { world.tick() }
+}

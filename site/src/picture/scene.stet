@@ -13,6 +13,7 @@ import ./sketch { Shape, Sketch }
 import ./stations
 import ./territory
 import ./tracks
+import ./trains { Consist }
 
 // What's kept on the GPU from frame to frame. It's made again if the GPU is lost.
 pub type Scene { chart: Texture, scenery: gpu.Buffer<Shape> }
@@ -42,6 +43,13 @@ pub fn Scene.draw(
   })
 
   var sketch = Sketch {}
+  for train in world.railway.trains {
+    run = train.run else continue
+    track = world.railway.section(run.line).track
+    trains.draw_smoke(edit sketch, train, run, track, F32(between))
+    Consist.running(train, run, track, F32(between)).draw(edit sketch)
+  }
+
   for town in Town.all { stations.draw(edit sketch, town, look) }
 
   frame.render_to_screen(paper, (edit pass) => {

@@ -9,7 +9,7 @@ import ./look { Look, ink, livery, rail_spacing, tint }
 
 const bare_earth = srgb(0xb99a6b)
 
-fn ballast_of(gauge: Gauge) -> Rgb { livery(gauge).mix(tint(gauge), 0.45) }
+fn ballast_of(gauge: Gauge) -> Rgb { livery(gauge).mix(tint(gauge), 0.7) }
 
 // One kind of track. With only two rails, the wide and the slim halves are alike.
 pub data Rails { wide: F32, slim: F32, wide_color: Rgb, slim_color: Rgb }
@@ -76,7 +76,7 @@ pub fn Rails.color_at(self, place: Vec2, look: Look) -> Rgba {
   sleeper =
     look.stroke((fract(place.x / 5) - 0.5) * 5, 1.8) * look.cover(place.y.abs() - half - 1.8)
   from_rail = min((place.y.abs() - half).abs(), (place.y + half - @slim).abs())
-  color = ballast.mix(ballast * 0.3, sleeper * 0.8).mix(ink, look.stroke(from_rail, 1.3))
+  color = ballast.mix(ballast * 0.35, sleeper * 0.7).mix(ink, look.stroke(from_rail, 1.3))
   edge = place.y.abs() - half - 2.8
   color.with_alpha(look.cover(edge))
 }
