@@ -1,16 +1,19 @@
 import shading { Vec2, vec2 }
 import test_tabs { css, open_tab, wait }
-import ./helpers { Hue, hue, is_dark, open_map, seen, twin }
+import ./helpers { Hue, hue, is_dark, is_wood, open_map, seen, skip_until, twin }
 import ./picture/atlas
+import ./picture/heaps
 import ./picture/scenery
-import ./rules/country { Line, Town }
+import ./rules/country { Line, Platform, Town }
+import ./rules/porters { Errand }
 import ./rules/railway { Train }
+import ./rules/world { World }
 import ./rules/gauge { Gauge }
 
 with test_tabs
 
 test "the island has three colored territories, even after the GPU is lost and found" {
-  set_time_limit(120s)
+  set_time_limit(5m)
   tab = open_map()
   for is_lost in [false, true] {
     if is_lost {
@@ -33,7 +36,7 @@ test "a browser with no GPU is told so" {
 }
 
 test "each town has a station with its name beside it, and there are mountains" {
-  set_time_limit(120s)
+  set_time_limit(5m)
   tab = open_map()
   expect tab.texts(css(".name")) == Town.all.map(town => Text(town.title))
   names = tab.bounding_boxes(css(".name"))
@@ -62,24 +65,82 @@ fn spot_on(train: Train, line: Line, distance: F32, aside: F32) -> Vec2 {
   course.point(share) + course.heading(share).perpendicular() * aside
 }
 
-test "a train's engine is as far along its line as its run, and leads the way" {
-  set_time_limit(120s)
-  tab = open_map()
-  var found = Set<Gauge>()
-  for train in twin().railway.trains {
-    run = train.run else continue
-    course = atlas.course(run.line)
-    front = F32(run.ticks) / F32(run.line.miles * 2 + 26) * (course.length() + 64)
-    if not (90 < front < course.length() - 40) { continue }
+// How far a train's front is from the station that it left, if all of it is out in the open.
+fn front_of(train: Train) -> F32? {
+  run = try train.run
+  length = atlas.course(run.line).length()
+  front = F32(run.ticks) / F32(run.line.miles * 2 + 26) * (length + 64)
+  if 90 < front < length - 40 { front } else { none }
+}
 
-    // The dome is brass, the cab's roof behind it is pale, and a wagon's side is in its livery.
-    dome = seen(tab, spot_on(train, run.line, front - 7.4, 0))
-    cab = seen(tab, spot_on(train, run.line, front - 13, 0))
+test "a train is as far along its line as its run, with its engine first and its crates aboard" {
+  set_time_limit(5m)
+  tab = open_map()
+  var world = twin()
+  skip_until(tab, edit world, now => {
+    Gauge.all.all(
+      gauge => now.railway.trains.any(
+        train => train.wheels == gauge and front_of(train) is not none
+      )
+    )
+  })
+
+  for id, train in world.railway.trains {
+    front = front_of(train) else continue
+    line = train.run?.line else continue
+
+    // The dome is brass, the cab's roof behind it is pale, and the side is in the gauge's livery.
+    dome = seen(tab, spot_on(train, line, front - 7.4, 0))
+    cab = seen(tab, spot_on(train, line, front - 13, 0))
     expect dome.r > dome.b + 80 and cab.r + cab.g + cab.b > 640
-    side = seen(tab, spot_on(train, run.line, front - 56, [F32(4.4), 6.2, 8.2][Int(train.wheels)]))
+    side = seen(tab, spot_on(train, line, front - 7, [F32(4.4), 6.2, 8.2][Int(train.wheels)]))
     expect is_dark(side) and hue(side) == [Hue.green, :red, :blue][Int(train.wheels)]
-    found.add(train.wheels)
+
+    // The first crate goes at the front of the first wagon.
+    corners = [F32(-2.7), 2.7].map(aside => seen(tab, spot_on(train, line, front - 20.5, aside)))
+    expect corners.any(is_wood) == not world.cargo.at(:train(id)).is_empty()
+  }
+}
+
+// The middle of a platform's top at Threeways, which has all three.
+fn threeways_platform(gauge: Gauge) -> Vec2 {
+  atlas.site(:threeways).yard + vec2(F32(Int(gauge) - 1) * 66, 0)
+}
+
+test "a heap is as large as its count of crates, and porters carry them between platforms" {
+  set_time_limit(5m)
+  tab = open_map()
+  var world = twin()
+  skip_until(tab, edit world, now => lone_carriers(now).size >= 2)
+  for gauge in Gauge.all {
+    top = threeways_platform(gauge)
+    expect hue(seen(tab, top + vec2(-22, 2.5))) == [Hue.green, :red, :blue][Int(gauge)]
+
+    // A few may be on their way to the heap, or from it.
+    count = world.cargo.at(:heap(Platform { town: :threeways, gauge })).size
+    drawn =
+      heaps.places[..count + 8].count(place => is_wood(seen(tab, top + place + vec2(-1.5, -1.5))))
+    expect count > 5 and (drawn - count).abs() <= 3
   }
 
-  expect found.size == 3
+  for errand in lone_carriers(world) {
+    facing: F32 = if Int(errand.to) > Int(errand.from) { 1 } else { -1 }
+    foot = vec2(porter_x(errand), atlas.site(:threeways).yard.y + 22 - 3 * facing)
+    expect is_dark(seen(tab, foot - vec2(0, 6)))
+      and is_wood(seen(tab, foot + vec2(-4.5 * facing, -15)))
+  }
+}
+
+fn porter_x(errand: Errand) -> F32 {
+  share = if errand.ticks < 70 { F32(errand.ticks) / 70 } else { F32(120 - errand.ticks) / 50 }
+  threeways_platform(errand.from).mix(threeways_platform(errand.to), share).x
+}
+
+// A porter may be hidden by another who's passing, so these are the ones who are by themselves.
+fn lone_carriers(world: World) -> List<Errand> {
+  errands = world.porters.in_town(:threeways)
+  errands.filter(errand => {
+    12 < errand.ticks < 60
+      and errands.count(other => (porter_x(other) - porter_x(errand)).abs() < 11) == 1
+  })
 }

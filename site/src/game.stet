@@ -3,7 +3,7 @@ import ./rules/calendar
 import ./rules/world { World }
 
 // The class takes over a railway that's already running, so the first screen has heaps on it.
-const history_ticks = calendar.ticks_per_year
+const history_ticks = 2 * calendar.ticks_per_year
 
 pub var world = inherited()
 

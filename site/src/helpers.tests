@@ -14,10 +14,10 @@ pub fn open_map() -> BrowserTab {
   tab
 }
 
-// Lets time pass without drawing, which is much quicker, and then draws again.
+// Lets time pass without drawing, which is much quicker, and then draws the last two frames.
 pub fn skip(tab: BrowserTab, time: Duration) {
   tab.set_gpu_drawing(false)
-  wait(time)
+  wait(time - 400ms)
   tab.set_gpu_drawing(true)
   wait(400ms)
 }
@@ -38,13 +38,28 @@ pub fn hue(color: TestColor) -> Hue {
 pub fn is_dark(color: TestColor) -> Bool { color.r + color.g + color.b < 400 }
 
 // The world is the same on every run, so a test can keep a copy to say where things should be. This
-// is the page's world when `open_map` returns, a year and three frames after it began.
+// is the page's world when `open_map` returns, two years and three frames after it began.
 pub fn twin() -> World {
   var world = World(1)
-  advance(edit world, 96s + 600ms)
+  advance(edit world, 192s + 600ms)
   world
 }
 
 pub fn advance(edit world: World, time: Duration) {
   for _ in 0..time.ms() / 50 { world.tick() }
+}
+
+pub fn is_wood(color: TestColor) -> Bool { color.r > color.g + 20 and color.g > color.b + 45 }
+
+// Takes the page and its twin on to the first frame at which there's something to look at.
+pub fn skip_until(tab: BrowserTab, edit world: World, is_ready: fn(World) -> Bool) {
+  var time = 400ms
+  advance(edit world, time)
+  while not is_ready(world) {
+    expect time < 2m
+    advance(edit world, 200ms)
+    time += 200ms
+  }
+
+  skip(tab, time)
 }

@@ -6,6 +6,8 @@ import extra/gestures
 import extra/zoomable/buttons
 import ./game
 import ./picture/atlas
+import ./picture/bustle { Bustle }
+import ./picture/look { Look }
 import ./picture/scene { Scene }
 import ./rules/country { Town }
 import ./viewport
@@ -41,12 +43,17 @@ task keep_time {
 task draw {
   run while @has_gpu == true and @screen is some(canvas)
 
-  var scene = Scene()
+  scene = Scene()
+  var bustle = Bustle(), last_frame = -1e9
   loop {
-    _ = await Window.next_frame()
+    now = await Window.next_frame()
     graphics.resize_to_display(canvas)
     viewport.resize(F64(max(canvas.client_width, 1)), F64(max(canvas.client_height, 1)))
-    scene.draw(canvas, viewport.camera, game.world, game.between)
+    look =
+      Look.at(game.world.now, game.between, viewport.camera.size.y / F32(max(canvas.height, 1)))
+    bustle.update(game.world, look, F32(now - last_frame) / 1000)
+    last_frame = now
+    scene.draw(canvas, viewport.camera, game.world, look, bustle.sketch(game.world, look).shapes)
   }
 }
 

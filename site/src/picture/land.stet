@@ -28,7 +28,7 @@ const rivers: [[Vec2; 5]; _] = [
   [vec2(810, 780), vec2(790, 850), vec2(720, 910), vec2(640, 920), vec2(610, 1050)],
 ]
 
-fn distance_to_segment(point: Vec2, from: Vec2, to: Vec2) -> F32 {
+pub fn distance_to_segment(point: Vec2, from: Vec2, to: Vec2) -> F32 {
   (
     point - from.mix(to, saturate((point - from).dot(to - from) / (to - from).length_squared()))
   ).length()

@@ -38,14 +38,17 @@ pub table rail_spacing(gauge: Gauge) -> F32 {
 }
 
 // `pixel` is the size of one on the map, and `seconds` starts again each hour to stay precise.
-// `autumn` and `winter` go from 0 to 1 and back, once a year.
-pub data Look { pixel: F32, seconds: F32, autumn: F32, winter: F32 }
+// `between` is the share of the next tick that has passed. `autumn` and `winter` go from 0 to 1 and
+// back, once a year.
+pub data Look { pixel: F32, seconds: F32, between: F32, autumn: F32, winter: F32 }
 
-pub fn Look.at(ticks: F64, pixel: F32) -> Look {
+pub fn Look.at(tick: Int, between: F64, pixel: F32) -> Look {
+  ticks = F64(tick) + between
   year = F32((ticks / F64(calendar.ticks_per_year)) % 1.0)
   Look {
     pixel,
     seconds: F32((ticks / F64(calendar.ticks_per_second)) % 3600.0),
+    between: F32(between),
     autumn: smoothstep(0.3, 0.9, cos((year - 0.66) * tau)),
     winter: smoothstep(0.65, 0.92, cos((year - 0.87) * tau)),
   }

@@ -66,7 +66,8 @@ fn room_at(point: Vec2) -> F32 {
   for town in Town.all {
     site = atlas.site(town)
     room = min(room, (point - site.station).length() - 25)
-    room = min(room, distance_to_box(point - site.yard, vec2(58, 32)))
+    room = min(room, distance_to_box(point - site.yard - vec2(0, 12), vec2(54, 42)))
+    room = min(room, land.distance_to_segment(point, site.station, site.yard))
     room = min(room, distance_to_box(point - site.label, vec2(36, 4)))
   }
 

@@ -10,7 +10,7 @@ pub const return_ticks = 50
 
 // A town calls out one more porter for each this many crates that are waiting. So a heap grows
 // until there are enough hands to keep up, and its size shows how busy its border is.
-const crates_per_porter = 10
+const crates_per_porter = 8
 
 // A porter has the crate for the first `carry_ticks`, and then walks back.
 pub data Errand { town: Town, from: Gauge, to: Gauge, ticks: Int = 0 }
@@ -22,6 +22,12 @@ pub type Porters { pub readonly errands: List<Errand?>, pub readonly carries: In
 
 pub fn Porters.new() -> Porters {
   Porters { errands: List.filled(town_count * porters_per_town, none) }
+}
+
+// The errands that are under way in a town.
+pub fn Porters.in_town(self, town: Town) -> List<Errand> {
+  first = Int(town) * porters_per_town
+  @errands[first..first + porters_per_town].filter_map(errand => errand)
 }
 
 // A crate that's waiting for a porter, and its place in its heap.
@@ -50,7 +56,7 @@ pub fn Porters.tick(edit self, edit cargo: Cargo, routes: Routes, now: Int) {
   for id in 0..@errands.size { @walk(id, edit cargo) }
 
   // Porters set out one after another, and not in a bunch.
-  if now % 10 != 0 { return }
+  if now % 15 != 0 { return }
   for town in Town.all { @call_out(town, edit cargo, routes) }
 }
 

@@ -16,12 +16,12 @@ pub fn Trade.new(seed: Int) -> Trade {
 
 // A town stops sending once it has this many crates under way. So the heaps can't grow for ever,
 // and a quicker railway gets more trade.
-pub fn credit(town: Town) -> Int { 12 * town.size }
+pub fn credit(town: Town) -> Int { 18 * town.size }
 
 pub fn Trade.tick(edit self, edit cargo: Cargo, routes: Routes, now: Int) {
   for from in Town.all {
     eagerness = if calendar.season(now) == from.busy_season { 3 } else { 1 }
-    if @rng.below(700) >= from.size * eagerness { continue }
+    if @rng.below(520) >= from.size * eagerness { continue }
     if @unpaid[Int(from)] + crates_per_lot > credit(from) { continue }
 
     to = @pick_customer(from)

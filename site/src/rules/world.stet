@@ -1,7 +1,6 @@
 // The whole country in motion. It's all whole numbers, and the same seed gives the same history.
 import ./cargo { Cargo, Crate }
 import ./country { Line, Platform, Town }
-import ./gauge { Gauge }
 import ./layout { Layout }
 import ./porters { Porters }
 import ./railway { Project, Railway, Train }
@@ -10,8 +9,6 @@ import ./survey
 import ./trade { Trade }
 import ./traffic { Traffic }
 import ./treasury { Treasury }
-
-const trains_per_company = 7
 
 pub type Event = begun(Project) | finished(Project) | train_delivered(Platform)
 
@@ -31,12 +28,11 @@ pub type World {
   trade: Trade,
 }
 
+// Each company starts with a train for each of its lines.
 pub fn World.new(seed: Int) -> World {
   var railway = Railway(), traffic = Traffic()
-  for gauge in Gauge.all {
-    for line in Line.all.filter(line => line.first_gauge == gauge)[..trains_per_company] {
-      traffic.add_train(edit railway, Platform { town: line.end, gauge })
-    }
+  for line in Line.all {
+    traffic.add_train(edit railway, Platform { town: line.end, gauge: line.first_gauge })
   }
 
   World {

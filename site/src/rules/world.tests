@@ -1,4 +1,5 @@
 import ./cargo { Hold }
+import ./gauge { Gauge }
 
 fn run(edit world: World, seconds: Int) {
   for _ in 0..seconds * 20 { world.tick() }
@@ -112,7 +113,7 @@ test "track that no wagon can reach is given a train" {
   run(edit world, 8)
   expect world.news.last()?.event
     == some(:train_delivered(Platform { town: :skarn, gauge: :broad }))
-  expect world.railway.trains.size == 22
+  expect world.railway.trains.size == 27
 }
 
 fn oldest_crate(world: World) -> Int {

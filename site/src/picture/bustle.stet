@@ -1,0 +1,45 @@
+// All that moves on the map. It remembers only where things were drawn, so that they glide from
+// place to place, and nothing here can change the world.
+import shading { exp }
+import ../rules/country { Town }
+import ../rules/world { World }
+import ./crates { Crates }
+import ./look { Look }
+import ./people { Figure }
+import ./sketch { Sketch }
+import ./stations
+import ./trains { Consist }
+import ./yards { Yards }
+
+pub type Bustle { yards: Yards = Yards(), crates: Crates = Crates(), consists: List<Consist?> = [] }
+
+pub fn Bustle.new() -> Bustle { Bustle {} }
+
+pub fn Bustle.update(edit self, world: World, look: Look, seconds: F32) {
+  ease = 1 - exp(-7 * seconds)
+  @yards.update(world, ease)
+  @consists = world.railway.trains.map(train => {
+    run = try train.run
+    some(Consist.running(train, run, world.railway.section(run.line).track, look.between))
+  })
+
+  @crates.update(world, @yards, @consists, look.between, ease)
+}
+
+pub fn Bustle.sketch(self, world: World, look: Look) -> Sketch {
+  var sketch = Sketch {}
+  for town in Town.all { @yards.draw(edit sketch, town, look) }
+  for id, train in world.railway.trains {
+    run = train.run else continue
+    trains.draw_smoke(edit sketch, train, run, world.railway.section(run.line).track, look.between)
+    if @consists[id] is some(consist) { consist.draw(edit sketch) }
+  }
+
+  @crates.draw(edit sketch)
+  for errand in world.porters.errands.filter_map(errand => errand) {
+    people.draw_porter(edit sketch, errand, Figure.porter(errand, @yards, look.between))
+  }
+
+  for town in Town.all { stations.draw(edit sketch, town, look) }
+  sketch
+}
