@@ -23,11 +23,12 @@ main {
   background: var(--paper);
 }
 
-aside { overflow-y: auto; padding: 14px 16px; border-left: 4px double var(--ink); }
-
-h1 { font-size: 1.45rem; }
+[data-gauge="narrow"] { --gauge: #1d8a5f; }
+[data-gauge="standard"] { --gauge: #cf4630; }
+[data-gauge="broad"] { --gauge: #4558bd; }
 
 @media (max-aspect-ratio: 1/1) {
   main { grid-template: min(92vw, 60dvh) minmax(0, 1fr) / 100%; }
-  aside { border-left: 0; border-top: 4px double var(--ink); }
 }
+
+h1, h2, p, ul, ol, dl { margin: 0; }

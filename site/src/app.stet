@@ -1,9 +1,11 @@
 // The page: a map, and beside it the class's desk.
+import ./desk/desk { Desk }
+import ./game
 import ./map { MapView }
 
 view Page() {
-  <main class="light">
+  <main class="light" on.keydown.escape={game.choose(none)}>
     <MapView/>
-    <aside><h1>"Where the Gauges Meet"</h1></aside>
+    <Desk/>
   </main>
 }

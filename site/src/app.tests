@@ -1,6 +1,6 @@
 import shading { Vec2, vec2 }
 import test_tabs { css, open_tab, wait }
-import ./helpers { Hue, hue, is_dark, is_wood, open_map, seen, skip_until, twin }
+import ./helpers { click_map, Hue, hue, is_dark, is_wood, open_map, seen, skip, skip_until, twin }
 import ./picture/atlas
 import ./picture/heaps
 import ./picture/scenery
@@ -69,7 +69,7 @@ fn spot_on(train: Train, line: Line, distance: F32, aside: F32) -> Vec2 {
 fn front_of(train: Train) -> F32? {
   run = try train.run
   length = atlas.course(run.line).length()
-  front = F32(run.ticks) / F32(run.line.miles * 2 + 26) * (length + 64)
+  front = F32(run.ticks) / F32(run.line.miles * 3 / 2 + 20) * (length + 64)
   if 90 < front < length - 40 { front } else { none }
 }
 
@@ -143,4 +143,32 @@ fn lone_carriers(world: World) -> List<Errand> {
     12 < errand.ticks < 60
       and errands.count(other => (porter_x(other) - porter_x(errand)).abs() < 11) == 1
   })
+}
+
+test "a click on the map chooses a line or a town, which is ringed in gold" {
+  set_time_limit(5m)
+  tab = open_map()
+  course = atlas.course(:saltby_eastport)
+  click_map(tab, course.point(0.5))
+  wait(200ms)
+  expect tab.texts(css(".subject h2")) == ["Saltby to Eastport"]
+  halo = seen(tab, course.point(0.5) + course.heading(0.5).perpendicular() * 12)
+  expect halo.r > 245 and halo.g > 190 and halo.b < 90
+
+  tab.set_gpu_drawing(false)
+
+  tab.press("escape")
+  expect tab.count(css(".subject")) == 0
+
+  // At twice the size, Marlow is at (885, 618). A drag then moves it, and chooses nothing.
+  tab.click("Zoom in")
+  tab.point_at(css("canvas"), 885.0, 618.0)
+  tab.pointer_down()
+  tab.point_at(css("canvas"), 685.0, 518.0)
+  tab.pointer_up()
+  expect tab.count(css(".subject")) == 0
+  click_map(tab, vec2(685, 518) / 0.75)
+  expect tab.texts(css(".subject h2")) == ["Marlow"]
+  skip(tab, 400ms)
+  expect is_dark(seen(tab, vec2(685, 528) / 0.75))
 }

@@ -38,10 +38,10 @@ pub fn hue(color: TestColor) -> Hue {
 pub fn is_dark(color: TestColor) -> Bool { color.r + color.g + color.b < 400 }
 
 // The world is the same on every run, so a test can keep a copy to say where things should be. This
-// is the page's world when `open_map` returns, two years and three frames after it began.
+// is the page's world when `open_map` returns, three frames after it began.
 pub fn twin() -> World {
-  var world = World(1)
-  advance(edit world, 192s + 600ms)
+  var world = World.inherited(1)
+  advance(edit world, 600ms)
   world
 }
 
@@ -62,4 +62,10 @@ pub fn skip_until(tab: BrowserTab, edit world: World, is_ready: fn(World) -> Boo
   }
 
   skip(tab, time)
+}
+
+pub fn click_map(tab: BrowserTab, at: Vec2) {
+  tab.point_at(css("canvas"), F64(at.x) * 0.75, F64(at.y) * 0.75)
+  tab.pointer_down()
+  tab.pointer_up()
 }

@@ -8,12 +8,15 @@ import ./game
 import ./picture/atlas
 import ./picture/bustle { Bustle }
 import ./picture/look { Look }
+import ./picture/pointing { Subject }
 import ./picture/scene { Scene }
+import ./picture/sketch { Sketch }
 import ./rules/country { Town }
 import ./viewport
 
 var screen: HTMLCanvasElement? = none
 var has_gpu: Bool? = none
+var hovered: Subject? = none
 var pointers = gestures.Pointers.new()
 
 // A browser may take its GPU away, as after a long sleep, and then have none for a while.
@@ -37,6 +40,9 @@ task keep_time {
     // A hidden tab gets no frames, so the gap is limited.
     game.pass(min(now - last_frame, 250.0) / 1000.0)
     last_frame = now
+    if @screen is some(canvas) {
+      viewport.resize(F64(max(canvas.client_width, 1)), F64(max(canvas.client_height, 1)))
+    }
   }
 }
 
@@ -48,12 +54,38 @@ task draw {
   loop {
     now = await Window.next_frame()
     graphics.resize_to_display(canvas)
-    viewport.resize(F64(max(canvas.client_width, 1)), F64(max(canvas.client_height, 1)))
     look =
       Look.at(game.world.now, game.between, viewport.camera.size.y / F32(max(canvas.height, 1)))
     bustle.update(game.world, look, F32(now - last_frame) / 1000)
     last_frame = now
-    scene.draw(canvas, viewport.camera, game.world, look, bustle.sketch(game.world, look).shapes)
+    scene.draw(
+      canvas,
+      viewport.camera,
+      game.world,
+      look,
+      halos().shapes,
+      bustle.sketch(game.world, look).shapes,
+    )
+  }
+}
+
+fn halos() -> Sketch {
+  var sketch = Sketch {}
+  if @hovered is some(subject) { pointing.draw_halo(edit sketch, subject, false) }
+  if game.chosen is some(subject) { pointing.draw_halo(edit sketch, subject, true) }
+  sketch
+}
+
+// On a small map, a line can be hit from farther away.
+fn subject_under(event: PointerEvent) -> Subject? {
+  pointing.subject_at(viewport.to_map(event.x, event.y), F32(max(18.0, 14.0 / viewport.scale)))
+}
+
+fn move_pointer(event: PointerEvent) {
+  if @pointers.move(event) is some(motion) {
+    viewport.follow(motion)
+  } else {
+    @hovered = subject_under(event)
   }
 }
 
@@ -65,15 +97,15 @@ pub view MapView() {
       tabindex="0"
       on.mount={@screen = element}
       on.pointerdown={@pointers.press(event)}
-      on.pointermove={if @pointers.move(event) is some(motion) { viewport.follow(motion) }}
-      on.pointerup={@pointers.lift(event)}
+      on.pointermove={move_pointer(event)}
+      on.pointerleave={@hovered = none}
+      class.pointing={@hovered is not none}
+      on.pointerup={if @pointers.lift(event) { game.choose(subject_under(event)) }}
       on.pointercancel={@pointers.cancel(event)}
       on.wheel.prevent={viewport.follow(gestures.wheel(event, always_zooms: true))}
       on.keydown={if viewport.motion_for(event) is some(motion) { viewport.follow(motion) }}
     ></canvas>
-    if @has_gpu == true {
-      for town in Town.all { <TownName town={town}/> }
-    }
+    for town in Town.all { <TownName town={town}/> }
     <buttons.Buttons
       can_zoom_in={viewport.can_zoom_in}
       can_zoom_out={viewport.can_zoom_out}
@@ -88,12 +120,15 @@ pub view MapView() {
 view TownName(town: Town) {
   at = viewport.to_screen(atlas.site(town).label)
 
-  <span
-    class="name"
+  <button
+    class="name plain"
+    on.click={game.choose(:town(town))}
+    on.pointerenter={@hovered = :town(town)}
+    on.pointerleave={@hovered = none}
     style.left="{at.x}px"
     style.top="{at.y}px"
     style.font-size="{(viewport.scale * 19.0).clamp(9.0, 24.0)}px"
   >
     {town.title}
-  </span>
+  </button>
 }

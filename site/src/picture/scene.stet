@@ -25,6 +25,7 @@ pub fn Scene.draw(
   camera: Camera2d,
   world: World,
   look: Look,
+  halos: [Shape],
   shapes: [Shape],
 ) {
   var frame = Frame.new(canvas)
@@ -41,6 +42,7 @@ pub fn Scene.draw(
   frame.render_to_screen(paper, (edit pass) => {
     pass.camera = camera
     pass.fill(pixel => land.color_at(pixel, @chart, territory.wash_at(pixel, sways, look), look))
+    draw_shapes(edit pass, gpu.Buffer.of(halos), look)
     pass.draw_quads(
       gpu.Buffer.of(tracks.stretches(world.railway, world.plan)),
       :alpha,

@@ -1,7 +1,7 @@
 // Trains are seen from above. Each is painted for its gauge, and is as wide as its wheels.
 import shading { Rgb, Vec2, floor, random, srgb, vec2, white }
 import ../rules/gauge { Track }
-import ../rules/railway { Run, Train, ticks_per_mile, train_ticks }
+import ../rules/railway { Run, Train, run_ticks }
 import ./atlas
 import ./look { ink, livery, rail_spacing }
 import ./sketch { Sketch }
@@ -20,9 +20,8 @@ pub data Consist { cars: List<Car>, color: Rgb, rail_spacing: F32 }
 
 // How far the train's front has come from the middle of the station that it left.
 fn distance_run(run: Run, between: F32) -> F32 {
-  whole_ticks = run.line.miles * ticks_per_mile + train_ticks
   whole_way = atlas.course(run.line).length() + car_pitch * F32(wagon_count + 1)
-  (F32(run.ticks) + between) / F32(whole_ticks) * whole_way
+  (F32(run.ticks) + between) / F32(run_ticks(run.line)) * whole_way
 }
 
 // What hasn't come out of one station, or has gone into the other, is hidden under its roof.

@@ -10,7 +10,7 @@ pub const return_ticks = 50
 
 // A town calls out one more porter for each this many crates that are waiting. So a heap grows
 // until there are enough hands to keep up, and its size shows how busy its border is.
-const crates_per_porter = 8
+const crates_per_porter = 10
 
 // A porter has the crate for the first `carry_ticks`, and then walks back.
 pub data Errand { town: Town, from: Gauge, to: Gauge, ticks: Int = 0 }

@@ -23,7 +23,7 @@ test "a porter carries a crate to the gauge that it needs, and leaves one that n
 
 test "a larger heap brings out more porters, up to the town's eight" {
   routes = Routes(Layout.open(Railway()))
-  for (crates, hands) in [(5, 1), (30, 4), (200, 8)] {
+  for (crates, hands) in [(5, 1), (30, 3), (200, 8)] {
     var porters = Porters(), cargo = Cargo()
     for _ in 0..crates { cargo.ship(narrow_side, :pippin) }
     work(edit porters, edit cargo, routes, 119)

@@ -3,13 +3,14 @@
 import ./country { Line, Platform, Town, line_count, town_count }
 import ./gauge { Gauge, Track }
 
-pub const ticks_per_mile = 2
+// How long a whole train takes to pass one spot.
+const train_ticks = 20
 
-// How long a whole train takes to pass one spot. A run lasts until its last wagon is off the line.
-pub const train_ticks = 26
+// A run lasts until the train's last wagon is off the line.
+pub fn run_ticks(line: Line) -> Int { line.miles * 3 / 2 + train_ticks }
 
 // A train follows another no closer than this.
-const headway_ticks = train_ticks + 8
+const headway_ticks = train_ticks + 5
 
 // How long the gangs take over a line.
 pub const work_ticks = 140
@@ -115,7 +116,7 @@ pub fn Railway.roll(edit self, id: Size) -> Bool {
   claim @sections == old @sections
 
   run = @trains[id].run else return false
-  has_arrived = run.ticks >= run.line.miles * ticks_per_mile + train_ticks - 1
+  has_arrived = run.ticks >= run_ticks(run.line) - 1
   @trains[id].run = if has_arrived { none } else { Run { ..run, ticks: run.ticks + 1 } }
   has_arrived
 }

@@ -18,7 +18,7 @@ test "a train only takes a line of its own width, from its own town" {
   expect not railway.depart(0, line) and not railway.depart(1, line)
   expect railway.depart(2, line)
 
-  pass(edit railway, 61 * 2 + 25)
+  pass(edit railway, 110)
   expect railway.trains[2].is_on(line)
   pass(edit railway, 1)
   expect railway.trains[2] == Train { wheels: :narrow, town: :greyscar }
@@ -29,14 +29,14 @@ test "a train follows another at a distance, and waits for one that's coming" {
   expect railway.depart(0, line) and not railway.depart(1, line)
   pass(edit railway, 40)
   expect not railway.depart(2, line) and railway.depart(1, line)
-  pass(edit railway, 148)
+  pass(edit railway, 111)
   expect railway.depart(2, line)
 }
 
 test "a conversion closes the line, and waits for the last wagon" {
   var railway = with_trains([(:greyscar, :narrow), (:greyscar, :narrow), (:threeways, :broad)])
   expect railway.depart(0, line) and railway.begin(:convert(line, :broad))
-  pass(edit railway, 147)
+  pass(edit railway, 110)
   expect railway.section(line)
     == Section { track: Track { gauge: :narrow }, work: :clearing(:broad) }
   expect not railway.depart(1, line)

@@ -20,8 +20,8 @@ pub fn credit(town: Town) -> Int { 18 * town.size }
 
 pub fn Trade.tick(edit self, edit cargo: Cargo, routes: Routes, now: Int) {
   for from in Town.all {
-    eagerness = if calendar.season(now) == from.busy_season { 3 } else { 1 }
-    if @rng.below(520) >= from.size * eagerness { continue }
+    eagerness = if calendar.season(now) == from.busy_season { 2 } else { 1 }
+    if @rng.below(500) >= from.size * eagerness { continue }
     if @unpaid[Int(from)] + crates_per_lot > credit(from) { continue }
 
     to = @pick_customer(from)

@@ -8,7 +8,7 @@ import ./routes { Routes, Signposts }
 
 pub const crates_per_train = 12
 pub const shed_ticks = 60
-const stop_ticks = 10
+const stop_ticks = 8
 
 // `wait` is the time until the driver next decides, and `stood` is how long the train has been
 // standing. `fetching` is a heap that it's running empty to.

@@ -1,4 +1,5 @@
 // The whole country in motion. It's all whole numbers, and the same seed gives the same history.
+import ./calendar
 import ./cargo { Cargo, Crate }
 import ./country { Line, Platform, Town }
 import ./layout { Layout }
@@ -44,6 +45,14 @@ pub fn World.new(seed: Int) -> World {
     plan: Layout.planned(railway),
     trade: Trade(seed),
   }
+}
+
+// The class takes over a railway that has been running for two years, so there are heaps from the
+// start. The companies keep what they earned.
+pub fn World.inherited(seed: Int) -> World {
+  var world = World(seed)
+  for _ in 0..2 * calendar.ticks_per_year { world.tick() }
+  World { ..world, treasury: Treasury() }
 }
 
 pub fn World.can_order(self, project: Project) -> Bool {

@@ -1,0 +1,111 @@
+// The card for a line or a town, with the projects that can be ordered there.
+import icons { Icon }
+import ../game
+import ../picture/pointing { Subject }
+import ../rules/country { Line, Town }
+import ../rules/gauge { Gauge }
+import ../rules/railway { Project, Work, work_ticks }
+import ../rules/survey { Survey }
+import ../rules/treasury
+import ./words
+
+pub view Card(subject: Subject) {
+  <section class="subject" aria-label="Your choice">
+    <button class="ghost icon small close" aria-label="Close" on.click={game.choose(none)}>
+      <Icon name={icons.x}/>
+    </button>
+    match subject {
+      :line(line) => <LineCard line={line}/>
+      :town(town) => <TownCard town={town}/>
+    }
+  </section>
+}
+
+view LineCard(line: Line) {
+  live section = game.world.railway.section(line)
+  live projects = (
+    Gauge.all.map(gauge => Project.convert(line, gauge))
+      + Gauge.all.map(gauge => Project.third_rail(line, gauge))
+  ).filter(project => game.world.railway.allows(project))
+
+  <h2>{line.title()}</h2>
+  <p class="about">"{line.miles} miles of {words.track(@section.track)}"</p>
+  if @section.work is some(work) { <Progress line={line} work={work}/> }
+  for project in @projects key words.proposal(project) { <Offer project={project}/> }
+}
+
+view Progress(line: Line, work: Work) {
+  match work {
+    :clearing(_) => {
+      trains = game.world.railway.trains.count(train => train.is_on(line))
+      <p class="work">
+        "Closed. The gang is waiting for {trains.with_noun("train", "trains")} to leave."
+      </p>
+    }
+    :relaying(gauge, ticks) => <label class="work">
+      "Closed. The gang is relaying it in {gauge.name} gauge."
+      <progress max={work_ticks} value={ticks}></progress>
+    </label>
+    :adding_rail(gauge, ticks) => <label class="work">
+      "Open. The gang is laying a third rail for {gauge.name}."
+      <progress max={work_ticks} value={ticks}></progress>
+    </label>
+  }
+}
+
+view TownCard(town: Town) {
+  live waiting = game.world.backlog(town)
+  live porters = game.world.porters.in_town(town).size
+  live stranded = game.world.stranded_in(town)
+
+  <h2>{town.title}</h2>
+  <p class="about">"Sends {town.goods}, mostly in {town.busy_season.name}"</p>
+  if @waiting > 0 {
+    <p>
+      "{@waiting.with_noun("crate is", "crates are")} waiting for {max(@porters, 1).with_noun("porter", "porters")}."
+    </p>
+  }
+  if @stranded > 0 {
+    <p class="danger">"{@stranded.with_noun("train has", "trains have")} nowhere to go."</p>
+  }
+  if game.world.railway.has_shed(town) {
+    <p>"Its shed changes wagons' wheels, so nothing is carried by hand."</p>
+  } else {
+    <Offer project={:shed(town)}/>
+  }
+  <p class="lines">
+    "Lines to"
+    for line in town.lines() key line.name {
+      <button class="link" on.click={game.choose(:line(line))}>{line.other_end(town).title}</button>
+    }
+  </p>
+}
+
+view Offer(project: Project) {
+  live carries = Survey.of(game.plan.after(project)).carries
+  live strands = game.world.would_strand(project)
+
+  <button
+    class="offer plain"
+    data-gauge={gauge_of(project)?.name}
+    aria-label={words.proposal(project)}
+    disabled={not game.world.can_order(project)}
+    on.click={game.order(project)}
+  >
+    <b>{words.proposal(project)}</b>
+    <span class="number">{words.pounds(treasury.price(project))}</span>
+    <small
+      class.success={@carries < game.survey.carries}
+      class.danger={@carries > game.survey.carries}
+    >
+      {words.forecast(game.survey.carries, @carries, @strands)}
+    </small>
+  </button>
+}
+
+fn gauge_of(project: Project) -> Gauge? {
+  match project {
+    :convert(_, gauge) | :third_rail(_, gauge) => gauge
+    :shed(_) => none
+  }
+}

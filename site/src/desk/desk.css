@@ -1,0 +1,20 @@
+aside {
+  display: grid;
+  grid-template-columns: minmax(0, 1fr);
+  align-content: start;
+  gap: 12px;
+  overflow-y: auto;
+  padding: 12px 16px;
+  border-left: 4px double var(--ink);
+  line-height: 1.35;
+}
+
+h1 { font-size: 1.5rem; font-variant: small-caps; text-align: center; }
+
+.clock { display: flex; align-items: center; gap: 10px; padding: 5px 0; border-block: 1px solid var(--ink); }
+.date { flex: 1; white-space: nowrap; }
+.purse { font-size: 1.15rem; }
+
+@media (max-aspect-ratio: 1/1) {
+  aside { border-left: 0; border-top: 4px double var(--ink); }
+}

@@ -1,0 +1,43 @@
+// The class's desk, beside the map.
+import icons { Icon }
+import ../game { Speed }
+import ../rules/calendar
+import ./cards { Card }
+import ./words
+
+pub view Desk() {
+  <aside>
+    <h1>"Where the Gauges Meet"</h1>
+    <div class="clock">
+      <span class="date">{calendar.date(game.world.now)}</span>
+      <b class="purse number" title="Each crate that's delivered earns £1">
+        {words.pounds(game.world.treasury.pounds)}
+      </b>
+      <div class="segmented" role="group" aria-label="Speed">
+        <SpeedButton speed={:paused}><Icon name={icons.pause}/></SpeedButton>
+        <SpeedButton speed={:steady}><Icon name={icons.play}/></SpeedButton>
+        <SpeedButton speed={:fast}><Icon name={icons.fast_forward}/></SpeedButton>
+      </div>
+    </div>
+    if game.chosen is some(subject) {
+      <Card subject={subject}/>
+    } else {
+      <p class="welcome">
+        "Your class has inherited Trevalia, whose three companies couldn't agree on the width of a track. "
+        "Wherever two colors meet, porters carry every crate across. "
+        <b>"Choose a line or a town, and change that."</b>
+      </p>
+    }
+  </aside>
+}
+
+view SpeedButton(speed: Speed, children: view()) {
+  <button
+    class="icon small"
+    aria-label={speed.label}
+    aria-pressed={game.speed == speed}
+    on.click={game.set_speed(speed)}
+  >
+    children()
+  </button>
+}
