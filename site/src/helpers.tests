@@ -14,12 +14,12 @@ pub fn open_map() -> BrowserTab {
   tab
 }
 
-// Lets time pass without drawing, which is much quicker, and then draws the last two frames.
+// Lets time pass without drawing, which is much quicker, and then draws the last frame.
 pub fn skip(tab: BrowserTab, time: Duration) {
   tab.set_gpu_drawing(false)
-  wait(time - 400ms)
+  wait(time - 200ms)
   tab.set_gpu_drawing(true)
-  wait(400ms)
+  wait(200ms)
 }
 
 pub fn seen(tab: BrowserTab, at: Vec2) -> TestColor {
@@ -68,4 +68,10 @@ pub fn click_map(tab: BrowserTab, at: Vec2) {
   tab.point_at(css("canvas"), F64(at.x) * 0.75, F64(at.y) * 0.75)
   tab.pointer_down()
   tab.pointer_up()
+}
+
+// Opens a line's card, by way of one of its towns.
+pub fn choose_line(tab: BrowserTab, from: Str, to: Str) {
+  tab.click(css(".name", text: from))
+  tab.click(css(".lines button", text: to))
 }

@@ -1,5 +1,5 @@
 import test_tabs { BrowserTab, css, open_blank_tab, wait }
-import ../helpers { twin }
+import ../helpers { choose_line, twin }
 
 with test_tabs
 
@@ -10,11 +10,6 @@ fn open_desk() -> BrowserTab {
   tab.visit("/")
   wait(600ms)
   tab
-}
-
-fn choose_line(tab: BrowserTab, from: Str, to: Str) {
-  tab.click(css(".name", text: from))
-  tab.click(css(".lines button", text: to))
 }
 
 test "a month takes eight seconds, or two when it's fast, and none passes in a pause" {

@@ -1,25 +1,34 @@
 // All that moves on the map. It remembers only where things were drawn, so that they glide from
 // place to place, and nothing here can change the world.
 import shading { exp }
-import ../rules/country { Town }
+import ../rules/country { Line, Town }
 import ../rules/world { World }
 import ./crates { Crates }
 import ./look { Look }
 import ./people { Figure }
+import ./sidings { Sidings }
 import ./sketch { Sketch }
 import ./stations
 import ./trains { Consist }
+import ./works
 import ./yards { Yards }
 
-pub type Bustle { yards: Yards = Yards(), crates: Crates = Crates(), consists: List<Consist?> = [] }
+pub type Bustle {
+  yards: Yards = Yards(),
+  sidings: Sidings = Sidings(),
+  crates: Crates = Crates(),
+  consists: List<Consist?> = [],
+}
 
 pub fn Bustle.new() -> Bustle { Bustle {} }
 
 pub fn Bustle.update(edit self, world: World, look: Look, seconds: F32) {
   ease = 1 - exp(-7 * seconds)
   @yards.update(world, ease)
-  @consists = world.railway.trains.map(train => {
-    run = try train.run
+  @sidings.update(world, ease)
+  @consists = List.filled_by(world.railway.trains.size, id => {
+    train = world.railway.trains[id]
+    run = train.run else return @sidings.consist(id)
     some(Consist.running(train, run, world.railway.section(run.line).track, look.between))
   })
 
@@ -29,6 +38,11 @@ pub fn Bustle.update(edit self, world: World, look: Look, seconds: F32) {
 pub fn Bustle.sketch(self, world: World, look: Look) -> Sketch {
   var sketch = Sketch {}
   for town in Town.all { @yards.draw(edit sketch, town, look) }
+  @sidings.draw(edit sketch, world, look)
+  for line in Line.all {
+    works.draw(edit sketch, line, world.railway.section(line), look)
+  }
+
   for id, train in world.railway.trains {
     run = train.run else continue
     trains.draw_smoke(edit sketch, train, run, world.railway.section(run.line).track, look.between)
@@ -40,6 +54,9 @@ pub fn Bustle.sketch(self, world: World, look: Look) -> Sketch {
     people.draw_porter(edit sketch, errand, Figure.porter(errand, @yards, look.between))
   }
 
-  for town in Town.all { stations.draw(edit sketch, town, look) }
+  for town in Town.all {
+    stations.draw(edit sketch, town, world.railway.has_shed(town), look)
+  }
+
   sketch
 }

@@ -6,6 +6,8 @@ import ../rules/gauge { Gauge }
 
 pub const ink = srgb(0x33271f)
 pub const paper = srgb(0xf4ebd2)
+pub const brass = srgb(0xf2c14e)
+pub const gravel = srgb(0xe9d9b3)
 pub const snow = srgb(0xfbfbf7)
 
 // style.css has the same three.

@@ -25,7 +25,7 @@ pub fn Figure.porter(errand: Errand, yards: Yards, between: F32) -> Figure {
   Figure { foot: from.mix(to, share) + vec2(0, depth), facing, stride: ticks * 0.55 }
 }
 
-fn Figure.neck(self) -> Vec2 { @foot + vec2(@facing, -10.5 - cos(@stride).abs() * 0.8) }
+pub fn Figure.neck(self) -> Vec2 { @foot + vec2(@facing, -10.5 - cos(@stride).abs() * 0.8) }
 
 // Where the middle of a crate is, when it's on this figure's back.
 pub fn Figure.load(self) -> Vec2 { @neck() + vec2(-4 * @facing, -4) }

@@ -2,6 +2,7 @@
 import shading { Rgb, Vec2, noise, random, srgb, vec2 }
 import ../rules/country { Line, Town }
 import ./atlas
+import ./berths
 import ./land
 import ./look { ink }
 import ./sketch { Shape, Sketch }
@@ -58,7 +59,7 @@ fn is_in_town(point: Vec2) -> Bool {
   Town.all.any(town => (point - atlas.site(town).station).length() < 44 + 11 * F32(town.size))
 }
 
-// How far it is to the nearest water, track, station, yard or name.
+// How far it is to the nearest water, track, station, yard, siding or name.
 fn room_at(point: Vec2) -> F32 {
   var room = min(land.inland(point), land.river_distance(point))
   if room < 0 { return room }
@@ -67,6 +68,10 @@ fn room_at(point: Vec2) -> F32 {
     site = atlas.site(town)
     room = min(room, (point - site.station).length() - 25)
     room = min(room, distance_to_box(point - site.yard - vec2(0, 12), vec2(54, 42)))
+    for number in 0..2 {
+      room = min(room, distance_to_box(point - berths.center(town, number), berths.size / 2))
+    }
+
     room = min(room, land.distance_to_segment(point, site.station, site.yard))
     room = min(room, distance_to_box(point - site.label, vec2(36, 4)))
   }

@@ -3,14 +3,13 @@ import shading { Rgb, Vec2, floor, random, srgb, vec2, white }
 import ../rules/gauge { Track }
 import ../rules/railway { Run, Train, run_ticks }
 import ./atlas
-import ./look { ink, livery, rail_spacing }
+import ./look { brass, ink, livery, rail_spacing }
 import ./sketch { Sketch }
 import ./tracks { Rails }
 
 const wagon_count = 3
 const car_pitch: F32 = 16
 const iron = srgb(0x23232a)
-const brass = srgb(0xf2c14e)
 const cab_roof = srgb(0xf3e6c8)
 
 pub data Car { center: Vec2, heading: Vec2 }
@@ -47,6 +46,15 @@ pub fn Consist.running(train: Train, run: Run, track: Track, between: F32) -> Co
     k => car_at(front - (F32(k) + 0.5) * car_pitch, train, run, track),
   )
   Consist { cars, color: livery(train.wheels), rail_spacing: rail_spacing(train.wheels) }
+}
+
+pub fn Consist.standing(center: Vec2, color: Rgb, spacing: F32) -> Consist {
+  cars = List.filled_by(wagon_count + 1, k => Car {
+    center: center + vec2(1.5 - F32(k), 0) * car_pitch,
+    heading: vec2(1, 0),
+  })
+
+  Consist { cars, color, rail_spacing: spacing }
 }
 
 pub fn Consist.draw(self, edit sketch: Sketch) {

@@ -4,11 +4,10 @@ import ../rules/country { Platform, Town, platform_count }
 import ../rules/gauge { Gauge }
 import ../rules/world { World }
 import ./atlas
-import ./look { Look, ink, livery }
+import ./look { Look, gravel, ink, livery }
 import ./sketch { Sketch }
 
 const platform_pitch: F32 = 66
-const gravel = srgb(0xe9d9b3)
 const timber = srgb(0x6b4a2e)
 
 // A platform's presence goes from 0 to 1 as it comes into use, and its neighbors slide over to make

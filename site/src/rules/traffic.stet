@@ -2,6 +2,7 @@
 // Cargo, so nothing here can put a wagon on the wrong track or lose a crate.
 import ./cargo { Cargo, Crate, Hold }
 import ./country { Platform }
+import ./gauge { Gauge }
 import ./layout { Move }
 import ./railway { Railway }
 import ./routes { Routes, Signposts }
@@ -11,11 +12,12 @@ pub const shed_ticks = 60
 const stop_ticks = 8
 
 // `wait` is the time until the driver next decides, and `stood` is how long the train has been
-// standing. `fetching` is a heap that it's running empty to.
+// standing. `fetching` is a heap that it's running empty to, and `old_wheels` are those that a shed
+// is taking off.
 pub data Driver {
   wait: Int = 0,
   stood: Int = 0,
-  is_in_shed: Bool = false,
+  old_wheels: Gauge? = none,
   fetching: Platform? = none,
 }
 
@@ -79,7 +81,7 @@ fn Traffic.decide(edit self, id: Size, edit railway: Railway, edit cargo: Cargo,
     :ride(line) => if not railway.depart(id, line) { return }
     :through_shed(gauge) => {
       if not railway.change_wheels(id, gauge) { return }
-      @drivers[id] = Driver { ..@drivers[id], wait: shed_ticks, is_in_shed: true }
+      @drivers[id] = Driver { ..@drivers[id], wait: shed_ticks, old_wheels: here.gauge }
       @wheel_changes += 1
     }
     :by_porters(_) => return

@@ -1,0 +1,65 @@
+// What each kind of project looks like on the map.
+import shading { Vec2, vec2 }
+import test_tabs { BrowserTab }
+import ./helpers { Hue, choose_line, hue, is_dark, open_map, seen, skip_until, twin }
+import ./picture/atlas
+import ./picture/berths
+import ./rules/country { Line }
+import ./rules/world { World }
+
+with test_tabs
+
+fn beside(line: Line, share: F32, aside: F32) -> Vec2 {
+  atlas.course(line).point(share) + atlas.course(line).heading(share).perpendicular() * aside
+}
+
+fn is_empty(line: Line, world: World) -> Bool {
+  not world.railway.trains.any(train => train.is_on(line))
+}
+
+test "a conversion moves along its line behind barriers, takes the land with it, and strands a train" {
+  set_time_limit(5m)
+  tab = open_map()
+  var world = twin()
+  line = Line.highfell_northgate
+  skip_until(tab, edit world, now => now.would_strand(:convert(line, :broad)) > 0)
+  choose_line(tab, "Northgate", "Highfell")
+  tab.click("Convert to broad")
+  tab.click("Close")
+  expect world.order(:convert(line, :broad))
+
+  skip_until(tab, edit world, now => now.railway.section(line).work is some(:relaying(_, 60..=70)))
+  expect hue(seen(tab, beside(line, 0.3, 0))) == :blue
+    and hue(seen(tab, beside(line, 0.75, 0))) == :green
+  barrier = seen(tab, beside(line, 38 / atlas.course(line).length(), 12))
+  expect barrier.r > 190 and barrier.g < 80
+
+  // Broad track is wide enough to reach a point that the narrow left bare.
+  skip_until(tab, edit world, now => now.railway.section(line).work is none and is_empty(line, now))
+  expect is_dark(seen(tab, beside(line, 0.75, 6))) or is_dark(seen(tab, beside(line, 0.75, -6)))
+  expect hue(seen(tab, beside(line, 0.5, 14))) == :blue
+  expect world.stranded_in(:northgate) > 0
+  warning = seen(tab, berths.center(:northgate, 0) + vec2(27.5, -4))
+  expect warning.r > 190 and warning.g < 80
+}
+
+test "a third rail bands its line in two colors, and a shed has a door for each gauge" {
+  set_time_limit(5m)
+  tab = open_map()
+  var world = twin()
+  line = Line.skarn_tarnwick
+  tab.click("Threeways")
+  tab.click("Build a wheel-changing shed")
+  expect world.order(:shed(:threeways))
+  skip_until(tab, edit world, now => now.can_order(:third_rail(line, :broad)))
+  choose_line(tab, "Skarn", "Tarnwick")
+  tab.click("Third rail for broad")
+  expect world.order(:third_rail(line, :broad))
+
+  skip_until(tab, edit world, now => now.railway.section(line).work is none and is_empty(line, now))
+  length = atlas.course(line).length()
+  expect hue(seen(tab, beside(line, 127 / length, 2.5))) == :blue
+  expect hue(seen(tab, beside(line, 142 / length, 2.5))) == :green
+  doors = [F32(-16), -1.5, 13].map(x => hue(seen(tab, atlas.site(:threeways).station + vec2(x, 8))))
+  expect doors == [Hue.green, :red, :blue]
+}
