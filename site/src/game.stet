@@ -1,8 +1,10 @@
 // The state of play.
 import ./picture/pointing { Subject }
 import ./rules/calendar
+import ./rules/country { Town }
 import ./rules/railway { Project }
 import ./rules/survey { Survey }
+import ./rules/waybill { Waybill }
 import ./rules/world { World }
 
 pub table Speed | label: Str | rate: F64 {
@@ -14,6 +16,10 @@ pub table Speed | label: Str | rate: F64 {
 pub var world = World.inherited(1)
 pub var speed = Speed.steady
 pub var chosen: Subject? = none
+pub var hovered: Subject? = none
+
+// The town that a crate from the chosen one is being followed to.
+pub var destination: Town? = none
 
 // The share of the next tick that has passed.
 pub var between = 0.0
@@ -21,6 +27,13 @@ pub var between = 0.0
 // The plan seldom changes, so what's worked out from it needn't be at every tick.
 pub live plan = @world.plan
 pub live survey = Survey.of(@plan)
+
+pub live waybill = follow_crate()
+
+fn follow_crate() -> Waybill? {
+  some(:town(from)) = @chosen else return none
+  Waybill.of(@world.routes, from, try @destination)
+}
 
 pub fn pass(seconds: F64) {
   @between += seconds * @speed.rate * F64(calendar.ticks_per_second)
@@ -32,6 +45,14 @@ pub fn pass(seconds: F64) {
 
 pub fn set_speed(next: Speed) { @speed = next }
 
-pub fn choose(subject: Subject?) { @chosen = subject }
+pub fn choose(subject: Subject?) { (@chosen, @destination) = (subject, none) }
+
+// While a town is chosen, pointing at another follows a crate there.
+pub fn hover(subject: Subject?) {
+  @hovered = subject
+  if @chosen is some(:town(from)) and subject is some(:town(to)) and from != to { follow_to(to) }
+}
+
+pub fn follow_to(town: Town?) { @destination = town }
 
 pub fn order(project: Project) { _ = @world.order(project) }

@@ -11,12 +11,12 @@ import ./picture/look { Look }
 import ./picture/pointing { Subject }
 import ./picture/scene { Scene }
 import ./picture/sketch { Sketch }
+import ./picture/trace
 import ./rules/country { Town }
 import ./viewport
 
 var screen: HTMLCanvasElement? = none
 var has_gpu: Bool? = none
-var hovered: Subject? = none
 var pointers = gestures.Pointers.new()
 
 // A browser may take its GPU away, as after a long sleep, and then have none for a while.
@@ -58,21 +58,28 @@ task draw {
       Look.at(game.world.now, game.between, viewport.camera.size.y / F32(max(canvas.height, 1)))
     bustle.update(game.world, look, F32(now - last_frame) / 1000)
     last_frame = now
+    var sketch = bustle.sketch(game.world, look)
+    if game.waybill is some(waybill) { trace.draw(edit sketch, waybill.steps, look) }
     scene.draw(
       canvas,
       viewport.camera,
       game.world,
       look,
       halos().shapes,
-      bustle.sketch(game.world, look).shapes,
+      sketch.shapes,
     )
   }
 }
 
 fn halos() -> Sketch {
   var sketch = Sketch {}
-  if @hovered is some(subject) { pointing.draw_halo(edit sketch, subject, false) }
+  if game.hovered is some(subject) { pointing.draw_halo(edit sketch, subject, false) }
   if game.chosen is some(subject) { pointing.draw_halo(edit sketch, subject, true) }
+  for step in game.waybill?.steps else [] {
+    if step.move is :ride(line) { pointing.draw_halo(edit sketch, :line(line), true) }
+    pointing.draw_halo(edit sketch, :town(step.to().town), true)
+  }
+
   sketch
 }
 
@@ -85,7 +92,7 @@ fn move_pointer(event: PointerEvent) {
   if @pointers.move(event) is some(motion) {
     viewport.follow(motion)
   } else {
-    @hovered = subject_under(event)
+    game.hover(subject_under(event))
   }
 }
 
@@ -98,8 +105,8 @@ pub view MapView() {
       on.mount={@screen = element}
       on.pointerdown={@pointers.press(event)}
       on.pointermove={move_pointer(event)}
-      on.pointerleave={@hovered = none}
-      class.pointing={@hovered is not none}
+      on.pointerleave={game.hover(none)}
+      class.pointing={game.hovered is not none}
       on.pointerup={if @pointers.lift(event) { game.choose(subject_under(event)) }}
       on.pointercancel={@pointers.cancel(event)}
       on.wheel.prevent={viewport.follow(gestures.wheel(event, always_zooms: true))}
@@ -123,8 +130,8 @@ view TownName(town: Town) {
   <button
     class="name plain"
     on.click={game.choose(:town(town))}
-    on.pointerenter={@hovered = :town(town)}
-    on.pointerleave={@hovered = none}
+    on.pointerenter={game.hover(:town(town))}
+    on.pointerleave={game.hover(none)}
     style.left="{at.x}px"
     style.top="{at.y}px"
     style.font-size="{(viewport.scale * 19.0).clamp(9.0, 24.0)}px"

@@ -7,6 +7,7 @@ import ../rules/gauge { Gauge }
 import ../rules/railway { Project, Work, work_ticks }
 import ../rules/survey { Survey }
 import ../rules/treasury
+import ./follow { Follow }
 import ./words
 
 pub view Card(subject: Subject) {
@@ -79,6 +80,7 @@ view TownCard(town: Town) {
       <button class="link" on.click={game.choose(:line(line))}>{line.other_end(town).title}</button>
     }
   </p>
+  <Follow from={town}/>
 }
 
 view Offer(project: Project) {

@@ -50,3 +50,20 @@ test "a town's card counts its heap, and a shed can't be had without the money" 
   tab.click("Marlow")
   expect tab.is_disabled("Build a wheel-changing shed")
 }
+
+test "a crate's route is listed with its miles and its handling, and changes with the track" {
+  tab = open_desk()
+  tab.click("Pause")
+  tab.click("Greyscar")
+  tab.type(css("select"), "Aldmoor")
+  expect tab.texts(css(".itinerary li"))
+    == ["To Threeways 61", "Carried by hand to the standard gauge 90", "To Aldmoor 63"]
+  expect tab.texts(css(".total")) == ["124 miles + 90 for handling = 214"]
+
+  tab.click(css(".name", text: "Threeways"))
+  tab.click("Build a wheel-changing shed")
+  tab.click(css(".name", text: "Greyscar"))
+  tab.hover(css(".name", text: "Barleigh"))
+  expect tab.texts(css(".itinerary li"))
+    == ["To Threeways 61", "Wheels changed to broad 30", "To Barleigh 55"]
+}
