@@ -155,7 +155,6 @@ test "a click on the map chooses a line or a town, which is ringed in gold" {
   halo = seen(tab, course.point(0.5) + course.heading(0.5).perpendicular() * 12)
   expect halo.r > 245 and halo.g > 190 and halo.b < 90
 
-
   // A route is marked along its lines, and with both colors where it changes gauge.
   tab.click("Greyscar")
   tab.hover(css(".name", text: "Aldmoor"))
@@ -164,7 +163,8 @@ test "a click on the map chooses a line or a town, which is ringed in gold" {
   marked = seen(tab, route.point(0.5) + route.heading(0.5).perpendicular() * 12)
   expect marked.r > 245 and marked.g > 190 and marked.b < 90
   change = atlas.site(:threeways).station
-  expect (hue(seen(tab, change - vec2(8, 0))), hue(seen(tab, change + vec2(8, 0)))) == (:green, :red)
+  expect (hue(seen(tab, change - vec2(8, 0))), hue(seen(tab, change + vec2(8, 0))))
+    == (:green, :red)
   tab.set_gpu_drawing(false)
 
   tab.press("escape")

@@ -3,9 +3,12 @@ canvas { position: absolute; inset: 0; width: 100%; height: 100%; touch-action: 
 .pointing { cursor: pointer; }
 .alert { position: absolute; top: 1rem; left: 1rem; }
 
+.label { position: absolute; translate: -50% -50%; }
+
 .name {
-  position: absolute;
-  translate: -50% -50%;
+  display: block;
+  min-height: 0;
+  font-size: inherit;
   font-weight: 700;
   font-variant: small-caps;
   letter-spacing: 0.03em;
@@ -17,3 +20,21 @@ canvas { position: absolute; inset: 0; width: 100%; height: 100%; touch-action: 
   background: none;
   line-height: 1.1;
 }
+
+.notes {
+  position: absolute;
+  left: 50%;
+  display: grid;
+  justify-items: center;
+  gap: 1px;
+  translate: -50%;
+  font-size: 0.82em;
+  font-weight: 700;
+  line-height: 1.2;
+  white-space: nowrap;
+  pointer-events: none;
+}
+
+.notes span { padding: 0 0.4em; border: 1px solid var(--ink); border-radius: 3px; }
+.waiting { background: #f7c355; }
+.stranded { color: white; background: #c4281a; }

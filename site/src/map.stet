@@ -60,14 +60,7 @@ task draw {
     last_frame = now
     var sketch = bustle.sketch(game.world, look)
     if game.waybill is some(waybill) { trace.draw(edit sketch, waybill.steps, look) }
-    scene.draw(
-      canvas,
-      viewport.camera,
-      game.world,
-      look,
-      halos().shapes,
-      sketch.shapes,
-    )
+    scene.draw(canvas, viewport.camera, game.world, look, halos().shapes, sketch.shapes)
   }
 }
 
@@ -125,17 +118,27 @@ pub view MapView() {
 }
 
 view TownName(town: Town) {
-  at = viewport.to_screen(atlas.site(town).label)
+  live at = viewport.to_screen(atlas.site(town).label)
+  live waiting = game.world.backlog(town)
+  live stranded = game.world.stranded_in(town)
 
-  <button
-    class="name plain"
-    on.click={game.choose(:town(town))}
-    on.pointerenter={game.hover(:town(town))}
-    on.pointerleave={game.hover(none)}
-    style.left="{at.x}px"
-    style.top="{at.y}px"
+  <div
+    class="label"
+    style.left="{@at.x}px"
+    style.top="{@at.y}px"
     style.font-size="{(viewport.scale * 19.0).clamp(9.0, 24.0)}px"
   >
-    {town.title}
-  </button>
+    <button
+      class="name plain"
+      on.click={game.choose(:town(town))}
+      on.pointerenter={game.hover(:town(town))}
+      on.pointerleave={game.hover(none)}
+    >
+      {town.title}
+    </button>
+    <div class="notes">
+      if @waiting > 0 { <span class="waiting">"{@waiting} waiting"</span> }
+      if @stranded > 0 { <span class="stranded">"{@stranded} stranded"</span> }
+    </div>
+  </div>
 }

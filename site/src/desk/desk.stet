@@ -3,6 +3,7 @@ import icons { Icon }
 import ../game { Speed }
 import ../rules/calendar
 import ./cards { Card }
+import ./ledger { Ledger }
 import ./words
 
 pub view Desk() {
@@ -28,6 +29,7 @@ pub view Desk() {
         <b>"Choose a line or a town, and change that."</b>
       </p>
     }
+    <Ledger/>
   </aside>
 }
 

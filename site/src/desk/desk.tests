@@ -1,5 +1,6 @@
 import test_tabs { BrowserTab, css, open_blank_tab, wait }
-import ../helpers { choose_line, twin }
+import ../helpers { advance, choose_line, twin }
+import ../rules/country { Town }
 
 with test_tabs
 
@@ -66,4 +67,27 @@ test "a crate's route is listed with its miles and its handling, and changes wit
   tab.hover(css(".name", text: "Barleigh"))
   expect tab.texts(css(".itinerary li"))
     == ["To Threeways 61", "Wheels changed to broad 30", "To Barleigh 55"]
+}
+
+test "the ledger and the map's notes agree with the world" {
+  tab = open_desk()
+  var world = twin()
+  expect tab.texts(css("dd")) == ["52", "3", "{world.cargo.delivered}"]
+  expect tab.texts(css("figcaption")) == ["{world.whole_backlog()} crates wait for porters"]
+  expect tab.texts(css(".waiting"))
+    == Town.all.filter(town => world.backlog(town) > 0).map(town => "{world.backlog(town)} waiting")
+  expect tab.count(css("rect")) == 24
+  expect tab.texts(css(".companies li"))
+    == ["Narrow 443 miles, 8 trains", "Standard 459 miles, 8 trains", "Broad 580 miles, 10 trains"]
+
+  // This cuts Threeways off from the narrow gauge, and leaves whichever trains were there.
+  choose_line(tab, "Greyscar", "Threeways")
+  tab.click("Convert to broad")
+  expect world.order(:convert(:greyscar_threeways, :broad))
+  wait(16s)
+  advance(edit world, 16s)
+  stranded = world.stranded_in(:threeways)
+  expect stranded > 0 and tab.texts(css(".stranded")) == ["{stranded} stranded"]
+  expect tab.texts(css(".companies li"))[0] == "Narrow 382 miles, 8 trains ({stranded} stranded)"
+  expect tab.count(css("rect")) == 26
 }

@@ -7,7 +7,10 @@ import ../rules/waybill { Waybill }
 pub view Follow(from: Town) {
   <label class="follow">
     "Follow a crate to"
-    <select value={game.destination?.name else ""} on.change={game.follow_to(Town.from_name(value))}>
+    <select
+      value={game.destination?.name else ""}
+      on.change={game.follow_to(Town.from_name(value))}
+    >
       <option value="">"(point at a town)"</option>
       for town in Town.all.filter(town => town != from).sorted_by(town => town.title) {
         <option value={town.name}>{town.title}</option>
@@ -33,7 +36,9 @@ view Itinerary(waybill: Waybill) {
   <p class="total">
     "{waybill.miles} miles + {waybill.handling} for handling = "
     <b>"{waybill.miles + waybill.handling}"</b>
-    if waybill.detour > 0 { ". The shortest way is {waybill.detour.with_noun("mile", "miles")} less, but isn't cheaper." }
+    if waybill.detour > 0 {
+      ". The shortest way is {waybill.detour.with_noun("mile", "miles")} less, but isn't cheaper."
+    }
   </p>
 }
 

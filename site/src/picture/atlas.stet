@@ -15,23 +15,23 @@ fn site_at(x: F32, y: F32, yard: (F32, F32), label: (F32, F32)) -> Site {
 }
 
 pub table site(town: Town) -> Site {
-  :skarn       => site_at(280, 170, (-98, 0), (0, -46))
-  :highfell    => site_at(550, 130, (55, 95), (0, -46))
-  :tarnwick    => site_at(200, 410, (-68, 68), (-72, -22))
-  :greyscar    => site_at(460, 370, (108, -18), (-62, -38))
-  :northgate   => site_at(790, 230, (88, 78), (4, -48))
+  :skarn       => site_at(280, 170, (-98, 0), (0, -52))
+  :highfell    => site_at(550, 130, (55, 95), (0, -58))
+  :tarnwick    => site_at(200, 410, (-68, 68), (-76, -26))
+  :greyscar    => site_at(460, 370, (108, -18), (-66, -44))
+  :northgate   => site_at(790, 230, (88, 78), (4, -62))
   :threeways   => site_at(720, 520, (92, 82), (-88, 16))
-  :wendle      => site_at(360, 640, (125, -22), (-72, -4))
-  :saltby      => site_at(1050, 140, (108, -12), (-10, -46))
-  :aldmoor     => site_at(1010, 410, (66, 88), (-62, -36))
-  :eastport    => site_at(1270, 330, (-84, 98), (42, -46))
+  :wendle      => site_at(360, 640, (125, -22), (-76, -10))
+  :saltby      => site_at(1050, 140, (108, -12), (-10, -58))
+  :aldmoor     => site_at(1010, 410, (66, 88), (-66, -42))
+  :eastport    => site_at(1270, 330, (-84, 98), (42, -56))
   :kingsferry  => site_at(1250, 600, (-110, 40), (72, 34))
-  :marlow      => site_at(940, 690, (84, 80), (76, -8))
+  :marlow      => site_at(940, 690, (84, 80), (78, -16))
   :westhaven   => site_at(190, 840, (128, -22), (-52, 38))
   :barleigh    => site_at(630, 770, (62, 78), (-88, 16))
   :port_regent => site_at(470, 950, (-6, -112), (0, 42))
-  :pippin      => site_at(800, 930, (72, 72), (-40, -38))
-  :lowmouth    => site_at(1140, 880, (92, 48), (-52, -40))
+  :pippin      => site_at(800, 930, (72, 72), (-52, -48))
+  :lowmouth    => site_at(1140, 880, (92, 48), (-58, -50))
 }
 
 // A line's course. It bows to one side of the straight way by `bow`, and snakes by `sway`.

@@ -19,7 +19,11 @@ pub fn draw(edit sketch: Sketch, steps: [Step], look: Look) {
     for k in 0..beads_per_line {
       progress = (F32(k) + fract(look.seconds * 1.5)) / F32(beads_per_line)
       if not (0.1 < progress < 0.9) { continue }
-      sketch.disc(course.point(if step.from.town == line.start { progress } else { 1 - progress }), 4.2, gold)
+      sketch.disc(
+        course.point(if step.from.town == line.start { progress } else { 1 - progress }),
+        4.2,
+        gold,
+      )
     }
   }
 }

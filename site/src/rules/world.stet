@@ -11,6 +11,8 @@ import ./trade { Trade }
 import ./traffic { Traffic }
 import ./treasury { Treasury }
 
+pub const months_remembered = 72
+
 pub type Event = begun(Project) | finished(Project) | train_delivered(Platform)
 
 pub data News { tick: Int, event: Event }
@@ -26,6 +28,7 @@ pub type World {
   pub readonly treasury: Treasury = Treasury(),
   pub readonly plan: Layout,
   pub readonly news: List<News> = [],
+  pub readonly monthly_backlogs: List<Int> = [],
   trade: Trade,
 }
 
@@ -97,6 +100,11 @@ pub fn World.tick(edit self) {
     @track_changed(:finished(project))
     @serve_all_track()
   }
+
+  if @now % calendar.ticks_per_month == 0 {
+    @monthly_backlogs.push(@whole_backlog())
+    if @monthly_backlogs.size > months_remembered { _ = @monthly_backlogs.remove(0) }
+  }
 }
 
 fn World.carry_freight(edit self) {
@@ -119,6 +127,8 @@ fn World.deliver(edit self) {
 
 // How many crates are waiting for a porter in this town.
 pub fn World.backlog(self, town: Town) -> Int { porters.backlog(town, @cargo, @routes) }
+
+pub fn World.whole_backlog(self) -> Int { Town.all.sum(town => @backlog(town)) }
 
 pub fn World.is_stranded(self, train: Train) -> Bool {
   train.run is none and survey.is_stranded(train, @plan)
