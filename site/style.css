@@ -32,3 +32,13 @@ main {
 }
 
 h1, h2, p, ul, ol, dl { margin: 0; }
+
+.lessons h2, .gazette h2 {
+  margin-bottom: 4px;
+  border-bottom: 1px solid var(--rule);
+  font-size: 1.05rem;
+  font-variant: small-caps;
+}
+
+.toasts { --toasts-inset: auto auto 0.75rem 0.75rem; }
+.toast { border: 1px solid var(--ink); color: var(--ink); background: var(--paper); }

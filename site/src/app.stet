@@ -1,4 +1,5 @@
 // The page: a map, and beside it the class's desk.
+import widgets/toasts
 import ./desk/desk { Desk }
 import ./game
 import ./map { MapView }
@@ -7,5 +8,6 @@ view Page() {
   <main class="light" on.keydown.escape={game.choose(none)}>
     <MapView/>
     <Desk/>
+    <toasts.ToastList/>
   </main>
 }

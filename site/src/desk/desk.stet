@@ -3,7 +3,9 @@ import icons { Icon }
 import ../game { Speed }
 import ../rules/calendar
 import ./cards { Card }
+import ./gazette { Gazette }
 import ./ledger { Ledger }
+import ./syllabus { Syllabus }
 import ./words
 
 pub view Desk() {
@@ -30,6 +32,8 @@ pub view Desk() {
       </p>
     }
     <Ledger/>
+    <Syllabus/>
+    <Gazette/>
   </aside>
 }
 

@@ -91,3 +91,27 @@ test "the ledger and the map's notes agree with the world" {
   expect tab.texts(css(".companies li"))[0] == "Narrow 382 miles, 8 trains ({stranded} stranded)"
   expect tab.count(css("rect")) == 26
 }
+
+test "lessons are ticked off with their history, and the gazette reports the work" {
+  tab = open_desk()
+  expect tab.count(css(".to-do")) == 7 and tab.count(css(".gazette")) == 0
+  tab.click("Skarn")
+  tab.type(css("select"), "Wendle")
+  expect tab.count(css("summary")) == 0
+  tab.type(css("select"), "Pippin")
+  expect tab.has_text(css(".toast"), "At Gloucester")
+
+  choose_line(tab, "Skarn", "Highfell")
+  tab.click("Convert to broad")
+  choose_line(tab, "Saltby", "Eastport")
+  tab.click("Third rail for narrow")
+  expect tab.texts(css("summary")) == ["Follow a crate across a border"]
+  wait(14s)
+  expect tab.texts(css("summary"))
+    == ["Follow a crate across a border", "Convert a line", "Lay a third rail"]
+  stories = tab.texts(css(".gazette p"))
+  expect stories.size == 4
+    and stories.any(story => story.ends_with("Skarn to Highfell reopens in broad gauge."))
+  expect stories.any(story => story.ends_with("Narrow wagons can now run from Saltby to Eastport."))
+  expect stories.any(story => story.contains("a new broad-gauge train to Skarn"))
+}

@@ -1,0 +1,31 @@
+// The latest news from the lines.
+import ../game
+import ../rules/calendar
+import ../rules/world { Event }
+
+const stories_shown = 4
+
+pub view Gazette() {
+  live count = game.world.news.size
+  live latest = game.world.news[max(@count - stories_shown, 0)..].reversed()
+
+  if @count > 0 {
+    <section class="gazette" role="log" aria-label="The Gazette">
+      <h2>"The Gazette"</h2>
+      for k, news in @latest key @count - k {
+        <p><i>"{calendar.date(news.tick)}."</i> " {story(news.event)}"</p>
+      }
+    </section>
+  }
+}
+
+fn story(event: Event) -> Text {
+  match event {
+    :begun(:convert(line, _)) => "{line.title()} closes for conversion."
+    :finished(:convert(line, gauge)) => "{line.title()} reopens in {gauge.name} gauge."
+    :begun(:third_rail(line, _)) => "Work starts on a third rail from {line.title()}."
+    :finished(:third_rail(line, gauge)) => "{gauge.title} wagons can now run from {line.title()}."
+    :begun(:shed(town)) | :finished(:shed(town)) => "A wheel-changing shed opens at {town.title}."
+    :train_delivered(at) => "Horses haul a new {at.gauge.name}-gauge train to {at.town.title}, which none could reach."
+  }
+}
