@@ -1,6 +1,7 @@
 // The state of play.
 import ./picture/pointing { Subject }
 import ./rules/calendar
+import ./rules/council
 import ./rules/country { Town }
 import ./rules/railway { Project }
 import ./rules/survey { Survey }
@@ -15,6 +16,7 @@ pub table Speed | label: Str | rate: F64 {
 
 pub var world = World.inherited(1)
 pub var speed = Speed.steady
+pub var class_decides = false
 pub var chosen: Subject? = none
 pub var hovered: Subject? = none
 
@@ -40,7 +42,18 @@ pub fn pass(seconds: F64) {
   while @between >= 1.0 {
     @between -= 1.0
     @world.tick()
+    if @class_decides and @world.now % calendar.ticks_per_month == 0 { hold_vote() }
   }
+}
+
+// If there isn't the money yet, the class votes again next month.
+fn hold_vote() {
+  if council.vote(@world) is some(project) { order(project) }
+}
+
+pub fn let_class_decide(decides: Bool) {
+  @class_decides = decides
+  if decides { hold_vote() }
 }
 
 pub fn set_speed(next: Speed) { @speed = next }

@@ -31,6 +31,15 @@ pub view Desk() {
         <b>"Choose a line or a town, and change that."</b>
       </p>
     }
+    <label>
+      <input
+        type="checkbox"
+        role="switch"
+        checked={game.class_decides}
+        on.change={game.let_class_decide(checked)}
+      />
+      "Let the class decide, and watch"
+    </label>
     <Ledger/>
     <Syllabus/>
     <Gazette/>

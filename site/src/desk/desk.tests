@@ -115,3 +115,15 @@ test "lessons are ticked off with their history, and the gazette reports the wor
   expect stories.any(story => story.ends_with("Narrow wagons can now run from Saltby to Eastport."))
   expect stories.any(story => story.contains("a new broad-gauge train to Skarn"))
 }
+
+test "the class orders projects only while it's left to decide" {
+  tab = open_desk()
+  tab.click("Let the class decide, and watch")
+  wait(40s)
+  tab.click("Let the class decide, and watch")
+  wait(14s)
+  stories = tab.texts(css(".gazette p"))
+  expect stories.count(story => story.ends_with("reopens in broad gauge.")) == 2
+  wait(40s)
+  expect tab.texts(css(".gazette p")) == stories
+}

@@ -26,6 +26,7 @@ fn story(event: Event) -> Text {
     :begun(:third_rail(line, _)) => "Work starts on a third rail from {line.title()}."
     :finished(:third_rail(line, gauge)) => "{gauge.title} wagons can now run from {line.title()}."
     :begun(:shed(town)) | :finished(:shed(town)) => "A wheel-changing shed opens at {town.title}."
-    :train_delivered(at) => "Horses haul a new {at.gauge.name}-gauge train to {at.town.title}, which none could reach."
+    :train_delivered(at) =>
+      "Horses haul a new {at.gauge.name}-gauge train to {at.town.title}, which none could reach."
   }
 }

@@ -1,6 +1,5 @@
 // How the country is doing.
 import ../game
-import ../rules/country { Line }
 import ../rules/gauge { Gauge }
 import ../rules/survey
 import ../rules/world { months_remembered }
@@ -50,9 +49,7 @@ view HeapChart() {
 }
 
 view Company(gauge: Gauge) {
-  live miles = Line.all
-    .filter(line => game.world.railway.section(line).track.fits(gauge))
-    .sum(line => line.miles)
+  live miles = game.world.railway.miles_of(gauge)
   live trains = game.world.railway.trains.filter(train => train.wheels == gauge)
   live stranded = @trains.count(train => game.world.is_stranded(train))
 

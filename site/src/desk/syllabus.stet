@@ -6,7 +6,9 @@ import ../rules/lessons { Lesson }
 
 var learned: List<Lesson> = []
 
-live newly_done = Lesson.all.first_where(lesson => not @learned.has(lesson) and lesson.is_done(game.world, game.survey, game.waybill))
+live newly_done = Lesson.all.first_where(
+  lesson => not @learned.has(lesson) and lesson.is_done(game.world, game.survey, game.waybill)
+)
 
 task tick_off {
   restart on @newly_done

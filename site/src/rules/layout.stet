@@ -70,16 +70,15 @@ fn finished_track(section: Section) -> Track {
 }
 
 // What there would be after one more project.
-pub fn Layout.after(take self, project: Project) -> Layout {
+pub fn Layout.after(self, project: Project) -> Layout {
+  var changed = self
   match project {
-    :convert(line, gauge) => @tracks[Int(line)] = Track { gauge }
-    :third_rail(line, gauge) => if edit @tracks[Int(line)] is some(track) {
-      track.third_rail = gauge
-    }
-    :shed(town) => @sheds[Int(town)] = true
+    :convert(line, gauge) => changed.tracks[Int(line)] = Track { gauge }
+    :third_rail(line, gauge) => if edit changed.tracks[Int(line)] is some(track) { track.third_rail = gauge }
+    :shed(town) => changed.sheds[Int(town)] = true
   }
 
-  self
+  changed
 }
 
 pub fn Layout.allows(self, step: Step) -> Bool {

@@ -77,6 +77,10 @@ pub fn Railway.section(self, line: Line) -> Section { @sections[Int(line)] }
 
 pub fn Railway.has_shed(self, town: Town) -> Bool { @sheds[Int(town)] }
 
+pub fn Railway.miles_of(self, gauge: Gauge) -> Int {
+  Line.all.filter(line => @section(line).track.fits(gauge)).sum(line => line.miles)
+}
+
 // ## Trains
 
 pub fn Railway.add_train(edit self, at: Platform) {
