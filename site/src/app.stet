@@ -1,4 +1,5 @@
 // The page: a map, and beside it the class's desk.
+import widgets/dialog
 import widgets/toasts
 import ./desk/desk { Desk }
 import ./game
@@ -9,5 +10,6 @@ view Page() {
     <MapView/>
     <Desk/>
     <toasts.ToastList/>
+    <dialog.ConfirmDialog/>
   </main>
 }

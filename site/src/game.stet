@@ -17,6 +17,7 @@ pub table Speed | label: Str | rate: F64 {
 pub var world = World.inherited(1)
 pub var speed = Speed.steady
 pub var class_decides = false
+pub var restarts = 0
 pub var chosen: Subject? = none
 pub var hovered: Subject? = none
 
@@ -54,6 +55,12 @@ fn hold_vote() {
 pub fn let_class_decide(decides: Bool) {
   @class_decides = decides
   if decides { hold_vote() }
+}
+
+pub fn start_again() {
+  (@world, @class_decides) = (World.inherited(1), false)
+  choose(none)
+  @restarts += 1
 }
 
 pub fn set_speed(next: Speed) { @speed = next }

@@ -48,6 +48,7 @@ task keep_time {
 
 task draw {
   run while @has_gpu == true and @screen is some(canvas)
+  restart on game.restarts
 
   scene = Scene()
   var bustle = Bustle(), last_frame = -1e9
@@ -56,7 +57,7 @@ task draw {
     graphics.resize_to_display(canvas)
     look =
       Look.at(game.world.now, game.between, viewport.camera.size.y / F32(max(canvas.height, 1)))
-    bustle.update(game.world, look, F32(now - last_frame) / 1000)
+    bustle.update(game.world, look, F32((now - last_frame) / 1000.0 * max(game.speed.rate, 1.0)))
     last_frame = now
     var sketch = bustle.sketch(game.world, look)
     if game.waybill is some(waybill) { trace.draw(edit sketch, waybill.steps, look) }

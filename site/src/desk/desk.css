@@ -18,3 +18,5 @@ h1 { font-size: 1.5rem; font-variant: small-caps; text-align: center; }
 @media (max-aspect-ratio: 1/1) {
   aside { border-left: 0; border-top: 4px double var(--ink); }
 }
+
+.again { justify-self: center; font-size: 0.9em; }

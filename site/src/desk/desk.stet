@@ -1,5 +1,6 @@
 // The class's desk, beside the map.
 import icons { Icon }
+import widgets/dialog
 import ../game { Speed }
 import ../rules/calendar
 import ./cards { Card }
@@ -43,7 +44,17 @@ pub view Desk() {
     <Ledger/>
     <Syllabus/>
     <Gazette/>
+    <button class="link again" on.click={await ask_to_start_again()}>
+      "Start again from 1846"
+    </button>
   </aside>
+}
+
+fn ask_to_start_again() {
+  detail = "The three gauges go back to how you found them. Your lessons stay ticked."
+  if await dialog.confirm("Start again?", detail: detail, accept: "Start again") {
+    game.start_again()
+  }
 }
 
 view SpeedButton(speed: Speed, children: view()) {

@@ -127,3 +127,26 @@ test "the class orders projects only while it's left to decide" {
   wait(40s)
   expect tab.texts(css(".gazette p")) == stories
 }
+
+test "starting again asks first, and then brings back the inherited country" {
+  tab = open_desk()
+  tab.click("Pause")
+  tab.click("Threeways")
+  tab.click("Build a wheel-changing shed")
+  tab.click("Start again from 1846")
+  tab.click("Cancel")
+  expect tab.texts(css(".purse")) == ["£200"]
+  tab.click("Start again from 1846")
+  tab.click("Start again")
+  expect tab.texts(css(".purse")) == ["£600"] and tab.texts(css("dd"))[0] == "52"
+}
+
+test "on a phone, the map and the card both fit" {
+  tab = open_desk()
+  tab.resize(390, 800)
+  wait(400ms)
+  tab.click("Threeways")
+  (map, card) = (tab.bounding_box(css("canvas")), tab.bounding_box(css(".subject")))
+  expect map.width == 390.0 and not map.overlaps(card) and card.y < 600.0
+  expect not tab.overflows_horizontally(css("aside"))
+}
