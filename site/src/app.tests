@@ -26,6 +26,7 @@ test "the island has three colored territories, even after the GPU is lost and f
     expect hue(seen(tab, vec2(560, 800))) == :blue
     sea = seen(tab, vec2(20, 1090))
     expect sea.b > sea.r + 30
+    expect hue(seen(tab, vec2(103, 1000))) == :red  // This is the compass's north.
   }
 }
 

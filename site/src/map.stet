@@ -91,7 +91,7 @@ fn move_pointer(event: PointerEvent) {
 }
 
 pub view MapView() {
-  <div class="map">
+  <div class="map" on.wheel.prevent={viewport.follow(gestures.wheel(event, always_zooms: true))}>
     <canvas
       role="img"
       aria-label="A map of Trevalia, whose railways have three widths of track."
@@ -103,7 +103,6 @@ pub view MapView() {
       class.pointing={game.hovered is not none}
       on.pointerup={if @pointers.lift(event) { game.choose(subject_under(event)) }}
       on.pointercancel={@pointers.cancel(event)}
-      on.wheel.prevent={viewport.follow(gestures.wheel(event, always_zooms: true))}
       on.keydown={if viewport.motion_for(event) is some(motion) { viewport.follow(motion) }}
     ></canvas>
     for town in Town.all { <TownName town={town}/> }

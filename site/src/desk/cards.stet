@@ -95,7 +95,9 @@ view Offer(project: Project) {
     on.click={game.order(project)}
   >
     <b>{words.proposal(project)}</b>
-    <span class="number" class.danger={not game.world.treasury.can_pay_for(project)}>{words.pounds(treasury.price(project))}</span>
+    <span class="number" class.danger={not game.world.treasury.can_pay_for(project)}>
+      {words.pounds(treasury.price(project))}
+    </span>
     <small
       class.success={@carries < game.survey.carries}
       class.danger={@carries > game.survey.carries}

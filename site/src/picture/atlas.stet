@@ -15,7 +15,7 @@ fn site_at(x: F32, y: F32, yard: (F32, F32), label: (F32, F32)) -> Site {
 }
 
 pub table site(town: Town) -> Site {
-  :skarn       => site_at(280, 170, (-98, 0), (0, -52))
+  :skarn       => site_at(280, 170, (-98, 0), (0, -60))
   :highfell    => site_at(550, 130, (55, 95), (0, -58))
   :tarnwick    => site_at(200, 410, (-68, 68), (-76, -26))
   :greyscar    => site_at(460, 370, (108, -18), (-66, -44))
@@ -30,8 +30,8 @@ pub table site(town: Town) -> Site {
   :westhaven   => site_at(190, 840, (128, -22), (-52, 38))
   :barleigh    => site_at(630, 770, (62, 78), (-88, 16))
   :port_regent => site_at(470, 950, (-6, -112), (0, 42))
-  :pippin      => site_at(800, 930, (72, 72), (-52, -48))
-  :lowmouth    => site_at(1140, 880, (92, 48), (-58, -50))
+  :pippin      => site_at(800, 930, (72, 72), (-50, 42))
+  :lowmouth    => site_at(1140, 880, (92, 48), (-36, 42))
 }
 
 // A line's course. It bows to one side of the straight way by `bow`, and snakes by `sway`.

@@ -1,11 +1,14 @@
 // All that moves on the map. It remembers only where things were drawn, so that they glide from
 // place to place, and nothing here can change the world.
 import shading { exp }
+import ../rules/cargo { Crate }
 import ../rules/country { Line, Town }
 import ../rules/world { World }
+import ./coins { Coins }
 import ./crates { Crates }
 import ./look { Look }
 import ./people { Figure }
+import ./sea_life
 import ./sidings { Sidings }
 import ./sketch { Sketch }
 import ./stations
@@ -17,6 +20,8 @@ pub type Bustle {
   yards: Yards = Yards(),
   sidings: Sidings = Sidings(),
   crates: Crates = Crates(),
+  coins: Coins = Coins(),
+  under_way: List<Crate> = [],
   consists: List<Consist?> = [],
 }
 
@@ -33,10 +38,20 @@ pub fn Bustle.update(edit self, world: World, look: Look, seconds: F32) {
   })
 
   @crates.update(world, @yards, @consists, look.between, ease)
+  @coins.update(seconds)
+
+  // The only way for a crate to go is to be delivered.
+  for crate in @under_way {
+    if not @crates.has(crate.id) { @coins.toss(crate.to, crate.id) }
+  }
+
+  @under_way.clear()
+  for _, held in world.cargo.holds { @under_way.extend(held) }
 }
 
 pub fn Bustle.sketch(self, world: World, look: Look) -> Sketch {
   var sketch = Sketch {}
+  sea_life.draw(edit sketch, look)
   for town in Town.all { @yards.draw(edit sketch, town, look) }
   @sidings.draw(edit sketch, world, look)
   for line in Line.all {
@@ -58,5 +73,6 @@ pub fn Bustle.sketch(self, world: World, look: Look) -> Sketch {
     stations.draw(edit sketch, town, world.railway.has_shed(town), look)
   }
 
+  @coins.draw(edit sketch)
   sketch
 }

@@ -65,6 +65,8 @@ pub fn Crates.update(
   }
 }
 
+pub fn Crates.has(self, id: Int) -> Bool { @spots.has(id) }
+
 // A crate that's new drops in from above.
 fn toward(last: Spot?, goal: Spot, ease: F32) -> Spot {
   from = last else Spot { center: goal.center - vec2(0, 26), size: 0 }

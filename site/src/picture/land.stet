@@ -118,7 +118,8 @@ pub fn color_at(pixel: Fragment, chart: Texture, wash: Rgba, look: Look) -> Rgb 
   // A colorist goes over the edge of a country a second time.
   tinted =
     fields(point, farmed, look).mix(wash.rgb(), min(wash.a + exp(-max(shore, 0) / 9) * 0.4, 0.95))
-  ground = tinted * (1 + light * 0.9)
+  drifts = smoothstep(0.75, 0.45, wash.a) * (0.25 + noise(point / 40) * 0.45)
+  ground = tinted.mix(snow, look.winter * drifts) * (1 + light * 0.9)
   color = ground.mix(sea(point, -shore, look), look.cover(dry))
   outlined = color.mix(ink, look.stroke(dry, 1.1) * if shore < 3 { 0.75 } else { 0.3 })
   outlined * (0.975 + noise(point * 0.6) * 0.05)

@@ -5,9 +5,9 @@ import ./look { Look, ink, snow }
 
 const autumn_leaves = srgb(0xd9822b)
 
-// A `gable` is a triangle, and a `peak` is a ragged one. A `crown` is a tree's, and a `puff` has no
+// A `gable` is a triangle, a `sail` is one that sheds its snow, and a `peak` is a ragged one. A `crown` is a tree's, and a `puff` has no
 // edge.
-pub type Form = block | crate | gable | peak | crown | puff
+pub type Form = block | crate | gable | sail | peak | crown | puff
 
 // `half` is half of the size, before it's turned to `heading`. `outline` is how dark its edge is.
 pub data Shape {
@@ -88,7 +88,7 @@ pub fn Shape.color_at(self, point: Vec2, look: Look) -> Rgba {
 
 fn Shape.distance_to_edge(self, at: Vec2) -> F32 {
   match @form {
-    :gable => @distance_to_triangle(at)
+    :gable | :sail => @distance_to_triangle(at)
     :peak => @distance_to_triangle(at) + (noise((at + @center) / 7) - 0.5) * 5
     :crown => at.length() - @half.x + noise((at + @center) / 2.2) * 1.5
     else => {
@@ -111,6 +111,7 @@ fn Shape.paint(self, at: Vec2, look: Look) -> Rgb {
     :crate => color.mix(color * 0.4, look.stroke(at.x + at.y, 0.9)) * (1 + height * 0.2)
     :gable =>
       color.mix(snow, look.winter * smoothstep(-0.7, -0.3, height)) * (1 - look.cover(-at.x) * 0.3)
+    :sail => color * (1 - look.cover(-at.x) * 0.3)
     :crown => {
       turned = look.autumn * (0.3 + noise(@center) * 0.9)
       leaves = color

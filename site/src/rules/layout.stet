@@ -69,12 +69,21 @@ fn finished_track(section: Section) -> Track {
   }
 }
 
+pub fn Layout.of_one_gauge() -> Layout {
+  Layout {
+    tracks: List.filled(line_count, some(Track { gauge: :standard })),
+    sheds: List.filled(town_count, false),
+  }
+}
+
 // What there would be after one more project.
 pub fn Layout.after(self, project: Project) -> Layout {
   var changed = self
   match project {
     :convert(line, gauge) => changed.tracks[Int(line)] = Track { gauge }
-    :third_rail(line, gauge) => if edit changed.tracks[Int(line)] is some(track) { track.third_rail = gauge }
+    :third_rail(line, gauge) => if edit changed.tracks[Int(line)] is some(track) {
+      track.third_rail = gauge
+    }
     :shed(town) => changed.sheds[Int(town)] = true
   }
 

@@ -1,5 +1,5 @@
 // The route that a crate would take between two towns, and what it would cost.
-import ./country { Line, Town }
+import ./country { Town }
 import ./layout { Layout, Step }
 import ./railway { Railway }
 import ./routes { Routes }
@@ -18,9 +18,7 @@ pub fn Waybill.of(routes: Routes, from: Town, to: Town) -> Waybill? {
 const fewest_miles: List<List<Int>> = distances()
 
 fn distances() -> List<List<Int>> {
-  var united = Layout.planned(Railway())
-  for line in Line.all { united = united.after(:convert(line, :standard)) }
-  routes = Routes(united)
+  routes = Routes(Layout.of_one_gauge())
   Town.all.map(from => Town.all.map(to => {
     (routes.journey(from, to) else panic("the lines join every town")).sum(
       step => step.move.price()
