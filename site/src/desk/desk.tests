@@ -66,7 +66,7 @@ test "a crate's route is listed with its miles and its handling, and changes wit
   tab.click(css(".name", text: "Greyscar"))
   tab.hover(css(".name", text: "Barleigh"))
   expect tab.texts(css(".itinerary li"))
-    == ["To Threeways 61", "Wheels changed to broad 30", "To Barleigh 55"]
+    == ["To Threeways 61", "Wheels changed to broad 50", "To Barleigh 55"]
 }
 
 test "the ledger and the map's notes agree with the world" {

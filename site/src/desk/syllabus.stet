@@ -15,7 +15,7 @@ task tick_off {
 
   lesson = @newly_done else return
   @learned.push(lesson)
-  toasts.show(lesson.history(), kind: :success, duration: 12s)
+  toasts.show("Lesson done. {lesson.history()}", kind: :success, duration: 12s)
 }
 
 pub view Syllabus() {

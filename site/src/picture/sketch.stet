@@ -5,8 +5,8 @@ import ./look { Look, ink, snow }
 
 const autumn_leaves = srgb(0xd9822b)
 
-// A `gable` is a triangle, a `sail` is one that sheds its snow, and a `peak` is a ragged one. A `crown` is a tree's, and a `puff` has no
-// edge.
+// A `gable` is a triangle, a `sail` is one that sheds its snow, and a `peak` is a ragged one. A
+// `crown` is a tree's, and a `puff` has no edge.
 pub type Form = block | crate | gable | sail | peak | crown | puff
 
 // `half` is half of the size, before it's turned to `heading`. `outline` is how dark its edge is.

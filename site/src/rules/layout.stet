@@ -6,7 +6,7 @@ import ./railway { Project, Railway, Section }
 
 // Handling is priced in miles, so that freight can weigh it against distance.
 pub const porters_price = 90
-pub const shed_price = 30
+pub const shed_price = 50
 
 pub type Move = ride(Line) | by_porters(to: Gauge) | through_shed(to: Gauge)
 

@@ -1,5 +1,5 @@
 // Things for the class to try, each with what really happened.
-import ./country { Line }
+import ./country { Line, Town }
 import ./gauge { Gauge }
 import ./survey { Survey }
 import ./waybill { Waybill }
@@ -11,7 +11,7 @@ pub table Lesson | assignment: Str {
   third_rail     | "Lay a third rail"
   shed           | "Open a shed that changes wheels"
   strand         | "Leave three trains with nowhere to go"
-  halve          | "Halve the carrying, to 26 in 100"
+  cut_carries    | "Cut the carries to 10 in 100"
   unite          | "Run one gauge over every line"
 }
 
@@ -22,7 +22,7 @@ pub fn Lesson.history(self) -> Str {
     :third_rail => "A third rail brought standard-gauge trains into Paddington in 1861. The two gauges shared it for thirty years."
     :shed => "Wagons still have their wheels changed at Brest, where Europe's standard gauge meets the broader Russian one."
     :strand => "In 1892, miles of temporary sidings were laid at Swindon for engines and wagons that had nowhere left to run."
-    :halve => "Britain's Gauge Act of 1846 set one width for most new passenger lines, but left the old ones as they were."
+    :cut_carries => "Britain's Gauge Act of 1846 set one width for most new passenger lines, but left the old ones as they were."
     :unite => "Over two days in 1886, the railroads of the American South moved one rail three inches on some 11,500 miles of track."
   }
 }
@@ -35,16 +35,16 @@ pub fn Lesson.is_done(self, world: World, survey: Survey, waybill: Waybill?) -> 
     :third_rail => world.news.any(news => news.event is :finished(:third_rail(_, _)))
     :shed => world.railway.sheds.has(true)
     :strand => world.railway.trains.count(train => world.is_stranded(train)) >= 3
-    :halve => survey.carries <= 26
+    :cut_carries => survey.carries <= 10
     :unite =>
       Gauge.all.any(gauge => Line.all.all(line => world.railway.section(line).track.fits(gauge)))
   }
 }
 
-test "no lesson is done at the start, when the carrying is twice what one of them asks for" {
+test "no lesson is done at the start, and no one shed is enough to cut the carries" {
   world = World.inherited(1)
   survey = Survey.of(world.plan)
-  expect survey.carries == 2 * 26
+  expect Town.all.all(town => Survey.of(world.plan.after(:shed(town))).carries > 10)
   expect not Lesson.all.any(
     lesson => lesson.is_done(world, survey, Waybill.of(world.routes, :skarn, :wendle))
   )

@@ -46,7 +46,7 @@ fn plain_costs(layout: Layout) -> List<List<Int>> {
   for a in 0..51 {
     for b in 0..51 {
       if a / 3 != b / 3 { continue }
-      costs[a][b] = if a == b { 0 } else if layout.has_shed(Town.all[a / 3]) { 30 } else { 90 }
+      costs[a][b] = if a == b { 0 } else if layout.has_shed(Town.all[a / 3]) { 50 } else { 90 }
     }
   }
 

@@ -41,7 +41,7 @@ fn charge(hold: Hold, before: World, world: World) -> Int {
     :train(id) => {
       (train, earlier) = (world.railway.trains[id], before.railway.trains[id])
       if train.run is some(run) and earlier.run is none { return run.line.miles }
-      if train.wheels == earlier.wheels { 0 } else { 30 }
+      if train.wheels == earlier.wheels { 0 } else { 50 }
     }
   }
 }
