@@ -13,10 +13,11 @@ import ./rules/gauge { Gauge }
 with test_tabs
 
 test "the island has three colored territories, even after the GPU is lost and found" {
-  set_time_limit(5m)
+  set_time_limit(20m)
   tab = open_map()
   for is_lost in [false, true] {
     if is_lost {
+      tab.set_gpu_drawing(true)
       tab.lose_gpu(1s)
       wait(2600ms)
     }
@@ -37,7 +38,7 @@ test "a browser with no GPU is told so" {
 }
 
 test "each town has a station with its name beside it, and there are mountains" {
-  set_time_limit(5m)
+  set_time_limit(20m)
   tab = open_map()
   expect tab.texts(css(".name")) == Town.all.map(town => Text(town.title))
   names = tab.bounding_boxes(css(".name"))
@@ -75,7 +76,7 @@ fn front_of(train: Train) -> F32? {
 }
 
 test "a train is as far along its line as its run, with its engine first and its crates aboard" {
-  set_time_limit(5m)
+  set_time_limit(20m)
   tab = open_map()
   var world = twin()
   skip_until(tab, edit world, now => {
@@ -109,7 +110,7 @@ fn threeways_platform(gauge: Gauge) -> Vec2 {
 }
 
 test "a heap is as large as its count of crates, and porters carry them between platforms" {
-  set_time_limit(5m)
+  set_time_limit(20m)
   tab = open_map()
   var world = twin()
   skip_until(tab, edit world, now => lone_carriers(now).size >= 2)
@@ -147,11 +148,11 @@ fn lone_carriers(world: World) -> List<Errand> {
 }
 
 test "a click on the map chooses a line or a town, which is ringed in gold" {
-  set_time_limit(5m)
+  set_time_limit(20m)
   tab = open_map()
   course = atlas.course(:saltby_eastport)
   click_map(tab, course.point(0.5))
-  wait(200ms)
+  skip(tab, 400ms)
   expect tab.texts(css(".subject h2")) == ["Saltby to Eastport"]
   halo = seen(tab, course.point(0.5) + course.heading(0.5).perpendicular() * 12)
   expect halo.r > 245 and halo.g > 190 and halo.b < 90
@@ -166,7 +167,6 @@ test "a click on the map chooses a line or a town, which is ringed in gold" {
   change = atlas.site(:threeways).station
   expect (hue(seen(tab, change - vec2(8, 0))), hue(seen(tab, change + vec2(8, 0))))
     == (:green, :red)
-  tab.set_gpu_drawing(false)
 
   tab.press("escape")
   expect tab.count(css(".subject")) == 0

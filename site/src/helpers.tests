@@ -4,6 +4,7 @@ import test_tabs { BrowserTab, TestColor, css, open_blank_tab, wait }
 import ./rules/world { World }
 
 // The window leaves the map 1050 by 832 pixels, which is three to every four of its units.
+// Drawing is slow, so it's left off, and the canvas keeps its last picture.
 pub fn open_map() -> BrowserTab {
   tab = open_blank_tab()
   tab.add_gpu()
@@ -11,15 +12,16 @@ pub fn open_map() -> BrowserTab {
   tab.set_frame_rate(5)
   tab.visit("/")
   wait(600ms)
+  tab.set_gpu_drawing(false)
   tab
 }
 
 // Lets time pass without drawing, which is much quicker, and then draws the last frame.
 pub fn skip(tab: BrowserTab, time: Duration) {
-  tab.set_gpu_drawing(false)
   wait(time - 200ms)
   tab.set_gpu_drawing(true)
   wait(200ms)
+  tab.set_gpu_drawing(false)
 }
 
 pub fn seen(tab: BrowserTab, at: Vec2) -> TestColor {

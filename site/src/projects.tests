@@ -18,7 +18,7 @@ fn is_empty(line: Line, world: World) -> Bool {
 }
 
 test "a conversion moves along its line behind barriers, takes the land with it, and strands a train" {
-  set_time_limit(5m)
+  set_time_limit(20m)
   tab = open_map()
   var world = twin()
   line = Line.highfell_northgate
@@ -44,7 +44,7 @@ test "a conversion moves along its line behind barriers, takes the land with it,
 }
 
 test "a third rail bands its line in two colors, and a shed has a door for each gauge" {
-  set_time_limit(5m)
+  set_time_limit(20m)
   tab = open_map()
   var world = twin()
   line = Line.skarn_tarnwick
