@@ -17,8 +17,8 @@ pub data Errand { town: Town, from: Gauge, to: Gauge, ticks: Int = 0 }
 
 pub fn Errand.is_carrying(self) -> Bool { @ticks < carry_ticks }
 
-// A porter's id is his place in `errands`. `carries` counts the crates that they have ever carried.
-pub type Porters { pub readonly errands: List<Errand?>, pub readonly carries: Int = 0 }
+// A porter's id is his place in `errands`.
+pub type Porters { pub readonly errands: List<Errand?> }
 
 pub fn Porters.new() -> Porters {
   Porters { errands: List.filled(town_count * porters_per_town, none) }
@@ -65,7 +65,6 @@ fn Porters.walk(edit self, id: Size, edit cargo: Cargo) {
   ticks = errand.ticks + 1
   if ticks == carry_ticks {
     cargo.transfer(:porter(id), 0, :heap(Platform { town: errand.town, gauge: errand.to }))
-    @carries += 1
   }
 
   @errands[id] = if ticks < carry_ticks + return_ticks { Errand { ..errand, ticks } } else { none }

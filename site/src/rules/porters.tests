@@ -18,7 +18,7 @@ test "a porter carries a crate to the gauge that it needs, and leaves one that n
   work(edit porters, edit cargo, routes, carry_ticks)
   expect cargo.at(:heap(narrow_side)).size == 1 and cargo.at(:heap(broad_side)).is_empty()
   work(edit porters, edit cargo, routes, 1)
-  expect cargo.at(:heap(broad_side)).map(crate => crate.to) == [:pippin] and porters.carries == 1
+  expect cargo.at(:heap(broad_side)).map(crate => crate.to) == [:pippin]
 }
 
 test "a larger heap brings out more porters, up to the town's eight" {

@@ -83,6 +83,14 @@ pub fn Railway.miles_of(self, gauge: Gauge) -> Int {
 
 // ## Trains
 
+spec fn changes_only_train(id: Int, before: Railway, after: Railway) -> Bool {
+  after.sections == before.sections
+    and after.trains.size == before.trains.size
+    and every other in 0..after.trains.size {
+      other == id or after.trains[other] == before.trains[other]
+    }
+}
+
 pub fn Railway.add_train(edit self, at: Platform) {
   @trains.push(Train { wheels: at.gauge, town: at.town })
 }
@@ -106,7 +114,7 @@ pub fn Railway.depart(edit self, id: Size, line: Line) -> Bool {
   claim result == old @can_depart(@trains[id], line)
   claim if result { @trains[id].is_on(line) and not @section(line).is_closed() }
   claim if not result { identical(self, old self) }
-  claim @sections == old @sections
+  claim changes_only_train(id, old self, self) and @trains[id].wheels == (old @trains)[id].wheels
 
   train = @trains[id]
   if not @can_depart(train, line) { return false }
@@ -117,7 +125,12 @@ pub fn Railway.depart(edit self, id: Size, line: Line) -> Bool {
 // Moves a train on by one tick, and returns whether that brought it in.
 pub fn Railway.roll(edit self, id: Size) -> Bool {
   require id < @trains.size
-  claim @sections == old @sections
+  claim changes_only_train(id, old self, self) and @trains[id].wheels == (old @trains)[id].wheels
+
+  // A train can't slip off a line early, to let the gangs in.
+  claim if (old @trains)[id].run is some(before) {
+    @trains[id].is_on(before.line) == (before.ticks + 1 < run_ticks(before.line))
+  }
 
   run = @trains[id].run else return false
   has_arrived = run.ticks >= run_ticks(run.line) - 1
@@ -130,7 +143,7 @@ pub fn Railway.change_wheels(edit self, id: Size, to: Gauge) -> Bool {
   require id < @trains.size
   claim result == old (@trains[id].run is none and @has_shed(@trains[id].town))
   claim if result { @trains[id].wheels == to } else { identical(self, old self) }
-  claim @sections == old @sections
+  claim changes_only_train(id, old self, self)
 
   if @trains[id].run is not none or not @has_shed(@trains[id].town) { return false }
   @trains[id].wheels = to
@@ -162,6 +175,7 @@ pub fn Railway.begin(edit self, project: Project) -> Bool {
   claim result == old @allows(project)
   claim if not result { identical(self, old self) }
   claim every line: Line { @section(line).track == (old self).section(line).track }
+  claim @trains == old @trains
 
   if not @allows(project) { return false }
   match project {

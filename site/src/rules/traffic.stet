@@ -1,18 +1,21 @@
 // The drivers, who decide where each train goes. They only make requests of the Railway and the
 // Cargo, so nothing here can put a wagon on the wrong track or lose a crate.
-import ./cargo { Cargo, Crate, Hold }
+import ./cargo { Cargo, Crate }
 import ./country { Platform }
 import ./gauge { Gauge }
 import ./layout { Move }
 import ./railway { Railway }
 import ./routes { Routes, Signposts }
 
-pub const crates_per_train = 12
-pub const shed_ticks = 60
+const crates_per_train = 12
+const shed_ticks = 60
 const stop_ticks = 8
 
+// A crate is much older than another if this many were shipped in between.
+const neglect = 900
+
 // `wait` is the time until the driver next decides, and `stood` is how long the train has been
-// standing. `fetching` is a heap that it's running empty to, and `old_wheels` are those that a shed
+// standing. `fetching` is a heap that it's on its way to, and `old_wheels` are those that a shed
 // is taking off.
 pub data Driver {
   wait: Int = 0,
@@ -21,8 +24,8 @@ pub data Driver {
   fetching: Platform? = none,
 }
 
-// There's a driver for each train, in the same order. `wheel_changes` counts the visits to sheds.
-pub type Traffic { pub readonly drivers: List<Driver> = [], pub readonly wheel_changes: Int = 0 }
+// There's a driver for each train, in the same order.
+pub type Traffic { pub readonly drivers: List<Driver> = [] }
 
 pub fn Traffic.new() -> Traffic { Traffic {} }
 
@@ -75,14 +78,12 @@ fn Traffic.decide(edit self, id: Size, edit railway: Railway, edit cargo: Cargo,
 
   // The routes may have changed since the train came in.
   unload(id, here, edit cargo, routes)
-  move =
-    most_wanted_move(id, here, cargo, routes) else @go_fetch(id, railway, cargo, routes) else return
+  move = @choose_move(id, railway, cargo, routes) else return
   match move {
     :ride(line) => if not railway.depart(id, line) { return }
     :through_shed(gauge) => {
       if not railway.change_wheels(id, gauge) { return }
       @drivers[id] = Driver { ..@drivers[id], wait: shed_ticks, old_wheels: here.gauge }
-      @wheel_changes += 1
     }
     :by_porters(_) => return
   }
@@ -107,27 +108,37 @@ fn load_for(move: Move, id: Size, here: Platform, edit cargo: Cargo, routes: Rou
   )
 }
 
-// Each crate here has a vote, which counts for more as it gets older, so that none waits for ever.
-fn most_wanted_move(id: Size, here: Platform, cargo: Cargo, routes: Routes) -> Move? {
+// A train serves the crates that are with it, unless a much older one is waiting somewhere else.
+// Otherwise a busy fleet would never get round to a quiet branch.
+fn Traffic.choose_move(edit self, id: Size, railway: Railway, cargo: Cargo, routes: Routes) -> Move? {
+  here = railway.trains[id].platform()
+  at_hand = (cargo.at(:train(id)) + cargo.at(:heap(here))).filter(crate => wagon_move(crate, here, routes) is not none)
+  oldest = at_hand.map(crate => crate.id).min() else cargo.shipped
+  rescue = @go_fetch(id, oldest - neglect, railway, cargo, routes)
+  if rescue is not none { return rescue }
+  if at_hand.is_empty() { return @go_fetch(id, cargo.shipped, railway, cargo, routes) }
+
+  // Each crate has a vote, which counts for more as it gets older.
   var votes = Map<Move, Int>()
-  for hold in [Hold.train(id), Hold.heap(here)] {
-    for crate in cargo.at(hold) {
-      move = wagon_move(crate, here, routes) else continue
-      votes.get_or_insert(move, 0) += cargo.shipped - crate.id + 50
-    }
+  for crate in at_hand {
+    move = routes.next(here, crate.to) else continue
+    votes.get_or_insert(move, 0) += cargo.shipped - crate.id + 50
   }
 
   votes.keys().max_by(move => votes.get(move) else 0)
 }
 
-// Starts an empty train toward the nearest heap that needs one, and that no other is heading for.
-fn Traffic.go_fetch(edit self, id: Size, railway: Railway, cargo: Cargo, routes: Routes) -> Move? {
-  signposts = Signposts(routes.steps.filter(step => step.move.is_on_wheels()), platform => {
-    cargo.at(:heap(platform)).any(crate => wagon_move(crate, platform, routes) is not none)
+// Starts a train toward the nearest heap that no other is heading for, where a crate with an id
+// under `below` is waiting for a wagon.
+fn Traffic.go_fetch(edit self, id: Size, below: Int, railway: Railway, cargo: Cargo, routes: Routes) -> Move? {
+  heaps = Platform.all().filter(platform => {
+    cargo.at(:heap(platform)).any(crate => crate.id < below and wagon_move(crate, platform, routes) is not none)
       and not railway.trains.any(train => train.platform() == platform)
       and not @drivers.any(driver => driver.fetching == some(platform))
   })
 
+  if heaps.is_empty() { return none }
+  signposts = Signposts(routes.steps.filter(step => step.move.is_on_wheels()), platform => heaps.has(platform))
   steps = signposts.follow(railway.trains[id].platform())
   @drivers[id].fetching = steps.last()?.to()
   steps.first()?.move

@@ -30,7 +30,8 @@ test "a shed clears its town's heap, by changing the wheels of loaded trains" {
   run(edit world, 120)
   expect Gauge.all.sum(gauge => world.cargo.at(:heap(Platform { town: :threeways, gauge })).size)
     < 40
-  expect world.backlog(:threeways) == 0 and world.traffic.wheel_changes > 10
+  expect world.backlog(:threeways) == 0
+  expect world.railway.trains.map(train => train.wheels) != Line.all.map(line => line.first_gauge)
 }
 
 // What a crate in this hold has been charged since the tick before, by the prices in README.md.
@@ -121,16 +122,15 @@ fn oldest_crate(world: World) -> Int {
     else world.cargo.shipped
 }
 
-test "whatever is ordered and whenever, every crate gets there in the end" (
-  orders: List<(Project, u8)>,
-) {
-  set_time_limit(120s)
+// Gives each order and waits some ticks, and expects what's then under way to arrive.
+fn expect_all_to_arrive(orders: [(Project, u8)]) {
   var world = World(3)
   run(edit world, 20)
   for (project, ticks) in orders {
     world.treasury.earn(400)
     _ = world.order(project)
     for _ in 0..ticks { world.tick() }
+    expect world.routes.steps == Layout.open(world.railway).steps()
   }
 
   shipped = world.cargo.shipped
@@ -139,4 +139,46 @@ test "whatever is ordered and whenever, every crate gets there in the end" (
     expect world.now < deadline
     run(edit world, 5)
   }
+}
+
+test "whatever is ordered and whenever, routes keep up and every crate gets there" (
+  orders: List<(Project, u8)>,
+) {
+  set_time_limit(5m)
+  expect_all_to_arrive(orders)
+}
+
+// The test above found this. A crate lay at Kingsferry for ever, as every train had work elsewhere.
+test "a crate on a quiet branch is fetched, even though every train is busy" {
+  expect_all_to_arrive([
+    (:third_rail(:barleigh_port_regent, :standard), 5),
+    (:convert(:highfell_northgate, :broad), 1),
+    (:shed(:highfell), 5),
+    (:shed(:tarnwick), 5),
+    (:shed(:skarn), 5),
+    (:shed(:northgate), 5),
+    (:convert(:greyscar_threeways, :standard), 1),
+    (:convert(:skarn_highfell, :standard), 2),
+    (:convert(:northgate_threeways, :narrow), 206),
+    (:convert(:threeways_barleigh, :broad), 5),
+    (:convert(:aldmoor_eastport, :narrow), 5),
+    (:convert(:threeways_barleigh, :narrow), 4),
+    (:convert(:skarn_tarnwick, :standard), 5),
+    (:convert(:wendle_barleigh, :standard), 0),
+    (:convert(:greyscar_wendle, :narrow), 5),
+    (:convert(:highfell_northgate, :broad), 3),
+    (:third_rail(:aldmoor_marlow, :standard), 5),
+    (:convert(:highfell_greyscar, :standard), 3),
+    (:convert(:pippin_lowmouth, :standard), 5),
+    (:convert(:threeways_barleigh, :standard), 4),
+    (:third_rail(:skarn_highfell, :narrow), 0),
+    (:convert(:northgate_saltby, :broad), 1),
+    (:convert(:kingsferry_lowmouth, :broad), 11),
+    (:shed(:highfell), 2),
+    (:shed(:lowmouth), 206),
+    (:convert(:barleigh_port_regent, :broad), 3),
+    (:shed(:saltby), 4),
+    (:convert(:saltby_aldmoor, :narrow), 3),
+    (:third_rail(:kingsferry_lowmouth, :narrow), 0),
+  ])
 }
