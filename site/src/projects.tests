@@ -34,11 +34,18 @@ test "a conversion moves along its line behind barriers, takes the land with it,
   barrier = seen(tab, beside(line, 38 / atlas.course(line).length(), 12))
   expect barrier.r > 190 and barrier.g < 80
 
+  // The first navvy stands beside the head of the new rails, in a brown coat.
+  some(:relaying(_, ticks)) = world.railway.section(line).work else panic("the work has ended")
+  head = F32(ticks) / 140
+  coat = seen(tab, beside(line, head, 17) - atlas.course(line).heading(head) * 6 - vec2(0, 1))
+  expect is_dark(coat) and hue(coat) == :red
+
   // Broad track is wide enough to reach a point that the narrow left bare.
   skip_until(tab, edit world, now => now.railway.section(line).work is none and is_empty(line, now))
   expect is_dark(seen(tab, beside(line, 0.75, 6))) or is_dark(seen(tab, beside(line, 0.75, -6)))
   expect hue(seen(tab, beside(line, 0.5, 14))) == :blue
   expect world.stranded_in(:northgate) > 0
+  expect is_dark(seen(tab, berths.center(:northgate, 0) - vec2(8, 0)))
   warning = seen(tab, berths.center(:northgate, 0) + vec2(27.5, -4))
   expect warning.r > 190 and warning.g < 80
 }
@@ -62,4 +69,17 @@ test "a third rail bands its line in two colors, and a shed has a door for each 
   expect hue(seen(tab, beside(line, 142 / length, 2.5))) == :green
   doors = [F32(-16), -1.5, 13].map(x => hue(seen(tab, atlas.site(:threeways).station + vec2(x, 8))))
   expect doors == [Hue.green, :red, :blue]
+
+  // A train that's having its wheels changed stands in a siding.
+  skip_until(
+    tab,
+    edit world,
+    now => now.traffic.drivers.any(
+      driver => driver.old_wheels is not none and 20 < driver.wait < 40
+    ),
+  )
+  expect [Size(0), 1, 2, 3].any(number => {
+    dome = seen(tab, berths.center(:threeways, number) + vec2(24.6, 0))
+    dome.r > dome.b + 120
+  })
 }

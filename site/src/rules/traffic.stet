@@ -110,9 +110,17 @@ fn load_for(move: Move, id: Size, here: Platform, edit cargo: Cargo, routes: Rou
 
 // A train serves the crates that are with it, unless a much older one is waiting somewhere else.
 // Otherwise a busy fleet would never get round to a quiet branch.
-fn Traffic.choose_move(edit self, id: Size, railway: Railway, cargo: Cargo, routes: Routes) -> Move? {
+fn Traffic.choose_move(
+  edit self,
+  id: Size,
+  railway: Railway,
+  cargo: Cargo,
+  routes: Routes,
+) -> Move? {
   here = railway.trains[id].platform()
-  at_hand = (cargo.at(:train(id)) + cargo.at(:heap(here))).filter(crate => wagon_move(crate, here, routes) is not none)
+  at_hand = (cargo.at(:train(id)) + cargo.at(:heap(here))).filter(
+    crate => wagon_move(crate, here, routes) is not none
+  )
   oldest = at_hand.map(crate => crate.id).min() else cargo.shipped
   rescue = @go_fetch(id, oldest - neglect, railway, cargo, routes)
   if rescue is not none { return rescue }
@@ -130,15 +138,26 @@ fn Traffic.choose_move(edit self, id: Size, railway: Railway, cargo: Cargo, rout
 
 // Starts a train toward the nearest heap that no other is heading for, where a crate with an id
 // under `below` is waiting for a wagon.
-fn Traffic.go_fetch(edit self, id: Size, below: Int, railway: Railway, cargo: Cargo, routes: Routes) -> Move? {
+fn Traffic.go_fetch(
+  edit self,
+  id: Size,
+  below: Int,
+  railway: Railway,
+  cargo: Cargo,
+  routes: Routes,
+) -> Move? {
   heaps = Platform.all().filter(platform => {
-    cargo.at(:heap(platform)).any(crate => crate.id < below and wagon_move(crate, platform, routes) is not none)
+    cargo.at(:heap(platform))
+        .any(crate => crate.id < below and wagon_move(crate, platform, routes) is not none)
       and not railway.trains.any(train => train.platform() == platform)
       and not @drivers.any(driver => driver.fetching == some(platform))
   })
 
   if heaps.is_empty() { return none }
-  signposts = Signposts(routes.steps.filter(step => step.move.is_on_wheels()), platform => heaps.has(platform))
+  signposts = Signposts(
+    routes.steps.filter(step => step.move.is_on_wheels()),
+    platform => heaps.has(platform),
+  )
   steps = signposts.follow(railway.trains[id].platform())
   @drivers[id].fetching = steps.last()?.to()
   steps.first()?.move
