@@ -1,4 +1,5 @@
-.map { position: relative; overflow: hidden; background: #7cabb8; }
+/* A hidden overflow would scroll when the keyboard reached a name that's out of sight. */
+.map { position: relative; overflow: clip; background: #7cabb8; }
 canvas { position: absolute; inset: 0; width: 100%; height: 100%; touch-action: none; outline-offset: -3px; }
 .pointing { cursor: pointer; }
 .alert { position: absolute; top: 1rem; left: 1rem; }
