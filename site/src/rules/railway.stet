@@ -92,6 +92,9 @@ spec fn changes_only_train(id: Int, before: Railway, after: Railway) -> Bool {
 }
 
 pub fn Railway.add_train(edit self, at: Platform) {
+  claim @trains == old @trains + [Train { wheels: at.gauge, town: at.town }]
+  claim @sections == old @sections
+
   @trains.push(Train { wheels: at.gauge, town: at.town })
 }
 
@@ -112,7 +115,10 @@ fn Train.blocks(self, line: Line, entrance: Town) -> Bool {
 pub fn Railway.depart(edit self, id: Size, line: Line) -> Bool {
   require id < @trains.size
   claim result == old @can_depart(@trains[id], line)
-  claim if result { @trains[id].is_on(line) and not @section(line).is_closed() }
+  claim if result {
+    @trains[id].is_on(line) and @section(line).work is none | some(:adding_rail(_, _))
+  }
+
   claim if not result { identical(self, old self) }
   claim changes_only_train(id, old self, self) and @trains[id].wheels == (old @trains)[id].wheels
 
