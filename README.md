@@ -37,8 +37,8 @@ These are proved, of the code in site/src/rules:
 - **A line is converted only after its last wagon has left.** No rail is taken up while a train is on
   the line, none enters a closed line, and none leaves one before the end of its run.
 - **Transferring cargo never changes the number of crates.** A transfer moves one crate and no other.
-  Every crate that was shipped is in a heap, in a wagon or on a porter's back, or was delivered to
-  the town that it's addressed to.
+  The crates in heaps, in wagons and on porters' backs always add up to those that were shipped less
+  those that were delivered, and a crate is only delivered in the town that it's addressed to.
 - **The routes are the cheapest, handling included.** No journey that the open track allows costs
   less than the one that's signposted, and each signposted step takes exactly its price off what's
   left. That the search comes to an end is only tested.
@@ -47,8 +47,8 @@ These are proved, of the code in site/src/rules:
 These are only tested:
 
 - That the drivers and porters follow the signposts, and that those are renewed when the track
-  changes. One test adds up what each crate really pays, and another checks the prices against a
-  plain model.
+  changes. One test adds up what each crate really pays. Another checks which steps the track allows,
+  and their prices, against a plain model.
 - That every crate gets there in the end, whatever is ordered and whenever.
 - The forecasts, the ledger, the lessons and the class's votes.
 - The picture. Tests read its pixels for territories, track, trains, heaps, porters, gangs, sheds,
