@@ -31,6 +31,8 @@ test "a conversion moves along its line behind barriers, takes the land with it,
   skip_until(tab, edit world, now => now.railway.section(line).work is some(:relaying(_, 60..=70)))
   expect hue(seen(tab, beside(line, 0.3, 0))) == :blue
     and hue(seen(tab, beside(line, 0.75, 0))) == :green
+  expect hue(seen(tab, beside(line, 0.25, 13))) == :blue
+    and hue(seen(tab, beside(line, 0.75, -13))) == :green
   barrier = seen(tab, beside(line, 38 / atlas.course(line).length(), 12))
   expect barrier.r > 190 and barrier.g < 80
 
