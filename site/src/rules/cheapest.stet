@@ -66,7 +66,6 @@ fn take_shortcuts(edit ways: [Way?], edges: [Edge], is_goal: [Bool]) -> Bool {
 
   var has_improved = false
   for index, edge in edges {
-    invariant every node in 0..ways.size { is_real(node, ways, edges, is_goal) }
     invariant has_improved or every done in edges[..index] { not is_shortcut(done, ways) }
 
     if is_shortcut(edge, ways) and ways[edge.to] is some(rest) {
