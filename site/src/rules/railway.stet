@@ -56,8 +56,12 @@ pub type Railway {
     }
   }
   claim every train in @trains {
-    if train.run is some(run) { run.line.touches(train.town) }
+    if train.run is some(run) {
+      run.line.touches(train.town) and 0 <= run.ticks < run_ticks(run.line)
+    }
   }
+  // No method makes a train jump or vanish, including one that's added later.
+  claim every pub method { moves_trains_lawfully(old self, self) }
 
 spec fn has_rails_under(train: Train, sections: [Section]) -> Bool {
   run = train.run else return true
@@ -83,8 +87,48 @@ pub fn Railway.miles_of(self, gauge: Gauge) -> Int {
 
 // ## Trains
 
-spec fn changes_only_train(id: Int, before: Railway, after: Railway) -> Bool {
+// The train is one tick further along its line, and is off it only if that was the run's last.
+pub spec fn has_rolled(before: Train, after: Train) -> Bool {
+  run = before.run else return false
+  after.platform() == before.platform() and match after.run {
+    some(next) => next.line == run.line and next.ticks == run.ticks + 1
+    none => run.ticks + 1 == run_ticks(run.line)
+  }
+}
+
+// The train stood at one end of an open line, and is now at the very start of a run to the other.
+pub spec fn has_set_off(before: Train, after: Train, railway: Railway) -> Bool {
+  some(Run { line, ticks: 0 }) = after.run else return false
+  before.run is none
+    and after.wheels == before.wheels
+    and [(line.start, line.end), (line.end, line.start)].has((before.town, after.town))
+    and railway.section(line).work is none | some(:adding_rail(_, _))
+}
+
+// The train has stood still in a town that has a shed, and only its wheels may differ.
+pub spec fn has_been_in_shed(before: Train, after: Train, railway: Railway) -> Bool {
+  before.run is none
+    and railway.has_shed(before.town)
+    and after == Train { ..before, wheels: after.wheels }
+}
+
+// Those are all that can happen to a train, and a new one starts in a town.
+pub spec fn moves_trains_lawfully(before: Railway, after: Railway) -> Bool {
+  after.trains.size >= before.trains.size and every id in 0..after.trains.size {
+    now = after.trains[id]
+    match before.trains.get(id) {
+      none => now.run is none
+      some(was) => now == was
+        or has_rolled(was, now)
+        or has_set_off(was, now, before)
+        or has_been_in_shed(was, now, before)
+    }
+  }
+}
+
+pub spec fn changes_only_train(id: Int, before: Railway, after: Railway) -> Bool {
   after.sections == before.sections
+    and after.sheds == before.sheds
     and after.trains.size == before.trains.size
     and every other in 0..after.trains.size {
       other == id or after.trains[other] == before.trains[other]
@@ -93,13 +137,23 @@ spec fn changes_only_train(id: Int, before: Railway, after: Railway) -> Bool {
 
 pub fn Railway.add_train(edit self, at: Platform) {
   claim @trains == old @trains + [Train { wheels: at.gauge, town: at.town }]
-  claim @sections == old @sections
+  claim @sections == old @sections and @sheds == old @sheds
 
   @trains.push(Train { wheels: at.gauge, town: at.town })
 }
 
 // Every line is a single track, so a train waits for any that's coming the other way.
 pub fn Railway.can_depart(self, train: Train, line: Line) -> Bool {
+  // Nothing holds a train back from an empty line of its own width, unless that's being converted.
+  claim if train.run is none and (line.start == train.town or line.end == train.town) {
+    Section { track, work } = @section(line)
+    is_free = work is none | some(:adding_rail(_, _))
+      and every other in @trains { not other.is_on(line) }
+    if is_free and (track.gauge == train.wheels or track.third_rail == some(train.wheels)) {
+      result
+    }
+  }
+
   train.run is none
     and line.touches(train.town)
     and @section(line).track.fits(train.wheels)
@@ -116,7 +170,7 @@ pub fn Railway.depart(edit self, id: Size, line: Line) -> Bool {
   require id < @trains.size
   claim result == old @can_depart(@trains[id], line)
   claim if result {
-    @trains[id].is_on(line) and @section(line).work is none | some(:adding_rail(_, _))
+    @trains[id].is_on(line) and has_set_off((old @trains)[id], @trains[id], old self)
   }
 
   claim if not result { identical(self, old self) }
@@ -133,6 +187,10 @@ pub fn Railway.roll(edit self, id: Size) -> Bool {
   require id < @trains.size
   claim changes_only_train(id, old self, self) and @trains[id].wheels == (old @trains)[id].wheels
 
+  spec was = (old @trains)[id]
+  claim if was.run is none { @trains[id] == was } else { has_rolled(was, @trains[id]) }
+  claim result == (was.run is not none and @trains[id].run is none)
+
   // A train can't slip off a line early, to let the gangs in.
   claim if (old @trains)[id].run is some(before) {
     @trains[id].is_on(before.line) == (before.ticks + 1 < run_ticks(before.line))
@@ -148,7 +206,8 @@ pub fn Railway.roll(edit self, id: Size) -> Bool {
 pub fn Railway.change_wheels(edit self, id: Size, to: Gauge) -> Bool {
   require id < @trains.size
   claim result == old (@trains[id].run is none and @has_shed(@trains[id].town))
-  claim if result { @trains[id].wheels == to } else { identical(self, old self) }
+  claim if result { @trains[id] == Train { ..(old @trains)[id], wheels: to } }
+  claim if not result { identical(self, old self) }
   claim changes_only_train(id, old self, self)
 
   if @trains[id].run is not none or not @has_shed(@trains[id].town) { return false }

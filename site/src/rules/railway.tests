@@ -71,3 +71,23 @@ test "wheels are only changed in a shed" {
   expect railway.begin(:shed(:threeways)) and railway.change_wheels(0, :narrow)
   expect railway.depart(0, line)
 }
+
+test "a run takes a tick and a half for each mile, and 20 more for the last wagon to come in" {
+  taken = each(Line.all)
+  (from, to) = each((taken.start, taken.end), (taken.end, taken.start))
+  var railway = with_trains([(from, taken.first_gauge)]), ticks = 1
+  expect railway.depart(0, taken)
+  while not railway.roll(0) { ticks += 1 }
+  expect ticks == taken.miles * 3 / 2 + 20
+  expect railway.trains == [Train { wheels: taken.first_gauge, town: to }]
+}
+
+test "a train that's on its way to a shed keeps its wheels, and has them changed where it stops" {
+  var railway = with_trains([(:greyscar, :narrow)])
+  expect railway.begin(:shed(:threeways)) and railway.depart(0, line)
+  pass(edit railway, 110)
+  expect not railway.change_wheels(0, :broad)
+  pass(edit railway, 1)
+  expect railway.change_wheels(0, :broad)
+  expect railway.trains == [Train { wheels: :broad, town: :threeways }]
+}
