@@ -62,6 +62,9 @@ pub type Railway {
   }
   // No method makes a train jump or vanish, including one that's added later.
   claim every pub method { moves_trains_lawfully(old self, self) }
+  // None takes up a rail from under a train, and only `begin` decides what a line will become.
+  claim every pub method { spares_lines_in_use(old self, self) }
+  claim every pub method except [begin] { keeps_to_the_plan(old self, self) }
 
 spec fn has_rails_under(train: Train, sections: [Section]) -> Bool {
   run = train.run else return true
@@ -222,8 +225,60 @@ pub type Project =
   | third_rail(line: Line, gauge: Gauge)
   | shed(Town)
 
+// The track that a line will have when its gang has finished.
+pub spec fn Section.intended(self) -> Track {
+  match @work {
+    none => @track
+    some(:clearing(gauge) | :relaying(gauge, _)) => Track { gauge, third_rail: none }
+    some(:adding_rail(gauge, _)) => Track { gauge: @track.gauge, third_rail: gauge }
+  }
+}
+
+pub spec fn keeps_to_the_plan(before: Railway, after: Railway) -> Bool {
+  after.sheds == before.sheds and every line: Line {
+    after.section(line).intended() == before.section(line).intended()
+  }
+}
+
+// A line that has a train on it afterward has lost no rail, and isn't being relaid.
+pub spec fn spares_lines_in_use(before: Railway, after: Railway) -> Bool {
+  every train in after.trains {
+    if train.run is some(run) {
+      (was, now) = (before.section(run.line), after.section(run.line))
+      now.track.gauge == was.track.gauge
+        and (was.track.third_rail is none or now.track.third_rail == was.track.third_rail)
+        and now.work is not some(:relaying(_, _))
+    }
+  }
+}
+
+// Just this project has been begun, on the line and in the gauge that it names. No rail has moved.
+pub spec fn has_begun(project: Project, before: Railway, after: Railway) -> Bool {
+  after.trains == before.trains
+    and (every town: Town {
+      after.has_shed(town) == (before.has_shed(town) or project == :shed(town))
+    })
+    and every line: Line {
+      after.section(line).track == before.section(line).track
+        and after.section(line).work == match project {
+          :convert(chosen, to) if chosen == line => some(Work.clearing(to))
+          :third_rail(chosen, gauge) if chosen == line => some(Work.adding_rail(gauge, 0))
+          else => before.section(line).work
+        }
+    }
+}
+
 // A line has one job on it at a time, and a project has to change something.
 pub fn Railway.allows(self, project: Project) -> Bool {
+  // No order cuts short one that's been paid for, and any idle line can be given any other gauge.
+  claim if project is :convert(line, _) | :third_rail(line, _) and result {
+    @section(line).work is none
+  }
+
+  claim if project is :convert(line, to) and @section(line).work is none {
+    result == (@section(line).track.gauge != to or @section(line).track.third_rail is not none)
+  }
+
   match project {
     :convert(line, to) => @section(line).work is none
       and @section(line).track != Track { gauge: to }
@@ -239,6 +294,7 @@ pub fn Railway.allows(self, project: Project) -> Bool {
 pub fn Railway.begin(edit self, project: Project) -> Bool {
   claim result == old @allows(project)
   claim if not result { identical(self, old self) }
+  claim if result { has_begun(project, old self, self) }
   claim every line: Line { @section(line).track == (old self).section(line).track }
   claim @trains == old @trains
 
@@ -267,6 +323,15 @@ pub fn Railway.work_on(edit self, line: Line) -> Project? {
   claim if before.work is some(:clearing(_)) { @section(line).is_torn_up() == not is_in_use }
   claim if result is some(:convert(_, to)) {
     not is_in_use and @section(line) == Section { track: Track { gauge: to } }
+  }
+
+  // The rails only move as a project is finished, and then the line opens with what was ordered.
+  claim if result is none {
+    @section(line).track == before.track
+      and @section(line).is_closed() == before.is_closed()
+      and (@section(line).work is none) == (before.work is none)
+  } else {
+    @section(line) == Section { track: before.intended() }
   }
 
   claim every other: Line {

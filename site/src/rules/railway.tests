@@ -91,3 +91,18 @@ test "a train that's on its way to a shed keeps its wheels, and has them changed
   expect railway.change_wheels(0, :broad)
   expect railway.trains == [Train { wheels: :broad, town: :threeways }]
 }
+
+test "a line is relaid in seven seconds, in the gauge that was ordered, and loses any third rail" {
+  (third, to) = (each(Gauge.standard, :broad), each(Gauge.all))
+  var railway = Railway()
+  expect railway.begin(:third_rail(line, third))
+  for _ in 0..7 * 20 { expect railway.work_on(line) is none }
+  expect railway.work_on(line) == some(:third_rail(line, third))
+  expect railway.section(line) == Section { track: Track { gauge: :narrow, third_rail: third } }
+
+  // The gang takes one tick to see that the line is clear.
+  expect railway.begin(:convert(line, to))
+  for _ in 0..1 + 7 * 20 { expect railway.work_on(line) is none }
+  expect railway.work_on(line) == some(:convert(line, to))
+  expect railway.section(line) == Section { track: Track { gauge: to } }
+}
