@@ -11,6 +11,11 @@ pub const shed_price = 50
 pub type Move = ride(Line) | by_porters(to: Gauge) | through_shed(to: Gauge)
 
 pub fn Move.price(self) -> Price {
+  // The routes are only as right as these prices, which are README.md's.
+  claim if self is :ride(line) { result == line.miles }
+  claim if self is :by_porters(_) { result == 90 }
+  claim if self is :through_shed(_) { result == 50 }
+
   match self {
     :ride(line) => line.miles
     :by_porters(_) => porters_price
@@ -24,9 +29,36 @@ pub fn Move.is_on_wheels(self) -> Bool { self is not :by_porters(_) }
 pub data Step { from: Platform, move: Move }
 
 pub fn Step.to(self) -> Platform {
+  // A ride goes to the line's far end on the same wheels, and handling stays in the town.
+  claim if @move is :ride(line) {
+    result.gauge == @from.gauge
+      and (@from.town != line.start or result.town == line.end)
+      and (@from.town != line.end or result.town == line.start)
+  }
+
+  claim if @move is :by_porters(to) | :through_shed(to) {
+    result.town == @from.town and result.gauge == to
+  }
+
   match @move {
     :ride(line) => Platform { ..@from, town: line.other_end(@from.town) }
     :by_porters(gauge) | :through_shed(gauge) => Platform { ..@from, gauge }
+  }
+}
+
+// Whether a crate could take this step on the railway as it stands. It shares no helper with
+// `Layout.allows`, so that one slip can't change both.
+pub spec fn Step.is_open_on(self, railway: Railway) -> Bool {
+  Platform { town, gauge } = @from
+  match @move {
+    :ride(line) => {
+      Section { track, work } = railway.sections[Int(line)]
+      (town == line.start or town == line.end)
+        and (track.gauge == gauge or track.third_rail == some(gauge))
+        and work is none | some(:adding_rail(_, _))
+    }
+    :by_porters(to) => to != gauge and not railway.sheds[Int(town)]
+    :through_shed(to) => to != gauge and railway.sheds[Int(town)]
   }
 }
 
@@ -46,6 +78,7 @@ pub fn Layout.open(railway: Railway) -> Layout {
   }
 
   claim every town: Town { result.has_shed(town) == railway.has_shed(town) }
+  claim every step: Step { result.allows(step) == step.is_open_on(railway) }
 
   Layout {
     tracks: railway.sections.map(section => if section.is_closed() { none } else { section.track }),
@@ -55,10 +88,17 @@ pub fn Layout.open(railway: Railway) -> Layout {
 
 // What there will be once the gangs have finished.
 pub fn Layout.planned(railway: Railway) -> Layout {
+  claim result.is_plan_of(railway)
+
   Layout {
     tracks: railway.sections.map(section => some(finished_track(section))),
     sheds: railway.sheds,
   }
+}
+
+pub spec fn Layout.is_plan_of(self, railway: Railway) -> Bool {
+  @sheds == railway.sheds
+    and every line: Line { @track(line) == some(railway.section(line).intended()) }
 }
 
 fn finished_track(section: Section) -> Track {

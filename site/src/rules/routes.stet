@@ -37,9 +37,16 @@ pub fn Signposts.follow(self, from: Platform) -> List<Step> {
 // `steps` has all that the layout allows.
 pub type Routes { pub readonly steps: List<Step>, by_town: List<Signposts> }
   where by_town.size == town_count
+  claim every to: Town { leads_to(@by_town[Int(to)], to, @steps) }
+
+spec fn leads_to(signposts: Signposts, town: Town, steps: [Step]) -> Bool {
+  signposts.steps == steps and every platform: Platform {
+    signposts.is_goal.get(platform.index()) == some(platform.town == town)
+  }
+}
 
 pub fn Routes.new(layout: Layout) -> Routes {
-  claim every to: Town { leads_cheaply_to(result.to(to), to, layout) }
+  claim every step: Step { result.steps.has(step) == layout.allows(step) }
 
   steps = layout.steps()
   Routes { steps, by_town: Town.all.map(town => signposts_to(town, steps)) }
@@ -84,50 +91,30 @@ pub fn Routes.journey(self, from: Town, to: Town) -> List<Step>? {
 
 // ## Why those routes are the cheapest
 
-// Whether the signposts were worked out for this town, from all the steps that the layout allows.
-spec fn leads_cheaply_to(signposts: Signposts, town: Town, layout: Layout) -> Bool {
-  (every step: Step { signposts.steps.has(step) == layout.allows(step) })
-    and every platform: Platform {
-      signposts.is_goal.get(platform.index()) == some(platform.town == town)
-    }
-}
-
-spec fn is_journey(steps: [Step], from: Platform, to: Town, layout: Layout) -> Bool {
+// Whether these steps lead, one after another, from a platform to a town.
+pub spec fn is_journey(steps: [Step], from: Platform, to: Town) -> Bool {
   step = steps.first() else return from.town == to
-  step.from == from and layout.allows(step) and is_journey(steps[1..], step.to(), to, layout)
+  step.from == from and is_journey(steps[1..], step.to(), to)
 }
 
 // If the layout allows any journey, the signposts have one too, and it costs no more.
-pub proof fn no_journey_is_cheaper(
-  signposts: Signposts,
-  layout: Layout,
-  from: Platform,
-  to: Town,
-  steps: [Step],
-) {
-  require leads_cheaply_to(signposts, to, layout) and is_journey(steps, from, to, layout)
-  claim signposts.cost(from) is some(cost) and cost <= steps.sum(step => step.move.price())
+pub proof fn no_journey_is_cheaper(routes: Routes, from: Platform, to: Town, steps: [Step]) {
+  require is_journey(steps, from, to) and every step in steps { routes.steps.has(step) }
+  claim routes.to(to).cost(from) is some(cost) and cost <= steps.sum(step => step.move.price())
 
-  if steps.size > 0 {
-    no_journey_is_cheaper(signposts, layout, steps[0].to(), to, steps[1..])
-  }
+  if steps.size > 0 { no_journey_is_cheaper(routes, steps[0].to(), to, steps[1..]) }
 }
 
 // Each signpost points along a step that's allowed, which takes exactly its price off the cost. The
 // cost is never negative, and the signposts only stop in the town. So following them gets there,
 // for the cost that they gave.
-pub proof fn each_step_pays_its_way(
-  signposts: Signposts,
-  layout: Layout,
-  from: Platform,
-  to: Town,
-) {
-  require leads_cheaply_to(signposts, to, layout)
+pub proof fn each_step_pays_its_way(routes: Routes, from: Platform, to: Town) {
+  spec signposts = routes.to(to)
   claim if signposts.cost(from) is some(cost) {
     match signposts.next(from) {
       none => from.town == to and cost == 0
       some(step) => step.from == from
-        and layout.allows(step)
+        and routes.steps.has(step)
         and cost > 0
         and signposts.cost(step.to()) == some(cost - step.move.price())
     }

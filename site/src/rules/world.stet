@@ -2,10 +2,10 @@
 import ./calendar
 import ./cargo { Cargo, Crate }
 import ./country { Line, Platform, Town }
-import ./layout { Layout }
+import ./layout { Layout, Step }
 import ./porters { Porters }
-import ./railway { Project, Railway, Train }
-import ./routes { Routes }
+import ./railway { Project, Railway, Train, has_begun }
+import ./routes { Routes, is_journey }
 import ./survey
 import ./trade { Trade }
 import ./traffic { Traffic }
@@ -31,6 +31,9 @@ pub type World {
   pub readonly monthly_backlogs: List<Int> = [],
   trade: Trade,
 }
+  // The routes are never out of date, and never count on track that's only planned.
+  claim every step: Step { @routes.steps.has(step) == step.is_open_on(@railway) }
+  claim @plan.is_plan_of(@railway)
 
 // Each company starts with a train for each of its lines.
 pub fn World.new(seed: Int) -> World {
@@ -67,26 +70,32 @@ pub fn World.order(edit self, project: Project) -> Bool {
   claim result == (old self).can_order(project)
   claim @treasury.pounds == old @treasury.pounds - if result { treasury.price(project) } else { 0 }
   claim identical(@cargo, old @cargo)
+  claim if result { has_begun(project, old @railway, @railway) } else { identical(self, old self) }
 
   if not @treasury.can_pay_for(project) or not @railway.begin(project) { return false }
   @treasury.pay_for(project)
+  (@routes, @plan) = (Routes(Layout.open(@railway)), Layout.planned(@railway))
 
   // A shed goes up at once.
-  @track_changed(if project is :shed(_) { :finished(project) } else { :begun(project) })
+  @announce(if project is :shed(_) { :finished(project) } else { :begun(project) })
   true
 }
 
-fn World.track_changed(edit self, event: Event) {
+fn World.announce(edit self, event: Event) { @news.push(News { tick: @now, event }) }
+
+// The plan already has whatever a gang finishes, so only the routes change.
+fn World.work_on(edit self, line: Line) {
+  project = @railway.work_on(line) else return
   @routes = Routes(Layout.open(@railway))
-  @plan = Layout.planned(@railway)
-  @news.push(News { tick: @now, event })
+  @announce(:finished(project))
+  @serve_all_track()
 }
 
 // Freight would wait for ever on track that no wagon can reach, so such track is given a train.
 fn World.serve_all_track(edit self) {
   for platform in survey.unserved(@plan, @railway.trains) {
     @traffic.add_train(edit @railway, platform)
-    @news.push(News { tick: @now, event: :train_delivered(platform) })
+    @announce(:train_delivered(platform))
   }
 }
 
@@ -95,11 +104,7 @@ pub fn World.tick(edit self) {
   @trade.tick(edit @cargo, @routes, @now)
   @carry_freight()
   @deliver()
-  for line in Line.all {
-    project = @railway.work_on(line) else continue
-    @track_changed(:finished(project))
-    @serve_all_track()
-  }
+  for line in Line.all { @work_on(line) }
 
   if @now % calendar.ticks_per_month == 0 {
     @monthly_backlogs.push(@whole_backlog())
@@ -143,4 +148,24 @@ pub fn World.would_strand(self, project: Project) -> Int {
   after = @plan.after(project)
   @railway.trains.count(train => survey.is_stranded(train, after))
     - @railway.trains.count(train => survey.is_stranded(train, @plan))
+}
+
+// ## Why the running world's routes are the cheapest
+
+// At any moment, no journey over the track that's open costs less than the signposted one.
+pub proof fn no_open_journey_is_cheaper(world: World, from: Platform, to: Town, steps: [Step]) {
+  require is_journey(steps, from, to) and every step in steps { step.is_open_on(world.railway) }
+  claim world.routes.to(to).cost(from) is some(cost)
+    and cost <= steps.sum(step => step.move.price())
+
+  routes.no_journey_is_cheaper(world.routes, from, to, steps)
+}
+
+// No signpost sends a crate down a closed line, onto the wrong gauge or to a shed that isn't there.
+pub proof fn signposts_point_along_open_track(world: World, from: Platform, to: Town) {
+  claim if world.routes.next(from, to) is some(move) {
+    Step { from, move }.is_open_on(world.railway)
+  }
+
+  routes.each_step_pays_its_way(world.routes, from, to)
 }
