@@ -14,8 +14,21 @@ pub type Cargo {
 }
   // Each crate that was shipped has been delivered, or is in a heap, in a wagon or on a shoulder.
   claim @shipped == @delivered + count(@holds)
+  // No crate is in two places, so the count can't hide a copy behind a loss.
+  claim every one: Hold, other: Hold {
+    every i, a in @at(one) {
+      every j, b in @at(other) { a.id != b.id or (one == other and i == j) }
+    }
+  }
+  claim every hold: Hold {
+    every crate in @at(hold) { crate.id < @shipped }
+  }
 
 spec fn count(holds: Map<Hold, List<Crate>>) -> Int { holds.values().sum(crates => crates.size) }
+
+pub spec fn changes_only(holds: [Hold], before: Cargo, after: Cargo) -> Bool {
+  every other: Hold { holds.has(other) or after.at(other) == before.at(other) }
+}
 
 pub fn Cargo.new() -> Cargo { Cargo {} }
 
@@ -34,6 +47,7 @@ pub fn Cargo.ship(edit self, from: Platform, to: Town) {
   spec crate = Crate { id: old @shipped, from: from.town, to }
   claim @at(:heap(from)) == (old self).at(:heap(from)) + [crate]
   claim @shipped == old @shipped + 1 and @delivered == old @delivered
+  claim changes_only([:heap(from)], old self, self)
 
   @holds.get_or_insert(:heap(from), []).push(Crate { id: @shipped, from: from.town, to })
   @shipped += 1
@@ -50,9 +64,7 @@ pub fn Cargo.transfer(edit self, from: Hold, index: Size, to: Hold) {
   // The crate that's put down is the one that was picked up, and no other moves.
   claim @at(from) == (old self).at(from).without(index)
   claim @at(to) == (old self).at(to) + [(old self).at(from)[index]]
-  claim every other: Hold {
-    other == from or other == to or @at(other) == (old self).at(other)
-  }
+  claim changes_only([from, to], old self, self)
 
   crate = @holds.get_or_insert(from, []).remove(index)
   @holds.get_or_insert(to, []).push(crate)
@@ -64,6 +76,7 @@ pub fn Cargo.deliver(edit self, platform: Platform) -> List<Crate> {
   claim result == heap.filter(crate => crate.to == platform.town)
   claim @at(:heap(platform)) == heap.filter(crate => crate.to != platform.town)
   claim @delivered == old @delivered + result.size and @shipped == old @shipped
+  claim changes_only([:heap(platform)], old self, self)
 
   edit crates = @holds.get_or_insert(:heap(platform), [])
   arrived = crates.filter(crate => crate.to == platform.town)
@@ -81,10 +94,26 @@ pub fn Cargo.transfer_where(
   is_wanted: fn(Crate) -> Bool,
 ) {
   require from != to
+  spec source = (old self).at(from)
+  spec target = (old self).at(to)
   claim count(@holds) == count(old @holds)
+  claim @shipped == old @shipped and @delivered == old @delivered
+  claim changes_only([from, to], old self, self)
+
+  // Only wanted crates move, and one is only left behind for lack of room.
+  claim every crate in @at(from) { source.has(crate) }
+  claim every crate in @at(to) {
+    target.has(crate) or (source.has(crate) and is_wanted(crate))
+  }
+
+  claim @at(from).size <= source.size and @at(to).size <= target.size + max(most, 0)
+  claim @at(from).size + most <= source.size or every crate in @at(from) { not is_wanted(crate) }
 
   var index: Size = 0, moved = 0
   while index < @at(from).size and moved < most {
+    invariant index <= @at(from).size and @at(from).size + moved == source.size
+    invariant every passed in 0..index { not is_wanted(@at(from)[passed]) }
+
     if is_wanted(@at(from)[index]) {
       @transfer(from, index, to)
       moved += 1
