@@ -19,6 +19,8 @@ pub fn Trade.new(seed: Int) -> Trade {
 pub fn credit(town: Town) -> Int { 18 * town.size }
 
 pub fn Trade.tick(edit self, edit cargo: Cargo, routes: Routes, now: Int) {
+  claim every id: Int { cargo.at(:porter(id)) == (old cargo).at(:porter(id)) }
+
   for from in Town.all {
     eagerness = if calendar.season(now) == from.busy_season { 2 } else { 1 }
     if @rng.below(500) >= from.size * eagerness { continue }

@@ -36,6 +36,7 @@ pub fn Traffic.add_train(edit self, edit railway: Railway, at: Platform) {
 
 pub fn Traffic.tick(edit self, edit railway: Railway, edit cargo: Cargo, routes: Routes) {
   claim cargo.under_way() == (old cargo).under_way()
+  claim every id: Int { cargo.at(:porter(id)) == (old cargo).at(:porter(id)) }
   claim railway.sections == old railway.sections and railway.sheds == old railway.sheds
 
   for id in 0..railway.trains.size {
