@@ -1,7 +1,7 @@
 // The merchants, who send each town's goods all over the country.
 import random
 import ./calendar
-import ./cargo { Cargo, Crate }
+import ./cargo { Cargo, Crate, Hold }
 import ./country { Town, town_count }
 import ./routes { Routes }
 
@@ -19,7 +19,7 @@ pub fn Trade.new(seed: Int) -> Trade {
 pub fn credit(town: Town) -> Int { 18 * town.size }
 
 pub fn Trade.tick(edit self, edit cargo: Cargo, routes: Routes, now: Int) {
-  claim every id: Int { cargo.at(:porter(id)) == (old cargo).at(:porter(id)) }
+  claim every hold: Hold { hold is :heap(_) or cargo.at(hold) == (old cargo).at(hold) }
 
   for from in Town.all {
     eagerness = if calendar.season(now) == from.busy_season { 2 } else { 1 }

@@ -1,10 +1,10 @@
 // The drivers, who decide where each train goes. They only make requests of the Railway and the
 // Cargo, so nothing here can put a wagon on the wrong track or lose a crate.
-import ./cargo { Cargo, Crate }
+import ./cargo { Cargo, Crate, changes_only }
 import ./country { Platform }
 import ./gauge { Gauge }
 import ./layout { Move }
-import ./railway { Railway }
+import ./railway { Railway, Train, changes_only_train, has_been_in_shed, has_rolled, has_set_off }
 import ./routes { Routes, Signposts }
 
 const crates_per_train = 12
@@ -27,6 +27,78 @@ pub data Driver {
 // There's a driver for each train, in the same order.
 pub type Traffic { pub readonly drivers: List<Driver> = [] }
 
+// A train holds 12 crates at most, and no crate is on a train that doesn't exist.
+pub spec fn fits_in_trains(cargo: Cargo, trains: [Train]) -> Bool {
+  every id: Int {
+    cargo.at(:train(id)).size <= if 0 <= id < trains.size { 12 } else { 0 }
+  }
+}
+
+// The crate is in this platform's heap, or on a train that stands there or is on its way there.
+pub spec fn trains_have_at(
+  platform: Platform,
+  crate: Crate,
+  cargo: Cargo,
+  trains: [Train],
+) -> Bool {
+  cargo.at(:heap(platform)).has(crate) or any id in 0..trains.size {
+    trains[id].platform() == platform and cargo.at(:train(id)).has(crate)
+  }
+}
+
+// The move that a train has just begun, going by what has become of it.
+pub spec fn move_begun(was: Train, now: Train) -> Move? {
+  if was.run is none and now.run is some(run) { return :ride(run.line) }
+  if now.wheels == was.wheels { none } else { :through_shed(now.wheels) }
+}
+
+// A train that's out on a line rolls on, and one in a town may set off or change its wheels.
+pub spec fn has_had_turn(was: Train, now: Train, before: Railway) -> Bool {
+  has_rolled(was, now)
+    or has_set_off(was, now, before)
+    or has_been_in_shed(was, now, before)
+    or (was.run is none and now == was)
+}
+
+// A crate only gets on or off a train at the platform where that stands, and only goes with it on
+// the move that its signpost points to. Trains leave the porters' loads alone.
+pub spec fn haul_by_signposts(
+  before: [Train],
+  was: Cargo,
+  after: [Train],
+  now: Cargo,
+  routes: Routes,
+) -> Bool {
+  after.size == before.size
+    and (every id: Int { now.at(:porter(id)) == was.at(:porter(id)) })
+    and (every platform: Platform {
+      every crate in now.at(:heap(platform)) { trains_have_at(platform, crate, was, before) }
+    })
+    and every id in 0..after.size {
+      here = before[id].platform()
+      (before[id].run is none or after[id].run is none or now.at(:train(id)) == was.at(:train(id)))
+        and every crate in now.at(:train(id)) {
+          trains_have_at(here, crate, was, before)
+            and if move_begun(before[id], after[id]) is some(move) {
+              routes.next(here, crate.to) == some(move)
+            }
+        }
+    }
+}
+
+// Crates have only passed between this train and this heap.
+spec fn exchanges_only(id: Int, here: Platform, was: Cargo, now: Cargo) -> Bool {
+  (now.shipped, now.delivered) == (was.shipped, was.delivered)
+    and changes_only([:train(id), :heap(here)], was, now)
+    and now.at(:train(id)).size <= 12
+    and (every crate in now.at(:train(id)) {
+      was.at(:train(id)).has(crate) or was.at(:heap(here)).has(crate)
+    })
+    and every crate in now.at(:heap(here)) {
+      was.at(:train(id)).has(crate) or was.at(:heap(here)).has(crate)
+    }
+}
+
 pub fn Traffic.new() -> Traffic { Traffic {} }
 
 pub fn Traffic.add_train(edit self, edit railway: Railway, at: Platform) {
@@ -35,32 +107,74 @@ pub fn Traffic.add_train(edit self, edit railway: Railway, at: Platform) {
 }
 
 pub fn Traffic.tick(edit self, edit railway: Railway, edit cargo: Cargo, routes: Routes) {
-  claim cargo.under_way() == (old cargo).under_way()
-  claim every id: Int { cargo.at(:porter(id)) == (old cargo).at(:porter(id)) }
+  proved require fits_in_trains(cargo, railway.trains)
+  spec trains = (old railway).trains
+  claim fits_in_trains(cargo, railway.trains)
+  claim cargo.under_way() == (old cargo).under_way() and cargo.shipped == (old cargo).shipped
   claim railway.sections == old railway.sections and railway.sheds == old railway.sheds
+  claim haul_by_signposts(trains, old cargo, railway.trains, cargo, routes)
+  claim every id in 0..trains.size { has_had_turn(trains[id], railway.trains[id], old railway) }
 
   for id in 0..railway.trains.size {
-    if railway.trains[id].run is not none {
-      if railway.roll(id) {
-        @arrive(id, railway.trains[id].platform(), edit cargo, routes)
-      }
-
-      continue
+    invariant railway.trains.size == trains.size and fits_in_trains(cargo, trains)
+    invariant railway.sections == old railway.sections and railway.sheds == old railway.sheds
+    invariant every done in 0..id {
+      has_had_turn(trains[done], railway.trains[done], old railway)
     }
 
-    @drivers[id].stood += 1
-    @drivers[id].wait -= 1
-    if @drivers[id].wait <= 0 { @decide(id, edit railway, edit cargo, routes) }
+    invariant every later in id..trains.size {
+      railway.trains[later] == trains[later]
+        and cargo.at(:train(later)) == (old cargo).at(:train(later))
+    }
+
+    invariant haul_by_signposts(trains, old cargo, railway.trains, cargo, routes)
+
+    @take_turn(id, edit railway, edit cargo, routes)
   }
 }
 
+fn Traffic.take_turn(
+  edit self,
+  id: Size,
+  edit railway: Railway,
+  edit cargo: Cargo,
+  routes: Routes,
+) {
+  proved require id < railway.trains.size and cargo.at(:train(id)).size <= 12
+  spec was = (old railway).trains[id]
+  claim changes_only_train(id, old railway, railway)
+    and has_had_turn(was, railway.trains[id], old railway)
+  claim exchanges_only(id, was.platform(), old cargo, cargo)
+  claim was.run is none or railway.trains[id].run is none or identical(cargo, old cargo)
+  claim if move_begun(was, railway.trains[id]) is some(move) {
+    every crate in cargo.at(:train(id)) { routes.next(was.platform(), crate.to) == some(move) }
+  }
+
+  if railway.trains[id].run is not none {
+    if railway.roll(id) {
+      @arrive(id, railway.trains[id].platform(), edit cargo, routes)
+    }
+
+    return
+  }
+
+  @drivers[id].stood += 1
+  @drivers[id].wait -= 1
+  if @drivers[id].wait <= 0 { @decide(id, edit railway, edit cargo, routes) }
+}
+
 fn Traffic.arrive(edit self, id: Size, here: Platform, edit cargo: Cargo, routes: Routes) {
+  proved require cargo.at(:train(id)).size <= 12
+
   @drivers[id] = Driver { wait: stop_ticks, fetching: @drivers[id].fetching }
   unload(id, here, edit cargo, routes)
 }
 
 // Sets down the crates that have arrived, that need a porter, or that have no way on.
 fn unload(id: Size, here: Platform, edit cargo: Cargo, routes: Routes) {
+  proved require cargo.at(:train(id)).size <= 12
+  claim exchanges_only(id, here, old cargo, cargo)
+
   cargo.transfer_where(
     :train(id),
     :heap(here),
@@ -75,6 +189,8 @@ fn wagon_move(crate: Crate, here: Platform, routes: Routes) -> Move? {
 }
 
 fn Traffic.decide(edit self, id: Size, edit railway: Railway, edit cargo: Cargo, routes: Routes) {
+  proved require cargo.at(:train(id)).size <= 12
+
   here = railway.trains[id].platform()
   @drivers[id] = Driver { wait: stop_ticks, stood: @drivers[id].stood }
 
@@ -95,6 +211,10 @@ fn Traffic.decide(edit self, id: Size, edit railway: Railway, edit cargo: Cargo,
 
 // A train leaves with just the crates whose cheapest route begins with its move.
 fn load_for(move: Move, id: Size, here: Platform, edit cargo: Cargo, routes: Routes) {
+  proved require cargo.at(:train(id)).size <= 12
+  claim exchanges_only(id, here, old cargo, cargo)
+  claim every crate in cargo.at(:train(id)) { routes.next(here, crate.to) == some(move) }
+
   cargo.transfer_where(
     :train(id),
     :heap(here),

@@ -34,7 +34,7 @@ pub type World {
   // The routes are never out of date, and never count on track that's only planned.
   claim every step: Step { @routes.steps.has(step) == step.is_open_on(@railway) }
   claim @plan.is_plan_of(@railway)
-  claim @porters.account_for(@cargo)
+  claim @porters.account_for(@cargo) and traffic.fits_in_trains(@cargo, @railway.trains)
 
 // Each company starts with a train for each of its lines.
 pub fn World.new(seed: Int) -> World {
