@@ -23,6 +23,10 @@ pub type Cargo {
   claim every hold: Hold {
     every crate in @at(hold) { crate.id < @shipped }
   }
+  // Only `deliver` lets a crate go, whatever methods are added.
+  claim every pub method except [deliver] {
+    @delivered == old @delivered and @shipped >= old @shipped
+  }
 
 spec fn count(holds: Map<Hold, List<Crate>>) -> Int { holds.values().sum(crates => crates.size) }
 

@@ -2,7 +2,7 @@
 import random
 import ./calendar
 import ./cargo { Cargo, Crate, Hold }
-import ./country { Town, town_count }
+import ./country { Platform, Town, town_count }
 import ./routes { Routes }
 
 const crates_per_lot = 3
@@ -18,8 +18,19 @@ pub fn Trade.new(seed: Int) -> Trade {
 // and a quicker railway gets more trade.
 pub fn credit(town: Town) -> Int { 18 * town.size }
 
+// The crate hasn't yet been shipped, and this is the best platform of the town that sends it.
+pub spec fn is_new_at(platform: Platform, crate: Crate, cargo: Cargo, routes: Routes) -> Bool {
+  crate.id >= cargo.shipped and routes.best_start(crate.from, crate.to) == some(platform)
+}
+
 pub fn Trade.tick(edit self, edit cargo: Cargo, routes: Routes, now: Int) {
   claim every hold: Hold { hold is :heap(_) or cargo.at(hold) == (old cargo).at(hold) }
+  claim cargo.shipped >= (old cargo).shipped and cargo.delivered == (old cargo).delivered
+  claim every platform: Platform {
+    every crate in cargo.at(:heap(platform)) {
+      (old cargo).at(:heap(platform)).has(crate) or is_new_at(platform, crate, old cargo, routes)
+    }
+  }
 
   for from in Town.all {
     eagerness = if calendar.season(now) == from.busy_season { 2 } else { 1 }

@@ -1,15 +1,20 @@
 // The whole country in motion. It's all whole numbers, and the same seed gives the same history.
 import ./calendar
-import ./cargo { Cargo, Crate }
+import ./cargo { Cargo, Crate, Hold }
 import ./country { Line, Platform, Town }
 import ./layout { Layout, Step }
 import ./porters { Porters }
-import ./railway { Project, Railway, Train, has_begun }
+import ./railway {
+  Project, Railway, Train, has_begun, has_rolled, keeps_to_the_plan, moves_trains_lawfully,
+  spares_lines_in_use,
+}
 import ./routes { Routes, is_journey }
 import ./survey
 import ./trade { Trade }
 import ./traffic { Traffic }
 import ./treasury { Treasury }
+
+part proofs/world
 
 pub const months_remembered = 72
 
@@ -35,6 +40,37 @@ pub type World {
   claim every step: Step { @routes.steps.has(step) == step.is_open_on(@railway) }
   claim @plan.is_plan_of(@railway)
   claim @porters.account_for(@cargo) and traffic.fits_in_trains(@cargo, @railway.trains)
+  // These hold of a whole tick, so they can't be got round by taking two lawful steps in one.
+  claim every pub method { follows_signposts(old self, self) }
+  claim every pub method {
+    moves_trains_lawfully(old @railway, @railway) and spares_lines_in_use(old @railway, @railway)
+  }
+  claim every pub method {
+    @cargo.shipped >= old @cargo.shipped and @cargo.delivered >= old @cargo.delivered
+  }
+
+// The crate is in this platform's heap, or is with a train or a porter that's there or on the way.
+spec fn World.has_at(self, platform: Platform, crate: Crate) -> Bool {
+  traffic.trains_have_at(platform, crate, @cargo, @railway.trains)
+    or @porters.have_at(platform, crate, @cargo)
+}
+
+spec fn World.starts_at(self, platform: Platform, crate: Crate) -> Bool {
+  @has_at(platform, crate) or trade.is_new_at(platform, crate, @cargo, @routes)
+}
+
+// Each crate is where it was, or has taken the one step that its signpost pointed to.
+spec fn follows_signposts(before: World, after: World) -> Bool {
+  every platform: Platform, crate: Crate {
+    if after.has_at(platform, crate) {
+      before.starts_at(platform, crate) or any step: Step {
+        before.starts_at(step.from, crate)
+          and before.routes.next(step.from, crate.to) == some(step.move)
+          and step.to() == platform
+      }
+    }
+  }
+}
 
 // Each company starts with a train for each of its lines.
 pub fn World.new(seed: Int) -> World {
@@ -84,8 +120,102 @@ pub fn World.order(edit self, project: Project) -> Bool {
 
 fn World.announce(edit self, event: Event) { @news.push(News { tick: @now, event }) }
 
+pub fn World.tick(edit self) {
+  claim keeps_to_the_plan(old @railway, @railway)
+  claim every id, was in old @railway.trains {
+    was.run is none or has_rolled(was, @railway.trains[id])
+  }
+
+  // A delivery earns £1, and nothing else does.
+  claim @treasury.pounds - old @treasury.pounds == @cargo.delivered - old @cargo.delivered
+
+  @now += 1
+  @move_freight()
+  @work_on_lines()
+  if @now % calendar.ticks_per_month == 0 {
+    @monthly_backlogs.push(@whole_backlog())
+    if @monthly_backlogs.size > months_remembered { _ = @monthly_backlogs.remove(0) }
+  }
+}
+
+fn World.move_freight(edit self) {
+  claim follows_signposts(old self, self) and have_had_turns(old @railway, @railway)
+  claim @cargo.shipped >= old @cargo.shipped and @cargo.delivered >= old @cargo.delivered
+  claim @treasury.pounds - old @treasury.pounds == @cargo.delivered - old @cargo.delivered
+
+  @trade.tick(edit @cargo, @routes, @now)
+  @carry_freight()
+  @deliver()
+}
+
+fn World.carry_freight(edit self) {
+  // Whatever the trains and the porters do, there are as many crates afterward as before.
+  claim @cargo.under_way() == (old @cargo).under_way() and @cargo.shipped == old @cargo.shipped
+  claim have_had_turns(old @railway, @railway)
+  claim every platform: Platform, crate: Crate {
+    if @has_at(platform, crate) {
+      (old self).has_at(platform, crate) or (old self).sends_to(platform, crate)
+    }
+  }
+
+  @traffic.tick(edit @railway, edit @cargo, @routes)
+  @porters.tick(edit @cargo, @routes, @now)
+
+  prove every id, train in @railway.trains {
+    every crate in @cargo.at(:train(id)) {
+      (old self).has_at(train.platform(), crate) or (old self).sends_to(train.platform(), crate)
+    }
+  } by {
+    was = (old @railway).trains[id]
+    if traffic.move_begun(was, train) is some(move) {
+      step_sends(old self, Step { from: was.platform(), move }, crate)
+    }
+  }
+
+  prove every id in 0..@porters.errands.size {
+    every crate in @cargo.at(:porter(id)) {
+      @porters.errands[id] is some(errand)
+        and ((old self).has_at(errand.destination(), crate)
+          or (old self).sends_to(errand.destination(), crate))
+    }
+  } by {
+    if @porters.errands[id] is some(errand) {
+      step_sends(old self, Step { from: errand.origin(), move: :by_porters(errand.to) }, crate)
+    }
+  }
+}
+
+// Crates only come to a town by train, so there's no need to look at the other platforms.
+fn World.deliver(edit self) {
+  claim every hold: Hold {
+    every crate in @cargo.at(hold) { (old @cargo).at(hold).has(crate) }
+  }
+
+  claim @cargo.shipped == old @cargo.shipped and @cargo.delivered >= old @cargo.delivered
+  claim @treasury.pounds - old @treasury.pounds == @cargo.delivered - old @cargo.delivered
+
+  for train in @railway.trains {
+    if train.run is not none { continue }
+    arrived = @cargo.deliver(train.platform())
+    @trade.settle(arrived)
+    @treasury.earn(arrived.size)
+  }
+}
+
+fn World.work_on_lines(edit self) {
+  claim has_only_built(old @railway, @railway)
+
+  for line in Line.all {
+    invariant has_only_built(old @railway, @railway)
+
+    @work_on(line)
+  }
+}
+
 // The plan already has whatever a gang finishes, so only the routes change.
 fn World.work_on(edit self, line: Line) {
+  claim has_only_built(old @railway, @railway)
+
   project = @railway.work_on(line) else return
   @routes = Routes(Layout.open(@railway))
   @announce(:finished(project))
@@ -94,40 +224,11 @@ fn World.work_on(edit self, line: Line) {
 
 // Freight would wait for ever on track that no wagon can reach, so such track is given a train.
 fn World.serve_all_track(edit self) {
+  claim has_only_built(old @railway, @railway)
+
   for platform in survey.unserved(@plan, @railway.trains) {
     @traffic.add_train(edit @railway, platform)
     @announce(:train_delivered(platform))
-  }
-}
-
-pub fn World.tick(edit self) {
-  @now += 1
-  @trade.tick(edit @cargo, @routes, @now)
-  @carry_freight()
-  @deliver()
-  for line in Line.all { @work_on(line) }
-
-  if @now % calendar.ticks_per_month == 0 {
-    @monthly_backlogs.push(@whole_backlog())
-    if @monthly_backlogs.size > months_remembered { _ = @monthly_backlogs.remove(0) }
-  }
-}
-
-fn World.carry_freight(edit self) {
-  // Whatever the trains and the porters do, there are as many crates afterward as before.
-  claim @cargo.under_way() == (old @cargo).under_way()
-
-  @traffic.tick(edit @railway, edit @cargo, @routes)
-  @porters.tick(edit @cargo, @routes, @now)
-}
-
-// Crates only come to a town by train, so there's no need to look at the other platforms.
-fn World.deliver(edit self) {
-  for train in @railway.trains {
-    if train.run is not none { continue }
-    arrived = @cargo.deliver(train.platform())
-    @trade.settle(arrived)
-    @treasury.earn(arrived.size)
   }
 }
 
@@ -162,10 +263,20 @@ pub proof fn no_open_journey_is_cheaper(world: World, from: Platform, to: Town, 
   routes.no_journey_is_cheaper(world.routes, from, to, steps)
 }
 
-// No signpost sends a crate down a closed line, onto the wrong gauge or to a shed that isn't there.
-pub proof fn signposts_point_along_open_track(world: World, from: Platform, to: Town) {
-  claim if world.routes.next(from, to) is some(move) {
-    Step { from, move }.is_open_on(world.railway)
+// The move that drivers and porters are given is open today, and takes exactly its price off what's
+// left. They're given none only for a crate that has arrived, or that has no way.
+pub proof fn each_move_is_open_and_pays_its_way(world: World, from: Platform, to: Town) {
+  spec left = world.routes.to(to).cost(from)
+  claim match world.routes.next(from, to) {
+    none => left is none or (from.town == to and left == some(0))
+    some(move) => {
+      step = Step { from, move }
+      step.is_open_on(world.railway)
+        and world.routes.to(to).cost(step.to()) is some(rest)
+        and rest >= 0
+        and left is some(cost)
+        and cost == move.price() + rest
+    }
   }
 
   routes.each_step_pays_its_way(world.routes, from, to)
