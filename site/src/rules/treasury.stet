@@ -5,6 +5,11 @@ const inheritance = 600
 const fare = 1
 
 pub fn price(project: Project) -> Size {
+  // An order is only as right as these prices, which are README.md's.
+  claim if project is :convert(line, _) { result == 2 * line.miles }
+  claim if project is :third_rail(line, _) { result == 4 * line.miles }
+  claim if project is :shed(_) { result == 400 }
+
   match project {
     :convert(line, _) => 2 * line.miles
     :third_rail(line, _) => 4 * line.miles

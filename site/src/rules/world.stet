@@ -99,6 +99,9 @@ pub fn World.inherited(seed: Int) -> World {
 }
 
 pub fn World.can_order(self, project: Project) -> Bool {
+  // The last pound may be spent, and no more.
+  claim result == (@railway.allows(project) and @treasury.pounds >= treasury.price(project))
+
   @railway.allows(project) and @treasury.can_pay_for(project)
 }
 

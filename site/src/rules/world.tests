@@ -182,3 +182,13 @@ test "a crate on a quiet branch is fetched, even though every train is busy" {
     (:third_rail(:kingsferry_lowmouth, :narrow), 0),
   ])
 }
+
+test "a project can take the last pound, and is refused for want of one" {
+  var world = World(1)
+  expect world.order(:shed(:marlow))
+  world.treasury.earn(199)
+  expect not world.can_order(:shed(:pippin)) and not world.order(:shed(:pippin))
+  expect not world.railway.has_shed(:pippin) and world.treasury.pounds == 399
+  world.treasury.earn(1)
+  expect world.order(:shed(:pippin)) and world.treasury.pounds == 0
+}
