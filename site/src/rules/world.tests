@@ -1,5 +1,6 @@
 import ./cargo { Hold }
 import ./gauge { Gauge }
+import ./inspector { Docket, Inspector }
 
 fn run(edit world: World, seconds: Int) {
   for _ in 0..seconds * 20 { world.tick() }
@@ -84,6 +85,102 @@ test "every crate really travels by a cheapest route" {
   }
 
   expect checked > 200
+}
+
+// Sends one crate by the narrow gauge, and orders the projects as soon as it's out on a line.
+fn way_of_crate(from: Town, to: Town, projects: [Project]) -> Docket {
+  var world = World(1), inspector = Inspector()
+  (crate, start) = (Crate { id: 0, from, to }, Platform { town: from, gauge: :narrow })
+  world.cargo.ship(start, to)
+  inspector.book(crate, start, world.railway)
+  while inspector.under_way[crate].moves.is_empty() {
+    expect world.now < 1000
+    inspector.tick(edit world)
+  }
+
+  for project in projects { expect world.order(project) }
+  while not inspector.delivered.has(crate) {
+    expect world.now < 3000
+    inspector.tick(edit world)
+  }
+
+  inspector.delivered[crate]
+}
+
+test "a crate goes round a line that closes ahead of it" {
+  docket = way_of_crate(:skarn, :wendle, [:convert(:tarnwick_wendle, :broad)])
+  expect docket.moves
+    == [:ride(:skarn_tarnwick), :ride(:tarnwick_greyscar), :ride(:greyscar_wendle)]
+  expect (docket.first_quote, docket.paid) == (52 + 57, 52 + 54 + 58)
+}
+
+test "a crate rides to the end of a line that closes under it" {
+  docket = way_of_crate(:greyscar, :aldmoor, [:convert(:greyscar_threeways, :standard)])
+  expect docket.moves
+    == [:ride(:greyscar_threeways), :by_porters(:standard), :ride(:threeways_aldmoor)]
+  expect docket.paid == 61 + 90 + 63
+}
+
+test "a crate that's cut off waits, and goes on when a line reopens in another gauge" {
+  docket = way_of_crate(:wendle, :skarn, [
+    :convert(:skarn_tarnwick, :broad), :convert(:skarn_highfell, :broad),
+  ])
+  expect docket.was_cut_off
+  expect docket.moves == [:ride(:tarnwick_wendle), :by_porters(:broad), :ride(:skarn_tarnwick)]
+  expect (docket.first_quote, docket.paid) == (57 + 52, 57 + 90 + 52)
+}
+
+test "a crate is spared its porter by a line that reopens in its own gauge" {
+  docket = way_of_crate(:skarn, :westhaven, [:convert(:wendle_westhaven, :narrow)])
+  expect docket.moves == [:ride(:skarn_tarnwick), :ride(:tarnwick_wendle), :ride(:wendle_westhaven)]
+  expect (docket.first_quote, docket.paid) == (52 + 57 + 90 + 53, 52 + 57 + 53)
+}
+
+// Gives each order to a busy railway and waits some ticks, and then gives the freight a minute.
+fn inspect(seed: Int, orders: [(Project, u8)]) -> List<Docket> {
+  var world = World(seed), inspector = Inspector()
+  for _ in 0..600 { inspector.tick(edit world) }
+  for (project, ticks) in orders {
+    world.treasury.earn(400)
+    _ = world.order(project)
+    for _ in 0..ticks { inspector.tick(edit world) }
+  }
+
+  for _ in 0..1200 { inspector.tick(edit world) }
+  inspector.delivered.values()
+}
+
+test "every crate takes the cheapest way on, while borders move and towns are cut off" {
+  set_time_limit(2m)
+  dockets = inspect(4, [
+    (:convert(:greyscar_threeways, :broad), 40),
+    (:convert(:pippin_lowmouth, :standard), 0),
+    (:convert(:kingsferry_lowmouth, :standard), 200),
+    (:shed(:threeways), 100),
+    (:convert(:westhaven_port_regent, :narrow), 0),
+    (:convert(:wendle_westhaven, :narrow), 150),
+    (:third_rail(:aldmoor_marlow, :broad), 30),
+    (:convert(:wendle_barleigh, :narrow), 255),
+    (:shed(:wendle), 0),
+    (:convert(:aldmoor_marlow, :broad), 100),
+    (:convert(:greyscar_threeways, :narrow), 0),
+  ])
+
+  // The inspector has seen each kind of upset.
+  expect dockets.size > 200 and dockets.count(docket => docket.was_cut_off) > 10
+  expect dockets.count(docket => docket.paid > docket.first_quote) > 10
+  expect dockets.count(docket => docket.paid < docket.first_quote) > 10
+  expect dockets.count(docket => docket.moves.any(move => move is :through_shed(_))) > 10
+}
+
+type Orders = List<(Project, u8)> where it.size <= 12
+
+test "every crate takes the cheapest way on, whatever is ordered and whenever" (
+  seed: u8,
+  orders: Orders,
+) {
+  set_time_limit(5m)
+  expect not inspect(seed, orders).is_empty()
 }
 
 test "a project is paid for, deliveries earn it back, and one that's too dear is refused" {
