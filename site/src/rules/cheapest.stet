@@ -47,14 +47,26 @@ pub spec fn is_solved(ways: [Way?], edges: [Edge], is_goal: [Bool]) -> Bool {
 pub fn search(edges: [Edge], is_goal: [Bool]) -> List<Way?> {
   require edges.all(edge => edge.from < is_goal.size and edge.to < is_goal.size)
   claim is_solved(result, edges, is_goal)
+  claim terminates
 
   var ways: List<Way?> = is_goal.map(is_there => if is_there { Way { cost: 0 } } else { none })
   loop {
     invariant ways.size == is_goal.size
     invariant every node in 0..ways.size { is_real(node, ways, edges, is_goal) }
+    decreases (unreached(ways), total_cost(ways))
 
     if not take_shortcuts(edit ways, edges, is_goal) { return ways }
   }
+}
+
+spec fn unreached(ways: [Way?]) -> Int { ways.count(way => way is none) }
+
+spec fn total_cost(ways: [Way?]) -> Int { ways.sum(way => max(way?.cost else 0, 0)) }
+
+// More nodes have a way, or else the ways cost less. That can't go on for ever.
+spec fn is_better(ways: [Way?], before: [Way?]) -> Bool {
+  unreached(ways) < unreached(before)
+    or (unreached(ways) == unreached(before) and total_cost(ways) < total_cost(before))
 }
 
 // Goes over the edges once, and returns whether any was a shortcut.
@@ -63,10 +75,12 @@ fn take_shortcuts(edit ways: [Way?], edges: [Edge], is_goal: [Bool]) -> Bool {
   proved require every node in 0..ways.size { is_real(node, ways, edges, is_goal) }
   claim every node in 0..ways.size { is_real(node, ways, edges, is_goal) }
   claim result or every edge in edges { not is_shortcut(edge, ways) }
+  claim if result { is_better(ways, old ways) }
 
   var has_improved = false
   for index, edge in edges {
     invariant has_improved or every done in edges[..index] { not is_shortcut(done, ways) }
+    invariant if has_improved { is_better(ways, old ways) } else { ways == old ways }
 
     if is_shortcut(edge, ways) and ways[edge.to] is some(rest) {
       ways[edge.from] = Way { cost: edge.price + rest.cost, first: index }

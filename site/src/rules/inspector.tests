@@ -67,7 +67,9 @@ fn Inspector.survey(edit self, railway: Railway) {
   (@prices, @costs) = (prices, prices)
   for via in 0..51 {
     for a in 0..51 {
-      for b in 0..51 { @costs[a][b] = min(@costs[a][b], @costs[a][via] + @costs[via][b]) }
+      for b in 0..51 {
+        @costs[a][b] = min(@costs[a][b], @costs[a][via] + @costs[via][b])
+      }
     }
   }
 
@@ -103,7 +105,10 @@ fn sighting(hold: Hold, before: Railway, world: World) -> (Platform, (Move, Plat
       from = Platform { town: was.town, gauge: was.wheels }
       to = Platform { town: now.town, gauge: now.wheels }
       if from == to { return (from, none) }
-      (from, some((if now.run is some(run) { :ride(run.line) } else { :through_shed(to.gauge) }, to)))
+      (
+        from,
+        some((if now.run is some(run) { :ride(run.line) } else { :through_shed(to.gauge) }, to)),
+      )
     }
   }
 }

@@ -23,15 +23,49 @@ pub fn Signposts.cost(self, from: Platform) -> Int? { @ways[from.index()]?.cost 
 
 // It's none at a goal, or if there's no way.
 pub fn Signposts.next(self, from: Platform) -> Step? {
+  claim if result is some(step) {
+    step.from == from
+      and @cost(step.to()) is some(rest)
+      and rest >= 0
+      and @cost(from) is some(cost)
+      and cost == step.move.price() + rest
+  }
+
   way = try @ways[from.index()]
   @steps[try way.first]
 }
 
 // The steps from this platform to a goal. There are none if there's no way.
 pub fn Signposts.follow(self, from: Platform) -> List<Step> {
+  claim terminates
+  claim @leads_along(result, from) and @next(end_of(result, from)) is none
+  claim if @cost(from) is some(cost) {
+    result.sum(step => step.move.price()) == cost and @cost(end_of(result, from)) == some(0)
+  }
+
   var steps = List<Step>()
-  while @next(steps.last()?.to() else from) is some(step) { steps.push(step) }
+  while @next(steps.last()?.to() else from) is some(step) {
+    invariant @leads_along(steps, from)
+    invariant if @cost(from) is some(cost) {
+      @cost(end_of(steps, from)) is some(left)
+        and left + steps.sum(step => step.move.price()) == cost
+    }
+
+    decreases @cost(end_of(steps, from)) else 0
+
+    steps.push(step)
+  }
+
   steps
+}
+
+pub spec fn end_of(steps: [Step], from: Platform) -> Platform { steps.last()?.to() else from }
+
+// Each step is the one that's signposted where the step before it ended.
+pub spec fn Signposts.leads_along(self, steps: [Step], from: Platform) -> Bool {
+  every k in 0..steps.size {
+    @next(if k == 0 { from } else { steps[k - 1].to() }) == some(steps[k])
+  }
 }
 
 // `steps` has all that the layout allows.
@@ -46,6 +80,7 @@ spec fn leads_to(signposts: Signposts, town: Town, steps: [Step]) -> Bool {
 }
 
 pub fn Routes.new(layout: Layout) -> Routes {
+  claim terminates
   claim every step: Step { result.steps.has(step) == layout.allows(step) }
 
   steps = layout.steps()
@@ -86,6 +121,15 @@ pub fn Routes.best_start(self, from: Town, to: Town) -> Platform? {
 
 // The steps that a new crate would take, or none if it couldn't get there.
 pub fn Routes.journey(self, from: Town, to: Town) -> List<Step>? {
+  claim match @best_start(from, to) {
+    none => result is none
+    some(start) => result is some(steps)
+      and @to(to).leads_along(steps, start)
+      and end_of(steps, start).town == to
+      and @to(to).cost(start) is some(cost)
+      and cost == steps.sum(step => step.move.price())
+  }
+
   @to(to).follow(try @best_start(from, to))
 }
 

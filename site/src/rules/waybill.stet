@@ -9,6 +9,14 @@ pub data Waybill { steps: List<Step>, miles: Int, handling: Int, detour: Int }
 
 // It's none if closed lines leave no way.
 pub fn Waybill.of(routes: Routes, from: Town, to: Town) -> Waybill? {
+  // The class is shown the way that a new crate would take, and its true cost.
+  claim result?.steps == routes.journey(from, to)
+  claim if result is some(waybill) {
+    routes.best_start(from, to) is some(start)
+      and routes.to(to).cost(start) is some(cost)
+      and cost == waybill.miles + waybill.handling
+  }
+
   steps = try routes.journey(from, to)
   cost = steps.sum(step => step.move.price())
   miles = steps.sum(step => if step.move is :ride(line) { line.miles } else { 0 })
