@@ -28,6 +28,9 @@ test "a larger heap brings out more porters, up to the town's eight" {
     for _ in 0..crates { cargo.ship(narrow_side, :pippin) }
     work(edit porters, edit cargo, routes, 119)
     expect porters.errands.count(errand => errand is not none) == hands
+    expect Town.all.all(
+      town => porters.in_town(town).size == if town == :threeways { hands } else { 0 }
+    )
   }
 }
 

@@ -53,6 +53,7 @@ test "a third rail goes in under traffic, and then both widths run" {
   expect not railway.depart(1, line) and railway.depart(0, line)
   pass(edit railway, work_ticks + 1)
   expect not railway.depart(2, line) and railway.depart(1, line)
+  expect Gauge.all.map(gauge => railway.miles_of(gauge)) == [443, 459, 580 + 61]
   expect not railway.allows(:third_rail(line, :standard))
     and railway.allows(:convert(line, :narrow))
 }

@@ -1,5 +1,6 @@
 import ./country { Line }
 import ./railway { Project, Railway }
+import ./survey { Survey }
 
 fn planned(projects: [Project]) -> Layout {
   var railway = Railway()
@@ -84,4 +85,28 @@ test "a journey costs what a plain model says is the least" (
   }
 
   expect moves(layout, from, to).map(found => found.sum(move => move.price())) == some(least)
+}
+
+test "a survey's cost is the plain model's, weighted by the sizes of the towns" (
+  projects: List<Project>,
+) {
+  set_time_limit(2m)
+  layout = planned(projects)
+  costs = plain_costs(layout)
+  var total = 0
+  for from in Town.all {
+    for to in Town.all {
+      var least = 99_999
+      for a in 0..3 {
+        for b in 0..3 {
+          least = min(least, costs[Int(from) * 3 + a][Int(to) * 3 + b])
+        }
+      }
+
+      total += from.size * to.size * least
+    }
+  }
+
+  // The sizes add up to 34, and their squares to 76.
+  expect Survey.of(layout).cost == 100 * total / (34 * 34 - 76)
 }

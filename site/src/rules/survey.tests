@@ -28,6 +28,10 @@ test "a town whose lines are all of another gauge has all of its freight carried
 
   // Its neighbors, of size 2 each, take theirs straight from the wagon. That leaves 58 in 1080.
   expect Survey.of(after(projects)).carries == 6
+
+  // A change of wheels isn't a carry.
+  projects.extend([:shed(:highfell), :shed(:tarnwick)])
+  expect Survey.of(after(projects)).carries == 0
 }
 
 test "a train is stranded without its gauge, unless there's a shed" {

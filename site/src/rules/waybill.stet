@@ -43,4 +43,8 @@ test "a waybill divides the cost between miles and handling, and tells of a deto
   changed = Routes(layout.after(:convert(:skarn_tarnwick, :broad)))
   expect Waybill.of(changed, :skarn, :wendle)
     is some(Waybill { miles: 166, handling: 0, detour: 57, .. })
+
+  // A change of wheels is handling, and not miles.
+  expect Waybill.of(Routes(layout.after(:shed(:threeways))), :greyscar, :aldmoor)
+    is some(Waybill { miles: 124, handling: 50, detour: 0, .. })
 }

@@ -112,6 +112,9 @@ pub fn World.order(edit self, project: Project) -> Bool {
   claim identical(@cargo, old @cargo)
   claim if result { has_begun(project, old @railway, @railway) } else { identical(self, old self) }
 
+  // The layout that a card's forecast was made from is the one that the class gets.
+  claim if result { @plan == (old @plan).after(project) }
+
   if not @treasury.can_pay_for(project) or not @railway.begin(project) { return false }
   @treasury.pay_for(project)
   (@routes, @plan) = (Routes(Layout.open(@railway)), Layout.planned(@railway))

@@ -205,6 +205,38 @@ test "a conversion strands the train that it leaves behind, and a shed sets it f
   expect world.railway.trains[id].town != :northgate or world.railway.trains[id].wheels != :narrow
 }
 
+test "a train isn't counted as stranded until it has come in" {
+  var world = World(1)
+  line = Line.greyscar_threeways
+  while not world.railway.trains.any(train => train.is_on(line) and train.town == :threeways) {
+    expect world.now < 2000
+    world.tick()
+  }
+
+  id = world.railway.trains.find_where(train => train.is_on(line)) else panic("none")
+  expect world.order(:convert(line, :broad)) and not world.is_stranded(world.railway.trains[id])
+  run(edit world, 6)
+  expect world.is_stranded(world.railway.trains[id])
+}
+
+test "the ledger keeps the heaps of the last 72 months, and the news has its dates" {
+  var world = World(1), heaps = List<Int>()
+  for _ in 0..75 {
+    run(edit world, 8)
+    heaps.push(world.whole_backlog())
+  }
+
+  expect world.monthly_backlogs == heaps[3..]
+
+  project: Project = :third_rail(:marlow_pippin, :standard)
+  expect world.order(project)
+  run(edit world, 8)
+  expect world.news == [
+    News { tick: 12_000, event: :begun(project) },
+    News { tick: 12_141, event: :finished(project) },
+  ]
+}
+
 test "track that no wagon can reach is given a train" {
   var world = World(1)
   expect world.order(:convert(:skarn_highfell, :broad))
