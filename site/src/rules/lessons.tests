@@ -1,0 +1,60 @@
+import ./railway { Project }
+
+// Waits for the money, and gives the order.
+fn order(edit world: World, project: Project) {
+  deadline = world.now + 10_000
+  while not world.order(project) {
+    expect world.now < deadline
+    world.tick()
+  }
+}
+
+fn finish_works(edit world: World) {
+  for _ in 0..400 { world.tick() }
+  expect world.railway.sections.all(section => section.work is none)
+}
+
+fn done(world: World) -> List<Lesson> {
+  survey = Survey.of(world.plan)
+  Lesson.all.filter(lesson => lesson.is_done(world, survey, none))
+}
+
+test "a project's lesson is done when the work is, and no other is done with it" {
+  (project, lesson) = each(
+    (Project.convert(:skarn_highfell, :broad), Lesson.convert),
+    (Project.third_rail(:skarn_highfell, :broad), Lesson.third_rail),
+    (Project.shed(:marlow), Lesson.shed),
+  )
+  var world = World(1)
+  order(edit world, project)
+  expect done(world).is_empty() == (lesson != :shed)
+  finish_works(edit world)
+  expect done(world) == [lesson]
+}
+
+test "it takes three stranded trains, and two won't do" {
+  // Each of these lines is the only one of its gauge at the town where its train starts.
+  var world = World(1)
+  order(edit world, :convert(:highfell_northgate, :standard))
+  order(edit world, :convert(:greyscar_threeways, :standard))
+  expect not done(world).has(:strand)
+  order(edit world, :convert(:aldmoor_marlow, :broad))
+  expect done(world).has(:strand)
+}
+
+test "the carries have to be cut to ten, and eleven won't do" {
+  is_done =
+    [10, 11].map(carries => Lesson.cut_carries.is_done(World(1), Survey { carries, cost: 0 }, none))
+  expect is_done == [true, false]
+}
+
+test "third rails can unite the country, but not until the last is laid" {
+  var world = World(1)
+  for line in Line.all.filter(line => line.first_gauge != :broad) {
+    order(edit world, :third_rail(line, :broad))
+    expect not done(world).has(:unite)
+  }
+
+  finish_works(edit world)
+  expect done(world) == [:third_rail, :cut_carries, :unite]
+}
