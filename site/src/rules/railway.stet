@@ -176,6 +176,13 @@ pub fn Railway.depart(edit self, id: Size, line: Line) -> Bool {
     @trains[id].is_on(line) and has_set_off((old @trains)[id], @trains[id], old self)
   }
 
+  // It doesn't run into the back of a train whose last wagon is still leaving the station.
+  claim if result {
+    every other in old @trains {
+      if other.run is some(ahead) and ahead.line == line { ahead.ticks > train_ticks }
+    }
+  }
+
   claim if not result { identical(self, old self) }
   claim changes_only_train(id, old self, self) and @trains[id].wheels == (old @trains)[id].wheels
 

@@ -246,14 +246,26 @@ test "track that no wagon can reach is given a train" {
   expect world.railway.trains.size == 27
 }
 
+test "no train is given to track that a shed, or a line that's still being relaid, will serve" {
+  var world = World(1)
+  world.treasury.earn(400)
+  expect world.order(:convert(:skarn_highfell, :standard))
+  run(edit world, 3)
+  expect world.order(each(Project.shed(:skarn), :convert(:highfell_northgate, :standard)))
+  run(edit world, 20)
+  expect world.railway.sections.all(section => section.work is none)
+  expect world.railway.trains.size == 26
+}
+
 fn oldest_crate(world: World) -> Int {
   world.cargo.holds.values().flat_map(crates => crates.map(crate => crate.id)).min()
     else world.cargo.shipped
 }
 
-// Gives each order and waits some ticks, and expects what's then under way to arrive.
-fn expect_all_to_arrive(orders: [(Project, u8)]) {
-  var world = World(3)
+// Gives each order and waits some ticks, and expects what's then under way to arrive. So must
+// what's sent in the meantime, which is the first freight to be routed over the finished track.
+fn expect_all_to_arrive(seed: Int, orders: [(Project, u8)]) {
+  var world = World(seed)
   run(edit world, 20)
   for (project, ticks) in orders {
     world.treasury.earn(400)
@@ -262,24 +274,27 @@ fn expect_all_to_arrive(orders: [(Project, u8)]) {
     expect world.routes.steps == Layout.open(world.railway).steps()
   }
 
-  shipped = world.cargo.shipped
-  deadline = world.now + 20 * 60 * 30
-  while oldest_crate(world) < shipped {
-    expect world.now < deadline
-    run(edit world, 5)
+  for _ in 0..2 {
+    shipped = world.cargo.shipped
+    deadline = world.now + 20 * 60 * 30
+    while oldest_crate(world) < shipped {
+      expect world.now < deadline
+      run(edit world, 5)
+    }
   }
 }
 
 test "whatever is ordered and whenever, routes keep up and every crate gets there" (
+  seed: u8,
   orders: List<(Project, u8)>,
 ) {
   set_time_limit(5m)
-  expect_all_to_arrive(orders)
+  expect_all_to_arrive(seed, orders)
 }
 
 // The test above found this. A crate lay at Kingsferry for ever, as every train had work elsewhere.
 test "a crate on a quiet branch is fetched, even though every train is busy" {
-  expect_all_to_arrive([
+  expect_all_to_arrive(3, [
     (:third_rail(:barleigh_port_regent, :standard), 5),
     (:convert(:highfell_northgate, :broad), 1),
     (:shed(:highfell), 5),
