@@ -16,12 +16,13 @@ const neglect = 900
 
 // `wait` is the time until the driver next decides, and `stood` is how long the train has been
 // standing. `fetching` is a heap that it's on its way to, and `old_wheels` are those that a shed
-// is taking off.
+// is taking off. `is_rescuing` says that the heap has a neglected crate.
 pub data Driver {
   wait: Int = 0,
   stood: Int = 0,
   old_wheels: Gauge? = none,
   fetching: Platform? = none,
+  is_rescuing: Bool = false,
 }
 
 // There's a driver for each train, in the same order.
@@ -166,7 +167,7 @@ fn Traffic.take_turn(
 fn Traffic.arrive(edit self, id: Size, here: Platform, edit cargo: Cargo, routes: Routes) {
   proved require cargo.at(:train(id)).size <= 12
 
-  @drivers[id] = Driver { wait: stop_ticks, fetching: @drivers[id].fetching }
+  @drivers[id] = Driver { ..@drivers[id], wait: stop_ticks, stood: 0, old_wheels: none }
   unload(id, here, edit cargo, routes)
 }
 
@@ -192,11 +193,12 @@ fn Traffic.decide(edit self, id: Size, edit railway: Railway, edit cargo: Cargo,
   proved require cargo.at(:train(id)).size <= 12
 
   here = railway.trains[id].platform()
+  promised = if @drivers[id].is_rescuing { @drivers[id].fetching } else { none }
   @drivers[id] = Driver { wait: stop_ticks, stood: @drivers[id].stood }
 
   // The routes may have changed since the train came in.
   unload(id, here, edit cargo, routes)
-  move = @choose_move(id, railway, cargo, routes) else return
+  move = @choose_move(id, promised, railway, cargo, routes) else return
   match move {
     :ride(line) => if not railway.depart(id, line) { return }
     :through_shed(gauge) => {
@@ -231,10 +233,12 @@ fn load_for(move: Move, id: Size, here: Platform, edit cargo: Cargo, routes: Rou
 }
 
 // A train serves the crates that are with it, unless a much older one is waiting somewhere else.
-// Otherwise a busy fleet would never get round to a quiet branch.
+// Otherwise a busy fleet would never get round to a quiet branch. It keeps on to a heap that it has
+// `promised` to rescue, or it could be drawn to and fro between two for ever.
 fn Traffic.choose_move(
   edit self,
   id: Size,
+  promised: Platform?,
   railway: Railway,
   cargo: Cargo,
   routes: Routes,
@@ -244,7 +248,16 @@ fn Traffic.choose_move(
     crate => wagon_move(crate, here, routes) is not none
   )
   oldest = at_hand.map(crate => crate.id).min() else cargo.shipped
-  rescue = @go_fetch(id, oldest - neglect, railway, cargo, routes)
+  var rescue: Move? = none
+  if promised is some(heap) and needs_wagon(heap, cargo.shipped, cargo, routes) {
+    rescue = @head_for(id, [heap], railway, routes)
+  }
+
+  if rescue is none {
+    rescue = @go_fetch(id, oldest - neglect, railway, cargo, routes)
+  }
+
+  @drivers[id].is_rescuing = rescue is not none
   if rescue is not none { return rescue }
   if at_hand.is_empty() { return @go_fetch(id, cargo.shipped, railway, cargo, routes) }
 
@@ -269,12 +282,27 @@ fn Traffic.go_fetch(
   routes: Routes,
 ) -> Move? {
   heaps = Platform.all().filter(platform => {
-    cargo.at(:heap(platform))
-        .any(crate => crate.id < below and wagon_move(crate, platform, routes) is not none)
+    needs_wagon(platform, below, cargo, routes)
       and not railway.trains.any(train => train.platform() == platform)
       and not @drivers.any(driver => driver.fetching == some(platform))
   })
 
+  @head_for(id, heaps, railway, routes)
+}
+
+fn needs_wagon(platform: Platform, below: Int, cargo: Cargo, routes: Routes) -> Bool {
+  cargo.at(:heap(platform))
+    .any(crate => crate.id < below and wagon_move(crate, platform, routes) is not none)
+}
+
+// The first move toward the nearest of these heaps. It's none if the train is there, or has no way.
+fn Traffic.head_for(
+  edit self,
+  id: Size,
+  heaps: [Platform],
+  railway: Railway,
+  routes: Routes,
+) -> Move? {
   if heaps.is_empty() { return none }
   signposts = Signposts(
     routes.steps.filter(step => step.move.is_on_wheels()),

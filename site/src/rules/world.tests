@@ -336,3 +336,84 @@ test "a project can take the last pound, and is refused for want of one" {
   world.treasury.earn(1)
   expect world.order(:shed(:pippin)) and world.treasury.pounds == 0
 }
+
+// A longer search found this. A train went in and out of Kingsferry's shed for ever, since it was
+// torn between two old heaps, and no other train would go to the one that it had been sent to.
+test "a train isn't torn between two neglected heaps" {
+  set_time_limit(2m)
+  expect_all_to_arrive(3, [
+    (:convert(:marlow_pippin, :narrow), 10),
+    (:third_rail(:barleigh_port_regent, :broad), 3),
+    (:shed(:lowmouth), 8),
+    (:convert(:westhaven_port_regent, :narrow), 2),
+    (:convert(:threeways_barleigh, :narrow), 6),
+    (:convert(:tarnwick_wendle, :narrow), 8),
+    (:convert(:wendle_westhaven, :narrow), 9),
+    (:shed(:kingsferry), 9),
+    (:convert(:wendle_barleigh, :standard), 128),
+    (:convert(:northgate_threeways, :standard), 4),
+    (:convert(:greyscar_wendle, :standard), 9),
+    (:convert(:kingsferry_lowmouth, :broad), 6),
+    (:convert(:northgate_threeways, :narrow), 3),
+    (:shed(:skarn), 8),
+    (:convert(:eastport_kingsferry, :broad), 5),
+    (:shed(:lowmouth), 4),
+    (:shed(:westhaven), 12),
+    (:third_rail(:highfell_greyscar, :broad), 12),
+    (:convert(:wendle_westhaven, :standard), 12),
+    (:shed(:greyscar), 10),
+    (:shed(:barleigh), 6),
+    (:third_rail(:pippin_lowmouth, :standard), 7),
+    (:convert(:saltby_eastport, :narrow), 3),
+    (:convert(:aldmoor_eastport, :broad), 7),
+    (:convert(:saltby_aldmoor, :narrow), 11),
+    (:third_rail(:highfell_northgate, :standard), 8),
+    (:third_rail(:skarn_highfell, :narrow), 0),
+    (:convert(:saltby_eastport, :standard), 12),
+    (:convert(:westhaven_port_regent, :standard), 0),
+    (:third_rail(:northgate_saltby, :broad), 3),
+    (:shed(:tarnwick), 10),
+    (:third_rail(:northgate_saltby, :broad), 7),
+    (:convert(:northgate_saltby, :narrow), 12),
+    (:third_rail(:threeways_aldmoor, :broad), 3),
+    (:shed(:skarn), 1),
+    (:convert(:northgate_threeways, :broad), 6),
+    (:shed(:skarn), 0),
+    (:convert(:kingsferry_lowmouth, :narrow), 9),
+    (:convert(:skarn_highfell, :narrow), 8),
+    (:convert(:tarnwick_greyscar, :standard), 8),
+    (:third_rail(:threeways_aldmoor, :narrow), 7),
+    (:shed(:threeways), 12),
+    (:third_rail(:tarnwick_wendle, :narrow), 6),
+    (:convert(:kingsferry_lowmouth, :broad), 9),
+    (:shed(:highfell), 2),
+    (:shed(:greyscar), 0),
+    (:convert(:wendle_westhaven, :narrow), 12),
+    (:convert(:wendle_barleigh, :standard), 3),
+    (:convert(:threeways_barleigh, :broad), 6),
+    (:convert(:highfell_greyscar, :narrow), 6),
+    (:convert(:tarnwick_wendle, :broad), 4),
+    (:convert(:skarn_tarnwick, :standard), 2),
+    (:convert(:barleigh_marlow, :broad), 3),
+    (:convert(:marlow_pippin, :broad), 5),
+    (:shed(:threeways), 8),
+    (:convert(:port_regent_pippin, :narrow), 2),
+    (:convert(:marlow_pippin, :standard), 0),
+    (:convert(:skarn_tarnwick, :standard), 2),
+    (:convert(:saltby_eastport, :standard), 4),
+    (:convert(:pippin_lowmouth, :standard), 10),
+    (:convert(:kingsferry_lowmouth, :standard), 7),
+    (:convert(:barleigh_port_regent, :narrow), 5),
+    (:convert(:highfell_greyscar, :broad), 2),
+    (:convert(:eastport_kingsferry, :standard), 12),
+    (:third_rail(:aldmoor_marlow, :broad), 10),
+    (:third_rail(:saltby_aldmoor, :broad), 4),
+    (:shed(:highfell), 105),
+    (:convert(:aldmoor_marlow, :standard), 11),
+    (:convert(:highfell_northgate, :broad), 3),
+    (:convert(:greyscar_threeways, :narrow), 5),
+    (:shed(:aldmoor), 0),
+    (:convert(:saltby_aldmoor, :broad), 0),
+    (:convert(:saltby_eastport, :broad), 2),
+  ])
+}

@@ -1,0 +1,24 @@
+import ./layout { Layout }
+
+// Lets a thousand crates come and go, which makes those that are waiting that much older.
+fn age(edit cargo: Cargo) {
+  quay = Platform { town: :skarn, gauge: :narrow }
+  for _ in 0..1000 { cargo.ship(quay, :skarn) }
+  _ = cargo.deliver(quay)
+}
+
+test "a train that goes for the oldest crate isn't turned back by the one that it left behind" {
+  var railway = Railway(), traffic = Traffic(), cargo = Cargo()
+  start = Platform { town: :threeways, gauge: :narrow }
+  expect railway.begin(:shed(:threeways))
+  traffic.add_train(edit railway, start)
+  cargo.ship(Platform { town: :aldmoor, gauge: :standard }, :eastport)
+  age(edit cargo)
+  cargo.ship(start, :greyscar)
+  age(edit cargo)
+
+  routes = Routes(Layout.open(railway))
+  for _ in 0..1000 { traffic.tick(edit railway, edit cargo, routes) }
+  expect cargo.at(:heap(Platform { town: :eastport, gauge: :standard })).size == 1
+  expect cargo.at(:heap(Platform { town: :greyscar, gauge: :narrow })).size == 1
+}
