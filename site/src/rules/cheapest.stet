@@ -79,6 +79,7 @@ fn take_shortcuts(edit ways: [Way?], edges: [Edge], is_goal: [Bool]) -> Bool {
 
   var has_improved = false
   for index, edge in edges {
+    // A pass that finds no shortcut changes nothing, so by its end every edge has been ruled out.
     invariant has_improved or every done in edges[..index] { not is_shortcut(done, ways) }
     invariant if has_improved { is_better(ways, old ways) } else { ways == old ways }
 

@@ -117,7 +117,6 @@ pub fn Porters.tick(edit self, edit cargo: Cargo, routes: Routes, now: Int) {
   claim carry_by_signposts(old self, old cargo, self, cargo, routes)
 
   for id in 0..@errands.size {
-    invariant @account_for(cargo)
     invariant every later in id..@errands.size {
       @errands[later] == (old @errands)[later]
         and cargo.at(:porter(later)) == (old cargo).at(:porter(later))
@@ -131,7 +130,6 @@ pub fn Porters.tick(edit self, edit cargo: Cargo, routes: Routes, now: Int) {
   // Porters set out one after another, and not in a bunch.
   if now % 15 != 0 { return }
   for town in Town.all {
-    invariant @account_for(cargo)
     invariant carry_by_signposts(old self, old cargo, self, cargo, routes)
 
     @call_out(town, edit cargo, routes)

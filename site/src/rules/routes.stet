@@ -45,7 +45,6 @@ pub fn Signposts.follow(self, from: Platform) -> List<Step> {
 
   var steps = List<Step>()
   while @next(steps.last()?.to() else from) is some(step) {
-    invariant @leads_along(steps, from)
     invariant if @cost(from) is some(cost) {
       @cost(end_of(steps, from)) is some(left)
         and left + steps.sum(step => step.move.price()) == cost

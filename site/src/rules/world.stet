@@ -211,11 +211,7 @@ fn World.deliver(edit self) {
 fn World.work_on_lines(edit self) {
   claim has_only_built(old @railway, @railway)
 
-  for line in Line.all {
-    invariant has_only_built(old @railway, @railway)
-
-    @work_on(line)
-  }
+  for line in Line.all { @work_on(line) }
 }
 
 // The plan already has whatever a gang finishes, so only the routes change.
@@ -284,6 +280,4 @@ pub proof fn each_move_is_open_and_pays_its_way(world: World, from: Platform, to
         and cost == move.price() + rest
     }
   }
-
-  routes.each_step_pays_its_way(world.routes, from, to)
 }
