@@ -132,6 +132,9 @@ pub fn World.tick(edit self) {
     was.run is none or has_rolled(was, @railway.trains[id])
   }
 
+  // Only drivers and porters handle crates, so none is taken off a train that's between towns.
+  claim never uses Cargo.transfer except [Traffic.tick, Porters.tick]
+
   // A delivery earns £1, and nothing else does.
   claim @treasury.pounds - old @treasury.pounds == @cargo.delivered - old @cargo.delivered
 
