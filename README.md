@@ -26,31 +26,49 @@ carry them across one at a time. It's written in Stet and drawn by WebGPU.
 - A conversion closes its line at once, waits for it to clear, and then takes seven seconds. A third
   rail goes in under traffic. They cost £2 and £4 a mile, a shed is £400, and a delivery earns £1.
 - A town calls out more porters as its heap grows, and stops sending when too much is under way.
+- A train that sets out for a long-neglected crate keeps on until it gets there.
 - Track that no wagon can reach is given a new train, so that freight isn't left waiting there.
 
 ## Its rules
 
-These are proved, of the code in site/src/rules:
+These are proved, of the code in site/src/rules. They hold after every tick and every order.
 
 - **A wagon never runs on track of the wrong width,** or on a line that's being relaid. Its wheels are
-  only changed while it stands in a town that has a shed. Two trains never meet head-on.
+  only changed while it stands in a town that has a shed, and it stays in that town. Two trains never
+  meet head-on, and none sets off into the back of another.
 - **A line is converted only after its last wagon has left.** No rail is taken up while a train is on
-  the line, none enters a closed line, and none leaves one before the end of its run.
-- **Transferring cargo never changes the number of crates.** A transfer moves one crate and no other.
-  The crates in heaps, in wagons and on porters' backs always add up to those that were shipped less
-  those that were delivered, and a crate is only delivered in the town that it's addressed to.
-- **The routes are the cheapest, handling included.** No journey that the open track allows costs
-  less than the one that's signposted, and each signposted step takes exactly its price off what's
-  left. That the search comes to an end is only tested.
-- A project is begun only if it can be paid for, and takes exactly its price.
+  the line, and none enters a closed line. A run starts at its beginning and goes on by exactly one
+  tick in each, so no train leaves a line early or comes to a town in any other way. A line reopens in
+  the gauge that was ordered. How many ticks a run or a gang takes is only tested.
+- **Transferring cargo never changes the number of crates.** A transfer moves one crate and no other,
+  and no crate is in two places. The crates in heaps, in wagons and on porters' backs always add up to
+  those that were shipped less those that were delivered, and a crate is only delivered in the town
+  that it's addressed to. A train has at most 12 crates, and a porter one.
+- **The routes are the cheapest, handling included,** over the track that's open at that moment and
+  at the prices above. No journey on that track costs less than the one that's signposted. Each
+  signposted step is open, and takes exactly its price off what's left. The search for routes always
+  ends, and a waybill has the signposted steps and their cost.
+- **Freight takes those routes.** A new crate starts on its town's best platform. In each tick a crate
+  stays where it was, or sets out on the one step that its signpost points to. It only changes hands
+  within a town, and never leaves a train between two. If the track changes, it finishes the step
+  that it's on and takes the cheapest way from there, so its whole way may cost more than a new
+  crate's would. That a crate moves at all is only tested.
+- A project is begun only if it can be paid for, and takes exactly the price above. It's the project
+  that was ordered, and leaves the plan that its forecast was made from. A delivery earns £1.
+
+The proofs stop at the `World`. They don't cover how the page drives it or what the page shows, or
+whether the table of towns and lines is right. Nor do they rule out a panic, since indexes and sums
+are still checked as the program runs.
 
 These are only tested:
 
-- That the drivers and porters follow the signposts, and that those are renewed when the track
-  changes. One test adds up what each crate really pays. Another checks which steps the track allows,
-  and their prices, against a plain model.
-- That every crate gets there in the end, whatever is ordered and whenever.
-- The forecasts, the ledger, the lessons and the class's votes.
+- That every crate gets there in the end, whatever is ordered and whenever. This is the weakest of the
+  rules, and generated orders have twice found a way to leave a crate for ever. So after changing the
+  drivers, search for longer with `stet test site/src/rules/world.tests --for 10m`.
+- What each crate pays in all. An inspector with his own fare table checks every crate's steps and
+  adds them up, while lines close and reopen under it, ahead of it, and so as to cut it off.
+- How much the towns send, how many porters turn out, and which track is given a new train.
+- The forecasts' figures, the ledger, the lessons and the class's votes.
 - The picture. Tests read its pixels for territories, track, trains, heaps, porters, gangs, sheds,
   sidings and routes, and check that it has one crate for each in the world. The seasons, the smoke,
   the sparks and the look of the ships and coins were only checked by eye.
@@ -59,8 +77,9 @@ These are only tested:
 
 It's all in site/src.
 
-- rules/ is the world, in whole numbers. Start with world.stet. railway.stet, cargo.stet and
-  routes.stet hold the claims, and the rest can only act through them.
+- rules/ is the world, in whole numbers. Start with world.stet, whose claims are about a whole tick.
+  They rest on those of railway.stet, cargo.stet and routes.stet, which the rest can only act
+  through, and on those of the drivers in traffic.stet and the porters in porters.stet.
 - picture/ draws it. Start with scene.stet. There are no images: the land and the track have their
   own shaders, and everything else is put together from the shapes in sketch.stet.
 - desk/ is the panel beside the map, and game.stet is the state that the two share.
