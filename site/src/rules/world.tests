@@ -205,6 +205,15 @@ test "a conversion strands the train that it leaves behind, and a shed sets it f
   expect world.railway.trains[id].town != :northgate or world.railway.trains[id].wheels != :narrow
 }
 
+test "a train that would be stranded is foretold, even if another would be freed" {
+  var world = World.inherited(1)
+  expect world.order(:convert(:eastport_kingsferry, :narrow))
+  run(edit world, 20)
+
+  // The standard train at Kingsferry would get its line back, and the new narrow one would lose it.
+  expect world.would_strand(:convert(:eastport_kingsferry, :standard)) == 1
+}
+
 test "a train isn't counted as stranded until it has come in" {
   var world = World(1)
   line = Line.greyscar_threeways
