@@ -214,6 +214,39 @@ test "a train that would be stranded is foretold, even if another would be freed
   expect world.would_strand(:convert(:eastport_kingsferry, :standard)) == 1
 }
 
+// Lets the gangs finish, and then finds the trains that have no shed and no rails to leave by.
+fn stuck_in_the_end(take world: World) -> List<Int> {
+  while world.railway.sections.any(section => section.work is not none) { world.tick() }
+  var stuck = List<Int>()
+  for id, train in world.railway.trains {
+    has_rails = train.town.lines().any(line => world.railway.section(line).track.fits(train.wheels))
+    if not has_rails and not world.railway.has_shed(train.town) { stuck.push(id) }
+  }
+
+  stuck
+}
+
+// Only the first order's neighbors can undo what it did. The second comes while its gang is at
+// work, or after that has finished.
+test "whatever has been ordered, a forecast is what then becomes of the trains" {
+  set_time_limit(5m)
+  (first, gauge, seconds) = (each(Line.all), each(Gauge.all), each(1, 15))
+  var world = World(1)
+  world.treasury.earn(400)
+  if not world.order(:convert(first, gauge)) { return }
+  run(edit world, seconds)
+  before = stuck_in_the_end(world)
+  for line in Line.all.filter(line => line.touches(first.end)) {
+    projects = Gauge.all.flat_map(to => [Project.convert(line, to), :third_rail(line, to)])
+    for project in projects + [:shed(line.end)] {
+      var changed = world
+      if not changed.order(project) { continue }
+      after = stuck_in_the_end(changed)
+      expect max(world.would_strand(project), 0) == after.count(id => not before.has(id))
+    }
+  }
+}
+
 test "a train isn't counted as stranded until it has come in" {
   var world = World(1)
   line = Line.greyscar_threeways
