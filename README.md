@@ -10,7 +10,7 @@ carry them across one at a time. It's written in Stet and drawn by WebGPU.
 ## What you can do
 
 - **Choose a line,** and convert it or lay a third rail. Its card gives each project's price, how it
-  would change the hand carries in 100 crates, and how many trains it would strand as they now stand.
+  would change the hand carries in 100 crates, and how many trains it would strand or free.
 - **Choose a town,** and build a shed that changes the wheels of loaded trains. A shed also frees the
   trains that are stranded there.
 - **Follow a crate.** With a town chosen, point at another to see the route and what it costs.

@@ -86,6 +86,7 @@ view TownCard(town: Town) {
 view Offer(project: Project) {
   live carries = Survey.of(game.plan.after(project)).carries
   live strands = game.world.would_strand(project)
+  live frees = game.world.would_free(project)
 
   <button
     class="offer plain"
@@ -102,7 +103,7 @@ view Offer(project: Project) {
       class.success={@carries < game.survey.carries}
       class.danger={@carries > game.survey.carries}
     >
-      {words.forecast(game.survey.carries, @carries, @strands)}
+      {words.forecast(game.survey.carries, @carries, @strands, @frees)}
     </small>
   </button>
 }

@@ -41,6 +41,19 @@ test "a line's card prices each project, and one that's ordered is paid for and 
   expect tab.texts(css(".about")) == ["61 miles of broad gauge, 7 ft"]
 }
 
+test "a card tells of the trains that a project would strand, and of those that it would free" {
+  tab = open_desk()
+  choose_line(tab, "Kingsferry", "Eastport")
+  tab.click("Convert to narrow")
+  wait(20s)
+
+  // A standard train is left at Kingsferry, and the line has been given a narrow one.
+  expect tab.texts(css(".stranded")) == ["1 stranded"]
+  expect tab.has_text("Convert to standard", ", strands 1 train and frees 1")
+  expect tab.has_text("Convert to broad", ", and strands 1 train")
+  expect tab.has_text("Third rail for standard", ", and frees 1 train")
+}
+
 test "a town's card counts its heap, and a shed can't be had without the money" {
   tab = open_desk()
   tab.click("Pause")

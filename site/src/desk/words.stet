@@ -18,7 +18,7 @@ pub fn proposal(project: Project) -> Text {
 }
 
 // What a project would do to the carries in a hundred crates, and to the trains.
-pub fn forecast(carries_before: Int, carries_after: Int, strands: Int) -> Text {
+pub fn forecast(carries_before: Int, carries_after: Int, strands: Int, frees: Int) -> Text {
   change = carries_after - carries_before
   way = if change < 0 { "fewer" } else { "more" }
   handling = if change == 0 {
@@ -27,10 +27,15 @@ pub fn forecast(carries_before: Int, carries_after: Int, strands: Int) -> Text {
     change.abs().with_noun("{way} carry", "{way} carries")
   }
 
-  if strands == 0 { return handling }
-  "{handling}, and {if strands > 0 { "strands" } else { "frees" }} {strands.abs().with_noun("train", "trains")}"
+  match (strands, frees) {
+    (0, 0) => handling
+    (_, 0) => "{handling}, and strands {strands.with_noun("train", "trains")}"
+    (0, _) => "{handling}, and frees {frees.with_noun("train", "trains")}"
+    else => "{handling}, strands {strands.with_noun("train", "trains")} and frees {frees}"
+  }
 }
 
-expect forecast(90, 90, 0) == "No change in carries"
-expect forecast(90, 89, 2) == "1 fewer carry, and strands 2 trains"
-expect forecast(90, 95, -1) == "5 more carries, and frees 1 train"
+expect forecast(90, 90, 0, 0) == "No change in carries"
+expect forecast(90, 89, 2, 0) == "1 fewer carry, and strands 2 trains"
+expect forecast(90, 95, 0, 1) == "5 more carries, and frees 1 train"
+expect forecast(90, 95, 1, 3) == "5 more carries, strands 1 train and frees 3"

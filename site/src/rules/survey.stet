@@ -51,3 +51,8 @@ fn unreached(layout: Layout, steps: [Step], starts: [Platform]) -> List<Platform
 pub fn is_stranded(train: Train, layout: Layout) -> Bool {
   not layout.has_shed(train.town) and not layout.reaches(train.platform())
 }
+
+// How many trains are stranded by the layout `after`, and weren't by the one `before`.
+pub fn newly_stranded(trains: [Train], before: Layout, after: Layout) -> Int {
+  trains.count(train => is_stranded(train, after) and not is_stranded(train, before))
+}

@@ -250,11 +250,14 @@ pub fn World.stranded_in(self, town: Town) -> Int {
   @railway.trains.count(train => train.town == town and @is_stranded(train))
 }
 
-// How many more trains would have nowhere to go after a project, if they stayed where they are.
+// How many trains a project would leave with nowhere to go.
 pub fn World.would_strand(self, project: Project) -> Int {
-  after = @plan.after(project)
-  @railway.trains.count(train => survey.is_stranded(train, after))
-    - @railway.trains.count(train => survey.is_stranded(train, @plan))
+  survey.newly_stranded(@railway.trains, @plan, @plan.after(project))
+}
+
+// How many it would give somewhere to go. One project can strand some trains and free others.
+pub fn World.would_free(self, project: Project) -> Int {
+  survey.newly_stranded(@railway.trains, @plan.after(project), @plan)
 }
 
 // ## Why the running world's routes are the cheapest

@@ -200,7 +200,7 @@ test "a conversion strands the train that it leaves behind, and a shed sets it f
   expect world.stranded_in(:northgate) == 1
   id = world.railway.trains.find_where(train => world.is_stranded(train)) else panic("none")
 
-  expect world.would_strand(:shed(:northgate)) == -1 and world.order(:shed(:northgate))
+  expect world.would_free(:shed(:northgate)) == 1 and world.order(:shed(:northgate))
   run(edit world, 60)
   expect world.railway.trains[id].town != :northgate or world.railway.trains[id].wheels != :narrow
 }
@@ -242,7 +242,8 @@ test "whatever has been ordered, a forecast is what then becomes of the trains" 
       var changed = world
       if not changed.order(project) { continue }
       after = stuck_in_the_end(changed)
-      expect max(world.would_strand(project), 0) == after.count(id => not before.has(id))
+      expect world.would_strand(project) == after.count(id => not before.has(id))
+      expect world.would_free(project) == before.count(id => not after.has(id))
     }
   }
 }
