@@ -82,6 +82,23 @@ test "a crate's route is listed with its miles and its handling, and changes wit
     == ["To Threeways 61", "Wheels changed to broad 50", "To Barleigh 55"]
 }
 
+test "a route tells of a shorter way that's dearer, and not of one that's closed" {
+  tab = open_desk()
+  tab.click("Pause")
+  choose_line(tab, "Skarn", "Tarnwick")
+  tab.click("Convert to broad")
+  tab.click("Skarn")
+  tab.type(css("select"), "Wendle")
+  expect tab.texts(css(".total")) == ["166 miles + 0 for handling = 166"]
+
+  // Once it has reopened, the way by Tarnwick is 52 + 57 miles, with a carry between them.
+  tab.click("Play")
+  wait(14s)
+  expect tab.texts(css(".total")) == [
+    "166 miles + 0 for handling = 166. The shortest open way is 57 miles less, but isn't cheaper.",
+  ]
+}
+
 test "the ledger and the map's notes agree with the world" {
   tab = open_desk()
   var world = twin()

@@ -37,7 +37,7 @@ view Itinerary(waybill: Waybill) {
     "{waybill.miles} miles + {waybill.handling} for handling = "
     <b>"{waybill.miles + waybill.handling}"</b>
     if waybill.detour > 0 {
-      ". The shortest way is {waybill.detour.with_noun("mile", "miles")} less, but isn't cheaper."
+      ". The shortest open way is {waybill.detour.with_noun("mile", "miles")} less, but isn't cheaper."
     }
   </p>
 }

@@ -109,13 +109,6 @@ fn finished_track(section: Section) -> Track {
   }
 }
 
-pub fn Layout.of_one_gauge() -> Layout {
-  Layout {
-    tracks: List.filled(line_count, some(Track { gauge: :standard })),
-    sheds: List.filled(town_count, false),
-  }
-}
-
 // What there would be after one more project.
 pub fn Layout.after(self, project: Project) -> Layout {
   var changed = self

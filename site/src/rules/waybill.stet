@@ -1,10 +1,10 @@
 // The route that a crate would take between two towns, and what it would cost.
+import ./cheapest { Edge }
 import ./country { Town }
-import ./layout { Layout, Step }
-import ./railway { Railway }
+import ./layout { Step }
 import ./routes { Routes }
 
-// `detour` is how many more miles it goes than it would if every line were open and of one gauge.
+// `detour` is how many more miles it goes than it would if the open lines were all of one gauge.
 pub data Waybill { steps: List<Step>, miles: Int, handling: Int, detour: Int }
 
 // It's none if closed lines leave no way.
@@ -20,31 +20,17 @@ pub fn Waybill.of(routes: Routes, from: Town, to: Town) -> Waybill? {
   steps = try routes.journey(from, to)
   cost = steps.sum(step => step.move.price())
   miles = steps.sum(step => if step.move is :ride(line) { line.miles } else { 0 })
-  Waybill { steps, miles, handling: cost - miles, detour: miles - fewest_miles[Int(from)][Int(to)] }
+  shortest = fewest_miles(routes, from, to) else panic("the journey is itself a way")
+  Waybill { steps, miles, handling: cost - miles, detour: miles - shortest }
 }
 
-const fewest_miles: List<List<Int>> = distances()
+// The length of the shortest way that's open, if handling were free. It's none if there's no way.
+fn fewest_miles(routes: Routes, from: Town, to: Town) -> Int? {
+  rides = routes.steps.filter(step => step.move is :ride(_)).map(step => Edge {
+    from: Int(step.from.town),
+    to: Int(step.to().town),
+    price: step.move.price(),
+  })
 
-fn distances() -> List<List<Int>> {
-  routes = Routes(Layout.of_one_gauge())
-  Town.all.map(from => Town.all.map(to => {
-    (routes.journey(from, to) else panic("the lines join every town")).sum(
-      step => step.move.price()
-    )
-  }))
-}
-
-test "a waybill divides the cost between miles and handling, and tells of a detour" {
-  layout = Layout.planned(Railway())
-  expect Waybill.of(Routes(layout), :greyscar, :aldmoor)
-    is some(Waybill { miles: 124, handling: 90, detour: 0, .. })
-
-  // The short way is 52 + 57 miles, and the way that needs no porters is 56 + 52 + 58.
-  changed = Routes(layout.after(:convert(:skarn_tarnwick, :broad)))
-  expect Waybill.of(changed, :skarn, :wendle)
-    is some(Waybill { miles: 166, handling: 0, detour: 57, .. })
-
-  // A change of wheels is handling, and not miles.
-  expect Waybill.of(Routes(layout.after(:shed(:threeways))), :greyscar, :aldmoor)
-    is some(Waybill { miles: 124, handling: 50, detour: 0, .. })
+  cheapest.search(rides, Town.all.map(town => town == to))[Int(from)]?.cost
 }

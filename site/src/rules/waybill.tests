@@ -1,5 +1,21 @@
 import ./country { Line, town_count }
-import ./railway { Project }
+import ./layout { Layout }
+import ./railway { Project, Railway }
+
+test "a waybill divides the cost between miles and handling, and tells of a detour" {
+  layout = Layout.planned(Railway())
+  expect Waybill.of(Routes(layout), :greyscar, :aldmoor)
+    is some(Waybill { miles: 124, handling: 90, detour: 0, .. })
+
+  // The short way is 52 + 57 miles, and the way that needs no porters is 56 + 52 + 58.
+  changed = Routes(layout.after(:convert(:skarn_tarnwick, :broad)))
+  expect Waybill.of(changed, :skarn, :wendle)
+    is some(Waybill { miles: 166, handling: 0, detour: 57, .. })
+
+  // A change of wheels is handling, and not miles.
+  expect Waybill.of(Routes(layout.after(:shed(:threeways))), :greyscar, :aldmoor)
+    is some(Waybill { miles: 124, handling: 50, detour: 0, .. })
+}
 
 test "a way round a closed line isn't said to be cheaper than that line" {
   var railway = Railway()
