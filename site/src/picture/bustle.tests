@@ -1,3 +1,7 @@
+import ./atlas
+import ./look { ink }
+import ./tracks
+
 fn sketched(edit bustle: Bustle, world: World) -> Sketch {
   look = Look.at(world.now, 0.0, 1)
   bustle.update(world, look, 0.05)
@@ -27,4 +31,39 @@ test "a coin is tossed for each crate that's delivered" {
   var coins = Sketch {}
   bustle.coins.draw(edit coins)
   expect coins.shapes.size == world.cargo.delivered - before
+}
+
+// Whether each of a running train's cars has rails under its wheels, as the track's shader paints
+// them. One axle will do, since a car may be across the place that a gang has reached.
+fn is_on_its_rails(id: Int, line: Line, bustle: Bustle, world: World) -> Bool {
+  stretch = tracks.stretches(world.railway, world.plan)[Int(line)]
+  consist = bustle.consists[id] else return false
+  close_up = Look.at(world.now, 0.0, 0.1)
+  consist.cars.all(car => {
+    is_under_roof = [line.start, line.end].any(
+      town => (car.center - atlas.site(town).station).length() < stations.radius
+    )
+    is_under_roof or [F32(-2), 2].any(axle => [F32(-0.5), 0.5].all(side => {
+      wheel =
+        car.center + car.heading * axle + car.heading.perpendicular() * side * consist.rail_spacing
+      stretch.color_at(wheel, close_up) is some(color) and (color.g - ink.g).abs() < 0.01
+    }))
+  })
+}
+
+test "a narrow train keeps to its own rails while a broad one is laid beside them" {
+  var world = World.inherited(1), bustle = Bustle(), seen = 0
+  line = Line.greyscar_threeways
+  expect world.order(:third_rail(line, :broad))
+  for _ in 0..200 {
+    world.tick()
+    _ = sketched(edit bustle, world)
+    for id, train in world.railway.trains {
+      if not train.is_on(line) { continue }
+      expect is_on_its_rails(id, line, bustle, world)
+      seen += 1
+    }
+  }
+
+  expect seen > 100
 }
