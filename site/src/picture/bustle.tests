@@ -1,3 +1,5 @@
+import ../rules/gauge { Gauge }
+import ../rules/railway { Project }
 import ./atlas
 import ./look { ink }
 import ./tracks
@@ -66,4 +68,22 @@ test "a narrow train keeps to its own rails while a broad one is laid beside the
   }
 
   expect seen > 100
+}
+
+// These lines are of the three gauges. Each is given a third rail and is then converted.
+test "no wagon is drawn off its rails, before, during or after any kind of work" {
+  set_time_limit(5m)
+  line = each(Line.greyscar_threeways, :threeways_aldmoor, :threeways_barleigh)
+  third = each(Gauge.all.filter(gauge => gauge != line.first_gauge))
+  var world = World.inherited(1), bustle = Bustle()
+  for project in [Project.third_rail(line, third), :convert(line, each(Gauge.all))] {
+    expect world.order(project)
+    for _ in 0..400 {
+      world.tick()
+      bustle.update(world, Look.at(world.now, 0.5, 1), 0.05)
+      for id, train in world.railway.trains {
+        if train.run is some(run) { expect is_on_its_rails(id, run.line, bustle, world) }
+      }
+    }
+  }
 }
