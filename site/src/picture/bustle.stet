@@ -12,6 +12,7 @@ import ./sea_life
 import ./sidings { Sidings }
 import ./sketch { Sketch }
 import ./stations
+import ./tracks
 import ./trains { Consist }
 import ./works
 import ./yards { Yards }
@@ -31,10 +32,11 @@ pub fn Bustle.update(edit self, world: World, look: Look, seconds: F32) {
   ease = 1 - exp(-7 * seconds)
   @yards.update(world, ease)
   @sidings.update(world, ease)
+  stretches = tracks.stretches(world.railway, world.plan)
   @consists = List.filled_by(world.railway.trains.size, id => {
     train = world.railway.trains[id]
     run = train.run else return @sidings.consist(id)
-    some(Consist.running(train, run, world.railway.section(run.line).track, look.between))
+    some(Consist.running(train, run, stretches[Int(run.line)], look.between))
   })
 
   @crates.update(world, @yards, @consists, look.between, ease)
@@ -58,9 +60,10 @@ pub fn Bustle.sketch(self, world: World, look: Look) -> Sketch {
     works.draw(edit sketch, line, world.railway.section(line), look)
   }
 
+  stretches = tracks.stretches(world.railway, world.plan)
   for id, train in world.railway.trains {
     run = train.run else continue
-    trains.draw_smoke(edit sketch, train, run, world.railway.section(run.line).track, look.between)
+    trains.draw_smoke(edit sketch, train, run, stretches[Int(run.line)], look.between)
     if @consists[id] is some(consist) { consist.draw(edit sketch) }
   }
 

@@ -53,6 +53,11 @@ pub fn share_done(section: Section) -> F32 {
   }
 }
 
+// The rails at this distance from the line's start.
+pub fn Stretch.rails_at(self, distance: F32) -> Rails {
+  if distance < @done * @course.length() { @new_rails } else { @old_rails }
+}
+
 pub fn Stretch.quad(self) -> Quad { Quad.stroke(@course.start, @course.end, 42) }
 
 pub fn Stretch.color_at(self, point: Vec2, look: Look) -> Rgba? {
@@ -66,7 +71,7 @@ pub fn Stretch.color_at(self, point: Vec2, look: Look) -> Rgba? {
     return (bare_earth * (0.7 + noise(point) * 0.5)).with_alpha(look.cover(edge))
   }
 
-  (if ahead < 0 { @new_rails } else { @old_rails }).color_at(place, look)
+  @rails_at(place.x).color_at(place, look)
 }
 
 // `place` is measured along the track and from its middle. Mixed track is banded in both colors.

@@ -1,11 +1,10 @@
 // Trains are seen from above. Each is painted for its gauge, and is as wide as its wheels.
 import shading { Rgb, Vec2, floor, random, srgb, vec2, white }
-import ../rules/gauge { Track }
 import ../rules/railway { Run, Train, run_ticks }
 import ./atlas
 import ./look { brass, ink, livery, rail_spacing }
 import ./sketch { Sketch }
-import ./tracks { Rails }
+import ./tracks { Stretch }
 
 const wagon_count = 3
 const car_pitch: F32 = 16
@@ -24,26 +23,26 @@ fn distance_run(run: Run, between: F32) -> F32 {
 }
 
 // What hasn't come out of one station, or has gone into the other, is hidden under its roof.
-fn car_at(distance: F32, train: Train, run: Run, track: Track) -> Car {
-  course = atlas.course(run.line)
+fn car_at(distance: F32, train: Train, run: Run, stretch: Stretch) -> Car {
+  course = stretch.course
   is_forward = train.town == run.line.end
   progress = (distance / course.length()).clamp(0, 1)
   share = if is_forward { progress } else { 1 - progress }
   along = course.heading(share)
 
   // On mixed track, the slimmer wagons keep to the side with the shared rail.
-  aside = (rail_spacing(train.wheels) - Rails.of(track).wide) / 2
+  aside = (rail_spacing(train.wheels) - stretch.rails_at(share * course.length()).wide) / 2
   Car {
     center: course.point(share) + along.perpendicular() * aside,
     heading: along * if is_forward { 1 } else { -1 },
   }
 }
 
-pub fn Consist.running(train: Train, run: Run, track: Track, between: F32) -> Consist {
+pub fn Consist.running(train: Train, run: Run, stretch: Stretch, between: F32) -> Consist {
   front = distance_run(run, between)
   cars = List.filled_by(
     wagon_count + 1,
-    k => car_at(front - (F32(k) + 0.5) * car_pitch, train, run, track),
+    k => car_at(front - (F32(k) + 0.5) * car_pitch, train, run, stretch),
   )
   Consist { cars, color: livery(train.wheels), rail_spacing: rail_spacing(train.wheels) }
 }
@@ -81,7 +80,7 @@ const puff_spacing: F32 = 11
 const puff_count = 8
 
 // Each puff stays where the chimney was, and rises and spreads as the train draws away.
-pub fn draw_smoke(edit sketch: Sketch, train: Train, run: Run, track: Track, between: F32) {
+pub fn draw_smoke(edit sketch: Sketch, train: Train, run: Run, stretch: Stretch, between: F32) {
   chimney = distance_run(run, between) - 3
   for k in 0..puff_count {
     left_at = (floor(chimney / puff_spacing) - F32(k)) * puff_spacing
@@ -91,6 +90,6 @@ pub fn draw_smoke(edit sketch: Sketch, train: Train, run: Run, track: Track, bet
     luck = random(left_at.to_int_clamped())
     drift = vec2(10 + luck * 10, -26) * age.sqrt()
     size = vec2(1, 1) * (4 + age.sqrt() * (12 + luck * 8))
-    sketch.puff(car_at(left_at, train, run, track).center + drift, size, white, 0.9 * (1 - age))
+    sketch.puff(car_at(left_at, train, run, stretch).center + drift, size, white, 0.9 * (1 - age))
   }
 }
