@@ -58,3 +58,18 @@ test "third rails can unite the country, but not until the last is laid" {
   finish_works(edit world)
   expect done(world) == [:third_rail, :cut_carries, :unite]
 }
+
+test "the country isn't united while a line is being relaid in another gauge" {
+  var world = World(1)
+  last = Line.skarn_highfell
+  for line in Line.all.filter(line => line.first_gauge != :broad and line != last) {
+    order(edit world, :third_rail(line, :broad))
+  }
+
+  for _ in 0..2000 { world.tick() }
+  expect world.order(:third_rail(last, :broad)) and world.order(:convert(:marlow_pippin, :narrow))
+  for _ in 0..400 {
+    world.tick()
+    expect not done(world).has(:unite)
+  }
+}
