@@ -1,6 +1,7 @@
 // Things for the class to try, each with what really happened.
-import ./country { Line, Town }
+import ./country { Line, Platform, Town }
 import ./gauge { Gauge }
+import ./layout { Step }
 import ./survey { Survey }
 import ./waybill { Waybill }
 import ./world { World }
@@ -29,6 +30,17 @@ pub fn Lesson.history(self) -> Str {
 
 // `waybill` is the route that the class is looking at, if any.
 pub fn Lesson.is_done(self, world: World, survey: Survey, waybill: Waybill?) -> Bool {
+  // The country is united just when freight could ride every line today, on the same wheels.
+  claim if self == :unite {
+    result == any gauge: Gauge {
+      every line: Line {
+        Step { from: Platform { town: line.start, gauge }, move: :ride(line) }.is_open_on(
+          world.railway
+        )
+      }
+    }
+  }
+
   match self {
     :follow => waybill is some(route) and route.handling > 0
     :convert => world.news.any(news => news.event is :finished(:convert(_, _)))
