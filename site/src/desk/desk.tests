@@ -54,6 +54,15 @@ test "a card tells of the trains that a project would strand, and of those that 
   expect tab.has_text("Third rail for standard", ", and frees 1 train")
 }
 
+test "the gang isn't said to be waiting for trains on an empty line" {
+  tab = open_desk()
+  tab.click("Pause")
+  expect not twin().railway.trains.any(train => train.is_on(:skarn_tarnwick))
+  choose_line(tab, "Skarn", "Tarnwick")
+  tab.click("Convert to broad")
+  expect tab.texts(css(".work")) == ["Closed. The line is clear for the gang."]
+}
+
 test "a town's card counts its heap, and a shed can't be had without the money" {
   tab = open_desk()
   tab.click("Pause")
