@@ -1,6 +1,7 @@
 import test_tabs { BrowserTab, css, open_blank_tab, wait }
 import ../helpers { advance, choose_line, twin }
 import ../rules/country { Town }
+import ../rules/gauge { Gauge }
 
 with test_tabs
 
@@ -61,6 +62,31 @@ test "the gang isn't said to be waiting for trains on an empty line" {
   choose_line(tab, "Skarn", "Tarnwick")
   tab.click("Convert to broad")
   expect tab.texts(css(".work")) == ["Closed. The line is clear for the gang."]
+}
+
+test "a closed line's card counts the trains that are still on it, and is relaid after the last" {
+  line = each(Town.threeways.lines() + Town.skarn.lines())
+  tab = open_desk()
+  tab.click("Pause")
+  var world = twin()
+  choose_line(tab, line.start.title, line.end.title)
+  to: Gauge = if line.first_gauge == :broad { :narrow } else { :broad }
+  tab.click("Convert to {to.name}")
+  expect world.order(:convert(line, to))
+  while not world.railway.section(line).is_torn_up() {
+    expect tab.texts(css(".work")) == [
+      match world.railway.trains.count(train => train.is_on(line)) {
+        0 => "Closed. The line is clear for the gang."
+        1 => "Closed. The gang is waiting for 1 train to leave."
+        trains => "Closed. The gang is waiting for {trains} trains to leave."
+      },
+    ]
+    tab.click("Play")
+    wait(200ms)
+    advance(edit world, 200ms)
+  }
+
+  expect tab.has_text(css(".work"), "The gang is relaying it in {to.name} gauge.")
 }
 
 test "a town's card counts its heap, and a shed can't be had without the money" {
