@@ -40,7 +40,11 @@ view Progress(line: Line, work: Work) {
     :clearing(_) => {
       trains = game.world.railway.trains.count(train => train.is_on(line))
       <p class="work">
-        "Closed. The gang is waiting for {trains.with_noun("train", "trains")} to leave."
+        if trains == 0 {
+          "Closed. The line is clear for the gang."
+        } else {
+          "Closed. The gang is waiting for {trains.with_noun("train", "trains")} to leave."
+        }
       </p>
     }
     :relaying(gauge, ticks) => <label class="work">
