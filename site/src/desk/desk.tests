@@ -215,3 +215,12 @@ test "on a phone, the map and the card both fit" {
   expect map.width == 390.0 and not map.overlaps(card) and card.y < 600.0
   expect not tab.overflows_horizontally(css("aside"))
 }
+
+test "on a phone, where the desk has to scroll, the game can still be started again" {
+  tab = open_desk()
+  tab.resize(390, 800)
+  wait(400ms)
+  expect tab.bounding_box("Start again from 1846").height > 0.0
+  tab.click("Start again from 1846")
+  expect tab.is_visible("Start again?")
+}
