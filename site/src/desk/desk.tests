@@ -224,3 +224,18 @@ test "on a phone, where the desk has to scroll, the game can still be started ag
   tab.click("Start again from 1846")
   expect tab.is_visible("Start again?")
 }
+
+test "nothing on the desk is squashed, whatever the window's size and whichever card is open" {
+  tab = open_desk()
+  (width, height) = each((390, 800), (800, 390), (1370, 600))
+  tab.resize(width, height)
+  wait(400ms)
+  for opener in [
+    css(".name", text: "Threeways"),
+    css(".lines button", text: "Aldmoor"),
+    "Convert to broad",
+  ] {
+    tab.click(opener)
+    expect tab.bounding_boxes(css("aside > *, aside button")).all(box => box.height >= 16.0)
+  }
+}
