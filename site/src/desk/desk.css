@@ -1,6 +1,7 @@
 aside {
   display: grid;
   grid-template-columns: minmax(0, 1fr);
+  grid-auto-rows: max-content;
   align-content: start;
   gap: 12px;
   overflow-y: auto;
