@@ -239,3 +239,13 @@ test "nothing on the desk is squashed, whatever the window's size and whichever 
     expect tab.bounding_boxes(css("aside > *, aside button")).all(box => box.height >= 16.0)
   }
 }
+
+test "on a phone, a town's card comes into sight even if the desk was scrolled to its end" {
+  tab = open_desk()
+  tab.resize(390, 800)
+  wait(400ms)
+  tab.scroll_by(css("aside"), 0.0, 2000.0)
+  tab.click("Threeways")
+  wait(400ms)
+  expect tab.bounding_box(css(".subject")).y >= tab.bounding_box(css("aside")).y
+}
