@@ -1,6 +1,9 @@
+import shading { vec2 }
 import test_tabs { BrowserTab, css, open_blank_tab, wait }
 import ../helpers { advance, choose_line, twin }
-import ../rules/country { Town }
+import ../picture/atlas
+import ../picture/pointing { Subject }
+import ../rules/country { Line, Town }
 import ../rules/gauge { Gauge }
 
 with test_tabs
@@ -248,4 +251,35 @@ test "on a phone, a town's card comes into sight even if the desk was scrolled t
   tab.click("Threeways")
   wait(400ms)
   expect tab.bounding_box(css(".subject")).y >= tab.bounding_box(css("aside")).y
+}
+
+// Clicks the middle of a line, when the whole map is showing.
+fn click_line(tab: BrowserTab, line: Line) {
+  map = tab.bounding_box(css("canvas"))
+  size = vec2(F32(map.width), F32(map.height))
+  scale = min(size.x / atlas.size.x, size.y / atlas.size.y)
+  at = size / 2 + (atlas.course(line).point(0.5) - atlas.size / 2) * scale
+  tab.point_at(css("canvas"), F64(at.x), F64(at.y))
+  tab.pointer_down()
+  tab.pointer_up()
+}
+
+test "whatever is chosen, even for a second time, all of its card comes into sight" {
+  tab = open_desk()
+  (width, height) = each((390, 800), (1370, 450))
+  tab.resize(width, height)
+  wait(400ms)
+  for subject in [
+    Subject.town(:threeways), :town(:threeways), :line(:saltby_eastport), :town(:marlow),
+  ] {
+    tab.scroll_by(css("aside"), 0.0, 2000.0)
+    match subject {
+      :town(town) => tab.click(css(".name", text: town.title))
+      :line(line) => click_line(tab, line)
+    }
+
+    wait(400ms)
+    (desk, card) = (tab.bounding_box(css("aside")), tab.bounding_box(css(".subject")))
+    expect desk.y <= card.y and card.y + card.height <= desk.y + desk.height
+  }
 }
