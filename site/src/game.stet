@@ -65,7 +65,12 @@ pub fn start_again() {
 
 pub fn set_speed(next: Speed) { @speed = next }
 
-pub fn choose(subject: Subject?) { (@chosen, @destination) = (subject, none) }
+pub fn choose(subject: Subject?) {
+  (@chosen, @destination) = (subject, none)
+
+  // The desk may have been scrolled down to the lessons.
+  if subject is not none { Window.scroll_into_view("card") }
+}
 
 // While a town is chosen, pointing at another follows a crate there.
 pub fn hover(subject: Subject?) {

@@ -11,7 +11,7 @@ import ./follow { Follow }
 import ./words
 
 pub view Card(subject: Subject) {
-  <section class="subject" aria-label="Your choice">
+  <section id="card" class="subject" aria-label="Your choice">
     <button class="ghost icon small close" aria-label="Close" on.click={game.choose(none)}>
       <Icon name={icons.x}/>
     </button>
