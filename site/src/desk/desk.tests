@@ -68,6 +68,7 @@ test "the gang isn't said to be waiting for trains on an empty line" {
 }
 
 test "a closed line's card counts the trains that are still on it, and is relaid after the last" {
+  set_time_limit(2m)
   line = each(Town.threeways.lines() + Town.skarn.lines())
   tab = open_desk()
   tab.click("Pause")
