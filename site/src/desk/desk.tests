@@ -1,5 +1,5 @@
 import shading { vec2 }
-import test_tabs { BrowserTab, css, open_blank_tab, wait }
+import test_tabs { BrowserTab, css, open_blank_tab, role, wait }
 import ../helpers { advance, choose_line, twin }
 import ../picture/atlas
 import ../picture/pointing { Subject }
@@ -283,4 +283,24 @@ test "whatever is chosen, even for a second time, all of its card comes into sig
     (desk, card) = (tab.bounding_box(css("aside")), tab.bounding_box(css(".subject")))
     expect desk.y <= card.y and card.y + card.height <= desk.y + desk.height
   }
+}
+
+test "the keyboard can find out the companies' names, and what a delivery earns" {
+  tab = open_desk()
+  tab.click("Pause")
+  var tips = List<Text>()
+  for _ in 0..40 {
+    tab.press("tab")
+    wait(1s)
+    for tip in tab.texts(role(:tooltip)) {
+      if not tips.has(tip) { tips.push(tip) }
+    }
+  }
+
+  expect tips.sorted() == [
+    "Each crate that's delivered earns £1",
+    "The Eastern Counties Railway, 4 ft 8½ in",
+    "The Great Southern Railway, 7 ft",
+    "The Highland Mineral Railway, 3 ft",
+  ]
 }
