@@ -304,3 +304,17 @@ test "the keyboard can find out the companies' names, and what a delivery earns"
     "The Highland Mineral Railway, 3 ft",
   ]
 }
+
+// A browser only shows a `title` to a pointer.
+test "nothing is told only to a pointer" {
+  tab = open_desk()
+  for opener in [
+    css(".name", text: "Threeways"),
+    css(".lines button", text: "Aldmoor"),
+    "Convert to broad",
+  ] {
+    tab.click(opener)
+    expect tab.count(css("aside [title], .label [title]")) == 0
+    expect tab.count(css("[data-tip]:not(button, [tabindex='0'])")) == 0
+  }
+}
