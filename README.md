@@ -84,7 +84,7 @@ It's all in site/src.
   own shaders, and everything else is put together from the shapes in sketch.stet.
 - desk/ is the panel beside the map, and game.stet is the state that the two share.
 
-Of Stet's parts it uses the look, icons, toasts, the dialog, extra/gestures, and extra/zoomable's
-rules and buttons. It leaves the `Zoomable` view, which enlarges markup, since the canvas has to be
-drawn again at each scale to stay sharp. It leaves extra/data_table, since the three companies are a
-map's legend and a route is a list, with nothing to sort or filter.
+Of Stet's parts it uses the look, icons, toasts, tooltips, the dialog, extra/gestures, and
+extra/zoomable's rules and buttons. It leaves the `Zoomable` view, which enlarges markup, since the
+canvas has to be drawn again at each scale to stay sharp. It leaves extra/data_table, since the
+three companies are a map's legend and a route is a list, with nothing to sort or filter.

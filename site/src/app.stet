@@ -1,6 +1,7 @@
 // The page: a map, and beside it the class's desk.
 import widgets/dialog
 import widgets/toasts
+import widgets/tooltips
 import ./desk/desk { Desk }
 import ./game
 import ./map { MapView }
@@ -10,6 +11,7 @@ view Page() {
     <MapView/>
     <Desk/>
     <toasts.ToastList/>
+    <tooltips.Tooltips/>
     <dialog.ConfirmDialog/>
   </main>
 }

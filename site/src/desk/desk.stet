@@ -14,7 +14,7 @@ pub view Desk() {
     <h1>"Where the Gauges Meet"</h1>
     <div class="clock">
       <span class="date">{calendar.date(game.world.now)}</span>
-      <b class="purse number" title="Each crate that's delivered earns £1">
+      <b class="purse number" tabindex="0" data-tip="Each crate that's delivered earns £1">
         {words.pounds(game.world.treasury.pounds)}
       </b>
       <div class="segmented" role="group" aria-label="Speed">

@@ -53,7 +53,7 @@ view Company(gauge: Gauge) {
   live trains = game.world.railway.trains.filter(train => train.wheels == gauge)
   live stranded = @trains.count(train => game.world.is_stranded(train))
 
-  <li data-gauge={gauge.name} title="The {gauge.company} Railway, {gauge.width}">
+  <li data-gauge={gauge.name} tabindex="0" data-tip="The {gauge.company} Railway, {gauge.width}">
     <span class="rails" style.height="{5 + 4 * Int(gauge)}px"></span>
     <b>{gauge.title}</b>
     <span>"{@miles.with_commas()} miles, {@trains.size.with_noun("train", "trains")}"</span>
