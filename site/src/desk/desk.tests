@@ -318,3 +318,14 @@ test "nothing is told only to a pointer" {
     expect tab.count(css("[data-tip]:not(button, [tabindex='0'])")) == 0
   }
 }
+
+// What a screen reader says of a control.
+fn spoken(tab: BrowserTab, target: Str) -> Text {
+  "{tab.name_of(target)} {tab.attribute(target, "aria-description") else ""}"
+}
+
+test "a screen reader is told a project's price before it's ordered" {
+  tab = open_desk()
+  tab.click("Threeways")
+  expect spoken(tab, "Build a wheel-changing shed").contains("£400")
+}
