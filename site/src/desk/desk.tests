@@ -329,3 +329,16 @@ test "a screen reader is told a project's price before it's ordered" {
   tab.click("Threeways")
   expect spoken(tab, "Build a wheel-changing shed").contains("£400")
 }
+
+test "a screen reader is told all the words on each of a card's buttons" {
+  tab = open_desk()
+  tab.click("Pause")
+  for opener in [css(".name", text: "Threeways"), css(".lines button", text: "Greyscar")] {
+    tab.click(opener)
+    expect tab.count(css(".offer")) > 0
+    for text in tab.texts(css(".subject button")).filter(text => not text.is_empty()) {
+      speech = spoken(tab, css(".subject button", text: text))
+      for word in text.words() { expect speech.contains(word) }
+    }
+  }
+}
