@@ -91,23 +91,24 @@ view Offer(project: Project) {
   live carries = Survey.of(game.plan.after(project)).carries
   live strands = game.world.would_strand(project)
   live frees = game.world.would_free(project)
+  live forecast = words.forecast(game.survey.carries, @carries, @strands, @frees)
+  live price = words.pounds(treasury.price(project))
 
   <button
     class="offer plain"
     data-gauge={gauge_of(project)?.name}
     aria-label={words.proposal(project)}
+    aria-description="{@price}. {@forecast}"
     disabled={not game.world.can_order(project)}
     on.click={game.order(project)}
   >
     <b>{words.proposal(project)}</b>
-    <span class="number" class.danger={not game.world.treasury.can_pay_for(project)}>
-      {words.pounds(treasury.price(project))}
-    </span>
+    <span class="number" class.danger={not game.world.treasury.can_pay_for(project)}>{@price}</span>
     <small
       class.success={@carries < game.survey.carries}
       class.danger={@carries > game.survey.carries}
     >
-      {words.forecast(game.survey.carries, @carries, @strands, @frees)}
+      {@forecast}
     </small>
   </button>
 }
