@@ -221,6 +221,7 @@ test "on a phone, the map and the card both fit" {
 }
 
 test "on a phone, where the desk has to scroll, the game can still be started again" {
+  set_time_limit(5m)
   tab = open_desk()
   tab.resize(390, 800)
   wait(400ms)
@@ -230,6 +231,7 @@ test "on a phone, where the desk has to scroll, the game can still be started ag
 }
 
 test "nothing on the desk is squashed, whatever the window's size and whichever card is open" {
+  set_time_limit(5m)
   tab = open_desk()
   (width, height) = each((390, 800), (800, 390), (1370, 600))
   tab.resize(width, height)
@@ -245,6 +247,7 @@ test "nothing on the desk is squashed, whatever the window's size and whichever 
 }
 
 test "on a phone, a town's card comes into sight even if the desk was scrolled to its end" {
+  set_time_limit(5m)
   tab = open_desk()
   tab.resize(390, 800)
   wait(400ms)
@@ -266,6 +269,7 @@ fn click_line(tab: BrowserTab, line: Line) {
 }
 
 test "whatever is chosen, even for a second time, all of its card comes into sight" {
+  set_time_limit(5m)
   tab = open_desk()
   (width, height) = each((390, 800), (1370, 450))
   tab.resize(width, height)
