@@ -129,6 +129,26 @@ pub spec fn moves_trains_lawfully(before: Railway, after: Railway) -> Bool {
   }
 }
 
+// If two trains share a line, there's more than a train's length from one's front to the other's.
+// `owed` is a tick that the second has still to roll.
+pub spec fn are_apart(one: Train, other: Train, owed: Int) -> Bool {
+  (some(a), some(b)) = (one.run, other.run) else return true
+  a.line != b.line or (a.ticks - (b.ticks + owed)).abs() > train_ticks
+}
+
+pub spec fn keep_their_distance(trains: [Train]) -> Bool {
+  every one in 0..trains.size {
+    every other in 0..trains.size { one == other or are_apart(trains[one], trains[other], 0) }
+  }
+}
+
+// The last wagon of each train on this line has left the station.
+pub spec fn has_room_behind(trains: [Train], line: Line) -> Bool {
+  every train in trains {
+    if train.run is some(ahead) and ahead.line == line { ahead.ticks > train_ticks }
+  }
+}
+
 pub spec fn changes_only_train(id: Int, before: Railway, after: Railway) -> Bool {
   after.sections == before.sections
     and after.sheds == before.sheds
@@ -177,11 +197,7 @@ pub fn Railway.depart(edit self, id: Size, line: Line) -> Bool {
   }
 
   // It doesn't run into the back of a train whose last wagon is still leaving the station.
-  claim if result {
-    every other in old @trains {
-      if other.run is some(ahead) and ahead.line == line { ahead.ticks > train_ticks }
-    }
-  }
+  claim if result { has_room_behind(old @trains, line) }
 
   claim if not result { identical(self, old self) }
   claim changes_only_train(id, old self, self) and @trains[id].wheels == (old @trains)[id].wheels

@@ -4,7 +4,10 @@ import ./cargo { Cargo, Crate, changes_only }
 import ./country { Platform }
 import ./gauge { Gauge }
 import ./layout { Move }
-import ./railway { Railway, Train, changes_only_train, has_been_in_shed, has_rolled, has_set_off }
+import ./railway {
+  Railway, Train, are_apart, changes_only_train, has_been_in_shed, has_rolled, has_room_behind,
+  has_set_off, keep_their_distance,
+}
 import ./routes { Routes, Signposts }
 
 const crates_per_train = 12
@@ -115,6 +118,7 @@ pub fn Traffic.tick(edit self, edit railway: Railway, edit cargo: Cargo, routes:
   claim railway.sections == old railway.sections and railway.sheds == old railway.sheds
   claim haul_by_signposts(trains, old cargo, railway.trains, cargo, routes)
   claim every id in 0..trains.size { has_had_turn(trains[id], railway.trains[id], old railway) }
+  claim if keep_their_distance(trains) { keep_their_distance(railway.trains) }
 
   for id in 0..railway.trains.size {
     invariant railway.trains.size == trains.size and fits_in_trains(cargo, trains)
@@ -129,6 +133,13 @@ pub fn Traffic.tick(edit self, edit railway: Railway, edit cargo: Cargo, routes:
     }
 
     invariant haul_by_signposts(trains, old cargo, railway.trains, cargo, routes)
+    invariant if keep_their_distance(trains) {
+      every done in 0..id {
+        (every other in 0..id {
+          other == done or are_apart(railway.trains[done], railway.trains[other], 0)
+        }) and every later in id..trains.size { are_apart(railway.trains[done], trains[later], 1) }
+      }
+    }
 
     @take_turn(id, edit railway, edit cargo, routes)
   }
@@ -145,6 +156,10 @@ fn Traffic.take_turn(
   spec was = (old railway).trains[id]
   claim changes_only_train(id, old railway, railway)
     and has_had_turn(was, railway.trains[id], old railway)
+  claim if was.run is none and railway.trains[id].run is some(run) {
+    has_room_behind(old railway.trains, run.line)
+  }
+
   claim exchanges_only(id, was.platform(), old cargo, cargo)
   claim was.run is none or railway.trains[id].run is none or identical(cargo, old cargo)
   claim if move_begun(was, railway.trains[id]) is some(move) {

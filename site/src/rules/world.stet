@@ -5,8 +5,8 @@ import ./country { Line, Platform, Town }
 import ./layout { Layout, Step }
 import ./porters { Porters }
 import ./railway {
-  Project, Railway, Train, has_begun, has_rolled, keeps_to_the_plan, moves_trains_lawfully,
-  spares_lines_in_use,
+  Project, Railway, Train, has_begun, has_rolled, keep_their_distance, keeps_to_the_plan,
+  moves_trains_lawfully, spares_lines_in_use,
 }
 import ./routes { Routes, is_journey }
 import ./survey
@@ -40,6 +40,9 @@ pub type World {
   claim every step: Step { @routes.steps.has(step) == step.is_open_on(@railway) }
   claim @plan.is_plan_of(@railway)
   claim @porters.account_for(@cargo) and traffic.fits_in_trains(@cargo, @railway.trains)
+  // No train runs into the back of another. A Railway can't promise this, as its trains roll in
+  // turn.
+  claim keep_their_distance(@railway.trains)
   // These hold of a whole tick, so they can't be got round by taking two lawful steps in one.
   claim every pub method { follows_signposts(old self, self) }
   claim every pub method {
