@@ -22,3 +22,20 @@ test "a train that goes for the oldest crate isn't turned back by the one that i
   expect cargo.at(:heap(Platform { town: :eastport, gauge: :standard })).size == 1
   expect cargo.at(:heap(Platform { town: :greyscar, gauge: :narrow })).size == 1
 }
+
+test "a change of wheels takes three seconds, and the crate stays aboard" {
+  var railway = Railway(), traffic = Traffic(), cargo = Cargo(), ticks = 0
+  start = Platform { town: :threeways, gauge: :narrow }
+  expect railway.begin(:shed(:threeways))
+  traffic.add_train(edit railway, start)
+  cargo.ship(start, :aldmoor)
+  routes = Routes(Layout.open(railway))
+  traffic.tick(edit railway, edit cargo, routes)
+  while railway.trains[0].run is none {
+    expect railway.trains[0].wheels == :standard and cargo.at(:train(0)).size == 1 and ticks < 100
+    traffic.tick(edit railway, edit cargo, routes)
+    ticks += 1
+  }
+
+  expect ticks == 3 * 20 and railway.trains[0].is_on(:threeways_aldmoor)
+}
