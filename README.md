@@ -7,6 +7,22 @@ carry them across one at a time. It's written in Stet and drawn by WebGPU.
     stet run     # serves it at http://127.0.0.1:8080
     stet test    # takes a few minutes, since it draws the map in software
 
+## Open questions
+
+SPEC.md doesn't settle these.
+
+1. **Should a game outlast a reload?** Today a reload loses the track, the money and the lessons, with
+   no warning. They could be kept in the browser, but then the next class at that computer would
+   inherit them until it started again.
+2. **Should freight wait for a line that's about to reopen?** Today it takes the cheapest way that's
+   open. While Skarn to Tarnwick is closed for seven seconds, a crate between them is sent 162 miles
+   and not 52. It could wait instead, if the wait were given a price.
+3. **Should a territory that's short of trains be given more?** Today it's only given one if it has
+   none. So one train can be left to work six lines, and heaps then grow where there's no border. In
+   12,000 random layouts, a layout's slowest crate typically took three minutes, and at worst 18.
+4. **Should trains take turns on a single line?** Today a train waits for as long as others keep
+   coming the other way. The longest such wait in 4,000 random layouts was 40 seconds.
+
 ## What you can do
 
 - **Choose a line,** and convert it or lay a third rail. Its card gives each project's price, how it
@@ -25,6 +41,9 @@ carry them across one at a time. It's written in Stet and drawn by WebGPU.
 - Wagons run in trains of three, which hold 12 crates. Every line is a single track.
 - A conversion closes its line at once, waits for it to clear, and then takes seven seconds. A third
   rail goes in under traffic. They cost £2 and £4 a mile, a shed is £400, and a delivery earns £1.
+- A shed goes up at once, and takes three seconds over a train's wheels.
+- The ledger's carries and territories count a project from when it's ordered, as does the lesson on
+  carries. Its miles, and the lesson on one gauge, wait for the gangs.
 - A town calls out more porters as its heap grows, and stops sending when too much is under way.
 - A train that sets out for a long-neglected crate keeps on until it gets there.
 - Track that no wagon can reach is given a new train, so that freight isn't left waiting there.
@@ -35,7 +54,7 @@ These are proved, of the code in site/src/rules. They hold after every tick and 
 
 - **A wagon never runs on track of the wrong width,** or on a line that's being relaid. Its wheels are
   only changed while it stands in a town that has a shed, and it stays in that town. Two trains never
-  meet head-on, and none sets off into the back of another.
+  meet head-on, and none runs into the back of another.
 - **A line is converted only after its last wagon has left.** No rail is taken up while a train is on
   the line, and none enters a closed line. A run starts at its beginning and goes on by exactly one
   tick in each, so no train leaves a line early or comes to a town in any other way. A line reopens in
@@ -68,10 +87,12 @@ These are only tested:
 - What each crate pays in all. An inspector with his own fare table checks every crate's steps and
   adds them up, while lines close and reopen under it, ahead of it, and so as to cut it off.
 - How much the towns send, how many porters turn out, and which track is given a new train.
-- The forecasts' figures, the ledger, the lessons and the class's votes.
+- The forecasts' figures, a route's detour, the ledger and the class's votes. So are the lessons,
+  except that the one on one gauge is proved to be done just when every line is open to one.
 - The picture. Tests read its pixels for territories, track, trains, heaps, porters, gangs, sheds,
-  sidings and routes, and check that it has one crate for each in the world. The seasons, the smoke,
-  the sparks and the look of the ships and coins were only checked by eye.
+  sidings and routes. They check that it has one crate for each in the world, and rails under each
+  running wagon's wheels. The seasons, the smoke, the sparks and the look of the ships and coins were
+  only checked by eye.
 
 ## The code
 
