@@ -21,7 +21,7 @@ SPEC.md doesn't settle these.
    none. So one train can be left to work six lines, and heaps then grow where there's no border. In
    12,000 random layouts, a layout's slowest crate typically took three minutes, and at worst 18.
 4. **Should trains take turns on a single line?** Today a train waits for as long as others keep
-   coming the other way. The longest such wait in 4,000 random layouts was 40 seconds.
+   coming the other way. In 4,000 random layouts, no loaded train waited more than about 40 seconds.
 
 ## What you can do
 

@@ -178,6 +178,7 @@ fn World.carry_freight(edit self) {
       (old self).has_at(train.platform(), crate) or (old self).sends_to(train.platform(), crate)
     }
   } by {
+    // A crate's step is the move that its train has just begun.
     was = (old @railway).trains[id]
     if traffic.move_begun(was, train) is some(move) {
       step_sends(old self, Step { from: was.platform(), move }, crate)
