@@ -7,22 +7,6 @@ carry them across one at a time. It's written in Stet and drawn by WebGPU.
     stet run     # serves it at http://127.0.0.1:8080
     stet test    # takes a few minutes, since it draws the map in software
 
-## Open questions
-
-SPEC.md doesn't settle these.
-
-1. **Should a game outlast a reload?** Today a reload loses the track, the money and the lessons, with
-   no warning. They could be kept in the browser, but then the next class at that computer would
-   inherit them until it started again.
-2. **Should freight wait for a line that's about to reopen?** Today it takes the cheapest way that's
-   open. While Skarn to Tarnwick is closed for seven seconds, a crate between them is sent 162 miles
-   and not 52. It could wait instead, if the wait were given a price.
-3. **Should a territory that's short of trains be given more?** Today it's only given one if it has
-   none. So one train can be left to work six lines, and heaps then grow where there's no border. In
-   12,000 random layouts, a layout's slowest crate typically took three minutes, and at worst 18.
-4. **Should trains take turns on a single line?** Today a train waits for as long as others keep
-   coming the other way. In 4,000 random layouts, no loaded train waited more than about 40 seconds.
-
 ## What you can do
 
 - **Choose a line,** and convert it or lay a third rail. Its card gives each project's price, how it
@@ -32,7 +16,7 @@ SPEC.md doesn't settle these.
 - **Follow a crate.** With a town chosen, point at another to see the route and what it costs.
 - **Let the class decide,** and watch one gauge spread over the island in a few minutes.
 - Drag, pinch or scroll to get close to the porters, and pause or speed up the seasons. Seven lessons
-  are ticked off as you go, each with a note of what really happened. Nothing is saved on a reload.
+  are ticked off as you go, each with a note of what really happened.
 
 ## How it works
 
@@ -46,7 +30,32 @@ SPEC.md doesn't settle these.
   carries. Its miles, and the lesson on one gauge, wait for the gangs.
 - A town calls out more porters as its heap grows, and stops sending when too much is under way.
 - A train that sets out for a long-neglected crate keeps on until it gets there.
-- Track that no wagon can reach is given a new train, so that freight isn't left waiting there.
+- Freight takes the cheapest way that's open, and doesn't wait for a line to reopen while there's
+  another way. So while Skarn to Tarnwick is closed for seven seconds, a crate between them is sent
+  162 miles and not 52.
+- A territory is given a free train only if it has none, and none can reach it through a shed. So one
+  train can be left to work six lines, and heaps then grow where there's no border. In 12,000 random
+  layouts, a layout's slowest crate typically took three minutes, and at worst 18.
+- Trains needn't take turns on a single line, so one waits for as long as others keep coming the
+  other way. In 4,000 random layouts, no loaded train waited more than about 40 seconds.
+
+## Keeping the game
+
+The game and its lessons are kept in the browser, with nothing to press.
+
+- A reload, or a later visit, brings back the same game, and it goes on just as it would have. No time
+  passes while the page is closed. A paused game comes back exactly. A running one may go back by a
+  month at most, and never loses an order or a lesson.
+- It comes back paused, with "Let the class decide" off, and no lesson is announced again. A notice
+  gives its date, and offers "Carry on" and "New class". A first visit starts running.
+- "New class" asks first, and begins a new game with no lessons ticked. "Start again from 1846" keeps
+  the lessons. Either one replaces the kept game at once.
+- If the kept game can't be read, or is one that the rules forbid, a new game begins, and the page
+  says that the old one couldn't be opened.
+- If the browser won't keep the game, play goes on, and the desk says that it isn't being saved, for
+  as long as that's so.
+- The tab that was opened last has the game. Any other stops, says that the game has moved, and saves
+  nothing more unless it's reloaded.
 
 ## Its rules
 
