@@ -58,6 +58,16 @@ test "a card tells of the trains that a project would strand, and of those that 
   expect tab.has_text("Third rail for standard", ", and frees 1 train")
 }
 
+test "a stranded train is bad news, even if the project saves a carry" {
+  tab = open_desk()
+  tab.click("Pause")
+  choose_line(tab, "Eastport", "Kingsferry")
+  expect tab.has_text("Convert to broad", "1 fewer carry, and strands 1 train")
+  offer = ".offer[aria-label='Convert to broad']"
+  expect tab.texts(css("{offer} .success")) == ["1 fewer carry"]
+  expect tab.texts(css("{offer} .danger")) == ["strands 1 train"]
+}
+
 test "the gang isn't said to be waiting for trains on an empty line" {
   tab = open_desk()
   tab.click("Pause")
