@@ -68,6 +68,37 @@ test "a stranded train is bad news, even if the project saves a carry" {
   expect tab.texts(css("{offer} .danger")) == ["strands 1 train"]
 }
 
+// How many times any of these words is said in the elements that match.
+fn mentions(tab: BrowserTab, selector: Str, words: [Str]) -> Int {
+  tab.texts(css(selector)).sum(text => text.words().list().count(word => words.has(word)))
+}
+
+// The first order leaves a train to free, so the cards have each mix of good and bad news.
+test "on every card, all of the good news is green, all of the bad is red, and nothing else is" {
+  set_time_limit(5m)
+  tab = open_desk()
+  choose_line(tab, "Kingsferry", "Eastport")
+  tab.click("Convert to narrow")
+  wait(20s)
+  tab.click("Pause")
+  (good, bad, neither) = (["fewer", "frees"], ["more", "strands"], ["change"])
+  var said = ""
+  for subject in Line.all.map(line => Subject.line(line)) + Town.all.map(town => :town(town)) {
+    match subject {
+      :line(line) => choose_line(tab, line.start.title, line.end.title)
+      :town(town) => tab.click(css(".name", text: town.title))
+    }
+
+    expect mentions(tab, ".offer .success", good) == mentions(tab, ".offer", good)
+    expect mentions(tab, ".offer .danger", bad) == mentions(tab, ".offer", bad)
+    expect mentions(tab, ".offer .success", bad[..] + neither) == 0
+    expect mentions(tab, ".offer .danger", good[..] + neither) == 0
+    said.add(tab.texts(css(".offer")).join(" "))
+  }
+
+  expect (good[..] + bad + neither).all(word => said.contains(word))
+}
+
 test "the gang isn't said to be waiting for trains on an empty line" {
   tab = open_desk()
   tab.click("Pause")
