@@ -98,17 +98,18 @@ view Offer(project: Project) {
     class="offer plain"
     data-gauge={gauge_of(project)?.name}
     aria-label={words.proposal(project)}
-    aria-description="{@price}. {@forecast}"
+    aria-description="{@price}. {words.sentence(@forecast)}"
     disabled={not game.world.can_order(project)}
     on.click={game.order(project)}
   >
     <b>{words.proposal(project)}</b>
     <span class="number" class.danger={not game.world.treasury.can_pay_for(project)}>{@price}</span>
-    <small
-      class.success={@carries < game.survey.carries}
-      class.danger={@carries > game.survey.carries}
-    >
-      {@forecast}
+    <small>
+      for k, phrase in @forecast key k {
+        <span class.success={phrase.tone == :good} class.danger={phrase.tone == :bad}>
+          {phrase.text}
+        </span>
+      }
     </small>
   </button>
 }

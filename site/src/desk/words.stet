@@ -17,25 +17,38 @@ pub fn proposal(project: Project) -> Text {
   }
 }
 
-// What a project would do to the carries in a hundred crates, and to the trains.
-pub fn forecast(carries_before: Int, carries_after: Int, strands: Int, frees: Int) -> Text {
-  change = carries_after - carries_before
-  way = if change < 0 { "fewer" } else { "more" }
-  handling = if change == 0 {
-    "No change in carries"
-  } else {
-    change.abs().with_noun("{way} carry", "{way} carries")
-  }
+pub type Tone = plain | good | bad
 
+pub data Phrase { text: Text, tone: Tone = :plain }
+
+pub fn sentence(phrases: [Phrase]) -> Text { phrases.map(phrase => phrase.text).join("") }
+
+// What a project would do to the carries in a hundred crates, and to the trains.
+pub fn forecast(carries_before: Int, carries_after: Int, strands: Int, frees: Int) -> List<Phrase> {
+  handling = carries(carries_after - carries_before)
+  stranding = Phrase { text: "strands {strands.with_noun("train", "trains")}", tone: :bad }
+  freeing = Phrase { text: "frees {frees.with_noun("train", "trains")}", tone: :good }
   match (strands, frees) {
-    (0, 0) => handling
-    (_, 0) => "{handling}, and strands {strands.with_noun("train", "trains")}"
-    (0, _) => "{handling}, and frees {frees.with_noun("train", "trains")}"
-    else => "{handling}, strands {strands.with_noun("train", "trains")} and frees {frees}"
+    (0, 0) => [handling]
+    (_, 0) => [handling, Phrase { text: ", and " }, stranding]
+    (0, _) => [handling, Phrase { text: ", and " }, freeing]
+    else => [
+      handling,
+      Phrase { text: ", " },
+      stranding,
+      Phrase { text: " and " },
+      Phrase { ..freeing, text: "frees {frees}" },
+    ]
   }
 }
 
-expect forecast(90, 90, 0, 0) == "No change in carries"
-expect forecast(90, 89, 2, 0) == "1 fewer carry, and strands 2 trains"
-expect forecast(90, 95, 0, 1) == "5 more carries, and frees 1 train"
-expect forecast(90, 95, 1, 3) == "5 more carries, strands 1 train and frees 3"
+fn carries(change: Int) -> Phrase {
+  if change == 0 { return Phrase { text: "No change in carries" } }
+  (way, tone) = if change < 0 { ("fewer", Tone.good) } else { ("more", Tone.bad) }
+  Phrase { text: change.abs().with_noun("{way} carry", "{way} carries"), tone }
+}
+
+expect sentence(forecast(90, 90, 0, 0)) == "No change in carries"
+expect sentence(forecast(90, 89, 2, 0)) == "1 fewer carry, and strands 2 trains"
+expect sentence(forecast(90, 95, 0, 1)) == "5 more carries, and frees 1 train"
+expect sentence(forecast(90, 95, 1, 3)) == "5 more carries, strands 1 train and frees 3"
