@@ -16,6 +16,15 @@ pub fn open_map() -> BrowserTab {
   tab
 }
 
+// The desk works without a GPU, which makes these quick.
+pub fn open_desk() -> BrowserTab {
+  tab = open_blank_tab()
+  tab.set_frame_rate(5)
+  tab.visit("/")
+  wait(600ms)
+  tab
+}
+
 // Lets time pass without drawing, which is much quicker, and then draws the last frame.
 pub fn skip(tab: BrowserTab, time: Duration) {
   wait(time - 200ms)

@@ -1,21 +1,12 @@
 import shading { vec2 }
-import test_tabs { BrowserTab, css, open_blank_tab, role, wait }
-import ../helpers { advance, choose_line, twin }
+import test_tabs { BrowserTab, css, role, wait }
+import ../helpers { advance, choose_line, open_desk, twin }
 import ../picture/atlas
 import ../picture/pointing { Subject }
 import ../rules/country { Line, Town }
 import ../rules/gauge { Gauge }
 
 with test_tabs
-
-// The desk works without a GPU, which makes these quick.
-fn open_desk() -> BrowserTab {
-  tab = open_blank_tab()
-  tab.set_frame_rate(5)
-  tab.visit("/")
-  wait(600ms)
-  tab
-}
 
 test "a month takes eight seconds, or two when it's fast, and none passes in a pause" {
   tab = open_desk()
