@@ -1,5 +1,5 @@
-import test_tabs { css, wait }
-import ./helpers { open_desk }
+import test_tabs { BoundingBox, css, wait }
+import ./helpers { choose_line, open_desk }
 
 with test_tabs
 
@@ -11,4 +11,47 @@ test "on a phone, all of Kingsferry's name is on the screen" {
   wait(400ms)
   name = tab.bounding_box(css(".name", text: "Kingsferry"))
   expect name.x + name.width <= F64(width)
+}
+
+fn is_inside(box: BoundingBox, frame: BoundingBox) -> Bool {
+  frame.x <= box.x
+    and box.x + box.width <= frame.x + frame.width
+    and frame.y <= box.y
+    and box.y + box.height <= frame.y + frame.height
+}
+
+test "with the whole island in view, no name or count is cut off or covered, on any screen" {
+  set_time_limit(10m)
+  tab = open_desk()
+
+  // These give counts to the towns along the south and east coasts.
+  for (from, to, gauge) in [
+    ("Eastport", "Kingsferry", "narrow"),
+    ("Pippin", "Lowmouth", "standard"),
+    ("Kingsferry", "Lowmouth", "narrow"),
+    ("Port Regent", "Pippin", "standard"),
+  ] {
+    choose_line(tab, from, to)
+    tab.click("Convert to {gauge}")
+  }
+
+  wait(40s)
+  tab.click("Pause")
+  expect tab.count(css(".waiting")) == 9 and tab.count(css(".stranded")) == 1
+  for width in [320, 360, 390, 480, 568, 600, 667, 740, 1024, 1920] {
+    for height in [320, 360, 480, 568, 800, 1080] {
+      tab.resize(width, height)
+      wait(400ms)
+      map = tab.bounding_box(css("canvas"))
+      words = tab.bounding_boxes(css(".name, .notes span"))
+      buttons = tab.bounding_boxes(css(".map button:not(.name)"))
+      spoiled = words.count(box => {
+        not is_inside(box, map)
+          or buttons.any(button => button.overlaps(box))
+          or words.count(other => other.overlaps(box)) > 1
+      })
+
+      expect (width, height, spoiled) == (width, height, 0)
+    }
+  }
 }
