@@ -27,8 +27,9 @@ main {
 [data-gauge="standard"] { --gauge: #cf4630; }
 [data-gauge="broad"] { --gauge: #4558bd; }
 
-@media (max-aspect-ratio: 1/1) {
-  main { grid-template: min(92vw, 60dvh) minmax(0, 1fr) / 100%; }
+/* The towns' names need a map of about 250 pixels each way. */
+@media (max-aspect-ratio: 1/1), (max-width: 567px) {
+  main { grid-template: clamp(250px, 60dvh, 92vw) minmax(0, 1fr) / 100%; }
 }
 
 h1, h2, p, ul, ol, dl { margin: 0; }

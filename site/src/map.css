@@ -4,7 +4,16 @@ canvas { position: absolute; inset: 0; width: 100%; height: 100%; touch-action: 
 .pointing { cursor: pointer; }
 .alert { position: absolute; top: 1rem; left: 1rem; }
 
-.label { position: absolute; translate: -50% -50%; }
+/* The name is centered on its place, unless it or its counts would then run out of room. */
+.label {
+  position: absolute;
+  display: grid;
+  justify-items: center;
+  translate:
+    clamp(1px - var(--left), -50%, var(--right) - 100% - 1px)
+    clamp(1px - var(--above), -0.55em, var(--below) - 100% - 1px);
+  pointer-events: none;
+}
 
 .name {
   display: block;
@@ -20,20 +29,17 @@ canvas { position: absolute; inset: 0; width: 100%; height: 100%; touch-action: 
   color: inherit;
   background: none;
   line-height: 1.1;
+  pointer-events: auto;
 }
 
 .notes {
-  position: absolute;
-  left: 50%;
   display: grid;
   justify-items: center;
   gap: 1px;
-  translate: -50%;
   font-size: 0.82em;
   font-weight: 700;
   line-height: 1.2;
   white-space: nowrap;
-  pointer-events: none;
 }
 
 .notes span { padding: 0 0.4em; border: 1px solid var(--ink); border-radius: 3px; }

@@ -117,8 +117,12 @@ pub view MapView() {
   </div>
 }
 
+// In pixels. Names stop shrinking with the map at 9, until they would run into each other.
+fn name_size(scale: F64) -> F64 { min((scale * 19.0).clamp(9.0, 24.0), scale * 45.0) }
+
 view TownName(town: Town) {
   live at = viewport.to_screen(atlas.site(town).label)
+  live room = viewport.room_around(@at)
   live waiting = game.world.backlog(town)
   live stranded = game.world.stranded_in(town)
 
@@ -126,7 +130,11 @@ view TownName(town: Town) {
     class="label"
     style.left="{@at.x}px"
     style.top="{@at.y}px"
-    style.font-size="{(viewport.scale * 19.0).clamp(9.0, 24.0)}px"
+    style.--left="{@room.left}px"
+    style.--right="{@room.right}px"
+    style.--above="{@room.above}px"
+    style.--below="{@room.below}px"
+    style.font-size="{name_size(viewport.scale)}px"
   >
     <button
       class="name plain"

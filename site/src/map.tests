@@ -55,3 +55,12 @@ test "with the whole island in view, no name or count is cut off or covered, on 
     }
   }
 }
+
+test "when the map is zoomed in, a name goes out of sight with its town" {
+  set_time_limit(5m)
+  tab = open_desk()
+  tab.resize(360, 800)
+  tab.click("Zoom in")
+  wait(400ms)
+  expect tab.bounding_box(css(".name", text: "Kingsferry")).x > 360.0
+}

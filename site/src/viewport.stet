@@ -6,6 +6,9 @@ import ./picture/atlas
 
 const most_scale = 6.0
 
+// The zoom buttons' corner, in the page's pixels. It's wider than they are by half of a label.
+const buttons_corner = vec2(140, 41)
+
 var lens = Zoom.new()
 
 // The size of the canvas, in the page's pixels.
@@ -45,5 +48,17 @@ pub fn to_map(x: F64, y: F64) -> Vec2 {
 }
 
 pub fn to_screen(point: Vec2) -> Vec2 { (point - @camera.top_left) * F32(@scale) }
+
+// How far a label can reach from its place on the screen, each way.
+pub data Room { left: F32, right: F32, above: F32, below: F32 }
+
+// Once the map is zoomed past the frame, the edge is the map's, so labels go out of sight with their
+// towns.
+pub fn room_around(at: Vec2) -> Room {
+  before = at - to_screen(Vec2.zero()).min(Vec2.zero())
+  after = to_screen(atlas.size).max(vec2(F32(@width), F32(@height))) - at
+  below = if after.x < buttons_corner.x { after.y - buttons_corner.y } else { after.y }
+  Room { left: before.x, right: after.x, above: before.y, below }
+}
 
 pub fn motion_for(key: KeyEvent) -> Motion? { gestures.key(key, @width, @height) }

@@ -16,7 +16,7 @@ h1 { font-size: 1.5rem; font-variant: small-caps; text-align: center; }
 .date { flex: 1; white-space: nowrap; }
 .purse { font-size: 1.15rem; }
 
-@media (max-aspect-ratio: 1/1) {
+@media (max-aspect-ratio: 1/1), (max-width: 567px) {
   aside { border-left: 0; border-top: 4px double var(--ink); }
 }
 
