@@ -52,8 +52,8 @@ pub fn to_screen(point: Vec2) -> Vec2 { (point - @camera.top_left) * F32(@scale)
 // How far a label can reach from its place on the screen, each way.
 pub data Room { left: F32, right: F32, above: F32, below: F32 }
 
-// Once the map is zoomed past the frame, the edge is the map's, so labels go out of sight with their
-// towns.
+// Once the map is zoomed past the frame, the edge is the map's, so labels go out of sight with
+// their towns.
 pub fn room_around(at: Vec2) -> Room {
   before = at - to_screen(Vec2.zero()).min(Vec2.zero())
   after = to_screen(atlas.size).max(vec2(F32(@width), F32(@height))) - at

@@ -1,11 +1,14 @@
 // Every crate in the country, and what holds it. Other modules can only ship a crate, move one or
 // deliver one, so they can't lose or copy any.
+import json { Json }
 import ./country { Platform, Town }
 
 // `id` counts the crates that were shipped before this one.
-pub data Crate { id: Int, from: Town, to: Town }
+pub data Crate is Json { id: Int, from: Town, to: Town }
 
 pub type Hold = heap(Platform) | train(Int) | porter(Int)
+
+pub Hold is Json
 
 pub type Cargo {
   pub readonly holds: Map<Hold, List<Crate>> = Map(),
@@ -21,8 +24,9 @@ pub type Cargo {
     }
   }
   claim every hold: Hold {
-    every crate in @at(hold) { crate.id < @shipped }
+    every crate in @at(hold) { 0 <= crate.id < @shipped }
   }
+  claim @delivered >= 0
   // Only `deliver` lets a crate go, whatever methods are added.
   claim every pub method except [deliver] {
     @delivered == old @delivered and @shipped >= old @shipped
@@ -125,4 +129,63 @@ pub fn Cargo.transfer_where(
       index += 1
     }
   }
+}
+
+// ## Saving
+
+// The cargo as it's written down, which could have been edited to say anything.
+pub data Manifest is Json { holds: Map<Hold, List<Crate>>, shipped: Int, delivered: Int }
+
+pub Cargo is StandIn {
+  fn stand_in(self) -> Manifest {
+    Manifest { holds: @holds, shipped: @shipped, delivered: @delivered }
+  }
+
+  fn from_stand_in(take manifest: Manifest) -> Cargo? {
+    Manifest { holds, shipped, delivered } = take manifest
+    if not (0 <= delivered <= shipped) { return none }
+    if holds.values().sum(crates => crates.size) != shipped - delivered { return none }
+
+    if not holds.all((_, crates) => crates.all(crate => 0 <= crate.id < shipped)) { return none }
+    if not is_each_in_its_place(holds, places_by_id(holds)) { return none }
+    Cargo { holds, shipped, delivered }
+  }
+}
+
+// An id has only one place, so a crate that's in two fails this at the other.
+fn is_each_in_its_place(holds: Map<Hold, List<Crate>>, places: Map<Int, (Hold, Int)>) -> Bool {
+  claim if result {
+    every one, ones in holds {
+      every other, others in holds {
+        every i, a in ones {
+          every j, b in others { a.id != b.id or (one == other and i == j) }
+        }
+      }
+    }
+  }
+
+  holds.all((hold, crates) => are_placed_in(hold, crates, places))
+}
+
+fn are_placed_in(hold: Hold, crates: [Crate], places: Map<Int, (Hold, Int)>) -> Bool {
+  claim if result {
+    every index, crate in crates {
+      places.get(crate.id) is some(place) and place.0 == hold and place.1 == index
+    }
+  }
+
+  for index, crate in crates {
+    if places.get(crate.id) != some((hold, index)) { return false }
+  }
+
+  true
+}
+
+fn places_by_id(holds: Map<Hold, List<Crate>>) -> Map<Int, (Hold, Int)> {
+  var places = Map<Int, (Hold, Int)>()
+  for hold, crates in holds {
+    for index, crate in crates { places[crate.id] = (hold, index) }
+  }
+
+  places
 }

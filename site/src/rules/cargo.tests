@@ -20,3 +20,22 @@ test "a crate is only delivered in the town that it's addressed to" {
   expect ids(cargo.deliver(there)) == [0] and ids(cargo.at(:heap(there))) == [1]
   expect (cargo.shipped, cargo.delivered) == (2, 1)
 }
+
+test "cargo reads back as it was written, unless a crate has been lost, copied or made up" {
+  var cargo = Cargo()
+  for to in [Town.pippin, :skarn, :pippin] { cargo.ship(quay, to) }
+  cargo.transfer(:heap(quay), 1, :porter(7))
+  text = json.encode(cargo)
+  expect json.try_decode<Cargo>(text) == some(cargo)
+
+  (was, now) = each(
+    (`"shipped":3`, `"shipped":4`),
+    (`"delivered":0`, `"delivered":1`),
+    (`"shipped":3,"delivered":0`, `"shipped":2,"delivered":-1`),
+    (`"id":1`, `"id":0`),
+    (`"id":2`, `"id":0`),
+    (`"id":2`, `"id":3`),
+    (`"id":2`, `"id":-1`),
+  )
+  expect text.contains(was) and json.try_decode<Cargo>(text.replace(was, now)) is none
+}

@@ -1,4 +1,5 @@
 // Trevalia as the class inherits it. Nothing here ever changes.
+import json { Json }
 import ./calendar { Season }
 import ./gauge { Gauge }
 
@@ -25,6 +26,8 @@ pub table Town | title: Str    | goods: Str  | size: Int | busy_season: Season {
   pippin       | "Pippin"      | "cider"     | 2         | :autumn
   lowmouth     | "Lowmouth"    | "oysters"   | 3         | :winter
 }
+
+pub Town is Json
 
 pub type Miles = Int where 1 <= it <= 100
 
@@ -57,6 +60,8 @@ pub table Line          | start: Town  | end: Town    | miles: Miles | first_gau
   kingsferry_lowmouth   | :kingsferry  | :lowmouth    | 60           | :broad
 }
 
+pub Line is Json
+
 pub fn Line.title(self) -> Text { "{@start.title} to {@end.title}" }
 
 pub fn Line.touches(self, town: Town) -> Bool { @start == town or @end == town }
@@ -68,7 +73,7 @@ pub fn Line.other_end(self, town: Town) -> Town {
 pub fn Town.lines(self) -> List<Line> { Line.all.filter(line => line.touches(self)) }
 
 // Each town has a platform for each gauge. A crate or a train in a town is at one of them.
-pub data Platform { town: Town, gauge: Gauge }
+pub data Platform is Json { town: Town, gauge: Gauge }
 
 pub const platform_count = town_count * 3
 

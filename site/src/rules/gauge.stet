@@ -1,4 +1,5 @@
 // The three widths of track, and what a line can be laid with.
+import json { Json }
 
 pub table Gauge | title: Str | width: Str   | company: Str {
   narrow        | "Narrow"   | "3 ft"       | "Highland Mineral"
@@ -6,7 +7,9 @@ pub table Gauge | title: Str | width: Str   | company: Str {
   broad         | "Broad"    | "7 ft"       | "Great Southern"
 }
 
+pub Gauge is Json
+
 // A third rail shares one of the first two, so that wagons of a second width can use the line.
-pub data Track { gauge: Gauge, third_rail: Gauge? = none }
+pub data Track is Json { gauge: Gauge, third_rail: Gauge? = none }
 
 pub fn Track.fits(self, wheels: Gauge) -> Bool { @gauge == wheels or @third_rail == some(wheels) }

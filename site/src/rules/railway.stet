@@ -1,5 +1,6 @@
 // The track and the trains on it. Other modules can only change a Railway through these methods, so
 // its claims hold whatever they ask for.
+import json { Json }
 import ./country { Line, Platform, Town, line_count, town_count }
 import ./gauge { Gauge, Track }
 
@@ -22,17 +23,19 @@ pub type Work =
   | relaying(to: Gauge, ticks: Int)
   | adding_rail(gauge: Gauge, ticks: Int)
 
-pub data Section { track: Track, work: Work? = none }
+pub Work is Json
+
+pub data Section is Json { track: Track, work: Work? = none }
 
 pub fn Section.is_closed(self) -> Bool { @work is some(:clearing(_) | :relaying(_, _)) }
 
 pub fn Section.is_torn_up(self) -> Bool { @work is some(:relaying(_, _)) }
 
-pub data Run { line: Line, ticks: Int = 0 }
+pub data Run is Json { line: Line, ticks: Int = 0 }
 
 // A train is an engine and three wagons, which stay coupled. It stands in `town`, or if it has a
 // run, it's on its way there.
-pub data Train { wheels: Gauge, town: Town, run: Run? = none }
+pub data Train is Json { wheels: Gauge, town: Town, run: Run? = none }
 
 pub fn Train.platform(self) -> Platform { Platform { town: @town, gauge: @wheels } }
 
@@ -49,7 +52,16 @@ pub type Railway {
   claim every section in @sections {
     if section.work is some(:adding_rail(_, _)) { section.track.third_rail is none }
   }
+  // A third rail is for a second gauge, and a gang is somewhere between its start and its finish.
+  claim every section in @sections {
+    section.track.third_rail != some(section.track.gauge) and match section.work {
+      some(:relaying(_, ticks)) => 0 <= ticks <= work_ticks
+      some(:adding_rail(gauge, ticks)) => 0 <= ticks <= work_ticks and gauge != section.track.gauge
+      else => true
+    }
+  }
   // Trains that share a line are going the same way, so they never meet head-on.
+  // allow(slow-guard): a game gains at most a few trains for each conversion that it pays for.
   claim every one in @trains {
     every other in @trains {
       if one.run is some(run) and other.is_on(run.line) { one.town == other.town }
@@ -65,6 +77,9 @@ pub type Railway {
   // None takes up a rail from under a train, and only `begin` decides what a line will become.
   claim every pub method { spares_lines_in_use(old self, self) }
   claim every pub method except [begin] { keeps_to_the_plan(old self, self) }
+
+// The reader tests those claims, and refuses a railway that breaks one.
+pub Railway is Json
 
 spec fn has_rails_under(train: Train, sections: [Section]) -> Bool {
   run = train.run else return true
@@ -247,6 +262,8 @@ pub type Project =
   | convert(line: Line, to: Gauge)
   | third_rail(line: Line, gauge: Gauge)
   | shed(Town)
+
+pub Project is Json
 
 // The track that a line will have when its gang has finished.
 pub spec fn Section.intended(self) -> Track {

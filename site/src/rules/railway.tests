@@ -107,3 +107,29 @@ test "a line is relaid in seven seconds, in the gauge that was ordered, and lose
   expect railway.work_on(line) == some(:convert(line, to))
   expect railway.section(line) == Section { track: Track { gauge: to } }
 }
+
+test "a railway reads back as it was written, unless it has been edited to break a rule" {
+  var railway = with_trains([(:greyscar, :narrow), (:greyscar, :narrow)])
+  expect railway.depart(0, line)
+  pass(edit railway, 40)
+  expect railway.depart(1, line) and railway.begin(:convert(line, :broad))
+  expect railway.begin(:third_rail(:marlow_pippin, :standard))
+  text = json.encode(railway)
+  expect json.try_decode<Railway>(text) == some(railway)
+
+  (was, now) = each(
+    (`"wheels":"narrow"`, `"wheels":"broad"`),
+    (`{"clearing":"broad"}`, `{"relaying":["broad",0]}`),
+    (
+      `"threeways","run":{"line":"greyscar_threeways","ticks":0`,
+      `"greyscar","run":{"line":"greyscar_threeways","ticks":0`,
+    ),
+    (`"town":"threeways"`, `"town":"pippin"`),
+    (`"ticks":40`, `"ticks":111`),
+    (`["standard",0]`, `["standard",-1]`),
+    (`["standard",0]`, `["broad",0]`),
+    (`{"gauge":"standard"}`, `{"gauge":"standard","third_rail":"standard"}`),
+    (`"sheds":[false,`, `"sheds":[`),
+  )
+  expect text.contains(was) and json.try_decode<Railway>(text.replace(was, now)) is none
+}
