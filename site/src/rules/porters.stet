@@ -1,4 +1,5 @@
 // The porters, who carry crates from one gauge's platform to another's, one at a time.
+import json { Json }
 import ./cargo { Cargo, Crate, Hold, changes_only }
 import ./country { Platform, Town, town_count }
 import ./gauge { Gauge }
@@ -13,7 +14,7 @@ pub const return_ticks = 50
 const crates_per_porter = 10
 
 // A porter has the crate for the first `carry_ticks`, and then walks back.
-pub data Errand { town: Town, from: Gauge, to: Gauge, ticks: Int = 0 }
+pub data Errand is Json { town: Town, from: Gauge, to: Gauge, ticks: Int = 0 }
 
 pub fn Errand.is_carrying(self) -> Bool { @ticks < carry_ticks }
 
@@ -24,10 +25,14 @@ pub spec fn Errand.destination(self) -> Platform { Platform { town: @town, gauge
 // A porter's id is his place in `errands`.
 pub type Porters { pub readonly errands: List<Errand?> }
   where errands.size == town_count * porters_per_town
-  // A porter never works outside his own town.
+  // A porter never works outside his own town, and his errand ends when he's back.
   claim every id, errand in @errands {
-    if errand is some(task) { Int(task.town) == id / porters_per_town and task.ticks >= 0 }
+    if errand is some(task) {
+      Int(task.town) == id / porters_per_town and 0 <= task.ticks < carry_ticks + return_ticks
+    }
   }
+
+pub Porters is Json
 
 // A porter has one crate on his way out, and none at any other time.
 pub spec fn Porters.account_for(self, cargo: Cargo) -> Bool {
@@ -79,6 +84,18 @@ pub fn Porters.new() -> Porters {
 pub fn Porters.in_town(self, town: Town) -> List<Errand> {
   first = Int(town) * porters_per_town
   @errands[first..first + porters_per_town].filter_map(errand => errand)
+}
+
+// Whether these porters could be the ones who have this cargo's loads.
+pub fn Porters.agree_with(self, cargo: Cargo) -> Bool {
+  claim result == @account_for(cargo)
+
+  (every id, errand in @errands {
+    cargo.at(:porter(id)).size == if errand is some(task) and task.is_carrying() { 1 } else { 0 }
+  })
+    and cargo.holds.all((hold, crates) => {
+      if hold is :porter(id) { 0 <= id < @errands.size or crates.is_empty() } else { true }
+    })
 }
 
 // A crate that's waiting for a porter, and its place in its heap.

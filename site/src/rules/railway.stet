@@ -173,6 +173,19 @@ pub spec fn changes_only_train(id: Int, before: Railway, after: Railway) -> Bool
     }
 }
 
+pub fn Railway.is_spaced_out(self) -> Bool {
+  claim result == keep_their_distance(@trains)
+
+  every one, first in @trains {
+    every other, second in @trains { one == other or not first.is_close_to(second) }
+  }
+}
+
+fn Train.is_close_to(self, other: Train) -> Bool {
+  (some(a), some(b)) = (@run, other.run) else return false
+  a.line == b.line and (a.ticks - b.ticks).abs() <= train_ticks
+}
+
 pub fn Railway.add_train(edit self, at: Platform) {
   claim @trains == old @trains + [Train { wheels: at.gauge, town: at.town }]
   claim @sections == old @sections and @sheds == old @sheds

@@ -1,4 +1,5 @@
 // The merchants, who send each town's goods all over the country.
+import json { Json }
 import random
 import ./calendar
 import ./cargo { Cargo, Crate, Hold }
@@ -10,6 +11,8 @@ const crates_per_lot = 3
 // `unpaid` counts the crates that each town has sent, and that haven't yet arrived.
 pub type Trade { rng: random.Rng, unpaid: List<Int> }
 
+pub Trade is Json
+
 pub fn Trade.new(seed: Int) -> Trade {
   Trade { rng: random.new(seed), unpaid: List.filled(town_count, 0) }
 }
@@ -17,6 +20,16 @@ pub fn Trade.new(seed: Int) -> Trade {
 // A town stops sending once it has this many crates under way. So the heaps can't grow for ever,
 // and a quicker railway gets more trade.
 pub fn credit(town: Town) -> Int { 18 * town.size }
+
+// Whether each town is owed for just the crates that it has under way, and is within its credit.
+pub fn Trade.agrees_with(self, cargo: Cargo) -> Bool {
+  var sent = List.filled(town_count, 0)
+  for _, crates in cargo.holds {
+    for crate in crates { sent[Int(crate.from)] += 1 }
+  }
+
+  @unpaid == sent and Town.all.all(town => sent[Int(town)] <= credit(town))
+}
 
 // The crate hasn't yet been shipped, and this is the best platform of the town that sends it.
 pub spec fn is_new_at(platform: Platform, crate: Crate, cargo: Cargo, routes: Routes) -> Bool {

@@ -1,5 +1,6 @@
 // The drivers, who decide where each train goes. They only make requests of the Railway and the
 // Cargo, so nothing here can put a wagon on the wrong track or lose a crate.
+import json { Json }
 import ./cargo { Cargo, Crate, changes_only }
 import ./country { Platform }
 import ./gauge { Gauge }
@@ -20,7 +21,7 @@ const neglect = 900
 // `wait` is the time until the driver next decides, and `stood` is how long the train has been
 // standing. `fetching` is a heap that it's on its way to, and `old_wheels` are those that a shed
 // is taking off. `is_rescuing` says that the heap has a neglected crate.
-pub data Driver {
+pub data Driver is Json {
   wait: Int = 0,
   stood: Int = 0,
   old_wheels: Gauge? = none,
@@ -30,6 +31,8 @@ pub data Driver {
 
 // There's a driver for each train, in the same order.
 pub type Traffic { pub readonly drivers: List<Driver> = [] }
+
+pub Traffic is Json
 
 // A train holds 12 crates at most, and no crate is on a train that doesn't exist.
 pub spec fn fits_in_trains(cargo: Cargo, trains: [Train]) -> Bool {
@@ -108,6 +111,18 @@ pub fn Traffic.new() -> Traffic { Traffic {} }
 pub fn Traffic.add_train(edit self, edit railway: Railway, at: Platform) {
   railway.add_train(at)
   @drivers.push(Driver {})
+}
+
+// Whether these drivers could have been driving these trains and their loads, by this tick.
+pub fn Traffic.agrees_with(self, trains: [Train], cargo: Cargo, now: Int) -> Bool {
+  claim if result { fits_in_trains(cargo, trains) }
+
+  @drivers.size == trains.size
+    and @drivers.all(driver => 0 <= driver.wait <= shed_ticks and 0 <= driver.stood <= now)
+    and cargo.holds.all((hold, crates) => {
+      :train(id) = hold else return true
+      crates.size <= if 0 <= id < trains.size { crates_per_train } else { 0 }
+    })
 }
 
 pub fn Traffic.tick(edit self, edit railway: Railway, edit cargo: Cargo, routes: Routes) {

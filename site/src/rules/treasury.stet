@@ -1,4 +1,5 @@
 // The money, in pounds. Deliveries earn it, and projects spend it.
+import json { Json }
 import ./railway { Project }
 
 const inheritance = 600
@@ -18,6 +19,8 @@ pub fn price(project: Project) -> Size {
 }
 
 pub type Treasury { pub readonly pounds: Size = inheritance }
+
+pub Treasury is Json
 
 pub fn Treasury.new() -> Treasury { Treasury {} }
 

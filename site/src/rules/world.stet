@@ -1,4 +1,5 @@
 // The whole country in motion. It's all whole numbers, and the same seed gives the same history.
+import json { Json }
 import ./calendar
 import ./cargo { Cargo, Crate, Hold }
 import ./country { Line, Platform, Town }
@@ -20,7 +21,9 @@ pub const months_remembered = 72
 
 pub type Event = begun(Project) | finished(Project) | train_delivered(Platform)
 
-pub data News { tick: Int, event: Event }
+pub Event is Json
+
+pub data News is Json { tick: Int, event: Event }
 
 // `plan` is the layout once the gangs have finished, and `routes` are for what's open today.
 pub type World {
@@ -39,6 +42,9 @@ pub type World {
   // The routes are never out of date, and never count on track that's only planned.
   claim every step: Step { @routes.steps.has(step) == step.is_open_on(@railway) }
   claim @plan.is_plan_of(@railway)
+  // Even where two ways cost the same, the routes depend on the track alone, so they needn't be
+  // saved.
+  claim if Routes(Layout.open(@railway)) returns fresh { identical(@routes, fresh) }
   claim @porters.account_for(@cargo) and traffic.fits_in_trains(@cargo, @railway.trains)
   // No train runs into the back of another. A Railway can't promise this, as its trains roll in
   // turn.
@@ -262,6 +268,75 @@ pub fn World.would_strand(self, project: Project) -> Int {
 // How many it would give somewhere to go. One project can strand some trains and free others.
 pub fn World.would_free(self, project: Project) -> Int {
   survey.newly_stranded(@railway.trains, @plan.after(project), @plan)
+}
+
+// ## Saving
+
+// All of a World but its routes and its plan, which are worked out again from its railway.
+pub data Snapshot is Json {
+  now: Int,
+  railway: Railway,
+  cargo: Cargo,
+  traffic: Traffic,
+  porters: Porters,
+  treasury: Treasury,
+  news: List<News>,
+  monthly_backlogs: List<Int>,
+  trade: Trade,
+}
+
+pub fn World.snapshot(self) -> Snapshot {
+  Snapshot {
+    now: @now,
+    railway: @railway,
+    cargo: @cargo,
+    traffic: @traffic,
+    porters: @porters,
+    treasury: @treasury,
+    news: @news,
+    monthly_backlogs: @monthly_backlogs,
+    trade: @trade,
+  }
+}
+
+// Centuries of play wouldn't count this high, and the game's sums can't overflow below it.
+const highest_count = 1_000_000_000_000
+
+// It's none if the rules forbid this snapshot. Each part has passed its own claims as it was read,
+// so what's left is whether they fit together.
+pub fn World.restored(take snapshot: Snapshot) -> World? {
+  Snapshot { now, railway, cargo, traffic, porters, treasury, news, monthly_backlogs, trade } =
+    take snapshot
+  counts = monthly_backlogs + [now, cargo.shipped, treasury.pounds]
+  is_lawful = counts.all(count => 0 <= count <= highest_count)
+    and monthly_backlogs.size <= months_remembered
+    and news.all(story => 0 <= story.tick <= now)
+    and railway.is_spaced_out()
+    and traffic.agrees_with(railway.trains, cargo, now)
+    and porters.agree_with(cargo)
+    and trade.agrees_with(cargo)
+  if not is_lawful { return none }
+
+  (routes, plan) = (Routes(Layout.open(railway)), Layout.planned(railway))
+  World {
+    now,
+    railway,
+    cargo,
+    routes,
+    traffic,
+    porters,
+    treasury,
+    plan,
+    news,
+    monthly_backlogs,
+    trade,
+  }
+}
+
+// A world that's reopened is the very one that was kept. A tick or an order depends on nothing
+// else, so it goes on just as it would have.
+pub proof fn reopening_changes_nothing(world: World) {
+  claim if World.restored(world.snapshot()) is some(reopened) { identical(reopened, world) }
 }
 
 // ## Why the running world's routes are the cheapest

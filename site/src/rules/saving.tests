@@ -1,0 +1,203 @@
+// Writing a World down and opening it again, as it was or after an edit.
+import json
+import random
+import ./calendar { ticks_per_year }
+import ./cargo { Hold }
+import ./country { Town }
+import ./layout { Layout }
+import ./railway { Project }
+import ./routes { Routes }
+import ./world { Snapshot, World }
+
+fn written(world: World) -> Text { json.encode(world.snapshot()) }
+
+fn opened(text: Str) -> World? { World.restored(try json.try_decode<Snapshot>(text)) }
+
+fn reopened(world: World) -> World { opened(written(world)) else panic("a real game was refused") }
+
+// The merchants' dice can only be compared as they're written.
+fn expect_alike(one: World, other: World) {
+  expect written(one) == written(other) and one.routes == other.routes and one.plan == other.plan
+}
+
+fn has_laden_porter(world: World) -> Bool {
+  world.porters.errands.any(errand => errand is some(task) and task.is_carrying())
+}
+
+fn has_loaded_train_in_shed(world: World) -> Bool {
+  any id, driver in world.traffic.drivers {
+    driver.old_wheels is not none and not world.cargo.at(:train(id)).is_empty()
+  }
+}
+
+fn has_gang_relaying(world: World) -> Bool {
+  world.railway.sections.any(section => section.work is some(:relaying(_, 50..=90)))
+}
+
+test "a game that's reopened under a porter, in a shed and under a gang is the same a year later" {
+  var left_open = World.inherited(1), reloaded = World.inherited(1)
+  for (project, is_the_moment) in [
+    (Project.convert(:skarn_tarnwick, :broad), has_gang_relaying),
+    (Project.shed(:threeways), has_loaded_train_in_shed),
+    (Project.convert(:eastport_kingsferry, :broad), has_laden_porter),
+  ] {
+    while not left_open.can_order(project) {
+      left_open.tick()
+      reloaded.tick()
+    }
+
+    expect left_open.order(project) and reloaded.order(project)
+    while not is_the_moment(reloaded) {
+      expect reloaded.now < 4 * ticks_per_year
+      left_open.tick()
+      reloaded.tick()
+    }
+
+    reloaded = reopened(reloaded)
+  }
+
+  for _ in 0..ticks_per_year {
+    left_open.tick()
+    reloaded.tick()
+  }
+
+  expect_alike(reloaded, left_open)
+}
+
+type Orders = List<(Project, u8)> where it.size <= 12
+
+test "whatever is ordered and whenever, the game opens as it was kept" (seed: u8, orders: Orders) {
+  set_time_limit(5m)
+  var rich = World(seed).snapshot()
+  rich.treasury.earn(5000)
+  var world = World.restored(rich) else panic("a new game was refused")
+  for _ in 0..600 { world.tick() }
+  for (project, ticks) in orders {
+    _ = world.order(project)
+    for tick in 0..=Int(ticks) {
+      if tick % 16 == 0 { expect_alike(reopened(world), world) }
+      world.tick()
+    }
+  }
+}
+
+// It has a shed, a gang of each kind, and trains and porters that are loaded.
+fn busy_world() -> World {
+  var world = World.inherited(1)
+  expect world.order(:shed(:threeways))
+  for _ in 0..ticks_per_year { world.tick() }
+  expect world.order(:convert(:skarn_tarnwick, :broad))
+  expect world.order(:third_rail(:marlow_pippin, :standard))
+  while not has_gang_relaying(world) { world.tick() }
+  world
+}
+
+// Makes each replacement in turn. Every part is still sound by itself, so the text can be read.
+fn is_refused(world: World, edits: [(Str, Str)]) -> Bool {
+  var text = written(world)
+  for (was, now) in edits {
+    expect text.contains(was)
+    text = text.replace(was, now)
+  }
+
+  expect json.try_decode<Snapshot>(text) is not none
+  opened(text) is none
+}
+
+// The first hold that has crates and is wanted, as it's written.
+fn hold_where(world: World, is_wanted: fn(Hold, Int) -> Bool) -> Text {
+  for hold, crates in world.cargo.holds {
+    if crates.size > 0 and is_wanted(hold, crates.size) { return json.encode(hold) }
+  }
+
+  panic("there's no such hold")
+}
+
+test "a game isn't opened with a crate on a porter or a train that couldn't have it" {
+  world = busy_world()
+  porter = hold_where(world, (hold, _) => hold is :porter(_))
+  train = hold_where(world, (hold, _) => hold is :train(_))
+  heap = hold_where(world, (_, crates) => crates > 12)
+  expect is_refused(world, [(porter, `{"porter":999}`)])
+  expect is_refused(world, [(porter, `{"porter":0}`)])
+  expect is_refused(world, [(train, `{"train":999}`)])
+  expect is_refused(world, [(train, "swap"), (heap, train), ("swap", heap)])
+}
+
+test "a game isn't opened with a train that has no driver, or that's on top of another" {
+  world = busy_world()
+  with_driver = (`"drivers":[`, `"drivers":[{},`)
+  standing = (`]},"cargo"`, `,{"wheels":"broad","town":"skarn"}]},"cargo"`)
+  expect not is_refused(world, [standing, with_driver])
+  expect is_refused(world, [standing]) and is_refused(world, [with_driver])
+
+  running = world.railway.trains.first_where(train => train.run is not none) else panic("none runs")
+  twin = "," + json.encode(running) + `]},"cargo"`
+  expect is_refused(world, [(`]},"cargo"`, twin), with_driver])
+}
+
+test "a game isn't opened with a count that it couldn't have reached" {
+  world = busy_world()
+  for change in [
+    (`"unpaid":[`, `"unpaid":[0,`),
+    (`"unpaid":[`, `"unpaid":[1`),
+    (`"now":`, `"now":-`),
+    (`"now":`, `"now":92233720368547`),
+    (`"pounds":`, `"pounds":92233720368`),
+    (`"wait":`, `"wait":7`),
+    (`"monthly_backlogs":[`, `"monthly_backlogs":[-1,`),
+    (`"tick":`, `"tick":9`),
+  ] {
+    expect is_refused(world, [change])
+  }
+}
+
+// What no kept game may open with, whatever has been done to it.
+fn expect_no_harm(world: World) {
+  for train in world.railway.trains {
+    section = world.railway.section(train.run?.line else continue)
+    expect section.track.fits(train.wheels) and not section.is_torn_up()
+  }
+
+  var ids = List<Int>()
+  for hold, crates in world.cargo.holds {
+    ids.append(crates.map(crate => crate.id))
+    expect crates.is_empty() or match hold {
+      :heap(_) => true
+      :train(id) => world.railway.trains.get(id) is not none
+      :porter(id) => world.porters.errands.get(id) is some(some(_))
+    }
+  }
+
+  expect Set.of(ids).size == ids.size and ids.size == world.cargo.shipped - world.cargo.delivered
+  expect world.routes == Routes(Layout.open(world.railway))
+}
+
+const word_letters = ascii_set_where(c => c is 'a'..='z' | '0'..='9' | '_')
+
+const odd_words: List<Text> = [
+  "-1", "0", "1", "69", "70", "999", "1000000000000", "9223372036854775807", "-9223372036854775808",
+  "narrow", "standard", "broad", "skarn", "threeways", "skarn_tarnwick", "marlow_pippin",
+  "relaying", "adding_rail", "train", "porter", "true", "false", "null",
+]
+
+test "a game with any one word changed is refused, or else does no harm and plays on" (seed: u32) {
+  set_time_limit(5m)
+  text = written(busy_world())
+  var rng = random.new(seed)
+
+  // The crates are most of the text, so each part of it is given a turn.
+  marks = ["now", "trains", "cargo", "shipped", "traffic", "porters", "treasury", "rng"]
+  starts = marks.map(mark => text.find_bytes(mark) else panic("no {mark}")) + [text.size]
+  for part in 0..marks.size {
+    var from = rng.between(starts[part], starts[part + 1] - 1)
+    while word_letters.has(text[from - 1]) { from -= 1 }
+    to = text.bytes.skip(from, word_letters)
+    for word in odd_words {
+      var world = opened(text[..from] + word + text[to..]) else continue
+      expect_no_harm(world)
+      for _ in 0..150 { world.tick() }
+      expect_no_harm(world)
+    }
+  }
+}
