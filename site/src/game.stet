@@ -1,8 +1,10 @@
 // The state of play.
+import ./keeping { Kept }
 import ./picture/pointing { Subject }
 import ./rules/calendar
 import ./rules/council
 import ./rules/country { Town }
+import ./rules/lessons { Lesson }
 import ./rules/railway { Project }
 import ./rules/survey { Survey }
 import ./rules/waybill { Waybill }
@@ -14,8 +16,11 @@ pub table Speed | label: Str | rate: F64 {
   fast          | "Fast"     | 4.0
 }
 
-pub var world = World.inherited(1)
-pub var speed = Speed.steady
+var opening = keeping.open()
+
+pub var world = @opening.world
+pub var learned = @opening.learned
+pub var speed: Speed = if @opening.origin == :reopened { :paused } else { :steady }
 pub var class_decides = false
 pub var restarts = 0
 pub var chosen: Subject? = none
@@ -25,7 +30,7 @@ pub var hovered: Subject? = none
 pub var destination: Town? = none
 
 // The share of the next tick that has passed.
-pub var between = 0.0
+pub var between = @opening.between
 
 // The plan seldom changes, so what's worked out from it needn't be at every tick.
 pub live plan = @world.plan
@@ -38,32 +43,52 @@ fn follow_crate() -> Waybill? {
   Waybill.of(@world.routes, from, try @destination)
 }
 
+task begin { keep() }
+
+// It's called as each month begins, and after anything that the class does to the game.
+fn keep() {
+  keeping.save(Kept { world: @world.snapshot(), between: @between, learned: @learned })
+}
+
 pub fn pass(seconds: F64) {
+  month = @world.now / calendar.ticks_per_month
   @between += seconds * @speed.rate * F64(calendar.ticks_per_second)
   while @between >= 1.0 {
     @between -= 1.0
     @world.tick()
     if @class_decides and @world.now % calendar.ticks_per_month == 0 { hold_vote() }
   }
+
+  if @world.now / calendar.ticks_per_month != month { keep() }
 }
 
 // If there isn't the money yet, the class votes again next month.
 fn hold_vote() {
-  if council.vote(@world) is some(project) { order(project) }
+  if council.vote(@world) is some(project) { _ = @world.order(project) }
 }
 
 pub fn let_class_decide(decides: Bool) {
   @class_decides = decides
   if decides { hold_vote() }
+  keep()
 }
 
 pub fn start_again() {
   (@world, @class_decides) = (World.inherited(1), false)
   choose(none)
   @restarts += 1
+  keep()
 }
 
-pub fn set_speed(next: Speed) { @speed = next }
+pub fn set_speed(next: Speed) {
+  @speed = next
+  keep()
+}
+
+pub fn learn(lesson: Lesson) {
+  @learned.add(lesson)
+  keep()
+}
 
 pub fn choose(subject: Subject?) {
   (@chosen, @destination) = (subject, none)
@@ -80,4 +105,6 @@ pub fn hover(subject: Subject?) {
 
 pub fn follow_to(town: Town?) { @destination = town }
 
-pub fn order(project: Project) { _ = @world.order(project) }
+pub fn order(project: Project) {
+  if @world.order(project) { keep() }
+}

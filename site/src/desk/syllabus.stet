@@ -4,25 +4,23 @@ import widgets/toasts
 import ../game
 import ../rules/lessons { Lesson }
 
-var learned: List<Lesson> = []
-
 live newly_done = Lesson.all.first_where(
-  lesson => not @learned.has(lesson) and lesson.is_done(game.world, game.survey, game.waybill)
+  lesson => not game.learned.has(lesson) and lesson.is_done(game.world, game.survey, game.waybill)
 )
 
 task tick_off {
   restart on @newly_done
 
   lesson = @newly_done else return
-  @learned.push(lesson)
+  game.learn(lesson)
   toasts.show("Lesson done. {lesson.history()}", kind: :success, duration: 12s)
 }
 
 pub view Syllabus() {
   <section class="lessons" aria-label="Lessons">
-    <h2>"Lessons " <small>"{@learned.size} of {Lesson.all.size}"</small></h2>
+    <h2>"Lessons " <small>"{game.learned.size} of {Lesson.all.size}"</small></h2>
     for lesson in Lesson.all key lesson.name {
-      if @learned.has(lesson) {
+      if game.learned.has(lesson) {
         <details name="lesson">
           <summary><Icon name={icons.circle_check}/>{lesson.assignment}</summary>
           <p>{lesson.history()}</p>

@@ -1,4 +1,5 @@
 // Things for the class to try, each with what really happened.
+import json { Json }
 import ./country { Line, Platform, Town }
 import ./gauge { Gauge }
 import ./layout { Step }
@@ -15,6 +16,8 @@ pub table Lesson | assignment: Str {
   cut_carries    | "Cut the carries to 10 in 100"
   unite          | "Run one gauge over every line"
 }
+
+pub Lesson is Json
 
 pub fn Lesson.history(self) -> Str {
   match self {

@@ -1,0 +1,33 @@
+// Keeping the game in the browser, from one visit to the next.
+import json { Json }
+import ./rules/lessons { Lesson }
+import ./rules/world { Snapshot, World }
+
+const game_key = "game"
+
+// The share of the next tick that has passed.
+pub type Between = F64 where 0.0 <= it < 1.0
+
+pub data Kept { world: Snapshot, between: Between, learned: Set<Lesson> }
+
+Kept is Json { is_saved = true }
+
+pub type Origin = first_visit | reopened | unreadable
+
+// The game that the page begins with.
+pub data Opening { origin: Origin, world: World, between: F64 = 0.0, learned: Set<Lesson> = Set() }
+
+pub fn open() -> Opening {
+  text = Storage.get(:local, game_key) else return afresh(:first_visit)
+  reopen(text) else afresh(:unreadable)
+}
+
+fn afresh(origin: Origin) -> Opening { Opening { origin, world: World.inherited(1) } }
+
+fn reopen(text: Str) -> Opening? {
+  kept = json.decode_saved<Kept>(text) catch _ { return none }
+  world = try World.restored(kept.world)
+  Opening { origin: :reopened, world, between: kept.between, learned: kept.learned }
+}
+
+pub fn save(kept: Kept) { _ = Storage.set(:local, game_key, json.encode(kept)) }

@@ -1,0 +1,143 @@
+import test_tabs { BrowserTab, css, open_blank_tab, wait }
+import ./helpers { choose_line }
+import ./rules/calendar { ticks_per_month }
+
+with test_tabs
+
+fn open_page(browser: Str = "tab") -> BrowserTab {
+  tab = open_blank_tab(browser: browser)
+  tab.set_frame_rate(5)
+  tab.visit("/")
+  tab
+}
+
+// It's paused in March 1846, with £600 and 635 crates delivered.
+fn new_game() -> BrowserTab {
+  tab = open_page()
+  tab.click("Pause")
+  tab
+}
+
+fn build_shed(tab: BrowserTab, town: Str) {
+  tab.click(css(".name", text: town))
+  tab.click("Build a wheel-changing shed")
+}
+
+fn has_shed(tab: BrowserTab, town: Str) -> Bool {
+  tab.click(css(".name", text: town))
+  tab.has_text(css(".subject"), "Its shed changes wagons' wheels")
+}
+
+fn is_paused(tab: BrowserTab) -> Bool { tab.attribute("Pause", "aria-pressed") == some("true") }
+
+// The date, the purse, the ledger's three figures and the count of lessons.
+fn figures(tab: BrowserTab) -> List<Text> { tab.texts(css(".date, .purse, dd, .lessons h2")) }
+
+fn kept_text(tab: BrowserTab) -> Text { tab.stored(:local, game_key) else panic("none is kept") }
+
+fn kept_world(tab: BrowserTab) -> World { reopen(kept_text(tab))?.world else panic("it's refused") }
+
+test "a shed, its cost and its lesson outlast a reload, and the lesson isn't announced again" {
+  tab = new_game()
+  build_shed(tab, "Threeways")
+  expect tab.has_text(css(".toast"), "Lesson done.")
+  tab.reload()
+  wait(20s)
+  expect is_paused(tab) and tab.count(css(".toast")) == 0
+  expect figures(tab) == ["March 1846", "£200", "20", "3", "635", "Lessons 1 of 7"]
+  expect has_shed(tab, "Threeways") and tab.count(css("rect")) == 24
+  expect tab.texts(css(".gazette p")) == ["March 1846. A wheel-changing shed opens at Threeways."]
+}
+
+test "a gang that was waiting for a train still waits for it, and isn't paid again" {
+  tab = new_game()
+  choose_line(tab, "Eastport", "Kingsferry")
+  tab.click("Convert to broad")
+  tab.reload()
+  choose_line(tab, "Eastport", "Kingsferry")
+  expect tab.texts(css(".purse")) == ["£490"]
+  tab.click("Play")
+  while tab.count(css(".stranded")) == 0 {
+    expect tab.texts(css(".work")) == ["Closed. The gang is waiting for 1 train to leave."]
+    wait(200ms)
+  }
+
+  expect tab.has_text(css(".label", showing: "Kingsferry"), "1 stranded")
+  expect tab.texts(css(".work")) == ["Closed. The gang is relaying it in broad gauge."]
+  wait(8s)
+  expect tab.texts(css(".about")) == ["55 miles of broad gauge, 7 ft"]
+  delivered = tab.texts(css("dd"))[2].to_int() else panic("it isn't a number")
+  expect tab.texts(css(".purse")) == ["£{490 + delivered - 635}"]
+}
+
+test "a paused game comes back exactly, even part of the way through a tick" {
+  tab = open_blank_tab()
+  tab.set_frame_rate(7)
+  tab.visit("/")
+  tab.click("Let the class decide, and watch")
+  wait(11s)
+  tab.click("Pause")
+  (shown, text) = (tab.texts(css(".label, .clock, .ledger, .lessons, .gazette")), kept_text(tab))
+  expect reopen(text) is some(opening) and opening.between > 0.01
+  tab.close()
+  wait(1h)
+
+  later = open_page()
+  wait(1s)
+  expect later.texts(css(".label, .clock, .ledger, .lessons, .gazette")) == shown
+  expect kept_text(later) == text and not later.is_checked("Let the class decide, and watch")
+}
+
+test "a running game goes back by less than a month, and never loses an order or a lesson" {
+  (speed, ticks_a_second) = each(("Play", 20), ("Fast", 80))
+  tab = open_page()
+  expect not is_paused(tab)
+  tab.click(speed)
+  start = kept_world(tab).now
+  for second in 1..=18 {
+    wait(1s)
+    expect kept_world(tab).now > start + second * ticks_a_second - ticks_per_month - 20
+  }
+
+  choose_line(tab, "Skarn", "Tarnwick")
+  tab.click("Convert to broad")
+  tab.reload()
+  expect is_paused(tab) and tab.has_text(css(".gazette"), "Skarn to Tarnwick closes")
+
+  tab.click(speed)
+  wait(1s)
+  tab.click("Skarn")
+  tab.type(css("select"), "Pippin")
+  tab.reload()
+  expect tab.texts(css("summary")) == ["Follow a crate across a border"]
+}
+
+test "an order that the class votes for is kept at once, in a pause or at the turn of a month" {
+  tab = new_game()
+  tab.click("Let the class decide, and watch")
+  expect kept_world(tab).news.size == 1
+  tab.click("Fast")
+  while tab.texts(css(".gazette p")).count(story => story.contains("closes")) < 2 { wait(200ms) }
+  expect kept_world(tab).news.count(news => news.event is :begun(_)) == 2
+}
+
+test "a game that's reloaded again and again is, a year on, the game that was left open" {
+  set_time_limit(2m)
+  tab = new_game()
+  var left_open = kept_world(tab)
+  build_shed(tab, "Threeways")
+  choose_line(tab, "Skarn", "Tarnwick")
+  tab.click("Convert to broad")
+  expect left_open.order(:shed(:threeways)) and left_open.order(:convert(:skarn_tarnwick, :broad))
+  for time in [2s, 2s, 2s, 3s, 5s, 96s] {
+    tab.reload()
+    tab.click("Play")
+    wait(time)
+    tab.click("Pause")
+  }
+
+  reloaded = kept_world(tab)
+  expect reloaded.now > left_open.now + 12 * ticks_per_month
+  while left_open.now < reloaded.now { left_open.tick() }
+  expect json.encode(reloaded.snapshot()) == json.encode(left_open.snapshot())
+}
