@@ -21,6 +21,9 @@ var opening = keeping.open()
 pub var world = @opening.world
 pub var learned = @opening.learned
 pub var speed: Speed = if @opening.origin == :reopened { :paused } else { :steady }
+
+// A game that has come back waits for the class to carry on with it, or to begin another.
+pub var is_resuming = @opening.origin == :reopened
 pub var class_decides = false
 pub var restarts = 0
 pub var chosen: Subject? = none
@@ -74,14 +77,21 @@ pub fn let_class_decide(decides: Bool) {
 }
 
 pub fn start_again() {
-  (@world, @class_decides) = (World.inherited(1), false)
+  (@world, @class_decides, @is_resuming) = (World.inherited(1), false, false)
   choose(none)
   @restarts += 1
   keep()
 }
 
+// A new class starts as a first visit does.
+pub fn start_new_class() {
+  (@learned, @speed) = (Set(), :steady)
+  start_again()
+}
+
 pub fn set_speed(next: Speed) {
   @speed = next
+  if next != :paused { @is_resuming = false }
   keep()
 }
 

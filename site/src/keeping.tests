@@ -47,6 +47,10 @@ test "a shed, its cost and its lesson outlast a reload, and the lesson isn't ann
   expect figures(tab) == ["March 1846", "£200", "20", "3", "635", "Lessons 1 of 7"]
   expect has_shed(tab, "Threeways") and tab.count(css("rect")) == 24
   expect tab.texts(css(".gazette p")) == ["March 1846. A wheel-changing shed opens at Threeways."]
+
+  tab.click("Carry on")
+  wait(9s)
+  expect tab.texts(css(".date")) == ["April 1846"] and not tab.is_visible("Carry on")
 }
 
 test "a gang that was waiting for a train still waits for it, and isn't paid again" {
@@ -56,7 +60,7 @@ test "a gang that was waiting for a train still waits for it, and isn't paid aga
   tab.reload()
   choose_line(tab, "Eastport", "Kingsferry")
   expect tab.texts(css(".purse")) == ["£490"]
-  tab.click("Play")
+  tab.click("Carry on")
   while tab.count(css(".stranded")) == 0 {
     expect tab.texts(css(".work")) == ["Closed. The gang is waiting for 1 train to leave."]
     wait(200ms)
@@ -140,4 +144,42 @@ test "a game that's reloaded again and again is, a year on, the game that was le
   expect reloaded.now > left_open.now + 12 * ticks_per_month
   while left_open.now < reloaded.now { left_open.tick() }
   expect json.encode(reloaded.snapshot()) == json.encode(left_open.snapshot())
+}
+
+test "a first visit has no notice, and a later one gives the game's date until play goes on" {
+  tab = open_page()
+  wait(17s)
+  expect not tab.is_visible("Carry on") and not tab.is_visible("New class")
+  tab.reload()
+  expect tab.texts(css(".resume p")) == ["Your class's game was kept, and is paused in May 1846."]
+  tab.click("Pause")
+  expect tab.is_visible("Carry on") and tab.is_visible("New class")
+  tab.click("Fast")
+  expect tab.count(css(".resume")) == 0
+}
+
+test "starting again keeps the lessons, a new class doesn't, and each is kept at once" {
+  tab = new_game()
+  build_shed(tab, "Threeways")
+  tab.reload()
+  tab.click("Start again from 1846")
+  tab.click("Start again")
+  expect tab.count(css(".resume")) == 0
+  tab.reload()
+  expect figures(tab) == ["March 1846", "£600", "52", "3", "635", "Lessons 1 of 7"]
+  expect not has_shed(tab, "Threeways")
+
+  // The route that's on the card would tick its lesson again, if it were left there.
+  build_shed(tab, "Marlow")
+  tab.type(css("select"), "Skarn")
+  (shown, text) = (figures(tab), kept_text(tab))
+  tab.click("New class")
+  tab.click("Cancel")
+  expect figures(tab) == shown and kept_text(tab) == text and is_paused(tab)
+
+  tab.click("New class")
+  tab.click("Start a new class")
+  expect not is_paused(tab) and tab.count(css(".resume")) == 0
+  tab.reload()
+  expect figures(tab) == ["March 1846", "£600", "52", "3", "635", "Lessons 0 of 7"]
 }

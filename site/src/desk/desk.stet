@@ -6,6 +6,7 @@ import ../rules/calendar
 import ./cards { Card }
 import ./gazette { Gazette }
 import ./ledger { Ledger }
+import ./notices { Notices }
 import ./syllabus { Syllabus }
 import ./words
 
@@ -23,6 +24,7 @@ pub view Desk() {
         <SpeedButton speed={:fast}><Icon name={icons.fast_forward}/></SpeedButton>
       </div>
     </div>
+    <Notices/>
     if game.chosen is some(subject) {
       <Card subject={subject}/>
     } else {

@@ -1,0 +1,22 @@
+// What the class is told about the game that's kept for it.
+import widgets/dialog
+import ../game
+import ../rules/calendar
+
+pub view Notices() {
+  if game.is_resuming {
+    <section class="resume" role="status">
+      <p>"Your class's game was kept, and is paused in {calendar.date(game.world.now)}."</p>
+      <button class="primary" on.click={game.set_speed(:steady)}>"Carry on"</button>
+      <button on.click={await ask_for_new_class()}>"New class"</button>
+    </section>
+  }
+}
+
+fn ask_for_new_class() {
+  detail = "This game is lost, and a new one begins in 1846 with no lessons ticked."
+  accept = "Start a new class"
+  if await dialog.confirm("New class?", detail: detail, accept: accept, is_destructive: true) {
+    game.start_new_class()
+  }
+}
