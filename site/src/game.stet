@@ -24,6 +24,7 @@ pub var speed: Speed = if @opening.origin == :reopened { :paused } else { :stead
 
 // A game that has come back waits for the class to carry on with it, or to begin another.
 pub var is_resuming = @opening.origin == :reopened
+pub var is_saved = true
 pub var class_decides = false
 pub var restarts = 0
 pub var chosen: Subject? = none
@@ -46,11 +47,23 @@ fn follow_crate() -> Waybill? {
   Waybill.of(@world.routes, from, try @destination)
 }
 
+pub live was_unreadable = @opening.origin == :unreadable
+
 task begin { keep() }
+
+// Room may be made while the game is paused, when nothing else would save it.
+task try_again {
+  run while not @is_saved
+
+  loop {
+    await sleep(2s)
+    keep()
+  }
+}
 
 // It's called as each month begins, and after anything that the class does to the game.
 fn keep() {
-  keeping.save(Kept { world: @world.snapshot(), between: @between, learned: @learned })
+  @is_saved = keeping.save(Kept { world: @world.snapshot(), between: @between, learned: @learned })
 }
 
 pub fn pass(seconds: F64) {

@@ -30,4 +30,5 @@ fn reopen(text: Str) -> Opening? {
   Opening { origin: :reopened, world, between: kept.between, learned: kept.learned }
 }
 
-pub fn save(kept: Kept) { _ = Storage.set(:local, game_key, json.encode(kept)) }
+// Returns whether the browser kept it.
+pub fn save(kept: Kept) -> Bool { Storage.set(:local, game_key, json.encode(kept)) }

@@ -183,3 +183,60 @@ test "starting again keeps the lessons, a new class doesn't, and each is kept at
   tab.reload()
   expect figures(tab) == ["March 1846", "£600", "52", "3", "635", "Lessons 0 of 7"]
 }
+
+const unreadable_notice = "The old game couldn't be opened, so a new one has begun."
+
+test "a game that's cut off, or edited to break a rule, gives way to a new one with a warning" {
+  set_time_limit(2m)
+  tab = new_game()
+  build_shed(tab, "Threeways")
+  text = kept_text(tab)
+  running = `{"wheels":"narrow","town":"skarn","run":{"line":"skarn_tarnwick","ticks":30}}`
+  first_train = `"trains":[` + json.encode(kept_world(tab).railway.trains[0])
+
+  // It's only the broad wheels that spoil this one.
+  expect reopen(text.replace(first_train, `"trains":[` + running)) is not none
+  for damaged in [
+    text.first_bytes(text.size / 2),
+    text.replace(first_train, `"trains":[` + running.replace("narrow", "broad")),
+    text.replace(`"delivered":635`, `"delivered":636`),
+    text.replace(`"between":0`, `"between":9`),
+    text.replace(`"run":`, `"rum":`),
+    "",
+  ] {
+    tab.store(:local, game_key, damaged)
+    tab.reload()
+    expect tab.is_visible(unreadable_notice) and not is_paused(tab)
+    expect figures(tab) == ["March 1846", "£600", "52", "3", "635", "Lessons 0 of 7"]
+
+    tab.reload()
+    expect not tab.is_visible(unreadable_notice) and tab.is_visible("Carry on")
+  }
+}
+
+fn says_unsaved(tab: BrowserTab) -> Bool { tab.has_text(css("aside"), "isn't being saved") }
+
+test "with the storage full, play goes on under a warning, and is saved once there's room" {
+  set_time_limit(2m)
+  tab = new_game()
+  expect not says_unsaved(tab)
+  tab.set_storage_full(true)
+  build_shed(tab, "Threeways")
+  expect has_shed(tab, "Threeways") and tab.texts(css(".purse")) == ["£200"] and says_unsaved(tab)
+
+  tab.click(each("Play", "Pause"))
+  wait(20s)
+  expect says_unsaved(tab)
+  tab.set_storage_full(false)
+  wait(8s)
+  expect not says_unsaved(tab)
+  tab.reload()
+  expect has_shed(tab, "Threeways")
+}
+
+test "a first visit is told at once if nothing can be saved" {
+  tab = open_blank_tab()
+  tab.set_storage_full(true)
+  tab.visit("/")
+  expect says_unsaved(tab) and not is_paused(tab) and not tab.is_visible(unreadable_notice)
+}

@@ -1,9 +1,22 @@
 // What the class is told about the game that's kept for it.
 import widgets/dialog
+import widgets/toasts
 import ../game
 import ../rules/calendar
 
+task tell_of_lost_game {
+  if game.was_unreadable {
+    text = "The old game couldn't be opened, so a new one has begun."
+    toasts.show(text, kind: :warning, duration: 0s)
+  }
+}
+
 pub view Notices() {
+  if not game.is_saved {
+    <p class="alert warning" role="alert">
+      "This game isn't being saved. The browser's storage is full, or is turned off."
+    </p>
+  }
   if game.is_resuming {
     <section class="resume" role="status">
       <p>"Your class's game was kept, and is paused in {calendar.date(game.world.now)}."</p>
