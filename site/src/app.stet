@@ -4,7 +4,14 @@ import widgets/toasts
 import widgets/tooltips
 import ./desk/desk { Desk }
 import ./game
+import ./keeping
 import ./map { MapView }
+import ./tabs { Broadcast, OtherTabs }
+
+with OtherTabs = Broadcast {}
+
+// Nothing is written to the browser's storage but by a save, in a tab that still has the game.
+claim never uses Storage.set except [keeping.save]
 
 view Page() {
   <main class="light" on.keydown.escape={game.choose(none)}>

@@ -9,6 +9,7 @@ import ./rules/railway { Project }
 import ./rules/survey { Survey }
 import ./rules/waybill { Waybill }
 import ./rules/world { World }
+import ./tabs
 
 pub table Speed | label: Str | rate: F64 {
   paused        | "Pause"    | 0.0
@@ -53,7 +54,7 @@ task begin { keep() }
 
 // Room may be made while the game is paused, when nothing else would save it.
 task try_again {
-  run while not @is_saved
+  run while not @is_saved and not tabs.has_moved
 
   loop {
     await sleep(2s)
@@ -67,6 +68,7 @@ fn keep() {
 }
 
 pub fn pass(seconds: F64) {
+  if tabs.has_moved { return }
   month = @world.now / calendar.ticks_per_month
   @between += seconds * @speed.rate * F64(calendar.ticks_per_second)
   while @between >= 1.0 {

@@ -2,6 +2,7 @@
 import json { Json }
 import ./rules/lessons { Lesson }
 import ./rules/world { Snapshot, World }
+import ./tabs
 
 const game_key = "game"
 
@@ -30,5 +31,9 @@ fn reopen(text: Str) -> Opening? {
   Opening { origin: :reopened, world, between: kept.between, learned: kept.learned }
 }
 
-// Returns whether the browser kept it.
-pub fn save(kept: Kept) -> Bool { Storage.set(:local, game_key, json.encode(kept)) }
+// Returns whether the game was kept.
+pub fn save(kept: Kept) -> Bool {
+  claim before Storage.set(_, key, _) { key != game_key or tabs.hold_game returned true }
+
+  tabs.hold_game() and Storage.set(:local, game_key, json.encode(kept))
+}

@@ -1,29 +1,30 @@
 import test_tabs { BrowserTab, css, open_blank_tab, wait }
-import ./helpers { choose_line }
+import ./helpers { NoOtherTabs, choose_line }
 import ./rules/calendar { ticks_per_month }
+import ./tabs { OtherTabs }
 
-with test_tabs
+with test_tabs, OtherTabs = NoOtherTabs {}
 
-fn open_page(browser: Str = "tab") -> BrowserTab {
-  tab = open_blank_tab(browser: browser)
+pub fn open_page() -> BrowserTab {
+  tab = open_blank_tab()
   tab.set_frame_rate(5)
   tab.visit("/")
   tab
 }
 
 // It's paused in March 1846, with £600 and 635 crates delivered.
-fn new_game() -> BrowserTab {
+pub fn new_game() -> BrowserTab {
   tab = open_page()
   tab.click("Pause")
   tab
 }
 
-fn build_shed(tab: BrowserTab, town: Str) {
+pub fn build_shed(tab: BrowserTab, town: Str) {
   tab.click(css(".name", text: town))
   tab.click("Build a wheel-changing shed")
 }
 
-fn has_shed(tab: BrowserTab, town: Str) -> Bool {
+pub fn has_shed(tab: BrowserTab, town: Str) -> Bool {
   tab.click(css(".name", text: town))
   tab.has_text(css(".subject"), "Its shed changes wagons' wheels")
 }
@@ -31,11 +32,15 @@ fn has_shed(tab: BrowserTab, town: Str) -> Bool {
 fn is_paused(tab: BrowserTab) -> Bool { tab.attribute("Pause", "aria-pressed") == some("true") }
 
 // The date, the purse, the ledger's three figures and the count of lessons.
-fn figures(tab: BrowserTab) -> List<Text> { tab.texts(css(".date, .purse, dd, .lessons h2")) }
+pub fn figures(tab: BrowserTab) -> List<Text> { tab.texts(css(".date, .purse, dd, .lessons h2")) }
 
-fn kept_text(tab: BrowserTab) -> Text { tab.stored(:local, game_key) else panic("none is kept") }
+pub fn kept_text(tab: BrowserTab) -> Text {
+  tab.stored(:local, game_key) else panic("none is kept")
+}
 
-fn kept_world(tab: BrowserTab) -> World { reopen(kept_text(tab))?.world else panic("it's refused") }
+pub fn kept_world(tab: BrowserTab) -> World {
+  reopen(kept_text(tab))?.world else panic("it's refused")
+}
 
 test "a shed, its cost and its lesson outlast a reload, and the lesson isn't announced again" {
   tab = new_game()
@@ -214,7 +219,7 @@ test "a game that's cut off, or edited to break a rule, gives way to a new one w
   }
 }
 
-fn says_unsaved(tab: BrowserTab) -> Bool { tab.has_text(css("aside"), "isn't being saved") }
+pub fn says_unsaved(tab: BrowserTab) -> Bool { tab.has_text(css("aside"), "isn't being saved") }
 
 test "with the storage full, play goes on under a warning, and is saved once there's room" {
   set_time_limit(2m)

@@ -3,6 +3,7 @@ import widgets/dialog
 import widgets/toasts
 import ../game
 import ../rules/calendar
+import ../tabs
 
 task tell_of_lost_game {
   if game.was_unreadable {
@@ -12,7 +13,14 @@ task tell_of_lost_game {
 }
 
 pub view Notices() {
-  if not game.is_saved {
+  if tabs.has_moved {
+    // There's no closing this, since nothing that's done in this tab would be kept.
+    <dialog.AlertDialog class="moved" aria-labelledby="moved" on.close={}>
+      <h2 id="moved">"The game has moved to another tab"</h2>
+      <p>"Play on there, or reload this page to bring it back."</p>
+      <footer><button class="primary" on.click={Nav.reload()}>"Reload"</button></footer>
+    </dialog.AlertDialog>
+  } else if not game.is_saved {
     <p class="alert warning" role="alert">
       "This game isn't being saved. The browser's storage is full, or is turned off."
     </p>
