@@ -3,7 +3,8 @@ import json
 import random
 import ./calendar { ticks_per_year }
 import ./cargo { Hold }
-import ./country { Town }
+import ./country { Line }
+import ./gauge { Gauge }
 import ./layout { Layout }
 import ./railway { Project }
 import ./routes { Routes }
@@ -200,4 +201,25 @@ test "a game with any one word changed is refused, or else does no harm and play
       expect_no_harm(world)
     }
   }
+}
+
+// Every pound goes on conversions, which make the most news and the most trains.
+pub fn after_fifty_years() -> World {
+  var world = World.inherited(1), rng = random.new(1)
+  for _ in 0..50 * ticks_per_year {
+    if world.now % 20 == 0 {
+      _ = world.order(:convert(Line.all[rng.below(Line.all.size)], Gauge.all[rng.below(3)]))
+    }
+
+    world.tick()
+  }
+
+  world
+}
+
+test "a game of fifty years opens as it was kept, and takes up little of the browser's 5 MB" {
+  set_time_limit(5m)
+  world = after_fifty_years()
+  expect world.news.size > 200 and written(world).size < 100_000
+  expect_alike(reopened(world), world)
 }
