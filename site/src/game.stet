@@ -25,7 +25,9 @@ pub var speed: Speed = if @opening.origin == :reopened { :paused } else { :stead
 
 // A game that has come back waits for the class to carry on with it, or to begin another.
 pub var is_resuming = @opening.origin == :reopened
+pub live was_unreadable = @opening.origin == :unreadable
 pub var is_saved = true
+
 pub var class_decides = false
 pub var restarts = 0
 pub var chosen: Subject? = none
@@ -47,8 +49,6 @@ fn follow_crate() -> Waybill? {
   some(:town(from)) = @chosen else return none
   Waybill.of(@world.routes, from, try @destination)
 }
-
-pub live was_unreadable = @opening.origin == :unreadable
 
 task begin { keep() }
 

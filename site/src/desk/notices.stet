@@ -15,7 +15,7 @@ task tell_of_lost_game {
 pub view Notices() {
   if tabs.has_moved {
     // There's no closing this, since nothing that's done in this tab would be kept.
-    <dialog.AlertDialog class="moved" aria-labelledby="moved" on.close={}>
+    <dialog.AlertDialog aria-labelledby="moved" on.close={}>
       <h2 id="moved">"The game has moved to another tab"</h2>
       <p>"Play on there, or reload this page to bring it back."</p>
       <footer><button class="primary" on.click={Nav.reload()}>"Reload"</button></footer>
