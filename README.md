@@ -10,13 +10,16 @@ carry them across one at a time. It's written in Stet and drawn by WebGPU.
 ## What you can do
 
 - **Choose a line,** and convert it or lay a third rail. Its card gives each project's price, how it
-  would change the hand carries in 100 crates, and how many trains it would strand or free.
+  would change the hand carries in 100 crates, and how many trains it would strand or free. Each
+  of those is green if it's good news, and red if it's bad.
 - **Choose a town,** and build a shed that changes the wheels of loaded trains. A shed also frees the
   trains that are stranded there.
 - **Follow a crate.** With a town chosen, point at another to see the route and what it costs.
 - **Let the class decide,** and watch one gauge spread over the island in a few minutes.
 - Drag, pinch or scroll to get close to the porters, and pause or speed up the seasons. Seven lessons
   are ticked off as you go, each with a note of what really happened.
+- With the whole island in view, every town's name and counts are whole, on any screen from 320 pixels
+  up. One that's near an edge, or the zoom buttons, slides in to make room.
 
 ## How it works
 
@@ -49,13 +52,19 @@ The game and its lessons are kept in the browser, with nothing to press.
 - It comes back paused, with "Let the class decide" off, and no lesson is announced again. A notice
   gives its date, and offers "Carry on" and "New class". A first visit starts running.
 - "New class" asks first, and begins a new game with no lessons ticked. "Start again from 1846" keeps
-  the lessons. Either one replaces the kept game at once.
+  the lessons. Either one replaces the kept game at once. A new class's game starts running.
 - If the kept game can't be read, or is one that the rules forbid, a new game begins, and the page
-  says that the old one couldn't be opened.
+  says that the old one couldn't be opened. Its lessons go with it. An edit that keeps to the rules,
+  such as a fuller purse, isn't noticed.
 - If the browser won't keep the game, play goes on, and the desk says that it isn't being saved, for
   as long as that's so.
 - The tab that was opened last has the game. Any other stops, says that the game has moved, and saves
-  nothing more unless it's reloaded.
+  nothing more unless it's reloaded. That holds even while the game isn't being saved, so the new tab
+  then has only what was last kept.
+- It's saved each month, and at each order, lesson and change of speed. A browser that's killed, as in
+  a power cut, can lose its last minute of saves. The zoom and the open card aren't kept.
+- A game of fifty years is about 70 KB. In Chromium it opened in under 0.2 seconds, where a new one
+  took 0.3, and a save took 1 to 5 ms. Those times were measured by hand.
 
 ## Its rules
 
@@ -83,10 +92,18 @@ These are proved, of the code in site/src/rules. They hold after every tick and 
   crate's would. That a crate moves at all is only tested.
 - A project is begun only if it can be paid for, and takes exactly the price above. It's the project
   that was ordered, and leaves the plan that its forecast was made from. A delivery earns £1.
+- **No kept game opens against those rules,** however it was damaged or edited. None has a wagon
+  running on the wrong width, a line being relaid under a train, or a crate that's in two places or
+  unaccounted for. That's checked at every opening, and the check is proved to be enough. The routes
+  aren't kept, and are worked out again, so they're the cheapest.
+- **Reopening never changes a game.** If a world's snapshot is restored, the result is that very world,
+  down to the merchants' dice and the choice between equal routes. That a real game is never refused,
+  and that its snapshot comes back from the browser as it went in, are only tested.
 
-The proofs stop at the `World`. They don't cover how the page drives it or what the page shows, or
-whether the table of towns and lines is right. Nor do they rule out a panic, since indexes and sums
-are still checked as the program runs.
+It's also proved that the page only writes the game once the tab has checked that it still has it.
+Otherwise the proofs stop at the `World`. They don't cover how the page drives it or what the page
+shows, or whether the table of towns and lines is right. Nor do they rule out a panic, since indexes
+and sums are still checked as the program runs.
 
 These are only tested:
 
@@ -98,6 +115,9 @@ These are only tested:
 - How much the towns send, how many porters turn out, and which track is given a new train.
 - The forecasts' figures, a route's detour, the ledger and the class's votes. So are the lessons,
   except that the one on one gauge is proved to be done just when every line is open to one.
+- When the game is saved, the notices, and which tab has the game. So are the checks that a kept game
+  has a driver for each train, and counts that it could have reached.
+- The forecasts' colors, and that the names are whole, which is tried at sixty sizes of screen.
 - The picture. Tests read its pixels for territories, track, trains, heaps, porters, gangs, sheds,
   sidings and routes. They check that it has one crate for each in the world, and rails under each
   running wagon's wheels. The seasons, the smoke, the sparks and the look of the ships and coins were
@@ -113,8 +133,11 @@ It's all in site/src.
 - picture/ draws it. Start with scene.stet. There are no images: the land and the track have their
   own shaders, and everything else is put together from the shapes in sketch.stet.
 - desk/ is the panel beside the map, and game.stet is the state that the two share.
+- keeping.stet saves and opens the game, and tabs.stet settles which tab has it. After changing a
+  type that's saved, run `stet accept`, which records it in saved/.
 
 Of Stet's parts it uses the look, icons, toasts, tooltips, the dialog, extra/gestures, and
 extra/zoomable's rules and buttons. It leaves the `Zoomable` view, which enlarges markup, since the
 canvas has to be drawn again at each scale to stay sharp. It leaves extra/data_table, since the
-three companies are a map's legend and a route is a list, with nothing to sort or filter.
+three companies are a map's legend and a route is a list, with nothing to sort or filter. It leaves
+`storage.slot`, which keeps a value the same in every tab, since here only one tab may have the game.
