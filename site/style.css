@@ -27,9 +27,9 @@ main {
 [data-gauge="standard"] { --gauge: #cf4630; }
 [data-gauge="broad"] { --gauge: #4558bd; }
 
-/* The towns' names need a map of about 250 pixels each way. */
+/* The towns' names need a map of at least 248 by 266 pixels. */
 @media (max-aspect-ratio: 1/1), (max-width: 567px) {
-  main { grid-template: clamp(250px, 60dvh, 92vw) minmax(0, 1fr) / 100%; }
+  main { grid-template: clamp(266px, 60dvh, 92vw) minmax(0, 1fr) / 100%; }
 }
 
 h1, h2, p, ul, ol, dl { margin: 0; }
