@@ -13,10 +13,14 @@ carry them across one at a time. It's written in Stet and drawn by WebGPU.
   would change the hand carries in 100 crates, and how many trains it would strand or free. Each
   of those is green if it's good news, and red if it's bad.
 - **Choose a town,** and build a shed that changes the wheels of loaded trains. A shed also frees the
-  trains that are stranded there.
+  trains that are stranded there. Its card counts the crates that wait for porters, and for a train
+  of each gauge.
+- **Run the fleet** from a town's card. Rebuild a stranded train for £60, scrap one for £20, or buy
+  one for £150. The ledger's average journey shows what that's worth.
 - **Follow a crate.** With a town chosen, point at another to see the route and what it costs.
-- **Let the class decide,** and watch one gauge spread over the island in a few minutes.
-- Drag, pinch or scroll to get close to the porters, and pause or speed up the seasons. Seven lessons
+- **Let the class decide,** and watch one gauge spread over the island in a few minutes. It
+  rebuilds the trains that it strands, and never builds a shed, buys or scraps.
+- Drag, pinch or scroll to get close to the porters, and pause or speed up the seasons. Eight lessons
   are ticked off as you go, each with a note of what really happened.
 - With the whole island in view, every town's name and counts are whole, on any screen from 320 pixels
   up. One that's near an edge, or the zoom buttons, slides in to make room.
@@ -42,6 +46,27 @@ carry them across one at a time. It's written in Stet and drawn by WebGPU.
 - Trains needn't take turns on a single line, so one waits for as long as others keep coming the
   other way. In 4,000 random layouts, no loaded train waited more than about 40 seconds.
 
+## The fleet
+
+- A town's gauges are those that its lines will have once the gangs have finished, third rails
+  included. A train can be bought or rebuilt for any of them.
+- Only a train that stands stranded can be rebuilt or scrapped, and any crates aboard are first set
+  down on the platform of its old gauge. The card has an order for each gauge that's stranded there,
+  which takes the oldest such train.
+- A rebuild takes exactly a month, in which the train stands empty, and nothing interrupts it. From
+  the order on, the train counts as one of its new gauge. If the town loses that gauge meanwhile, it
+  isn't stranded until it's done. Other trains still come for the crates on its platform.
+- None can be bought while the island has 40 trains or more. Free trains still come.
+- The class gives one order a month. It rebuilds a stranded train as soon as that train's town has
+  the gauge that it's spreading, even while a gang is out. It saves up for that before it converts
+  another line.
+- A crate waits for a train if it's in a heap, and its next step is a ride or a shed. It's counted
+  under its platform's gauge. One that closed lines have left no way waits for neither trains nor
+  porters.
+- The average journey is from shipping to delivery, of the crates delivered in the last twelve whole
+  months. It's in months, to the nearest tenth, with a half rounded up. It changes as each month
+  begins, and is a dash if there's no crate to count.
+
 ## Keeping the game
 
 The game and its lessons are kept in the browser, with nothing to press.
@@ -56,6 +81,8 @@ The game and its lessons are kept in the browser, with nothing to press.
 - If the kept game can't be read, or is one that the rules forbid, a new game begins, and the page
   says that the old one couldn't be opened. Its lessons go with it. An edit that keeps to the rules,
   such as a fuller purse, isn't noticed.
+- A game that was kept before the class ran the fleet still opens. The crates that it had under way
+  are left out of the average journey. It inherited the same 5.8 months as any other.
 - If the browser won't keep the game, play goes on, and the desk says that it isn't being saved, for
   as long as that's so.
 - The tab that was opened last has the game. Any other stops, says that the game has moved, and saves
