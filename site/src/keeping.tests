@@ -189,6 +189,17 @@ test "starting again keeps the lessons, a new class doesn't, and each is kept at
   expect figures(tab) == ["March 1846", "£600", "52", "3", "635", "Lessons 0 of 7"]
 }
 
+// The page wrote this before the class ran the fleet, in a new game with a shed at Threeways.
+const old_game: [u8] = embed "kept_before_the_fleet.json"
+
+test "a game that was kept before the class ran the fleet still opens, with its lessons" {
+  tab = new_game()
+  tab.store(:local, game_key, old_game.utf8_lossy())
+  tab.reload()
+  expect is_paused(tab) and has_shed(tab, "Threeways")
+  expect figures(tab) == ["March 1846", "£200", "20", "3", "635", "Lessons 1 of 7"]
+}
+
 const unreadable_notice = "The old game couldn't be opened, so a new one has begun."
 
 test "a game that's cut off, or edited to break a rule, gives way to a new one with a warning" {
