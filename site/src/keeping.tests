@@ -200,6 +200,33 @@ test "a game that was kept before the class ran the fleet still opens, with its 
   expect figures(tab) == ["March 1846", "£200", "20", "3", "635", "Lessons 1 of 7"]
 }
 
+test "an old game's average is a dash until a month begins with a new crate to count" {
+  tab = new_game()
+  tab.store(:local, game_key, old_game.utf8_lossy())
+  tab.reload()
+  var world = kept_world(tab), month = 0
+  first_new = world.cargo.shipped
+  tab.click("Carry on")
+  wait(1s)
+  while new_crates_delivered(world, first_new) == 0 {
+    expect tab.texts(css(".journey")) == ["Average journey — (inherited: 5.8 months)"]
+    for _ in 0..ticks_per_month { world.tick() }
+    wait(8s)
+    month += 1
+  }
+
+  // The old crates have been months on their way, and no new one can have been.
+  tenths = world.journeys.average() else panic("there's a crate to count")
+  expect world.cargo.delivered > 635 + new_crates_delivered(world, first_new)
+  expect 0 < tenths <= 10 * month
+  expect tab.texts(css(".journey b")) == ["{tenths / 10}.{tenths % 10} months"]
+}
+
+fn new_crates_delivered(world: World, first_new: Int) -> Int {
+  under_way = world.cargo.holds.values().sum(crates => crates.count(crate => crate.id >= first_new))
+  world.cargo.shipped - first_new - under_way
+}
+
 const unreadable_notice = "The old game couldn't be opened, so a new one has begun."
 
 test "a game that's cut off, or edited to break a rule, gives way to a new one with a warning" {

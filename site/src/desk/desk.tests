@@ -194,6 +194,16 @@ test "the ledger and the map's notes agree with the world" {
   expect tab.count(css("rect")) == 26
 }
 
+test "the ledger gives the average journey beside the inherited one, as each month begins" {
+  tab = open_desk()
+  inherited = "(inherited: 5.8 months)"
+  wait(7s)
+  expect tab.texts(css(".journey")) == ["Average journey 5.8 months {inherited}"]
+  wait(89s)
+  expect tab.texts(css(".date, .journey"))
+    == ["March 1847", "Average journey 6.9 months {inherited}"]
+}
+
 test "lessons are ticked off with their history, and the gazette reports the work" {
   tab = open_desk()
   expect tab.count(css(".to-do")) == 7 and tab.count(css(".gazette")) == 0

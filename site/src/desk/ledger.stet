@@ -1,8 +1,10 @@
 // How the country is doing.
 import ../game
 import ../rules/gauge { Gauge }
+import ../rules/journeys
 import ../rules/survey
 import ../rules/world { months_remembered }
+import ./words
 
 pub view Ledger() {
   live territories = survey.territory_count(game.plan)
@@ -18,6 +20,11 @@ pub view Ledger() {
       </div>
       <div><dt>"crates delivered"</dt><dd>{game.world.cargo.delivered.with_commas()}</dd></div>
     </dl>
+    <p class="journey">
+      "Average journey "
+      <b>{words.months(game.world.journeys.average())}</b>
+      <small>" (inherited: {words.months(journeys.inherited_average)})"</small>
+    </p>
     <HeapChart/>
     <ul class="companies">
       for gauge in Gauge.all key gauge.name { <Company gauge={gauge}/> }

@@ -4,6 +4,11 @@ import ../rules/railway { Project }
 
 pub fn pounds(amount: Int) -> Text { "£{amount.with_commas()}" }
 
+pub fn months(tenths: Int?) -> Text {
+  known = tenths else return "—"
+  "{known / 10}.{known % 10} months"
+}
+
 pub fn track(track: Track) -> Text {
   third = track.third_rail else return "{track.gauge.name} gauge, {track.gauge.width}"
   "{track.gauge.name} gauge, with a third rail for {third.name}"

@@ -3,8 +3,9 @@
 import json { Json }
 import ./country { Platform, Town }
 
-// `id` counts the crates that were shipped before this one.
-pub data Crate is Json { id: Int, from: Town, to: Town }
+// `id` counts the crates that were shipped before this one. `shipped_at` is a tick, and is none in
+// a crate from a game that was kept before journeys were timed.
+pub data Crate is Json { id: Int, from: Town, to: Town, shipped_at: Int? = none }
 
 pub type Hold = heap(Platform) | train(Int) | porter(Int)
 
@@ -51,13 +52,14 @@ pub fn Cargo.under_way(self) -> Int {
   @shipped - @delivered
 }
 
-pub fn Cargo.ship(edit self, from: Platform, to: Town) {
-  spec crate = Crate { id: old @shipped, from: from.town, to }
+pub fn Cargo.ship(edit self, from: Platform, to: Town, now: Int) {
+  spec crate = Crate { id: old @shipped, from: from.town, to, shipped_at: now }
   claim @at(:heap(from)) == (old self).at(:heap(from)) + [crate]
   claim @shipped == old @shipped + 1 and @delivered == old @delivered
   claim changes_only([:heap(from)], old self, self)
 
-  @holds.get_or_insert(:heap(from), []).push(Crate { id: @shipped, from: from.town, to })
+  @holds.get_or_insert(:heap(from), [])
+    .push(Crate { id: @shipped, from: from.town, to, shipped_at: now })
   @shipped += 1
 }
 
@@ -132,6 +134,13 @@ pub fn Cargo.transfer_where(
 }
 
 // ## Saving
+
+pub fn Cargo.was_shipped_by(self, now: Int) -> Bool {
+  @holds.all((_, crates) => crates.all(crate => {
+    tick = crate.shipped_at else return true
+    0 <= tick <= now
+  }))
+}
 
 // The cargo as it's written down, which could have been edited to say anything.
 pub data Manifest is Json { holds: Map<Hold, List<Crate>>, shipped: Int, delivered: Int }

@@ -4,7 +4,7 @@ fn ids(crates: [Crate]) -> List<Int> { crates.map(crate => crate.id) }
 
 test "a train takes the first of the crates that it wants, up to its limit" {
   var cargo = Cargo()
-  for to in [Town.pippin, :skarn, :pippin, :pippin] { cargo.ship(quay, to) }
+  for to in [Town.pippin, :skarn, :pippin, :pippin] { cargo.ship(quay, to, 0) }
   cargo.transfer_where(:heap(quay), :train(4), 2, crate => crate.to == :pippin)
   expect ids(cargo.at(:train(4))) == [0, 2] and ids(cargo.at(:heap(quay))) == [1, 3]
   expect cargo.under_way() == 4
@@ -12,7 +12,7 @@ test "a train takes the first of the crates that it wants, up to its limit" {
 
 test "a crate is only delivered in the town that it's addressed to" {
   var cargo = Cargo()
-  for to in [Town.pippin, :skarn] { cargo.ship(quay, to) }
+  for to in [Town.pippin, :skarn] { cargo.ship(quay, to, 0) }
   expect cargo.deliver(quay).is_empty()
 
   there = Platform { town: :pippin, gauge: :broad }
@@ -23,7 +23,7 @@ test "a crate is only delivered in the town that it's addressed to" {
 
 test "cargo reads back as it was written, unless a crate has been lost, copied or made up" {
   var cargo = Cargo()
-  for to in [Town.pippin, :skarn, :pippin] { cargo.ship(quay, to) }
+  for to in [Town.pippin, :skarn, :pippin] { cargo.ship(quay, to, 0) }
   cargo.transfer(:heap(quay), 1, :porter(7))
   text = json.encode(cargo)
   expect json.try_decode<Cargo>(text) == some(cargo)

@@ -11,8 +11,8 @@ fn work(edit porters: Porters, edit cargo: Cargo, routes: Routes, ticks: Int) {
 test "a porter carries a crate to the gauge that it needs, and leaves one that needs no change" {
   var porters = Porters(), cargo = Cargo()
   routes = Routes(Layout.open(Railway()))
-  cargo.ship(narrow_side, :skarn)
-  cargo.ship(narrow_side, :pippin)
+  cargo.ship(narrow_side, :skarn, 0)
+  cargo.ship(narrow_side, :pippin, 0)
   expect backlog(:threeways, cargo, routes) == 1
 
   work(edit porters, edit cargo, routes, carry_ticks)
@@ -25,7 +25,7 @@ test "a larger heap brings out more porters, up to the town's eight" {
   routes = Routes(Layout.open(Railway()))
   for (crates, hands) in [(5, 1), (30, 3), (200, 8)] {
     var porters = Porters(), cargo = Cargo()
-    for _ in 0..crates { cargo.ship(narrow_side, :pippin) }
+    for _ in 0..crates { cargo.ship(narrow_side, :pippin, 0) }
     work(edit porters, edit cargo, routes, 119)
     expect porters.errands.count(errand => errand is not none) == hands
     expect Town.all.all(
@@ -37,7 +37,7 @@ test "a larger heap brings out more porters, up to the town's eight" {
 test "there's no work for porters in a town that has a shed" {
   var porters = Porters(), cargo = Cargo(), railway = Railway()
   _ = railway.begin(:shed(:threeways))
-  cargo.ship(narrow_side, :pippin)
+  cargo.ship(narrow_side, :pippin, 0)
   work(edit porters, edit cargo, Routes(Layout.open(railway)), 100)
   expect cargo.at(:heap(narrow_side)).size == 1
 }

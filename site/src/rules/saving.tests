@@ -148,6 +148,9 @@ test "a game isn't opened with a count that it couldn't have reached" {
     (`"wait":`, `"wait":7`),
     (`"monthly_backlogs":[`, `"monthly_backlogs":[-1,`),
     (`"tick":`, `"tick":9`),
+    (`"shipped_at":`, `"shipped_at":9`),
+    (`"shipped_at":`, `"shipped_at":-`),
+    (`"whole_months":[{"crates":`, `"whole_months":[{"crates":9000000000000`),
   ] {
     expect is_refused(world, [change])
   }
@@ -188,7 +191,7 @@ test "a game with any one word changed is refused, or else does no harm and play
   var rng = random.new(seed)
 
   // The crates are most of the text, so each part of it is given a turn.
-  marks = ["now", "trains", "cargo", "shipped", "traffic", "porters", "treasury", "rng"]
+  marks = ["now", "trains", "cargo", "shipped", "traffic", "porters", "treasury", "journeys", "rng"]
   starts = marks.map(mark => text.find_bytes(mark) else panic("no {mark}")) + [text.size]
   for part in 0..marks.size {
     var from = rng.between(starts[part], starts[part + 1] - 1)

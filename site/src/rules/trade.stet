@@ -52,7 +52,7 @@ pub fn Trade.tick(edit self, edit cargo: Cargo, routes: Routes, now: Int) {
 
     to = @pick_customer(from)
     start = routes.best_start(from, to) else continue
-    for _ in 0..crates_per_lot { cargo.ship(start, to) }
+    for _ in 0..crates_per_lot { cargo.ship(start, to, now) }
     @unpaid[Int(from)] += crates_per_lot
   }
 }

@@ -3,7 +3,7 @@ import ./layout { Layout }
 // Lets a thousand crates come and go, which makes those that are waiting that much older.
 fn age(edit cargo: Cargo) {
   quay = Platform { town: :skarn, gauge: :narrow }
-  for _ in 0..1000 { cargo.ship(quay, :skarn) }
+  for _ in 0..1000 { cargo.ship(quay, :skarn, 0) }
   _ = cargo.deliver(quay)
 }
 
@@ -12,9 +12,9 @@ test "a train that goes for the oldest crate isn't turned back by the one that i
   start = Platform { town: :threeways, gauge: :narrow }
   expect railway.begin(:shed(:threeways))
   traffic.add_train(edit railway, start)
-  cargo.ship(Platform { town: :aldmoor, gauge: :standard }, :eastport)
+  cargo.ship(Platform { town: :aldmoor, gauge: :standard }, :eastport, 0)
   age(edit cargo)
-  cargo.ship(start, :greyscar)
+  cargo.ship(start, :greyscar, 0)
   age(edit cargo)
 
   routes = Routes(Layout.open(railway))
@@ -28,7 +28,7 @@ test "a change of wheels takes three seconds, and the crate stays aboard" {
   start = Platform { town: :threeways, gauge: :narrow }
   expect railway.begin(:shed(:threeways))
   traffic.add_train(edit railway, start)
-  cargo.ship(start, :aldmoor)
+  cargo.ship(start, :aldmoor, 0)
   routes = Routes(Layout.open(railway))
   traffic.tick(edit railway, edit cargo, routes)
   while railway.trains[0].run is none {

@@ -3,6 +3,7 @@ import json { Json }
 import ./calendar
 import ./cargo { Cargo, Crate, Hold }
 import ./country { Line, Platform, Town }
+import ./journeys { Journeys }
 import ./layout { Layout, Step }
 import ./porters { Porters }
 import ./railway {
@@ -37,6 +38,7 @@ pub type World {
   pub readonly plan: Layout,
   pub readonly news: List<News> = [],
   pub readonly monthly_backlogs: List<Int> = [],
+  pub readonly journeys: Journeys = Journeys(),
   trade: Trade,
 }
   // The routes are never out of date, and never count on track that's only planned.
@@ -153,6 +155,7 @@ pub fn World.tick(edit self) {
   if @now % calendar.ticks_per_month == 0 {
     @monthly_backlogs.push(@whole_backlog())
     if @monthly_backlogs.size > months_remembered { _ = @monthly_backlogs.remove(0) }
+    @journeys.begin_month()
   }
 }
 
@@ -217,6 +220,7 @@ fn World.deliver(edit self) {
     if train.run is not none { continue }
     arrived = @cargo.deliver(train.platform())
     @trade.settle(arrived)
+    @journeys.record(arrived, @now)
     @treasury.earn(arrived.size)
   }
 }
@@ -282,6 +286,7 @@ pub data Snapshot is Json {
   treasury: Treasury,
   news: List<News>,
   monthly_backlogs: List<Int>,
+  journeys: Journeys = Journeys(),
   trade: Trade,
 }
 
@@ -295,6 +300,7 @@ pub fn World.snapshot(self) -> Snapshot {
     treasury: @treasury,
     news: @news,
     monthly_backlogs: @monthly_backlogs,
+    journeys: @journeys,
     trade: @trade,
   }
 }
@@ -305,12 +311,13 @@ const highest_count = 1_000_000_000_000
 // It's none if the rules forbid this snapshot. Each part has passed its own claims as it was read,
 // so what's left is whether they fit together.
 pub fn World.restored(take snapshot: Snapshot) -> World? {
-  Snapshot { now, railway, cargo, traffic, porters, treasury, news, monthly_backlogs, trade } =
+  Snapshot { now, railway, cargo, traffic, porters, treasury, news, monthly_backlogs, journeys, trade } =
     take snapshot
-  counts = monthly_backlogs + [now, cargo.shipped, treasury.pounds]
+  counts = monthly_backlogs + journeys.counts() + [now, cargo.shipped, treasury.pounds]
   is_lawful = counts.all(count => 0 <= count <= highest_count)
     and monthly_backlogs.size <= months_remembered
     and news.all(story => 0 <= story.tick <= now)
+    and cargo.was_shipped_by(now)
     and railway.is_spaced_out()
     and traffic.agrees_with(railway.trains, cargo, now)
     and porters.agree_with(cargo)
@@ -329,6 +336,7 @@ pub fn World.restored(take snapshot: Snapshot) -> World? {
     plan,
     news,
     monthly_backlogs,
+    journeys,
     trade,
   }
 }
