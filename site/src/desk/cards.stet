@@ -2,7 +2,7 @@
 import icons { Icon }
 import ../game
 import ../picture/pointing { Subject }
-import ../rules/country { Line, Town }
+import ../rules/country { Line, Platform, Town }
 import ../rules/gauge { Gauge }
 import ../rules/railway { Project, Work, work_ticks }
 import ../rules/survey { Survey }
@@ -63,6 +63,11 @@ view TownCard(town: Town) {
   live porters = game.world.porters.in_town(town).size
   live stranded = game.world.stranded_in(town)
 
+  // A shed can leave crates waiting for a gauge that the town has lost.
+  live for_trains = Gauge.all
+    .map(gauge => (gauge, game.world.train_backlog(Platform { town, gauge })))
+    .filter(((gauge, crates)) => crates > 0 or game.plan.reaches(Platform { town, gauge }))
+
   <h2>{town.title}</h2>
   <p class="about">"Sends {town.goods}, mostly in {town.busy_season.name}"</p>
   if @waiting > 0 {
@@ -70,6 +75,7 @@ view TownCard(town: Town) {
       "{@waiting.with_noun("crate is", "crates are")} waiting for {max(@porters, 1).with_noun("porter", "porters")}."
     </p>
   }
+  <p class="for-trains">{words.waiting_for_trains(@for_trains)}</p>
   if @stranded > 0 {
     <p class="danger">"{@stranded.with_noun("train has", "trains have")} nowhere to go."</p>
   }

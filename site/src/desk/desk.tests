@@ -175,7 +175,9 @@ test "the ledger and the map's notes agree with the world" {
   tab = open_desk()
   var world = twin()
   expect tab.texts(css("dd")) == ["52", "3", "{world.cargo.delivered}"]
-  expect tab.texts(css("figcaption")) == ["{world.whole_backlog()} crates wait for porters"]
+  expect tab.texts(css("figcaption")) == [
+    "{world.whole_backlog()} crates wait for porters, and {world.whole_train_backlog()} for trains",
+  ]
   expect tab.texts(css(".waiting"))
     == Town.all.filter(town => world.backlog(town) > 0).map(town => "{world.backlog(town)} waiting")
   expect tab.count(css("rect")) == 24

@@ -35,6 +35,7 @@ pub view Ledger() {
 view HeapChart() {
   live months = game.world.monthly_backlogs
   live now = game.world.whole_backlog()
+  live for_trains = game.world.whole_train_backlog()
 
   <figure>
     <svg
@@ -50,7 +51,8 @@ view HeapChart() {
       }
     </svg>
     <figcaption>
-      <b>"{@now}"</b> " {if @now == 1 { "crate waits" } else { "crates wait" }} for porters"
+      <b>"{@now}"</b> " {if @now == 1 { "crate waits" } else { "crates wait" }} for porters, and "
+      <b>"{@for_trains}"</b> " for trains"
     </figcaption>
   </figure>
 }

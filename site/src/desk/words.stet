@@ -1,5 +1,5 @@
 // How the page speaks of things.
-import ../rules/gauge { Track }
+import ../rules/gauge { Gauge, Track }
 import ../rules/railway { Project }
 
 pub fn pounds(amount: Int) -> Text { "£{amount.with_commas()}" }
@@ -20,6 +20,17 @@ pub fn proposal(project: Project) -> Text {
     :third_rail(_, gauge) => "Third rail for {gauge.name}"
     :shed(_) => "Build a wheel-changing shed"
   }
+}
+
+// How many crates are waiting for a train of each of these gauges.
+pub fn waiting_for_trains(counts: [(Gauge, Int)]) -> Text {
+  (gauge, crates) = counts.first() else panic("every town has a gauge")
+  var text = "{crates.with_noun("crate is", "crates are")} waiting for a {gauge.name} train"
+  for k, (other, more) in counts[1..] {
+    text.add("{if k == counts.size - 2 { " and" } else { "," }} {more} for a {other.name} one")
+  }
+
+  text + "."
 }
 
 pub type Tone = plain | good | bad
@@ -57,3 +68,6 @@ expect sentence(forecast(90, 90, 0, 0)) == "No change in carries"
 expect sentence(forecast(90, 89, 2, 0)) == "1 fewer carry, and strands 2 trains"
 expect sentence(forecast(90, 95, 0, 1)) == "5 more carries, and frees 1 train"
 expect sentence(forecast(90, 95, 1, 3)) == "5 more carries, strands 1 train and frees 3"
+expect waiting_for_trains([(:broad, 1)]) == "1 crate is waiting for a broad train."
+expect waiting_for_trains([(:narrow, 0), (:standard, 1), (:broad, 7)])
+  == "0 crates are waiting for a narrow train, 1 for a standard one and 7 for a broad one."

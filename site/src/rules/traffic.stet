@@ -325,6 +325,15 @@ fn needs_wagon(platform: Platform, below: Int, cargo: Cargo, routes: Routes) -> 
     .any(crate => crate.id < below and wagon_move(crate, platform, routes) is not none)
 }
 
+// How many crates on this platform are waiting for a ride, or to go through a shed.
+pub fn backlog(platform: Platform, cargo: Cargo, routes: Routes) -> Int {
+  claim result == cargo.at(:heap(platform)).count(
+    crate => routes.next(platform, crate.to) is some(:ride(_) | :through_shed(_))
+  )
+
+  cargo.at(:heap(platform)).count(crate => wagon_move(crate, platform, routes) is not none)
+}
+
 // The first move toward the nearest of these heaps. It's none if the train is there, or has no way.
 fn Traffic.head_for(
   edit self,

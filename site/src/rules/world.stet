@@ -256,6 +256,14 @@ pub fn World.backlog(self, town: Town) -> Int { porters.backlog(town, @cargo, @r
 
 pub fn World.whole_backlog(self) -> Int { Town.all.sum(town => @backlog(town)) }
 
+pub fn World.train_backlog(self, platform: Platform) -> Int {
+  traffic.backlog(platform, @cargo, @routes)
+}
+
+pub fn World.whole_train_backlog(self) -> Int {
+  Platform.all().sum(platform => @train_backlog(platform))
+}
+
 pub fn World.is_stranded(self, train: Train) -> Bool {
   train.run is none and survey.is_stranded(train, @plan)
 }
