@@ -4,6 +4,7 @@ import ./picture/pointing { Subject }
 import ./rules/calendar
 import ./rules/council
 import ./rules/country { Town }
+import ./rules/fleet { FleetOrder }
 import ./rules/lessons { Lesson }
 import ./rules/railway { Project }
 import ./rules/survey { Survey }
@@ -132,4 +133,8 @@ pub fn follow_to(town: Town?) { @destination = town }
 
 pub fn order(project: Project) {
   if @world.order(project) { keep() }
+}
+
+pub fn order_fleet(order: FleetOrder) {
+  if @world.order_fleet(order) { keep() }
 }

@@ -4,20 +4,3 @@ h2 { padding-right: 24px; font-size: 1.15rem; }
 .about { margin-top: -4px; font-style: italic; }
 .work { font-weight: 400; }
 .lines { display: flex; flex-wrap: wrap; gap: 0 8px; }
-
-.offer {
-  display: grid;
-  grid-template-columns: 1fr auto;
-  gap: 0 8px;
-  width: 100%;
-  padding: 4px 8px;
-  border: 1px solid var(--rule);
-  border-left: 7px solid var(--gauge, var(--ink));
-  background: white;
-  line-height: 1.25;
-  text-align: left;
-}
-
-.offer:hover:enabled { background: #fff3c4; }
-.offer:disabled { opacity: 0.55; }
-.offer small { grid-column: 1 / -1; }

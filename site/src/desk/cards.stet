@@ -7,6 +7,7 @@ import ../rules/gauge { Gauge }
 import ../rules/railway { Project, Work, work_ticks }
 import ../rules/survey { Survey }
 import ../rules/treasury
+import ./depot { Depot }
 import ./follow { Follow }
 import ./words
 
@@ -84,6 +85,7 @@ view TownCard(town: Town) {
   } else {
     <Offer project={:shed(town)}/>
   }
+  <Depot town={town}/>
   <p class="lines">
     "Lines to"
     for line in town.lines() key line.name {

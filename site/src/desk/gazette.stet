@@ -28,5 +28,6 @@ fn story(event: Event) -> Text {
     :begun(:shed(town)) | :finished(:shed(town)) => "A wheel-changing shed opens at {town.title}."
     :train_delivered(at) =>
       "Horses haul a new {at.gauge.name}-gauge train to {at.town.title}, which none could reach."
+    :bought(at) => "A new {at.gauge.name}-gauge train is bought for {at.town.title}."
   }
 }

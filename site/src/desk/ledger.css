@@ -6,7 +6,7 @@ dd { margin: 0; font-size: 1.5rem; font-weight: 700; line-height: 1.1; font-vari
 dt { font-size: 0.82em; font-weight: 400; }
 
 .journey b { font-size: 1.15rem; white-space: nowrap; }
-.journey small { display: block; }
+.journey small { display: inline-block; }
 
 figure { margin: 0; }
 svg { display: block; width: 100%; height: 44px; border-bottom: 1px solid var(--ink); fill: #e09434; }

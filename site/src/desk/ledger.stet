@@ -23,7 +23,7 @@ pub view Ledger() {
     <p class="journey">
       "Average journey "
       <b>{words.months(game.world.journeys.average())}</b>
-      <small>" (inherited: {words.months(journeys.inherited_average)})"</small>
+      " " <small>"(inherited: {words.months(journeys.inherited_average)})"</small>
     </p>
     <HeapChart/>
     <ul class="companies">

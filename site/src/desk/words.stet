@@ -1,4 +1,5 @@
 // How the page speaks of things.
+import ../rules/fleet { FleetOrder }
 import ../rules/gauge { Gauge, Track }
 import ../rules/railway { Project }
 
@@ -19,6 +20,13 @@ pub fn proposal(project: Project) -> Text {
     :convert(_, gauge) => "Convert to {gauge.name}"
     :third_rail(_, gauge) => "Third rail for {gauge.name}"
     :shed(_) => "Build a wheel-changing shed"
+  }
+}
+
+// What's to be done, and to which train.
+pub fn fleet_order(order: FleetOrder) -> (Text, Text) {
+  match order {
+    :buy(at) => ("Buy", "a {at.gauge.name} train")
   }
 }
 

@@ -157,6 +157,10 @@ fn every_move() -> List<Move> {
     + Gauge.all.map(gauge => Move.through_shed(gauge))
 }
 
+pub fn Layout.gauges_in(self, town: Town) -> List<Gauge> {
+  Gauge.all.filter(gauge => @reaches(Platform { town, gauge }))
+}
+
 // Whether any line of this platform's gauge comes to its town.
 pub fn Layout.reaches(self, platform: Platform) -> Bool {
   Line.all.any(line => @allows(Step { from: platform, move: :ride(line) }))

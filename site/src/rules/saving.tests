@@ -125,16 +125,18 @@ test "a game isn't opened with a crate on a porter or a train that couldn't have
   expect is_refused(world, [(train, "swap"), (heap, train), ("swap", heap)])
 }
 
-test "a game isn't opened with a train that has no driver, or that's on top of another" {
+test "a game isn't opened with a train that has no driver, is unaccounted for, or is on top of another" {
   world = busy_world()
   with_driver = (`"drivers":[`, `"drivers":[{},`)
   standing = (`]},"cargo"`, `,{"wheels":"broad","town":"skarn"}]},"cargo"`)
-  expect not is_refused(world, [standing, with_driver])
-  expect is_refused(world, [standing]) and is_refused(world, [with_driver])
+  bought = (`"news":[`, `"news":[{"tick":0,"event":{"bought":{"town":"skarn","gauge":"broad"}}},`)
+  expect not is_refused(world, [standing, with_driver, bought])
+  expect is_refused(world, [standing, bought]) and is_refused(world, [with_driver])
+  expect is_refused(world, [standing, with_driver]) and is_refused(world, [bought])
 
   running = world.railway.trains.first_where(train => train.run is not none) else panic("none runs")
   twin = "," + json.encode(running) + `]},"cargo"`
-  expect is_refused(world, [(`]},"cargo"`, twin), with_driver])
+  expect is_refused(world, [(`]},"cargo"`, twin), with_driver, bought])
 }
 
 test "a game isn't opened with a count that it couldn't have reached" {

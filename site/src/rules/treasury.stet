@@ -1,5 +1,6 @@
-// The money, in pounds. Deliveries earn it, and projects spend it.
+// The money, in pounds. Deliveries earn it, and projects and trains spend it.
 import json { Json }
+import ./fleet { FleetOrder }
 import ./railway { Project }
 
 const inheritance = 600
@@ -18,6 +19,12 @@ pub fn price(project: Project) -> Size {
   }
 }
 
+pub fn fleet_price(order: FleetOrder) -> Int {
+  match order {
+    :buy(_) => 150
+  }
+}
+
 pub type Treasury { pub readonly pounds: Size = inheritance }
 
 pub Treasury is Json
@@ -32,4 +39,12 @@ pub fn Treasury.pay_for(edit self, project: Project) {
   proved require @can_pay_for(project)
 
   @pounds -= price(project)
+}
+
+pub fn Treasury.can_settle(self, order: FleetOrder) -> Bool { @pounds >= fleet_price(order) }
+
+pub fn Treasury.settle(edit self, order: FleetOrder) {
+  proved require @can_settle(order)
+
+  @pounds -= fleet_price(order)
 }

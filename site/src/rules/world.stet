@@ -3,6 +3,7 @@ import json { Json }
 import ./calendar
 import ./cargo { Cargo, Crate, Hold }
 import ./country { Line, Platform, Town }
+import ./fleet { FleetOrder }
 import ./journeys { Journeys }
 import ./layout { Layout, Step }
 import ./porters { Porters }
@@ -20,7 +21,7 @@ part proofs/world
 
 pub const months_remembered = 72
 
-pub type Event = begun(Project) | finished(Project) | train_delivered(Platform)
+pub type Event = begun(Project) | finished(Project) | train_delivered(Platform) | bought(Platform)
 
 pub Event is Json
 
@@ -51,6 +52,7 @@ pub type World {
   // No train runs into the back of another. A Railway can't promise this, as its trains roll in
   // turn.
   claim keep_their_distance(@railway.trains)
+  claim accounts_for_every_train(@news, @railway.trains)
   // These hold of a whole tick, so they can't be got round by taking two lawful steps in one.
   claim every pub method { follows_signposts(old self, self) }
   claim every pub method {
@@ -59,6 +61,11 @@ pub type World {
   claim every pub method {
     @cargo.shipped >= old @cargo.shipped and @cargo.delivered >= old @cargo.delivered
   }
+
+// The fleet is the 26 that were inherited, plus those that were bought or given.
+fn accounts_for_every_train(news: [News], trains: [Train]) -> Bool {
+  trains.size == 26 + news.count(story => story.event is :bought(_) | :train_delivered(_))
+}
 
 // The crate is in this platform's heap, or is with a train or a porter that's there or on the way.
 spec fn World.has_at(self, platform: Platform, crate: Crate) -> Bool {
@@ -132,6 +139,24 @@ pub fn World.order(edit self, project: Project) -> Bool {
 
   // A shed goes up at once.
   @announce(if project is :shed(_) { :finished(project) } else { :begun(project) })
+  true
+}
+
+pub fn World.can_order_fleet(self, order: FleetOrder) -> Bool {
+  fleet.allows(order, @railway.trains, @plan) and @treasury.can_settle(order)
+}
+
+// Returns whether the order was taken.
+pub fn World.order_fleet(edit self, order: FleetOrder) -> Bool {
+  if not @can_order_fleet(order) { return false }
+  @treasury.settle(order)
+  match order {
+    :buy(at) => {
+      @traffic.add_train(edit @railway, at)
+      @announce(:bought(at))
+    }
+  }
+
   true
 }
 
@@ -325,6 +350,7 @@ pub fn World.restored(take snapshot: Snapshot) -> World? {
   is_lawful = counts.all(count => 0 <= count <= highest_count)
     and monthly_backlogs.size <= months_remembered
     and news.all(story => 0 <= story.tick <= now)
+    and accounts_for_every_train(news, railway.trains)
     and cargo.was_shipped_by(now)
     and railway.is_spaced_out()
     and traffic.agrees_with(railway.trains, cargo, now)

@@ -1,0 +1,5 @@
+.depot { display: grid; gap: 5px; }
+
+/* The orders stand side by side, so that a busy town's card still fits a phone. */
+.orders { display: flex; flex-wrap: wrap; gap: 5px; }
+.orders .offer { flex: 1 1 0; gap: 0 4px; min-width: min-content; padding: 3px 4px; font-size: 0.88em; }

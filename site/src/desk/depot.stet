@@ -1,0 +1,41 @@
+// The part of a town's card where the class runs the fleet.
+import ../game
+import ../rules/country { Platform, Town }
+import ../rules/fleet { FleetOrder }
+import ../rules/gauge { Gauge }
+import ../rules/treasury
+import ./words
+
+pub view Depot(town: Town) {
+  live gauges = game.plan.gauges_in(town)
+
+  <div class="depot">
+    <div class="orders">
+      for gauge in @gauges key gauge.name {
+        <Order order={:buy(Platform { town, gauge })} gauge={gauge}/>
+      }
+    </div>
+    if fleet.is_full(game.world.railway.trains) {
+      <p>"No more can be bought while the island has {fleet.full_size} trains or more."</p>
+    }
+  </div>
+}
+
+// `gauge` gives the button its color.
+view Order(order: FleetOrder, gauge: Gauge) {
+  (deed, train) = words.fleet_order(order)
+  price = words.pounds(treasury.fleet_price(order))
+
+  <button
+    class="offer plain"
+    data-gauge={gauge.name}
+    aria-label="{deed} {train}"
+    aria-description={price}
+    disabled={not game.world.can_order_fleet(order)}
+    on.click={game.order_fleet(order)}
+  >
+    <b>{deed}</b>
+    <span class="number" class.danger={not game.world.treasury.can_settle(order)}>{price}</span>
+    <small>{train}</small>
+  </button>
+}

@@ -1,0 +1,84 @@
+// Running the fleet from the towns' cards.
+import test_tabs { BrowserTab, css, wait }
+import ../helpers { NoOtherTabs, choose_line }
+import ../keeping { build_shed, kept_text, new_game }
+import ../rules/country { Town }
+import ../tabs { OtherTabs }
+
+with test_tabs, OtherTabs = NoOtherTabs {}
+
+fn choose_town(tab: BrowserTab, town: Str) { tab.click(css(".name", text: town)) }
+
+fn offers(tab: BrowserTab) -> List<Text> { tab.texts(css(".depot button")) }
+
+fn purse(tab: BrowserTab) -> Text { tab.texts(css(".purse")).join("") }
+
+fn latest_story(tab: BrowserTab) -> Text { tab.texts(css(".gazette p"))[0] }
+
+fn companies(tab: BrowserTab) -> List<Text> {
+  tab.texts(css(".companies li")).map(line => Text(line.cut_text("miles, ").1 else ""))
+}
+
+fn fill_purse(tab: BrowserTab) {
+  tab.store(:local, "game", kept_text(tab).replace(`"pounds":`, `"pounds":9`))
+  tab.reload()
+}
+
+test "a card and the ledger count the crates that wait for trains, which a shed adds to" {
+  tab = new_game()
+  choose_town(tab, "Marlow")
+  expect tab.texts(css(".for-trains, figcaption")) == [
+    "2 crates are waiting for a standard train and 1 for a broad one.",
+    "148 crates wait for porters, and 65 for trains",
+  ]
+  build_shed(tab, "Marlow")
+  expect tab.texts(css(".for-trains, figcaption")) == [
+    "38 crates are waiting for a standard train and 13 for a broad one.",
+    "100 crates wait for porters, and 113 for trains",
+  ]
+}
+
+test "crates only wait for a train of a gauge that has gone if their town has a shed" {
+  tab = new_game()
+  choose_line(tab, "Marlow", "Aldmoor")
+  tab.click("Convert to broad")
+  choose_town(tab, "Marlow")
+  expect not tab.has_text(css(".for-trains"), "standard")
+  build_shed(tab, "Marlow")
+  expect tab.has_text(css(".for-trains"), "38 crates are waiting for a standard train")
+}
+
+test "a train of any of a town's gauges can be bought, so long as there's the money" {
+  tab = new_game()
+  choose_town(tab, "Marlow")
+  expect offers(tab) == ["Buy £150 a standard train", "Buy £150 a broad train"]
+  build_shed(tab, "Marlow")
+  choose_town(tab, "Threeways")
+  expect tab.is_disabled("Build a wheel-changing shed")
+  tab.click("Buy a narrow train")
+  expect purse(tab) == "£50" and companies(tab) == ["9 trains", "8 trains", "10 trains"]
+  expect latest_story(tab) == "March 1846. A new narrow-gauge train is bought for Threeways."
+  expect tab.count(css(".depot button:disabled")) == 3
+
+  tab.reload()
+  expect purse(tab) == "£50" and companies(tab) == ["9 trains", "8 trains", "10 trains"]
+}
+
+const no_more = "No more can be bought while the island has 40 trains or more."
+
+test "at 40 trains no town will sell another, and its card says why" {
+  tab = new_game()
+  fill_purse(tab)
+  choose_town(tab, "Skarn")
+  for _ in 26..40 {
+    expect not tab.is_visible(no_more)
+    tab.click("Buy a narrow train")
+  }
+
+  for town in Town.all {
+    choose_town(tab, town.title)
+    expect tab.is_visible(no_more) and tab.count(css(".depot button:enabled")) == 0
+  }
+
+  expect purse(tab) == "£7,500"
+}
