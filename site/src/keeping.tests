@@ -49,7 +49,7 @@ test "a shed, its cost and its lesson outlast a reload, and the lesson isn't ann
   tab.reload()
   wait(20s)
   expect is_paused(tab) and tab.count(css(".toast")) == 0
-  expect figures(tab) == ["March 1846", "£200", "20", "3", "635", "Lessons 1 of 7"]
+  expect figures(tab) == ["March 1846", "£200", "20", "3", "635", "Lessons 1 of 8"]
   expect has_shed(tab, "Threeways") and tab.count(css("rect")) == 24
   expect tab.texts(css(".gazette p")) == ["March 1846. A wheel-changing shed opens at Threeways."]
 
@@ -171,7 +171,7 @@ test "starting again keeps the lessons, a new class doesn't, and each is kept at
   tab.click("Start again")
   expect tab.count(css(".resume")) == 0
   tab.reload()
-  expect figures(tab) == ["March 1846", "£600", "52", "3", "635", "Lessons 1 of 7"]
+  expect figures(tab) == ["March 1846", "£600", "52", "3", "635", "Lessons 1 of 8"]
   expect not has_shed(tab, "Threeways")
 
   // The route that's on the card would tick its lesson again, if it were left there.
@@ -186,7 +186,7 @@ test "starting again keeps the lessons, a new class doesn't, and each is kept at
   tab.click("Start a new class")
   expect not is_paused(tab) and tab.count(css(".resume")) == 0
   tab.reload()
-  expect figures(tab) == ["March 1846", "£600", "52", "3", "635", "Lessons 0 of 7"]
+  expect figures(tab) == ["March 1846", "£600", "52", "3", "635", "Lessons 0 of 8"]
 }
 
 // The page wrote this before the class ran the fleet, in a new game with a shed at Threeways.
@@ -197,7 +197,7 @@ test "a game that was kept before the class ran the fleet still opens, with its 
   tab.store(:local, game_key, old_game.utf8_lossy())
   tab.reload()
   expect is_paused(tab) and has_shed(tab, "Threeways")
-  expect figures(tab) == ["March 1846", "£200", "20", "3", "635", "Lessons 1 of 7"]
+  expect figures(tab) == ["March 1846", "£200", "20", "3", "635", "Lessons 1 of 8"]
 }
 
 test "an old game's average is a dash until a month begins with a new crate to count" {
@@ -250,7 +250,7 @@ test "a game that's cut off, or edited to break a rule, gives way to a new one w
     tab.store(:local, game_key, damaged)
     tab.reload()
     expect tab.is_visible(unreadable_notice) and not is_paused(tab)
-    expect figures(tab) == ["March 1846", "£600", "52", "3", "635", "Lessons 0 of 7"]
+    expect figures(tab) == ["March 1846", "£600", "52", "3", "635", "Lessons 0 of 8"]
 
     tab.reload()
     expect not tab.is_visible(unreadable_notice) and tab.is_visible("Carry on")

@@ -3,13 +3,24 @@ import ../game
 import ../rules/country { Platform, Town }
 import ../rules/fleet { FleetOrder }
 import ../rules/gauge { Gauge }
+import ../rules/railway { rebuild_ticks }
 import ../rules/treasury
 import ./words
 
 pub view Depot(town: Town) {
   live gauges = game.plan.gauges_in(town)
+  live trains = game.world.railway.trains.filter(train => train.town == town)
+  live stranded = Gauge.all.filter(
+    gauge => @trains.any(train => train.wheels == gauge and game.world.is_stranded(train))
+  )
 
   <div class="depot">
+    for gauge in @stranded key gauge.name {
+      at = Platform { town, gauge }
+      <div class="orders">
+        for to in @gauges key to.name { <Order order={:rebuild(at, to)} gauge={to}/> }
+      </div>
+    }
     <div class="orders">
       for gauge in @gauges key gauge.name {
         <Order order={:buy(Platform { town, gauge })} gauge={gauge}/>
@@ -17,6 +28,13 @@ pub view Depot(town: Town) {
     </div>
     if fleet.is_full(game.world.railway.trains) {
       <p>"No more can be bought while the island has {fleet.full_size} trains or more."</p>
+    }
+    for k, train in @trains key k {
+      ticks = train.rebuild else continue
+      <label class="rebuilding">
+        "Rebuilding for {train.wheels.name}"
+        <progress max={rebuild_ticks} value={ticks}></progress>
+      </label>
     }
   </div>
 }

@@ -1,7 +1,7 @@
 // Running the fleet from the towns' cards.
 import test_tabs { BrowserTab, css, wait }
 import ../helpers { NoOtherTabs, choose_line }
-import ../keeping { build_shed, kept_text, new_game }
+import ../keeping { build_shed, kept_text, kept_world, new_game }
 import ../rules/country { Town }
 import ../tabs { OtherTabs }
 
@@ -17,6 +17,12 @@ fn latest_story(tab: BrowserTab) -> Text { tab.texts(css(".gazette p"))[0] }
 
 fn companies(tab: BrowserTab) -> List<Text> {
   tab.texts(css(".companies li")).map(line => Text(line.cut_text("miles, ").1 else ""))
+}
+
+fn play(tab: BrowserTab, time: Duration) {
+  tab.click("Play")
+  wait(time)
+  tab.click("Pause")
 }
 
 fn fill_purse(tab: BrowserTab) {
@@ -81,4 +87,34 @@ test "at 40 trains no town will sell another, and its card says why" {
   }
 
   expect purse(tab) == "£7,500"
+}
+
+test "a train that has come in stranded can be rebuilt, and a month later its lesson is ticked" {
+  tab = new_game()
+  choose_line(tab, "Greyscar", "Threeways")
+  tab.click("Convert to broad")
+  choose_town(tab, "Threeways")
+  expect offers(tab) == ["Buy £150 a standard train", "Buy £150 a broad train"]
+  play(tab, 8200ms)
+  expect tab.texts(css(".stranded, .date")) == ["3 stranded", "April 1846"]
+  expect offers(tab).filter(offer => offer.starts_with("Rebuild"))
+    == ["Rebuild £60 a narrow train for standard", "Rebuild £60 a narrow train for broad"]
+
+  pounds = kept_world(tab).treasury.pounds
+  tab.click("Rebuild a narrow train for broad")
+  expect purse(tab) == "£{pounds - 60}" and tab.texts(css(".stranded")) == ["2 stranded"]
+  expect companies(tab) == ["7 trains (2 stranded)", "8 trains", "11 trains"]
+  expect latest_story(tab)
+    == "April 1846. Work starts at Threeways to rebuild a narrow-gauge train for broad."
+
+  play(tab, 4s)
+  expect tab.texts(css(".rebuilding")) == ["Rebuilding for broad"]
+  expect tab.attribute(css(".rebuilding progress"), "value") == some("80")
+  play(tab, 3800ms)
+  expect tab.texts(css(".to-do")).last() == some("Rebuild a stranded train")
+  play(tab, 200ms)
+  expect tab.count(css(".rebuilding")) == 0
+  expect latest_story(tab) == "May 1846. A train at Threeways has been rebuilt for broad gauge."
+  expect tab.texts(css("summary")).last() == some("Rebuild a stranded train")
+  expect tab.texts(css(".toast")).any(toast => toast.contains("so that they could be converted"))
 }

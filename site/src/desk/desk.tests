@@ -208,7 +208,7 @@ test "the ledger gives the average journey beside the inherited one, as each mon
 
 test "lessons are ticked off with their history, and the gazette reports the work" {
   tab = open_desk()
-  expect tab.count(css(".to-do")) == 7 and tab.count(css(".gazette")) == 0
+  expect tab.count(css(".to-do")) == 8 and tab.count(css(".gazette")) == 0
   tab.click("Skarn")
   tab.type(css("select"), "Wendle")
   expect tab.count(css("summary")) == 0

@@ -28,6 +28,9 @@ fn story(event: Event) -> Text {
     :begun(:shed(town)) | :finished(:shed(town)) => "A wheel-changing shed opens at {town.title}."
     :train_delivered(at) =>
       "Horses haul a new {at.gauge.name}-gauge train to {at.town.title}, which none could reach."
+    :rebuild_begun(at, to) =>
+      "Work starts at {at.town.title} to rebuild a {at.gauge.name}-gauge train for {to.name}."
+    :rebuilt(at) => "A train at {at.town.title} has been rebuilt for {at.gauge.name} gauge."
     :bought(at) => "A new {at.gauge.name}-gauge train is bought for {at.town.title}."
   }
 }

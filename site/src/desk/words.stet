@@ -26,6 +26,7 @@ pub fn proposal(project: Project) -> Text {
 // What's to be done, and to which train.
 pub fn fleet_order(order: FleetOrder) -> (Text, Text) {
   match order {
+    :rebuild(at, to) => ("Rebuild", "a {at.gauge.name} train for {to.name}")
     :buy(at) => ("Buy", "a {at.gauge.name} train")
   }
 }

@@ -133,6 +133,15 @@ pub fn Cargo.transfer_where(
   }
 }
 
+pub fn Cargo.transfer_all(edit self, from: Hold, to: Hold) {
+  require from != to
+  claim @at(from).is_empty() and @at(to) == (old self).at(to) + (old self).at(from)
+  claim @shipped == old @shipped and @delivered == old @delivered
+  claim changes_only([from, to], old self, self)
+
+  while not @at(from).is_empty() { @transfer(from, 0, to) }
+}
+
 // ## Saving
 
 pub fn Cargo.was_shipped_by(self, now: Int) -> Bool {

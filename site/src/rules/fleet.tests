@@ -1,4 +1,5 @@
 import ./calendar { ticks_per_month }
+import ./country { Town }
 import ./world { World }
 
 const skarn_broad = Platform { town: :skarn, gauge: :broad }
@@ -42,4 +43,87 @@ test "a bought train takes a free one's place, and only free ones come once ther
   expect world.order(:convert(:saltby_eastport, :narrow))
   pass(edit world, 2 * ticks_per_month)
   expect world.railway.trains.size == 41
+}
+
+pub const aldmoor_standard = Platform { town: :aldmoor, gauge: :standard }
+
+// Two standard trains stand stranded there, and one has 9 crates aboard.
+pub fn with_aldmoor_converted() -> World {
+  var world = World.inherited(1)
+  for line in Town.aldmoor.lines() { expect world.order(:convert(line, :broad)) }
+  world
+}
+
+fn rebuilding(world: World) -> Size {
+  world.railway.trains.find_where(train => train.rebuild is not none) else panic("none is")
+}
+
+// It has a narrow train at Threeways that has just been ordered to be rebuilt for standard.
+fn with_rebuild_begun() -> World {
+  var world = World.inherited(1)
+  expect world.order(:convert(:greyscar_threeways, :broad))
+  pass(edit world, 4 * 12 * ticks_per_month)
+  expect world.order_fleet(:rebuild(Platform { town: :threeways, gauge: :narrow }, :standard))
+  world
+}
+
+test "only a stranded train can be rebuilt, for one of its town's gauges, and for £60" {
+  var world = with_aldmoor_converted()
+  on_offer = Platform.all()
+    .flat_map(at => Gauge.all.map(to => FleetOrder.rebuild(at, to)))
+    .filter(
+      order => order is :rebuild(Platform { town: :aldmoor, .. }, _)
+        and world.can_order_fleet(order)
+    )
+  expect on_offer == [:rebuild(aldmoor_standard, :broad)]
+  expect not world.order_fleet(:rebuild(Platform { town: :wendle, gauge: :narrow }, :broad))
+
+  expect world.order_fleet(on_offer[0]) and world.order_fleet(on_offer[0])
+  expect world.treasury.pounds == 26 and world.stranded_in(:aldmoor) == 0
+}
+
+test "a rebuild takes exactly a month, in which the train stands empty, even if a shed goes up" {
+  var world = with_rebuild_begun()
+  id = rebuilding(world)
+  if each(false, true) { expect world.order(:shed(:threeways)) }
+  for ticks in 0..160 {
+    expect world.railway.trains[id] == Train { wheels: :standard, town: :threeways, rebuild: ticks }
+    expect world.cargo.at(:train(id)).is_empty()
+    world.tick()
+  }
+
+  expect world.railway.trains[id] == Train { wheels: :standard, town: :threeways }
+  expect world.news.last()?.event == some(:rebuilt(Platform { town: :threeways, gauge: :standard }))
+  deadline = world.now + 6 * ticks_per_month
+  while world.cargo.at(:train(id)).is_empty() {
+    expect world.now < deadline
+    world.tick()
+  }
+}
+
+test "a train whose new gauge is taken away is foretold, but isn't stranded until it's rebuilt" {
+  var world = with_rebuild_begun()
+  (id, at) = (rebuilding(world), Platform { town: :threeways, gauge: :standard })
+  expect world.order(:convert(:northgate_threeways, :broad))
+  expect world.would_strand(:convert(:threeways_aldmoor, :broad)) == 1
+  expect world.order(:convert(:threeways_aldmoor, :broad))
+
+  pass(edit world, 159)
+  expect not world.is_stranded(world.railway.trains[id])
+  expect not world.can_order_fleet(:rebuild(at, :broad))
+  world.tick()
+  expect world.is_stranded(world.railway.trains[id]) and world.order_fleet(:rebuild(at, :broad))
+}
+
+test "track isn't given a free train if one is being rebuilt for it" {
+  is_rebuilt = each(false, true)
+  var world = World(1)
+  expect world.order(:convert(:eastport_kingsferry, :narrow))
+  if is_rebuilt {
+    expect world.order_fleet(:rebuild(Platform { town: :kingsferry, gauge: :standard }, :narrow))
+  }
+
+  pass(edit world, 159)
+  expect world.railway.section(:eastport_kingsferry).work is none
+  expect world.railway.trains.size == if is_rebuilt { 26 } else { 27 }
 }

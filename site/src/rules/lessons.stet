@@ -15,6 +15,7 @@ pub table Lesson | assignment: Str {
   strand         | "Leave three trains with nowhere to go"
   cut_carries    | "Cut the carries to 10 in 100"
   unite          | "Run one gauge over every line"
+  rebuild        | "Rebuild a stranded train"
 }
 
 pub Lesson is Json
@@ -28,6 +29,7 @@ pub fn Lesson.history(self) -> Str {
     :strand => "In 1892, miles of temporary sidings were laid at Swindon for engines and wagons that had nowhere left to run."
     :cut_carries => "Britain's Gauge Act of 1846 set one width for most new passenger lines, but left the old ones as they were."
     :unite => "Over two days in 1886, the railroads of the American South moved one rail three inches on some 11,500 miles of track."
+    :rebuild => "The Great Western built many of its last broad-gauge engines and coaches so that they could be converted."
   }
 }
 
@@ -55,6 +57,7 @@ pub fn Lesson.is_done(self, world: World, survey: Survey, waybill: Waybill?) -> 
       section = world.railway.section(line)
       section.track.fits(gauge) and not section.is_closed()
     }))
+    :rebuild => world.news.any(news => news.event is :rebuilt(_))
   }
 }
 

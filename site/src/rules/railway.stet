@@ -1,6 +1,7 @@
 // The track and the trains on it. Other modules can only change a Railway through these methods, so
 // its claims hold whatever they ask for.
 import json { Json }
+import ./calendar
 import ./country { Line, Platform, Town, line_count, town_count }
 import ./gauge { Gauge, Track }
 
@@ -15,6 +16,8 @@ const headway_ticks = train_ticks + 5
 
 // How long the gangs take over a line.
 pub const work_ticks = 140
+
+pub const rebuild_ticks = calendar.ticks_per_month
 
 // A conversion first closes the line and waits for it to clear, and then relays it. A third rail
 // goes in between trains.
@@ -34,10 +37,14 @@ pub fn Section.is_torn_up(self) -> Bool { @work is some(:relaying(_, _)) }
 pub data Run is Json { line: Line, ticks: Int = 0 }
 
 // A train is an engine and three wagons, which stay coupled. It stands in `town`, or if it has a
-// run, it's on its way there.
-pub data Train is Json { wheels: Gauge, town: Town, run: Run? = none }
+// run, it's on its way there. While it's being rebuilt, `rebuild` is the ticks of work that have
+// been done, and `wheels` are already the new ones.
+pub data Train is Json { wheels: Gauge, town: Town, run: Run? = none, rebuild: Int? = none }
 
 pub fn Train.platform(self) -> Platform { Platform { town: @town, gauge: @wheels } }
+
+// It stands in its town, and isn't being rebuilt.
+pub fn Train.is_at_hand(self) -> Bool { @run is none and @rebuild is none }
 
 pub fn Train.is_on(self, line: Line) -> Bool { @run is some(run) and run.line == line }
 
@@ -72,8 +79,12 @@ pub type Railway {
       run.line.touches(train.town) and 0 <= run.ticks < run_ticks(run.line)
     }
   }
-  // No method makes a train jump or vanish, including one that's added later.
-  claim every pub method { moves_trains_lawfully(old self, self) }
+  claim every train in @trains {
+    if train.rebuild is some(ticks) { train.run is none and 0 <= ticks < rebuild_ticks }
+  }
+  // No method makes a train jump or vanish, including one that's added later. The class's own
+  // orders say below just what they do.
+  claim every pub method except [begin_rebuild] { moves_trains_lawfully(old self, self) }
   // None takes up a rail from under a train, and only `begin` decides what a line will become.
   claim every pub method { spares_lines_in_use(old self, self) }
   claim every pub method except [begin] { keeps_to_the_plan(old self, self) }
@@ -108,7 +119,7 @@ pub fn Railway.miles_of(self, gauge: Gauge) -> Int {
 // The train is one tick further along its line, and is off it only if that was the run's last.
 pub spec fn has_rolled(before: Train, after: Train) -> Bool {
   run = before.run else return false
-  after.platform() == before.platform() and match after.run {
+  after.platform() == before.platform() and after.rebuild is none and match after.run {
     some(next) => next.line == run.line and next.ticks == run.ticks + 1
     none => run.ticks + 1 == run_ticks(run.line)
   }
@@ -118,6 +129,8 @@ pub spec fn has_rolled(before: Train, after: Train) -> Bool {
 pub spec fn has_set_off(before: Train, after: Train, railway: Railway) -> Bool {
   some(Run { line, ticks: 0 }) = after.run else return false
   before.run is none
+    and before.rebuild is none
+    and after.rebuild is none
     and after.wheels == before.wheels
     and [(line.start, line.end), (line.end, line.start)].has((before.town, after.town))
     and railway.section(line).work is none | some(:adding_rail(_, _))
@@ -126,20 +139,32 @@ pub spec fn has_set_off(before: Train, after: Train, railway: Railway) -> Bool {
 // The train has stood still in a town that has a shed, and only its wheels may differ.
 pub spec fn has_been_in_shed(before: Train, after: Train, railway: Railway) -> Bool {
   before.run is none
+    and before.rebuild is none
     and railway.has_shed(before.town)
     and after == Train { ..before, wheels: after.wheels }
 }
 
-// Those are all that can happen to a train, and a new one starts in a town.
+// The train's rebuild is one tick further on, and is over only if that made a month of 160.
+pub spec fn has_been_worked_on(before: Train, after: Train) -> Bool {
+  ticks = before.rebuild else return false
+  (after.wheels, after.town, after.run) == (before.wheels, before.town, before.run)
+    and match after.rebuild {
+      some(next) => next == ticks + 1
+      none => ticks + 1 == 160
+    }
+}
+
+// Those are all that can happen to a train unless it's ordered, and a new one starts in a town.
 pub spec fn moves_trains_lawfully(before: Railway, after: Railway) -> Bool {
   after.trains.size >= before.trains.size and every id in 0..after.trains.size {
     now = after.trains[id]
     match before.trains.get(id) {
-      none => now.run is none
+      none => now.run is none and now.rebuild is none
       some(was) => now == was
         or has_rolled(was, now)
         or has_set_off(was, now, before)
         or has_been_in_shed(was, now, before)
+        or has_been_worked_on(was, now)
     }
   }
 }
@@ -195,8 +220,8 @@ pub fn Railway.add_train(edit self, at: Platform) {
 
 // Every line is a single track, so a train waits for any that's coming the other way.
 pub fn Railway.can_depart(self, train: Train, line: Line) -> Bool {
-  // Nothing holds a train back from an empty line of its own width, unless that's being converted.
-  claim if train.run is none and (line.start == train.town or line.end == train.town) {
+  // Only a conversion or a rebuild holds a train back from an empty line of its own width.
+  claim if train.is_at_hand() and (line.start == train.town or line.end == train.town) {
     Section { track, work } = @section(line)
     is_free = work is none | some(:adding_rail(_, _))
       and every other in @trains { not other.is_on(line) }
@@ -205,7 +230,7 @@ pub fn Railway.can_depart(self, train: Train, line: Line) -> Bool {
     }
   }
 
-  train.run is none
+  train.is_at_hand()
     and line.touches(train.town)
     and @section(line).track.fits(train.wheels)
     and not @section(line).is_closed()
@@ -259,14 +284,36 @@ pub fn Railway.roll(edit self, id: Size) -> Bool {
 // Returns whether the wheels were changed.
 pub fn Railway.change_wheels(edit self, id: Size, to: Gauge) -> Bool {
   require id < @trains.size
-  claim result == old (@trains[id].run is none and @has_shed(@trains[id].town))
+  claim result == old (@trains[id].is_at_hand() and @has_shed(@trains[id].town))
   claim if result { @trains[id] == Train { ..(old @trains)[id], wheels: to } }
   claim if not result { identical(self, old self) }
   claim changes_only_train(id, old self, self)
 
-  if @trains[id].run is not none or not @has_shed(@trains[id].town) { return false }
+  if not @trains[id].is_at_hand() or not @has_shed(@trains[id].town) { return false }
   @trains[id].wheels = to
   true
+}
+
+pub fn Railway.begin_rebuild(edit self, id: Size, to: Gauge) {
+  require id < @trains.size and @trains[id].is_at_hand()
+  claim @trains[id] == Train { wheels: to, town: (old @trains)[id].town, rebuild: 0 }
+  claim changes_only_train(id, old self, self)
+
+  @trains[id] = Train { ..@trains[id], wheels: to, rebuild: 0 }
+}
+
+// Gives a train's rebuild one tick, and returns whether that finished it.
+pub fn Railway.work_on_train(edit self, id: Size) -> Bool {
+  require id < @trains.size
+  spec was = (old @trains)[id]
+  claim changes_only_train(id, old self, self)
+  claim if was.rebuild is none { @trains[id] == was } else { has_been_worked_on(was, @trains[id]) }
+  claim result == (was.rebuild is not none and @trains[id].rebuild is none)
+
+  ticks = @trains[id].rebuild else return false
+  is_finished = ticks + 1 == rebuild_ticks
+  @trains[id].rebuild = if is_finished { none } else { ticks + 1 }
+  is_finished
 }
 
 // ## Works

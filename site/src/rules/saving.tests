@@ -4,6 +4,7 @@ import random
 import ./calendar { ticks_per_year }
 import ./cargo { Hold }
 import ./country { Line }
+import ./fleet { aldmoor_standard, with_aldmoor_converted }
 import ./gauge { Gauge }
 import ./layout { Layout }
 import ./railway { Project }
@@ -137,6 +138,23 @@ test "a game isn't opened with a train that has no driver, is unaccounted for, o
   running = world.railway.trains.first_where(train => train.run is not none) else panic("none runs")
   twin = "," + json.encode(running) + `]},"cargo"`
   expect is_refused(world, [(`]},"cargo"`, twin), with_driver, bought])
+}
+
+test "a game isn't opened with a train being rebuilt that's loaded, running, or past its month" {
+  var world = with_aldmoor_converted()
+  expect world.order_fleet(:rebuild(aldmoor_standard, :broad))
+  text = written(world)
+  expect opened(text.replace(`"rebuild":0`, `"rebuild":159`)) is not none
+  for (was, now) in [
+    (`"rebuild":0`, `"rebuild":160`),
+    (`"rebuild":0`, `"rebuild":-1`),
+    (`"run":`, `"rebuild":0,"run":`),
+  ] {
+    expect text.contains(was) and json.try_decode<Snapshot>(text.replace(was, now)) is none
+  }
+
+  waiting = `{"wheels":"standard","town":"aldmoor"`
+  expect is_refused(with_aldmoor_converted(), [(waiting + "}", waiting + `,"rebuild":0}`)])
 }
 
 test "a game isn't opened with a count that it couldn't have reached" {

@@ -41,6 +41,10 @@ pub spec fn fits_in_trains(cargo: Cargo, trains: [Train]) -> Bool {
   }
 }
 
+pub fn rebuilds_are_empty(cargo: Cargo, trains: [Train]) -> Bool {
+  every id, train in trains { train.rebuild is none or cargo.at(:train(id)).is_empty() }
+}
+
 // The crate is in this platform's heap, or on a train that stands there or is on its way there.
 pub spec fn trains_have_at(
   platform: Platform,
@@ -113,12 +117,28 @@ pub fn Traffic.add_train(edit self, edit railway: Railway, at: Platform) {
   @drivers.push(Driver {})
 }
 
+// The train sets down its load first, and leaves any heap that it was going for to the others.
+pub fn Traffic.begin_rebuild(
+  edit self,
+  id: Size,
+  to: Gauge,
+  edit railway: Railway,
+  edit cargo: Cargo,
+) {
+  cargo.transfer_all(:train(id), :heap(railway.trains[id].platform()))
+  railway.begin_rebuild(id, to)
+  @drivers[id] = Driver { stood: @drivers[id].stood }
+}
+
 // Whether these drivers could have been driving these trains and their loads, by this tick.
 pub fn Traffic.agrees_with(self, trains: [Train], cargo: Cargo, now: Int) -> Bool {
-  claim if result { fits_in_trains(cargo, trains) }
+  claim if result {
+    fits_in_trains(cargo, trains) and rebuilds_are_empty(cargo, trains)
+  }
 
   @drivers.size == trains.size
     and @drivers.all(driver => 0 <= driver.wait <= shed_ticks and 0 <= driver.stood <= now)
+    and rebuilds_are_empty(cargo, trains)
     and cargo.holds.all((hold, crates) => {
       :train(id) = hold else return true
       crates.size <= if 0 <= id < trains.size { crates_per_train } else { 0 }
@@ -190,6 +210,7 @@ fn Traffic.take_turn(
   }
 
   @drivers[id].stood += 1
+  if railway.trains[id].rebuild is not none { return }
   @drivers[id].wait -= 1
   if @drivers[id].wait <= 0 { @decide(id, edit railway, edit cargo, routes) }
 }
@@ -313,7 +334,7 @@ fn Traffic.go_fetch(
 ) -> Move? {
   heaps = Platform.all().filter(platform => {
     needs_wagon(platform, below, cargo, routes)
-      and not railway.trains.any(train => train.platform() == platform)
+      and not railway.trains.any(train => train.platform() == platform and train.rebuild is none)
       and not @drivers.any(driver => driver.fetching == some(platform))
   })
 
@@ -327,9 +348,8 @@ fn needs_wagon(platform: Platform, below: Int, cargo: Cargo, routes: Routes) -> 
 
 // How many crates on this platform are waiting for a ride, or to go through a shed.
 pub fn backlog(platform: Platform, cargo: Cargo, routes: Routes) -> Int {
-  claim result == cargo.at(:heap(platform)).count(
-    crate => routes.next(platform, crate.to) is some(:ride(_) | :through_shed(_))
-  )
+  claim result == cargo.at(:heap(platform))
+    .count(crate => routes.next(platform, crate.to) is some(:ride(_) | :through_shed(_)))
 
   cargo.at(:heap(platform)).count(crate => wagon_move(crate, platform, routes) is not none)
 }

@@ -39,3 +39,15 @@ test "a change of wheels takes three seconds, and the crate stays aboard" {
 
   expect ticks == 3 * 20 and railway.trains[0].is_on(:threeways_aldmoor)
 }
+
+test "a train that's being rebuilt doesn't keep another from fetching the crates beside it" {
+  var railway = Railway(), traffic = Traffic(), cargo = Cargo()
+  heap = Platform { town: :threeways, gauge: :standard }
+  traffic.add_train(edit railway, Platform { ..heap, gauge: :narrow })
+  traffic.add_train(edit railway, Platform { ..heap, town: :aldmoor })
+  traffic.begin_rebuild(0, :standard, edit railway, edit cargo)
+  cargo.ship(heap, :northgate, 0)
+  routes = Routes(Layout.open(railway))
+  for _ in 0..150 { traffic.tick(edit railway, edit cargo, routes) }
+  expect cargo.at(:train(1)).size == 1
+}

@@ -21,6 +21,7 @@ pub fn price(project: Project) -> Size {
 
 pub fn fleet_price(order: FleetOrder) -> Int {
   match order {
+    :rebuild(_, _) => 60
     :buy(_) => 150
   }
 }

@@ -4,6 +4,7 @@ import ./calendar
 import ./cargo { Cargo, Crate, Hold }
 import ./country { Line, Platform, Town }
 import ./fleet { FleetOrder }
+import ./gauge { Gauge }
 import ./journeys { Journeys }
 import ./layout { Layout, Step }
 import ./porters { Porters }
@@ -21,7 +22,13 @@ part proofs/world
 
 pub const months_remembered = 72
 
-pub type Event = begun(Project) | finished(Project) | train_delivered(Platform) | bought(Platform)
+pub type Event =
+  | begun(Project)
+  | finished(Project)
+  | train_delivered(Platform)
+  | bought(Platform)
+  | rebuild_begun(Platform, to: Gauge)
+  | rebuilt(Platform)
 
 pub Event is Json
 
@@ -52,6 +59,7 @@ pub type World {
   // No train runs into the back of another. A Railway can't promise this, as its trains roll in
   // turn.
   claim keep_their_distance(@railway.trains)
+  claim traffic.rebuilds_are_empty(@cargo, @railway.trains)
   claim accounts_for_every_train(@news, @railway.trains)
   // These hold of a whole tick, so they can't be got round by taking two lawful steps in one.
   claim every pub method { follows_signposts(old self, self) }
@@ -151,6 +159,10 @@ pub fn World.order_fleet(edit self, order: FleetOrder) -> Bool {
   if not @can_order_fleet(order) { return false }
   @treasury.settle(order)
   match order {
+    :rebuild(at, to) => {
+      @traffic.begin_rebuild(@stranded_at(at), to, edit @railway, edit @cargo)
+      @announce(:rebuild_begun(at, to))
+    }
     :buy(at) => {
       @traffic.add_train(edit @railway, at)
       @announce(:bought(at))
@@ -158,6 +170,10 @@ pub fn World.order_fleet(edit self, order: FleetOrder) -> Bool {
   }
 
   true
+}
+
+fn World.stranded_at(self, at: Platform) -> Size {
+  fleet.first_stranded(at, @railway.trains, @plan) else panic("the order was allowed")
 }
 
 fn World.announce(edit self, event: Event) { @news.push(News { tick: @now, event }) }
@@ -176,6 +192,7 @@ pub fn World.tick(edit self) {
 
   @now += 1
   @move_freight()
+  @work_on_trains()
   @work_on_lines()
   if @now % calendar.ticks_per_month == 0 {
     @monthly_backlogs.push(@whole_backlog())
@@ -250,6 +267,12 @@ fn World.deliver(edit self) {
   }
 }
 
+fn World.work_on_trains(edit self) {
+  for id in 0..@railway.trains.size {
+    if @railway.work_on_train(id) { @announce(:rebuilt(@railway.trains[id].platform())) }
+  }
+}
+
 fn World.work_on_lines(edit self) {
   claim has_only_built(old @railway, @railway)
 
@@ -290,7 +313,7 @@ pub fn World.whole_train_backlog(self) -> Int {
 }
 
 pub fn World.is_stranded(self, train: Train) -> Bool {
-  train.run is none and survey.is_stranded(train, @plan)
+  fleet.stands_stranded(train, @plan)
 }
 
 pub fn World.stranded_in(self, town: Town) -> Int {
