@@ -19,6 +19,7 @@ pub view Depot(town: Town) {
       at = Platform { town, gauge }
       <div class="orders">
         for to in @gauges key to.name { <Order order={:rebuild(at, to)} gauge={to}/> }
+        <Order order={:scrap(at)} gauge={gauge}/>
       </div>
     }
     <div class="orders">
@@ -42,7 +43,7 @@ pub view Depot(town: Town) {
 // `gauge` gives the button its color.
 view Order(order: FleetOrder, gauge: Gauge) {
   (deed, train) = words.fleet_order(order)
-  price = words.pounds(treasury.fleet_price(order))
+  price = words.price(treasury.fleet_price(order))
 
   <button
     class="offer plain"

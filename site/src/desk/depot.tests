@@ -1,8 +1,9 @@
 // Running the fleet from the towns' cards.
+import json
 import test_tabs { BrowserTab, css, wait }
 import ../helpers { NoOtherTabs, choose_line }
 import ../keeping { build_shed, kept_text, kept_world, new_game }
-import ../rules/country { Town }
+import ../rules/fleet { aldmoor_standard, with_aldmoor_converted }
 import ../tabs { OtherTabs }
 
 with test_tabs, OtherTabs = NoOtherTabs {}
@@ -117,4 +118,57 @@ test "a train that has come in stranded can be rebuilt, and a month later its le
   expect latest_story(tab) == "May 1846. A train at Threeways has been rebuilt for broad gauge."
   expect tab.texts(css("summary")).last() == some("Rebuild a stranded train")
   expect tab.texts(css(".toast")).any(toast => toast.contains("so that they could be converted"))
+}
+
+fn convert_aldmoor(tab: BrowserTab) {
+  for line in Town.aldmoor.lines() {
+    choose_line(tab, line.start.title, line.end.title)
+    tab.click("Convert to broad")
+  }
+
+  choose_town(tab, "Aldmoor")
+}
+
+const rebuild_and_scrap: List<Text> = [
+  "Rebuild a standard train for broad",
+  "Scrap a standard train",
+]
+
+test "of two stranded trains, one is rebuilt and the other scrapped, in either order" {
+  tab = new_game()
+  convert_aldmoor(tab)
+  expect purse(tab) == "£146" and tab.is_disabled("Buy a broad train")
+  expect offers(tab) == [
+    "Rebuild £60 a standard train for broad",
+    "Scrap earns £20 a standard train",
+    "Buy £150 a broad train",
+  ]
+  for order in each(rebuild_and_scrap, rebuild_and_scrap.reversed()) { tab.click(order) }
+  expect purse(tab) == "£106" and offers(tab) == ["Buy £150 a broad train"]
+  expect companies(tab) == ["8 trains", "6 trains", "11 trains"]
+  expect tab.texts(css(".gazette p"))
+    .has("March 1846. A standard-gauge train is scrapped at Aldmoor.")
+}
+
+test "a game that's reloaded halfway through a rebuild goes on as one that was left open" {
+  set_time_limit(2m)
+  tab = new_game()
+  convert_aldmoor(tab)
+  for order in rebuild_and_scrap { tab.click(order) }
+  var left_open = with_aldmoor_converted()
+  expect left_open.order_fleet(:rebuild(aldmoor_standard, :broad))
+  expect left_open.order_fleet(:scrap(aldmoor_standard))
+  play(tab, 4s)
+  tab.reload()
+  choose_town(tab, "Aldmoor")
+  expect tab.attribute(css(".rebuilding progress"), "value") == some("80")
+  play(tab, 100s)
+
+  reloaded = kept_world(tab)
+  while left_open.now < reloaded.now { left_open.tick() }
+  expect json.encode(reloaded.snapshot()) == json.encode(left_open.snapshot())
+  expect reloaded.news.filter(news => news.event is :rebuilt(_)).map(news => news.tick)
+    == [3840 + 160]
+  expect purse(tab) == "£{106 + reloaded.cargo.delivered - 635}"
+  expect tab.texts(css(".journey b")) == [words.months(left_open.journeys.average())]
 }

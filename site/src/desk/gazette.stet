@@ -31,6 +31,7 @@ fn story(event: Event) -> Text {
     :rebuild_begun(at, to) =>
       "Work starts at {at.town.title} to rebuild a {at.gauge.name}-gauge train for {to.name}."
     :rebuilt(at) => "A train at {at.town.title} has been rebuilt for {at.gauge.name} gauge."
+    :scrapped(at, _) => "A {at.gauge.name}-gauge train is scrapped at {at.town.title}."
     :bought(at) => "A new {at.gauge.name}-gauge train is bought for {at.town.title}."
   }
 }

@@ -5,6 +5,8 @@ import ../rules/railway { Project }
 
 pub fn pounds(amount: Int) -> Text { "£{amount.with_commas()}" }
 
+pub fn price(amount: Int) -> Text { if amount < 0 { "earns {pounds(-amount)}" } else { pounds(amount) } }
+
 pub fn months(tenths: Int?) -> Text {
   known = tenths else return "—"
   "{known / 10}.{known % 10} months"
@@ -27,6 +29,7 @@ pub fn proposal(project: Project) -> Text {
 pub fn fleet_order(order: FleetOrder) -> (Text, Text) {
   match order {
     :rebuild(at, to) => ("Rebuild", "a {at.gauge.name} train for {to.name}")
+    :scrap(at) => ("Scrap", "a {at.gauge.name} train")
     :buy(at) => ("Buy", "a {at.gauge.name} train")
   }
 }

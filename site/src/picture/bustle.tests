@@ -1,3 +1,4 @@
+import ../rules/fleet { aldmoor_standard, with_aldmoor_converted }
 import ../rules/gauge { Gauge }
 import ../rules/railway { Project }
 import ./atlas
@@ -86,4 +87,26 @@ test "no wagon is drawn off its rails, before, during or after any kind of work"
       }
     }
   }
+}
+
+test "a scrapped train goes at once, and every other stays just where it was drawn" {
+  var world = with_aldmoor_converted(), bustle = Bustle()
+  for _ in 0..100 {
+    world.tick()
+    _ = sketched(edit bustle, world)
+  }
+
+  // There's a frame between the two orders, or there isn't.
+  var expected = bustle.consists.map(consist => consist?.cars)
+  has_frame = each(true, false)
+  for _ in 0..2 {
+    expect world.order_fleet(:scrap(aldmoor_standard))
+    some(:scrapped(_, id)) = world.news.last()?.event else panic("it's not in the news")
+    expect expected.remove(id) is not none and id < expected.size
+    if has_frame { _ = sketched(edit bustle, world) }
+  }
+
+  expect sketched(edit bustle, world).shapes.count(shape => shape.form == :crate)
+    == world.cargo.under_way()
+  expect bustle.consists.map(consist => consist?.cars) == expected
 }

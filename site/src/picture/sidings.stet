@@ -22,11 +22,16 @@ data Berth { town: Town, number: Size, presence: F32 = 0, color: Rgb, rail_spaci
 fn Berth.center(self) -> Vec2 { berths.center(@town, @number) }
 
 // The key is the train's id.
-pub type Sidings { occupied: Map<Int, Berth> = Map() }
+pub type Sidings { occupied: Map<Int, Berth> = Map(), stories_read: Size = 0 }
 
 pub fn Sidings.new() -> Sidings { Sidings {} }
 
 pub fn Sidings.update(edit self, world: World, ease: F32) {
+  for story in world.news[@stories_read..] {
+    if story.event is :scrapped(_, id) { @close_up(id) }
+  }
+
+  @stories_read = world.news.size
   @occupied.retain(
     (id, berth) => world.railway.trains[id].run is none
       and world.railway.trains[id].town == berth.town
@@ -45,6 +50,13 @@ pub fn Sidings.update(edit self, world: World, ease: F32) {
       berth.color = berth.color.mix(color, ease / 5)
       berth.rail_spacing = mix(berth.rail_spacing, rail_spacing(train.wheels), ease / 5)
     }
+  }
+}
+
+// The trains after one that's scrapped have new ids, and keep their berths.
+fn Sidings.close_up(edit self, scrapped: Int) {
+  for id, berth in replace(edit @occupied, Map()) {
+    if id != scrapped { @occupied[if id > scrapped { id - 1 } else { id }] = berth }
   }
 }
 
@@ -69,7 +81,7 @@ pub fn Sidings.draw(self, edit sketch: Sketch, world: World, look: Look) {
     }
 
     if world.is_stranded(world.railway.trains[id]) {
-      draw_neglect(edit sketch, berth.center(), id, look)
+      draw_neglect(edit sketch, berth.center(), Int(berth.town) * 8 + berth.number, look)
     }
   }
 
@@ -98,13 +110,13 @@ fn draw_sparks(edit sketch: Sketch, center: Vec2, look: Look) {
 }
 
 // Weeds grow up round a stranded train, and a warning hangs over its engine.
-fn draw_neglect(edit sketch: Sketch, center: Vec2, id: Int, look: Look) {
+fn draw_neglect(edit sketch: Sketch, center: Vec2, seed: Int, look: Look) {
   for k in 0..6 {
-    foot = center + vec2(F32(k) * 11 - 32 + random(id * 6 + k) * 7, 9.5)
+    foot = center + vec2(F32(k) * 11 - 32 + random(seed * 6 + k) * 7, 9.5)
     sketch.stand(:gable, foot, vec2(4, 6), weeds, outline: 0.3)
   }
 
-  sign = center + vec2(31, -4 + sin(look.seconds * 3 + F32(id)) * 1.5)
+  sign = center + vec2(31, -4 + sin(look.seconds * 3 + F32(seed)) * 1.5)
   sketch.disc(sign, 6, warning)
   sketch.stroke(sign - vec2(0, 3), sign + vec2(0, 0.4), 1.4, white)
   sketch.disc(sign + vec2(0, 3.2), 0.8, white, outline: 0)

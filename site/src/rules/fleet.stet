@@ -8,7 +8,7 @@ import ./survey
 // The makers sell no train to an island that has this many.
 pub const full_size = 40
 
-pub type FleetOrder = rebuild(Platform, to: Gauge) | buy(Platform)
+pub type FleetOrder = rebuild(Platform, to: Gauge) | scrap(Platform) | buy(Platform)
 
 pub fn is_full(trains: [Train]) -> Bool { trains.size >= full_size }
 
@@ -27,6 +27,7 @@ pub fn allows(order: FleetOrder, trains: [Train], plan: Layout) -> Bool {
   match order {
     :rebuild(at, to) =>
       first_stranded(at, trains, plan) is not none and plan.reaches(Platform { ..at, gauge: to })
+    :scrap(at) => first_stranded(at, trains, plan) is not none
     :buy(at) => plan.reaches(at) and not is_full(trains)
   }
 }

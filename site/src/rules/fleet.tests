@@ -1,5 +1,8 @@
 import ./calendar { ticks_per_month }
+import ./cargo { Crate }
 import ./country { Town }
+import ./porters { Errand }
+import ./traffic { Driver }
 import ./world { World }
 
 const skarn_broad = Platform { town: :skarn, gauge: :broad }
@@ -39,6 +42,20 @@ test "a bought train takes a free one's place, and only free ones come once ther
   pass(edit world, 12 * ticks_per_month)
   expect world.railway.trains.size == 40 and world.treasury.pounds > 150
   expect not Platform.all().any(at => world.can_order_fleet(:buy(at)))
+
+  // A stranded train still counts, until it's scrapped.
+  stranded = Platform { town: :skarn, gauge: :narrow }
+  while world.would_strand(:convert(:skarn_highfell, :broad)) == 0 {
+    expect world.now < 200 * ticks_per_month
+    world.tick()
+  }
+
+  expect world.order(:convert(:skarn_highfell, :broad))
+  pass(edit world, 6 * ticks_per_month)
+  expect world.stranded_in(:skarn) > 0 and not world.can_order_fleet(:buy(skarn_broad))
+  expect world.order_fleet(:scrap(stranded)) and world.order_fleet(:buy(skarn_broad))
+  pass(edit world, 12 * ticks_per_month)
+  expect world.treasury.pounds > 150 and not world.can_order_fleet(:buy(skarn_broad))
 
   expect world.order(:convert(:saltby_eastport, :narrow))
   pass(edit world, 2 * ticks_per_month)
@@ -110,7 +127,7 @@ test "a train whose new gauge is taken away is foretold, but isn't stranded unti
 
   pass(edit world, 159)
   expect not world.is_stranded(world.railway.trains[id])
-  expect not world.can_order_fleet(:rebuild(at, :broad))
+  expect not world.can_order_fleet(:rebuild(at, :broad)) and not world.can_order_fleet(:scrap(at))
   world.tick()
   expect world.is_stranded(world.railway.trains[id]) and world.order_fleet(:rebuild(at, :broad))
 }
@@ -126,4 +143,48 @@ test "track isn't given a free train if one is being rebuilt for it" {
   pass(edit world, 159)
   expect world.railway.section(:eastport_kingsferry).work is none
   expect world.railway.trains.size == if is_rebuilt { 26 } else { 27 }
+}
+
+fn trains_and_loads(world: World) -> List<(Train, Driver, List<Crate>)> {
+  List.filled_by(world.railway.trains.size, id => {
+    (world.railway.trains[id], world.traffic.drivers[id], world.cargo.at(:train(id)).list())
+  })
+}
+
+test "a scrapped train's crates are set down, and no other train, driver or load is disturbed" {
+  var world = with_aldmoor_converted()
+  var fleet = trains_and_loads(world), heap = world.cargo.at(:heap(aldmoor_standard)).list()
+  for pounds in [166, 186] {
+    id = fleet.find_where(entry => entry.0.run is none and entry.0.platform() == aldmoor_standard)
+      else panic("two stand there")
+    heap.append(fleet.remove(id).2)
+    expect world.order_fleet(:scrap(aldmoor_standard)) and world.treasury.pounds == pounds
+    expect trains_and_loads(world) == fleet and world.cargo.at(:heap(aldmoor_standard)) == heap
+  }
+
+  expect not world.order_fleet(:scrap(aldmoor_standard)) and world.cargo.under_way() == 313
+}
+
+test "whether its train is rebuilt or scrapped, a load is carried across by hand and delivered" {
+  var world = with_aldmoor_converted()
+  load = trains_and_loads(world)
+    .filter(entry => world.is_stranded(entry.0) and entry.0.town == :aldmoor)
+    .flat_map(entry => entry.2)
+  orders = [FleetOrder.rebuild(aldmoor_standard, :broad), :scrap(aldmoor_standard)]
+  first = each(0, 1)
+  expect world.order_fleet(orders[first]) and world.order_fleet(orders[1 - first])
+  expect load.size == 9 and load.all(crate => world.cargo.at(:heap(aldmoor_standard)).has(crate))
+  expect world.cargo.under_way() == 313
+
+  var carried = Set<Crate>()
+  while world.cargo.holds.any((_, crates) => crates.any(crate => load.has(crate))) {
+    expect world.now < 100 * ticks_per_month
+    world.tick()
+    for id, errand in world.porters.errands {
+      if errand is not some(Errand { town: :aldmoor, from: :standard, to: :broad, .. }) { continue }
+      for crate in world.cargo.at(:porter(id)) { carried.add(crate) }
+    }
+  }
+
+  expect load.all(crate => carried.has(crate))
 }

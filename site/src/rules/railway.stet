@@ -84,7 +84,7 @@ pub type Railway {
   }
   // No method makes a train jump or vanish, including one that's added later. The class's own
   // orders say below just what they do.
-  claim every pub method except [begin_rebuild] { moves_trains_lawfully(old self, self) }
+  claim every pub method except [begin_rebuild, scrap] { moves_trains_lawfully(old self, self) }
   // None takes up a rail from under a train, and only `begin` decides what a line will become.
   claim every pub method { spares_lines_in_use(old self, self) }
   claim every pub method except [begin] { keeps_to_the_plan(old self, self) }
@@ -314,6 +314,15 @@ pub fn Railway.work_on_train(edit self, id: Size) -> Bool {
   is_finished = ticks + 1 == rebuild_ticks
   @trains[id].rebuild = if is_finished { none } else { ticks + 1 }
   is_finished
+}
+
+// A train's id is its place in the list, so each later one's goes down by one.
+pub fn Railway.scrap(edit self, id: Size) {
+  require id < @trains.size and @trains[id].is_at_hand()
+  claim @trains == (old @trains).without(id)
+  claim @sections == old @sections and @sheds == old @sheds
+
+  _ = @trains.remove(id)
 }
 
 // ## Works

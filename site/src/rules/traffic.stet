@@ -130,6 +130,14 @@ pub fn Traffic.begin_rebuild(
   @drivers[id] = Driver { stood: @drivers[id].stood }
 }
 
+// The train sets down its load first. Each later train's driver and load follow it to its new id.
+pub fn Traffic.scrap(edit self, id: Size, edit railway: Railway, edit cargo: Cargo) {
+  cargo.transfer_all(:train(id), :heap(railway.trains[id].platform()))
+  for later in id + 1..railway.trains.size { cargo.transfer_all(:train(later), :train(later - 1)) }
+  railway.scrap(id)
+  _ = @drivers.remove(id)
+}
+
 // Whether these drivers could have been driving these trains and their loads, by this tick.
 pub fn Traffic.agrees_with(self, trains: [Train], cargo: Cargo, now: Int) -> Bool {
   claim if result {

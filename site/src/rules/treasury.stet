@@ -19,9 +19,11 @@ pub fn price(project: Project) -> Size {
   }
 }
 
+// It's negative for an order that earns money.
 pub fn fleet_price(order: FleetOrder) -> Int {
   match order {
     :rebuild(_, _) => 60
+    :scrap(_) => -20
     :buy(_) => 150
   }
 }

@@ -29,6 +29,7 @@ pub type Event =
   | bought(Platform)
   | rebuild_begun(Platform, to: Gauge)
   | rebuilt(Platform)
+  | scrapped(Platform, id: Int)
 
 pub Event is Json
 
@@ -70,9 +71,10 @@ pub type World {
     @cargo.shipped >= old @cargo.shipped and @cargo.delivered >= old @cargo.delivered
   }
 
-// The fleet is the 26 that were inherited, plus those that were bought or given.
+// The fleet is the 26 that were inherited, plus those that were bought or given, less those scrapped.
 fn accounts_for_every_train(news: [News], trains: [Train]) -> Bool {
-  trains.size == 26 + news.count(story => story.event is :bought(_) | :train_delivered(_))
+  gained = news.count(story => story.event is :bought(_) | :train_delivered(_))
+  trains.size == 26 + gained - news.count(story => story.event is :scrapped(_, _))
 }
 
 // The crate is in this platform's heap, or is with a train or a porter that's there or on the way.
@@ -162,6 +164,11 @@ pub fn World.order_fleet(edit self, order: FleetOrder) -> Bool {
     :rebuild(at, to) => {
       @traffic.begin_rebuild(@stranded_at(at), to, edit @railway, edit @cargo)
       @announce(:rebuild_begun(at, to))
+    }
+    :scrap(at) => {
+      id = @stranded_at(at)
+      @traffic.scrap(id, edit @railway, edit @cargo)
+      @announce(:scrapped(at, id))
     }
     :buy(at) => {
       @traffic.add_train(edit @railway, at)
