@@ -1,7 +1,7 @@
 // What each kind of project looks like on the map.
 import shading { Vec2, vec2 }
-import test_tabs { BrowserTab }
-import ./helpers { Hue, choose_line, hue, is_dark, open_map, seen, skip_until, twin }
+import test_tabs { BrowserTab, css }
+import ./helpers { Hue, choose_line, hue, is_dark, open_map, seen, skip, skip_until, twin }
 import ./picture/atlas
 import ./picture/berths
 import ./rules/country { Line }
@@ -84,4 +84,34 @@ test "a third rail bands its line in two colors, and a shed has a door for each 
     dome = seen(tab, berths.center(:threeways, number) + vec2(24.6, 0))
     dome.r > dome.b + 120
   })
+}
+
+fn has_scaffold(tab: BrowserTab, berth: Vec2) -> Bool {
+  pole = seen(tab, berth - vec2(36.5, 0))
+  pole.r > pole.b + 120
+}
+
+fn has_warning(tab: BrowserTab, berth: Vec2) -> Bool {
+  sign = seen(tab, berth + vec2(27.5, -4))
+  sign.r > 190 and sign.g < 80
+}
+
+test "a train has a scaffold round it while it's rebuilt, and one that's scrapped has gone" {
+  set_time_limit(20m)
+  tab = open_map()
+  choose_line(tab, "Greyscar", "Threeways")
+  tab.click("Convert to broad")
+  tab.click(css(".name", text: "Threeways"))
+  skip(tab, 10s)
+  spots = List.filled_by(6, number => berths.center(:threeways, number))
+  expect spots.count(at => has_warning(tab, at)) == 3
+  expect spots.count(at => has_scaffold(tab, at)) == 0
+
+  tab.click("Rebuild a narrow train for broad")
+  tab.click("Scrap a narrow train")
+  skip(tab, 2s)
+  expect spots.count(at => has_warning(tab, at)) == 1
+  expect spots.count(at => has_scaffold(tab, at)) == 1
+  skip(tab, 6200ms)
+  expect spots.count(at => has_scaffold(tab, at)) == 0
 }

@@ -110,3 +110,19 @@ test "a scrapped train goes at once, and every other stays just where it was dra
     == world.cargo.under_way()
   expect bustle.consists.map(consist => consist?.cars) == expected
 }
+
+test "a train that's bought or rebuilt is in a siding at once, even if no tick passes" {
+  var world = with_aldmoor_converted(), bustle = Bustle()
+  _ = sketched(edit bustle, world)
+  expect world.order_fleet(:rebuild(aldmoor_standard, :broad))
+  expect world.order_fleet(:scrap(aldmoor_standard))
+  _ = sketched(edit bustle, world)
+  expect every id, train in world.railway.trains {
+    train.rebuild is none or bustle.consists[id] is not none
+  }
+
+  (world, bustle) = (World.inherited(1), Bustle())
+  expect world.order_fleet(:buy(aldmoor_standard))
+  _ = sketched(edit bustle, world)
+  expect bustle.consists[26] is not none
+}

@@ -1,5 +1,5 @@
 // A train that stands for long is put in a siding, near its town's yard. That's where it has its
-// wheels changed, and where it rusts if it's stranded.
+// wheels changed or is rebuilt, and where it rusts if it's stranded.
 import shading { Rgb, Vec2, direction, fract, mix, random, sin, srgb, vec2, white }
 import ../rules/country { Town }
 import ../rules/gauge { Gauge }
@@ -8,11 +8,13 @@ import ./berths
 import ./look { Look, gravel, ink, livery, rail_spacing }
 import ./sketch { Sketch }
 import ./trains { Consist }
+import ./works
 
 const short_stop_ticks = 30
 const rust = srgb(0x96857a)
 const weeds = srgb(0x4f9a3c)
 const spark = srgb(0xffd23f)
+const scaffold = srgb(0xf08a1d)
 const warning = srgb(0xd92b1c)
 
 // `presence` goes from 0 to 1 as the train appears. Its color and its width follow its wheels
@@ -38,8 +40,8 @@ pub fn Sidings.update(edit self, world: World, ease: F32) {
   )
   for id, train in world.railway.trains {
     driver = world.traffic.drivers[id]
-    is_waiting =
-      train.run is none and (driver.stood > short_stop_ticks or driver.old_wheels is not none)
+    is_waiting = train.run is none
+      and (driver.stood > short_stop_ticks or driver.old_wheels is not none or driver.is_new())
     if is_waiting and not @occupied.has(id) {
       @occupied[id] = @free_berth(train.town, driver.old_wheels else train.wheels)
     }
@@ -85,6 +87,13 @@ pub fn Sidings.draw(self, edit sketch: Sketch, world: World, look: Look) {
     }
   }
 
+  // The fitters stand in front of the trains in the next berths.
+  for id, berth in @occupied {
+    if world.railway.trains[id].rebuild is none { continue }
+    sketch.opacity = berth.presence
+    draw_rebuild(edit sketch, berth.center(), look)
+  }
+
   sketch.opacity = 1
 }
 
@@ -107,6 +116,17 @@ fn draw_sparks(edit sketch: Sketch, center: Vec2, look: Look) {
     flight = direction((random(k + 16) * 2 + 0.6) * if k < 8 { -1 } else { 1 })
     sketch.stroke(wheel + flight * age * 9, wheel + flight * (age * 9 + 3), 1.8 * (1 - age), spark)
   }
+}
+
+// A scaffold goes round a train that's being rebuilt, and a gang works on it.
+fn draw_rebuild(edit sketch: Sketch, center: Vec2, look: Look) {
+  for side in [F32(-1), 1] {
+    sketch.block(center + vec2(0, side * 10.5), vec2(78, 3), scaffold)
+    sketch.block(center + vec2(side * 36.5, 0), vec2(4, 26), scaffold)
+  }
+
+  works.draw_gang(edit sketch, center - vec2(20, 0), vec2(1, 0), 7, look)
+  draw_sparks(edit sketch, center, look)
 }
 
 // Weeds grow up round a stranded train, and a warning hangs over its engine.

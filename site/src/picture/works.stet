@@ -22,7 +22,7 @@ pub fn draw(edit sketch: Sketch, line: Line, section: Section, look: Look) {
 
   if section.work is some(:relaying(_, _) | :adding_rail(_, _)) {
     share = tracks.share_done(section)
-    draw_gang(edit sketch, course.point(share), course.heading(share), look)
+    draw_gang(edit sketch, course.point(share), course.heading(share), 17, look)
   }
 }
 
@@ -39,11 +39,12 @@ fn draw_barrier(edit sketch: Sketch, center: Vec2, across: Vec2) {
   }
 }
 
-fn draw_gang(edit sketch: Sketch, front: Vec2, along: Vec2, look: Look) {
+// `aside` is how far the men stand from the middle of the track.
+pub fn draw_gang(edit sketch: Sketch, front: Vec2, along: Vec2, aside: F32, look: Look) {
   for k in 0..6 {
     side: F32 = if k % 2 == 0 { 1 } else { -1 }
     rail = front + along * (F32(k) * 9 - 6)
-    foot = rail + along.perpendicular() * side * 17 + vec2(0, 5)
+    foot = rail + along.perpendicular() * side * aside + vec2(0, 5)
     beat = look.seconds * 1.6 + F32(k) * 0.37
     sketch.puff(
       rail - vec2(0, fract(beat) * 12),

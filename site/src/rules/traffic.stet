@@ -29,6 +29,9 @@ pub data Driver is Json {
   is_rescuing: Bool = false,
 }
 
+// Its train has just come, or is being rebuilt, so it has yet to decide anything.
+pub fn Driver.is_new(self) -> Bool { @wait == 0 }
+
 // There's a driver for each train, in the same order.
 pub type Traffic { pub readonly drivers: List<Driver> = [] }
 
