@@ -75,20 +75,15 @@ pub fn pass(seconds: F64) {
   while @between >= 1.0 {
     @between -= 1.0
     @world.tick()
-    if @class_decides and @world.now % calendar.ticks_per_month == 0 { hold_vote() }
+    if @class_decides and @world.now % calendar.ticks_per_month == 0 { council.hold_vote(edit @world) }
   }
 
   if @world.now / calendar.ticks_per_month != month { keep() }
 }
 
-// If there isn't the money yet, the class votes again next month.
-fn hold_vote() {
-  if council.vote(@world) is some(project) { _ = @world.order(project) }
-}
-
 pub fn let_class_decide(decides: Bool) {
   @class_decides = decides
-  if decides { hold_vote() }
+  if decides { council.hold_vote(edit @world) }
   keep()
 }
 

@@ -1,16 +1,31 @@
 import ./calendar
+import ./country { Town }
 import ./gauge { Track }
+
+fn let_decide(edit world: World, months: Int) {
+  for _ in 0..months {
+    hold_vote(edit world)
+    for _ in 0..calendar.ticks_per_month { world.tick() }
+  }
+}
+
+fn is_finished(world: World) -> Bool {
+  world.railway.sections.all(section => section.track == Track { gauge: :broad })
+    and Town.all.all(town => world.stranded_in(town) == 0)
+}
 
 test "left to itself, the class unites the country, the heaps go, and every train runs again" {
   var world = World.inherited(1)
-  for _ in 0..15 * 12 {
-    if vote(world) is some(project) { _ = world.order(project) }
-    for _ in 0..calendar.ticks_per_month { world.tick() }
+  while not is_finished(world) {
+    expect world.now < (2 + 10) * calendar.ticks_per_year
+    let_decide(edit world, 1)
   }
 
-  expect world.railway.sections.all(section => section.track == Track { gauge: :broad })
-  expect vote(world) is none and world.whole_backlog() == 0
-  expect world.railway.sheds.has(true) and Town.all.all(town => world.stranded_in(town) == 0)
+  let_decide(edit world, 24)
+  expect world.journeys.average() is some(tenths) and tenths < 40
+  expect is_finished(world) and vote(world) is none and world.whole_backlog() == 0
+  expect not world.railway.sheds.has(true)
+  expect not world.news.any(news => news.event is :bought(_) | :scrapped(_, _))
 }
 
 test "the class converts the line at the broad gauge's edge that saves most, and waits for the gang" {
@@ -23,21 +38,34 @@ test "the class converts the line at the broad gauge's edge that saves most, and
   cost = Survey.of(world.plan.after(:convert(chosen, :broad))).cost
   expect edge.has(chosen)
   expect edge.all(line => Survey.of(world.plan.after(:convert(line, :broad))).cost >= cost)
-  expect world.order(:convert(chosen, :broad)) and vote(world) is none
+
+  // It may rebuild a train meanwhile.
+  expect world.order(:convert(chosen, :broad))
+  while world.railway.section(chosen).work is not none {
+    expect vote(world) is none | some(:rebuild(_, :broad))
+    world.tick()
+  }
 }
 
-test "while there are lines to convert, a shed goes up for three stranded trains and not for fewer" {
-  var world = World.inherited(1), sheds = 0
-  while world.railway.miles_of(:broad) < Line.all.sum(line => line.miles) {
+test "the class converts no line while a train could be rebuilt, even if it has to save up" {
+  var world = World.inherited(1), months_saving = 0
+  while not is_finished(world) {
     expect world.now < 20 * calendar.ticks_per_year
-    if vote(world) is some(project) {
-      has_fleet = Town.all.any(town => world.stranded_in(town) >= 3)
-      expect if project is :shed(town) { world.stranded_in(town) >= 3 } else { not has_fleet }
-      if world.order(project) and has_fleet { sheds += 1 }
-    }
-
-    for _ in 0..calendar.ticks_per_month { world.tick() }
+    could_rebuild =
+      Town.all.any(town => world.stranded_in(town) > 0 and world.plan.gauges_in(town).has(:broad))
+    expect could_rebuild == (vote(world) is some(:rebuild(_, :broad)))
+    if could_rebuild and world.treasury.pounds < 60 { months_saving += 1 }
+    let_decide(edit world, 1)
   }
 
-  expect sheds > 0
+  expect months_saving > 0
+}
+
+test "a stranded train is left alone until the gauge that's being spread comes to its town" {
+  var world = World(1)
+  expect world.order(:convert(:highfell_northgate, :standard))
+  for _ in 0..2 * calendar.ticks_per_month { world.tick() }
+  expect world.stranded_in(:northgate) == 1 and vote(world) is some(:convert(_, :broad))
+  expect world.order(:third_rail(:northgate_threeways, :broad))
+  expect vote(world) == some(:rebuild(Platform { town: :northgate, gauge: :narrow }, :broad))
 }
