@@ -15,13 +15,6 @@ pub view Depot(town: Town) {
   )
 
   <div class="depot">
-    for gauge in @stranded key gauge.name {
-      at = Platform { town, gauge }
-      <div class="orders">
-        for to in @gauges key to.name { <Order order={:rebuild(at, to)} gauge={to}/> }
-        <Order order={:scrap(at)} gauge={gauge}/>
-      </div>
-    }
     <div class="orders">
       for gauge in @gauges key gauge.name {
         <Order order={:buy(Platform { town, gauge })} gauge={gauge}/>
@@ -29,6 +22,15 @@ pub view Depot(town: Town) {
     </div>
     if fleet.is_full(game.world.railway.trains) {
       <p>"No more can be bought while the island has {fleet.full_size} trains or more."</p>
+    }
+
+    // These come last, so that "Buy" doesn't slide under the pointer as they go.
+    for gauge in @stranded key gauge.name {
+      at = Platform { town, gauge }
+      <div class="orders">
+        for to in @gauges key to.name { <Order order={:rebuild(at, to)} gauge={to}/> }
+        <Order order={:scrap(at)} gauge={gauge}/>
+      </div>
     }
     for k, train in @trains key k {
       ticks = train.rebuild else continue

@@ -139,9 +139,9 @@ test "of two stranded trains, one is rebuilt and the other scrapped, in either o
   convert_aldmoor(tab)
   expect purse(tab) == "£146" and tab.is_disabled("Buy a broad train")
   expect offers(tab) == [
-    "Rebuild £60 a standard train for broad",
-    "Scrap earns £20 a standard train",
     "Buy £150 a broad train",
+    "Rebuild £60 a standard train for broad",
+    "Scrap +£20 a standard train",
   ]
   for order in each(rebuild_and_scrap, rebuild_and_scrap.reversed()) { tab.click(order) }
   expect purse(tab) == "£106" and offers(tab) == ["Buy £150 a broad train"]
@@ -171,4 +171,67 @@ test "a game that's reloaded halfway through a rebuild goes on as one that was l
     == [3840 + 160]
   expect purse(tab) == "£{106 + reloaded.cargo.delivered - 635}"
   expect tab.texts(css(".journey b")) == [words.months(left_open.journeys.average())]
+}
+
+// Threeways is left with only the broad gauge.
+fn strand_two_gauges(tab: BrowserTab) {
+  fill_purse(tab)
+  for town in ["Greyscar", "Northgate", "Aldmoor"] {
+    choose_line(tab, "Threeways", town)
+    tab.click("Convert to broad")
+  }
+
+  play(tab, 8s)
+  choose_town(tab, "Threeways")
+}
+
+test "where two gauges are stranded, each has its own orders" {
+  tab = new_game()
+  strand_two_gauges(tab)
+  expect offers(tab)[1..] == [
+    "Rebuild £60 a narrow train for broad",
+    "Scrap +£20 a narrow train",
+    "Rebuild £60 a standard train for broad",
+    "Scrap +£20 a standard train",
+  ]
+  tab.click("Scrap a standard train")
+  expect companies(tab)[0] == "8 trains (3 stranded)" and companies(tab)[1].starts_with("7 trains")
+}
+
+test "a rebuild that can't be paid for is disabled, and a scrapping never is" {
+  tab = new_game()
+  convert_aldmoor(tab)
+  choose_line(tab, "Skarn", "Tarnwick")
+  tab.click("Convert to broad")
+  choose_town(tab, "Aldmoor")
+  expect purse(tab) == "£42" and tab.is_disabled("Rebuild a standard train for broad")
+  tab.click("Scrap a standard train")
+  tab.click("Rebuild a standard train for broad")
+  expect purse(tab) == "£2"
+}
+
+test "on a phone, a card with every kind of order fits, and so does the ledger" {
+  set_time_limit(5m)
+  tab = new_game()
+  if each(true, false) {
+    strand_two_gauges(tab)
+  } else {
+    choose_line(tab, "Greyscar", "Threeways")
+    tab.click("Convert to broad")
+    play(tab, 8s)
+    choose_town(tab, "Threeways")
+  }
+
+  tab.click("Rebuild a narrow train for broad")
+  for (width, height) in [(320, 568), (360, 740), (667, 375), (390, 844)] {
+    tab.resize(width, height)
+    wait(400ms)
+    card = tab.bounding_box(css(".subject"))
+    expect not tab.overflows_horizontally(css("aside"))
+    expect tab.bounding_boxes(css(".depot button, .depot button > *, .depot progress"))
+      .all(box => card.x < box.x and box.x + box.width < card.x + card.width and box.width > 16.0)
+    expect tab.bounding_boxes(css(".depot button")).all(box => box.height >= 40.0)
+  }
+
+  expect tab.bounding_box(css(".subject")).height <= tab.bounding_box(css("aside")).height
 }

@@ -5,7 +5,7 @@ import ../rules/railway { Project }
 
 pub fn pounds(amount: Int) -> Text { "£{amount.with_commas()}" }
 
-pub fn price(amount: Int) -> Text { if amount < 0 { "earns {pounds(-amount)}" } else { pounds(amount) } }
+pub fn price(amount: Int) -> Text { if amount < 0 { "+{pounds(-amount)}" } else { pounds(amount) } }
 
 pub fn months(tenths: Int?) -> Text {
   known = tenths else return "—"
