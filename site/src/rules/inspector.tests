@@ -2,6 +2,7 @@
 // his own. He goes by the rails and by who holds each crate, and never reads the world's routes.
 import ./cargo { Crate, Hold }
 import ./country { Line, Platform, Town }
+import ./fleet { FleetOrder }
 import ./gauge { Gauge }
 import ./layout { Move }
 import ./railway { Railway }
@@ -174,4 +175,22 @@ fn Inspector.sign_off(edit self, seen: Set<Crate>, world: World) {
   }
 
   @under_way.retain((crate, _) => seen.has(crate))
+}
+
+// Gives an order for the fleet. A crate may be set down, or its train may get a new id, but each is
+// still at the platform where he last saw it.
+pub fn Inspector.order_fleet(edit self, edit world: World, order: FleetOrder) {
+  expect world.order_fleet(order)
+  var seen = Set<Crate>()
+  for hold, crates in world.cargo.holds {
+    for crate in crates {
+      seen.add(crate)
+      edit docket = @under_way[crate]
+      expect hold == docket.hold or docket.hold is :train(_)
+      expect hold is :porter(_) or sighting(hold, world.railway, world).0 == docket.at
+      docket.hold = hold
+    }
+  }
+
+  expect seen.size == @under_way.size
 }

@@ -15,10 +15,10 @@ fn written(world: World) -> Text { json.encode(world.snapshot()) }
 
 fn opened(text: Str) -> World? { World.restored(try json.try_decode<Snapshot>(text)) }
 
-fn reopened(world: World) -> World { opened(written(world)) else panic("a real game was refused") }
+pub fn reopened(world: World) -> World { opened(written(world)) else panic("a real game was refused") }
 
 // The merchants' dice can only be compared as they're written.
-fn expect_alike(one: World, other: World) {
+pub fn expect_alike(one: World, other: World) {
   expect written(one) == written(other) and one.routes == other.routes and one.plan == other.plan
 }
 

@@ -1,0 +1,81 @@
+// Orders for the fleet among orders for the track, with the inspector watching every crate.
+import random
+import ./country { Line, Platform }
+import ./fleet { FleetOrder }
+import ./gauge { Gauge }
+import ./inspector { Inspector }
+import ./railway { Project }
+import ./saving { expect_alike, reopened }
+import ./world { World }
+
+// An order that's drawn blind is nearly always refused, so this picks among those on offer.
+fn pick_order(world: World, edit rng: random.Rng) -> FleetOrder? {
+  kind = rng.below(3)
+  orders = Platform.all().flat_map(at => match kind {
+    0 => Gauge.all.map(to => FleetOrder.rebuild(at, to))
+    1 => [FleetOrder.scrap(at)]
+    else => [FleetOrder.buy(at)]
+  })
+
+  on_offer = orders.filter(order => world.can_order_fleet(order))
+  if on_offer.is_empty() { none } else { on_offer[rng.below(on_offer.size)] }
+}
+
+// Converting all of a town's lines is the surest way to strand a train.
+fn pick_projects(edit rng: random.Rng) -> List<Project> {
+  (line, gauge) = (Line.all[rng.below(Line.all.size)], Gauge.all[rng.below(3)])
+  match rng.below(10) {
+    0 => [:shed(line.end)]
+    1 => [:third_rail(line, gauge)]
+    2..=4 => [:convert(line, gauge)]
+    else => line.end.lines().map(other => Project.convert(other, gauge))
+  }
+}
+
+// Gives some projects and an order for the fleet, and waits some ticks, for each of these pauses.
+// Then it waits for every crate that's under way. Returns the orders that the fleet was given.
+fn play(seed: Int, pauses: [u8]) -> List<FleetOrder> {
+  var rich = World(seed).snapshot()
+  rich.treasury.earn(600 * pauses.size)
+  var world = World.restored(rich) else panic("a new game was refused")
+  var inspector = Inspector(), rng = random.new(seed), given = List<FleetOrder>()
+  for _ in 0..600 { inspector.tick(edit world) }
+  for ticks in pauses {
+    for project in pick_projects(edit rng) { _ = world.order(project) }
+    if pick_order(world, edit rng) is some(order) {
+      inspector.order_fleet(edit world, order)
+      given.push(order)
+    }
+
+    expect_alike(reopened(world), world)
+    for _ in 0..ticks { inspector.tick(edit world) }
+  }
+
+  (shipped, deadline) = (world.cargo.shipped, world.now + 20 * 60 * 30)
+  while world.cargo.holds.any((_, crates) => crates.any(crate => crate.id < shipped)) {
+    expect world.now < deadline
+    for _ in 0..100 { world.tick() }
+  }
+
+  free = world.news.count(news => news.event is :train_delivered(_))
+  (bought, scrapped) = (given.count(it => it is :buy(_)), given.count(it => it is :scrap(_)))
+  expect world.railway.trains.size == 26 + free + bought - scrapped
+  given
+}
+
+test "through a long run of every kind of order, no crate or train goes astray" {
+  set_time_limit(2m)
+  given = play(1, List.filled_by(80, k => u8(k % 4 * 20)))
+  expect given.count(order => order is :rebuild(_, _)) > 5
+  expect given.count(order => order is :scrap(_)) > 5 and given.count(order => order is :buy(_)) > 5
+}
+
+type Pauses = List<u8> where it.size <= 24
+
+test "however the fleet is run, crates go the cheapest way and arrive, and the game reopens" (
+  seed: u16,
+  pauses: Pauses,
+) {
+  set_time_limit(5m)
+  _ = play(seed, pauses)
+}
