@@ -75,7 +75,9 @@ pub fn pass(seconds: F64) {
   while @between >= 1.0 {
     @between -= 1.0
     @world.tick()
-    if @class_decides and @world.now % calendar.ticks_per_month == 0 { council.hold_vote(edit @world) }
+    if @class_decides and @world.now % calendar.ticks_per_month == 0 {
+      council.hold_vote(edit @world)
+    }
   }
 
   if @world.now / calendar.ticks_per_month != month { keep() }

@@ -5,7 +5,9 @@ import ../rules/railway { Project }
 
 pub fn pounds(amount: Int) -> Text { "£{amount.with_commas()}" }
 
-pub fn price(amount: Int) -> Text { if amount < 0 { "+{pounds(-amount)}" } else { pounds(amount) } }
+pub fn price(amount: Int) -> Text {
+  if amount < 0 { "+{pounds(-amount)}" } else { pounds(amount) }
+}
 
 pub fn months(tenths: Int?) -> Text {
   known = tenths else return "—"
@@ -81,5 +83,6 @@ expect sentence(forecast(90, 89, 2, 0)) == "1 fewer carry, and strands 2 trains"
 expect sentence(forecast(90, 95, 0, 1)) == "5 more carries, and frees 1 train"
 expect sentence(forecast(90, 95, 1, 3)) == "5 more carries, strands 1 train and frees 3"
 expect waiting_for_trains([(:broad, 1)]) == "1 crate is waiting for a broad train."
+
 expect waiting_for_trains([(:narrow, 0), (:standard, 1), (:broad, 7)])
   == "0 crates are waiting for a narrow train, 1 for a standard one and 7 for a broad one."

@@ -58,7 +58,9 @@ pub fn Sidings.update(edit self, world: World, ease: F32) {
 // The trains after one that's scrapped have new ids, and keep their berths.
 fn Sidings.close_up(edit self, scrapped: Int) {
   for id, berth in replace(edit @occupied, Map()) {
-    if id != scrapped { @occupied[if id > scrapped { id - 1 } else { id }] = berth }
+    if id != scrapped {
+      @occupied[if id > scrapped { id - 1 } else { id }] = berth
+    }
   }
 }
 

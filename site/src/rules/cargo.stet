@@ -139,7 +139,11 @@ pub fn Cargo.transfer_all(edit self, from: Hold, to: Hold) {
   claim @shipped == old @shipped and @delivered == old @delivered
   claim changes_only([from, to], old self, self)
 
-  while not @at(from).is_empty() { @transfer(from, 0, to) }
+  while not @at(from).is_empty() {
+    invariant @at(to) + @at(from) == (old self).at(to) + (old self).at(from)
+
+    @transfer(from, 0, to)
+  }
 }
 
 // ## Saving

@@ -15,7 +15,9 @@ fn written(world: World) -> Text { json.encode(world.snapshot()) }
 
 fn opened(text: Str) -> World? { World.restored(try json.try_decode<Snapshot>(text)) }
 
-pub fn reopened(world: World) -> World { opened(written(world)) else panic("a real game was refused") }
+pub fn reopened(world: World) -> World {
+  opened(written(world)) else panic("a real game was refused")
+}
 
 // The merchants' dice can only be compared as they're written.
 pub fn expect_alike(one: World, other: World) {

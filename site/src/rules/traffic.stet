@@ -44,7 +44,7 @@ pub spec fn fits_in_trains(cargo: Cargo, trains: [Train]) -> Bool {
   }
 }
 
-pub fn rebuilds_are_empty(cargo: Cargo, trains: [Train]) -> Bool {
+pub spec fn rebuilds_are_empty(cargo: Cargo, trains: [Train]) -> Bool {
   every id, train in trains { train.rebuild is none or cargo.at(:train(id)).is_empty() }
 }
 
@@ -91,6 +91,7 @@ pub spec fn haul_by_signposts(
     and every id in 0..after.size {
       here = before[id].platform()
       (before[id].run is none or after[id].run is none or now.at(:train(id)) == was.at(:train(id)))
+        and (before[id].rebuild is none or now.at(:train(id)) == was.at(:train(id)))
         and every crate in now.at(:train(id)) {
           trains_have_at(here, crate, was, before)
             and if move_begun(before[id], after[id]) is some(move) {
@@ -113,6 +114,29 @@ spec fn exchanges_only(id: Int, here: Platform, was: Cargo, now: Cargo) -> Bool 
     }
 }
 
+// The train's load has been set down on this platform, and no crate has moved but those on trains.
+spec fn has_set_down(id: Int, at: Platform, was: Cargo, now: Cargo) -> Bool {
+  (now.shipped, now.delivered) == (was.shipped, was.delivered)
+    and now.at(:heap(at)) == was.at(:heap(at)) + was.at(:train(id))
+    and (every other: Platform { other == at or now.at(:heap(other)) == was.at(:heap(other)) })
+    and every porter: Int { now.at(:porter(porter)) == was.at(:porter(porter)) }
+}
+
+// The train is empty, and every other has the load that it had.
+pub spec fn has_emptied(id: Int, at: Platform, was: Cargo, now: Cargo) -> Bool {
+  has_set_down(id, at, was, now) and now.at(:train(id)).is_empty() and every other: Int {
+    other == id or now.at(:train(other)) == was.at(:train(other))
+  }
+}
+
+// The train has gone, and every other has the load that it had under its old id.
+pub spec fn has_closed_up(id: Int, trains: [Train], was: Cargo, now: Cargo) -> Bool {
+  train = trains.get(id) else return false
+  has_set_down(id, train.platform(), was, now)
+    and (every earlier in 0..id { now.at(:train(earlier)) == was.at(:train(earlier)) })
+    and every later in id..trains.size - 1 { now.at(:train(later)) == was.at(:train(later + 1)) }
+}
+
 pub fn Traffic.new() -> Traffic { Traffic {} }
 
 pub fn Traffic.add_train(edit self, edit railway: Railway, at: Platform) {
@@ -128,6 +152,8 @@ pub fn Traffic.begin_rebuild(
   edit railway: Railway,
   edit cargo: Cargo,
 ) {
+  claim has_emptied(id, (old railway).trains[id].platform(), old cargo, cargo)
+
   cargo.transfer_all(:train(id), :heap(railway.trains[id].platform()))
   railway.begin_rebuild(id, to)
   @drivers[id] = Driver { stood: @drivers[id].stood }
@@ -135,8 +161,27 @@ pub fn Traffic.begin_rebuild(
 
 // The train sets down its load first. Each later train's driver and load follow it to its new id.
 pub fn Traffic.scrap(edit self, id: Size, edit railway: Railway, edit cargo: Cargo) {
+  proved require id < railway.trains.size and fits_in_trains(cargo, railway.trains)
+  spec at = (old railway).trains[id].platform()
+  claim has_closed_up(id, old railway.trains, old cargo, cargo)
+  claim fits_in_trains(cargo, railway.trains)
+  claim railway.trains == (old railway).trains.without(id)
+  claim railway.sections == old railway.sections and railway.sheds == old railway.sheds
+
   cargo.transfer_all(:train(id), :heap(railway.trains[id].platform()))
-  for later in id + 1..railway.trains.size { cargo.transfer_all(:train(later), :train(later - 1)) }
+  for later in id + 1..railway.trains.size {
+    invariant has_set_down(id, at, old cargo, cargo) and cargo.at(:train(later - 1)).is_empty()
+    invariant every moved in id..later - 1 {
+      cargo.at(:train(moved)) == (old cargo).at(:train(moved + 1))
+    }
+
+    invariant every other: Int {
+      id <= other < later or cargo.at(:train(other)) == (old cargo).at(:train(other))
+    }
+
+    cargo.transfer_all(:train(later), :train(later - 1))
+  }
+
   railway.scrap(id)
   _ = @drivers.remove(id)
 }
@@ -149,10 +194,10 @@ pub fn Traffic.agrees_with(self, trains: [Train], cargo: Cargo, now: Int) -> Boo
 
   @drivers.size == trains.size
     and @drivers.all(driver => 0 <= driver.wait <= shed_ticks and 0 <= driver.stood <= now)
-    and rebuilds_are_empty(cargo, trains)
     and cargo.holds.all((hold, crates) => {
       :train(id) = hold else return true
-      crates.size <= if 0 <= id < trains.size { crates_per_train } else { 0 }
+      has_room = trains.get(id) is some(train) and train.rebuild is none
+      crates.size <= if has_room { crates_per_train } else { 0 }
     })
 }
 
@@ -208,6 +253,7 @@ fn Traffic.take_turn(
 
   claim exchanges_only(id, was.platform(), old cargo, cargo)
   claim was.run is none or railway.trains[id].run is none or identical(cargo, old cargo)
+  claim was.rebuild is none or identical(cargo, old cargo)
   claim if move_begun(was, railway.trains[id]) is some(move) {
     every crate in cargo.at(:train(id)) { routes.next(was.platform(), crate.to) == some(move) }
   }

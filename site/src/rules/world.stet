@@ -9,8 +9,8 @@ import ./journeys { Journeys }
 import ./layout { Layout, Step }
 import ./porters { Porters }
 import ./railway {
-  Project, Railway, Train, has_begun, has_rolled, keep_their_distance, keeps_to_the_plan,
-  moves_trains_lawfully, spares_lines_in_use,
+  Project, Railway, Train, changes_only_train, has_been_worked_on, has_begun, has_rolled,
+  keep_their_distance, keeps_to_the_plan, moves_trains_lawfully, spares_lines_in_use,
 }
 import ./routes { Routes, is_journey }
 import ./survey
@@ -64,15 +64,16 @@ pub type World {
   claim accounts_for_every_train(@news, @railway.trains)
   // These hold of a whole tick, so they can't be got round by taking two lawful steps in one.
   claim every pub method { follows_signposts(old self, self) }
-  claim every pub method {
-    moves_trains_lawfully(old @railway, @railway) and spares_lines_in_use(old @railway, @railway)
-  }
+  claim every pub method { spares_lines_in_use(old @railway, @railway) }
+  // So only `order_fleet` takes a train away, or changes its wheels outside a shed.
+  claim every pub method except [order_fleet] { moves_trains_lawfully(old @railway, @railway) }
   claim every pub method {
     @cargo.shipped >= old @cargo.shipped and @cargo.delivered >= old @cargo.delivered
   }
 
-// The fleet is the 26 that were inherited, plus those that were bought or given, less those scrapped.
-fn accounts_for_every_train(news: [News], trains: [Train]) -> Bool {
+// The fleet is the 26 that were inherited, plus those that were bought or given, less those
+// scrapped.
+spec fn accounts_for_every_train(news: [News], trains: [Train]) -> Bool {
   gained = news.count(story => story.event is :bought(_) | :train_delivered(_))
   trains.size == 26 + gained - news.count(story => story.event is :scrapped(_, _))
 }
@@ -152,43 +153,143 @@ pub fn World.order(edit self, project: Project) -> Bool {
   true
 }
 
+// One of the town's lines will have this gauge once the gangs have finished.
+spec fn World.will_have(self, at: Platform) -> Bool {
+  any line: Line {
+    track = @railway.section(line).intended()
+    (line.start == at.town or line.end == at.town)
+      and (track.gauge == at.gauge or track.third_rail == some(at.gauge))
+  }
+}
+
+spec fn World.has_stranded(self, id: Int, at: Platform) -> Bool {
+  @railway.trains.get(id) == some(Train { wheels: at.gauge, town: at.town })
+    and not @railway.has_shed(at.town)
+    and not @will_have(at)
+}
+
 pub fn World.can_order_fleet(self, order: FleetOrder) -> Bool {
+  spec ids = @railway.trains.size
+  claim result == match order {
+    :rebuild(at, to) => @treasury.pounds >= 60
+      and @will_have(Platform { town: at.town, gauge: to })
+      and any id in 0..ids { @has_stranded(id, at) }
+    :scrap(at) => any id in 0..ids { @has_stranded(id, at) }
+    :buy(at) => @treasury.pounds >= 150 and @will_have(at) and ids < 40
+  }
+
+  prove every at: Platform { @plan.reaches(at) == @will_have(at) }
+
   fleet.allows(order, @railway.trains, @plan) and @treasury.can_settle(order)
+}
+
+// One stranded train has been emptied and has begun its rebuild, for £60. No other has changed.
+spec fn has_rebuilt(id: Int, at: Platform, to: Gauge, before: World, after: World) -> Bool {
+  before.has_stranded(id, at)
+    and after.treasury.pounds == before.treasury.pounds - 60
+    and changes_only_train(id, before.railway, after.railway)
+    and after.railway.trains[id] == Train { wheels: to, town: at.town, rebuild: 0 }
+    and traffic.has_emptied(id, at, before.cargo, after.cargo)
+}
+
+// One stranded train has been emptied and has gone, for £20. No other has changed.
+spec fn has_scrapped(id: Int, at: Platform, before: World, after: World) -> Bool {
+  before.has_stranded(id, at)
+    and after.treasury.pounds == before.treasury.pounds + 20
+    and after.railway.trains == before.railway.trains.without(id)
+    and traffic.has_closed_up(id, before.railway.trains, before.cargo, after.cargo)
+}
+
+spec fn has_bought(at: Platform, before: World, after: World) -> Bool {
+  after.treasury.pounds == before.treasury.pounds - 150
+    and after.railway.trains == before.railway.trains + [Train { wheels: at.gauge, town: at.town }]
+    and identical(after.cargo, before.cargo)
 }
 
 // Returns whether the order was taken.
 pub fn World.order_fleet(edit self, order: FleetOrder) -> Bool {
+  spec ids = old @railway.trains.size
+  claim result == (old self).can_order_fleet(order)
+  claim if not result { identical(self, old self) }
+  claim if result {
+    match order {
+      :rebuild(at, to) => any id in 0..ids { has_rebuilt(id, at, to, old self, self) }
+      :scrap(at) => any id in 0..ids { has_scrapped(id, at, old self, self) }
+      :buy(at) => has_bought(at, old self, self)
+    }
+  }
+
+  // No order loses a crate or takes one to another platform, and none touches the track.
+  claim leaves_all_in_place(old self, self)
+
   if not @can_order_fleet(order) { return false }
-  @treasury.settle(order)
   match order {
-    :rebuild(at, to) => {
-      @traffic.begin_rebuild(@stranded_at(at), to, edit @railway, edit @cargo)
-      @announce(:rebuild_begun(at, to))
-    }
-    :scrap(at) => {
-      id = @stranded_at(at)
-      @traffic.scrap(id, edit @railway, edit @cargo)
-      @announce(:scrapped(at, id))
-    }
-    :buy(at) => {
-      @traffic.add_train(edit @railway, at)
-      @announce(:bought(at))
-    }
+    :rebuild(at, to) => @rebuild(@stranded_at(at), at, to)
+    :scrap(at) => @scrap(@stranded_at(at), at)
+    :buy(at) => @buy(at)
   }
 
   true
 }
 
+spec fn leaves_all_in_place(before: World, after: World) -> Bool {
+  (after.cargo.shipped, after.cargo.delivered) == (before.cargo.shipped, before.cargo.delivered)
+    and after.railway.sections == before.railway.sections
+    and after.railway.sheds == before.railway.sheds
+    and every platform: Platform, crate: Crate {
+      if after.has_at(platform, crate) { before.has_at(platform, crate) }
+    }
+}
+
 fn World.stranded_at(self, at: Platform) -> Size {
+  claim @has_stranded(result, at)
+
   fleet.first_stranded(at, @railway.trains, @plan) else panic("the order was allowed")
 }
 
-fn World.announce(edit self, event: Event) { @news.push(News { tick: @now, event }) }
+fn World.rebuild(edit self, id: Size, at: Platform, to: Gauge) {
+  proved require @has_stranded(id, at) and @treasury.can_settle(:rebuild(at, to))
+  claim has_rebuilt(id, at, to, old self, self) and leaves_all_in_place(old self, self)
+
+  @treasury.settle(:rebuild(at, to))
+  @traffic.begin_rebuild(id, to, edit @railway, edit @cargo)
+  @news.push(News { tick: @now, event: :rebuild_begun(at, to) })
+}
+
+fn World.scrap(edit self, id: Size, at: Platform) {
+  proved require @has_stranded(id, at)
+  claim has_scrapped(id, at, old self, self) and leaves_all_in_place(old self, self)
+
+  @treasury.settle(:scrap(at))
+  @traffic.scrap(id, edit @railway, edit @cargo)
+  @news.push(News { tick: @now, event: :scrapped(at, id) })
+}
+
+fn World.buy(edit self, at: Platform) {
+  proved require @treasury.can_settle(:buy(at))
+  claim has_bought(at, old self, self) and leaves_all_in_place(old self, self)
+
+  @treasury.settle(:buy(at))
+  @traffic.add_train(edit @railway, at)
+  @news.push(News { tick: @now, event: :bought(at) })
+}
+
+// News of a train that comes or goes is written along with that change, so the two always agree.
+fn World.announce(edit self, event: Event) {
+  proved require event is not :bought(_) | :train_delivered(_) | :scrapped(_, _)
+
+  @news.push(News { tick: @now, event })
+}
 
 pub fn World.tick(edit self) {
   claim keeps_to_the_plan(old @railway, @railway)
   claim every id, was in old @railway.trains {
     was.run is none or has_rolled(was, @railway.trains[id])
+  }
+
+  // Nothing interrupts a rebuild, or hurries it.
+  claim every id, was in old @railway.trains {
+    was.rebuild is none or has_been_worked_on(was, @railway.trains[id])
   }
 
   // Only drivers and porters handle crates, so none is taken off a train that's between towns.
@@ -275,7 +376,11 @@ fn World.deliver(edit self) {
 }
 
 fn World.work_on_trains(edit self) {
+  claim have_been_worked_on(old @railway, @railway, @railway.trains.size)
+
   for id in 0..@railway.trains.size {
+    invariant have_been_worked_on(old @railway, @railway, id)
+
     if @railway.work_on_train(id) { @announce(:rebuilt(@railway.trains[id].platform())) }
   }
 }
@@ -302,7 +407,7 @@ fn World.serve_all_track(edit self) {
 
   for platform in survey.unserved(@plan, @railway.trains) {
     @traffic.add_train(edit @railway, platform)
-    @announce(:train_delivered(platform))
+    @news.push(News { tick: @now, event: :train_delivered(platform) })
   }
 }
 
@@ -319,9 +424,7 @@ pub fn World.whole_train_backlog(self) -> Int {
   Platform.all().sum(platform => @train_backlog(platform))
 }
 
-pub fn World.is_stranded(self, train: Train) -> Bool {
-  fleet.stands_stranded(train, @plan)
-}
+pub fn World.is_stranded(self, train: Train) -> Bool { fleet.stands_stranded(train, @plan) }
 
 pub fn World.stranded_in(self, town: Town) -> Int {
   @railway.trains.count(train => train.town == town and @is_stranded(train))
@@ -371,16 +474,35 @@ pub fn World.snapshot(self) -> Snapshot {
 // Centuries of play wouldn't count this high, and the game's sums can't overflow below it.
 const highest_count = 1_000_000_000_000
 
+fn fleet_size_after(news: [News]) -> Int {
+  country.line_count + news.sum(story => match story.event {
+    :bought(_) | :train_delivered(_) => 1
+    :scrapped(_, _) => -1
+    else => 0
+  })
+}
+
 // It's none if the rules forbid this snapshot. Each part has passed its own claims as it was read,
 // so what's left is whether they fit together.
 pub fn World.restored(take snapshot: Snapshot) -> World? {
-  Snapshot { now, railway, cargo, traffic, porters, treasury, news, monthly_backlogs, journeys, trade } =
-    take snapshot
+  Snapshot {
+    now,
+    railway,
+    cargo,
+    traffic,
+    porters,
+    treasury,
+    news,
+    monthly_backlogs,
+    journeys,
+    trade,
+  } = take snapshot
+
   counts = monthly_backlogs + journeys.counts() + [now, cargo.shipped, treasury.pounds]
   is_lawful = counts.all(count => 0 <= count <= highest_count)
     and monthly_backlogs.size <= months_remembered
     and news.all(story => 0 <= story.tick <= now)
-    and accounts_for_every_train(news, railway.trains)
+    and railway.trains.size == fleet_size_after(news)
     and cargo.was_shipped_by(now)
     and railway.is_spaced_out()
     and traffic.agrees_with(railway.trains, cargo, now)

@@ -90,7 +90,8 @@ test "every crate really travels by a cheapest route" {
 // Sends one crate by the narrow gauge, and orders the projects as soon as it's out on a line.
 fn way_of_crate(from: Town, to: Town, projects: [Project]) -> Docket {
   var world = World(1), inspector = Inspector()
-  (crate, start) = (Crate { id: 0, from, to, shipped_at: 0 }, Platform { town: from, gauge: :narrow })
+  (crate, start) =
+    (Crate { id: 0, from, to, shipped_at: 0 }, Platform { town: from, gauge: :narrow })
   world.cargo.ship(start, to, 0)
   inspector.book(crate, start, world.railway)
   while inspector.under_way[crate].moves.is_empty() {

@@ -11,6 +11,17 @@ spec fn have_had_turns(before: Railway, after: Railway) -> Bool {
     }
 }
 
+// Each rebuild among the first `done` trains has had its tick, and nothing else has changed.
+spec fn have_been_worked_on(before: Railway, after: Railway, done: Int) -> Bool {
+  after.sections == before.sections
+    and after.sheds == before.sheds
+    and after.trains.size == before.trains.size
+    and every id in 0..before.trains.size {
+      (was, now) = (before.trains[id], after.trains[id])
+      if id < done and was.rebuild is not none { has_been_worked_on(was, now) } else { now == was }
+    }
+}
+
 // No train has moved, though there may be new ones, and the gangs have kept to their orders.
 spec fn has_only_built(before: Railway, after: Railway) -> Bool {
   keeps_to_the_plan(before, after)
@@ -20,7 +31,7 @@ spec fn has_only_built(before: Railway, after: Railway) -> Bool {
       if before.trains.get(id) is some(was) {
         after.trains[id] == was
       } else {
-        after.trains[id].run is none
+        after.trains[id].is_at_hand()
       }
     }
 }
