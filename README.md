@@ -15,8 +15,8 @@ carry them across one at a time. It's written in Stet and drawn by WebGPU.
 - **Choose a town,** and build a shed that changes the wheels of loaded trains. A shed also frees the
   trains that are stranded there. Its card counts the crates that wait for porters, and for a train
   of each gauge.
-- **Run the fleet** from a town's card. Rebuild a stranded train for £60, scrap one for £20, or buy
-  one for £150. The ledger's average journey shows what that's worth.
+- **Run the fleet** from a town's card. Rebuild a stranded train for £60, scrap one to earn £20, or
+  buy one for £150. The ledger's average journey shows what that's worth.
 - **Follow a crate.** With a town chosen, point at another to see the route and what it costs.
 - **Let the class decide,** and watch one gauge spread over the island in a few minutes. It
   rebuilds the trains that it strands, and never builds a shed, buys or scraps.
@@ -57,9 +57,9 @@ carry them across one at a time. It's written in Stet and drawn by WebGPU.
   the order on, the train counts as one of its new gauge. If the town loses that gauge meanwhile, it
   isn't stranded until it's done. Other trains still come for the crates on its platform.
 - None can be bought while the island has 40 trains or more. Free trains still come.
-- The class gives one order a month. It rebuilds a stranded train as soon as that train's town has
-  the gauge that it's spreading, even while a gang is out. It saves up for that before it converts
-  another line.
+- The class gives one order as it's switched on, and one a month. It rebuilds a stranded train once
+  that train's town has the gauge that it's spreading, even while a gang is out. It saves up for that
+  before it converts another line.
 - A crate waits for a train if it's in a heap, and its next step is a ride or a shed. It's counted
   under its platform's gauge. One that closed lines have left no way waits for neither trains nor
   porters.
@@ -90,16 +90,23 @@ The game and its lessons are kept in the browser, with nothing to press.
   then has only what was last kept.
 - It's saved each month, and at each order, lesson and change of speed. A browser that's killed, as in
   a power cut, can lose its last minute of saves. The zoom and the open card aren't kept.
-- A game of fifty years is about 70 KB. In Chromium it opened in under 0.2 seconds, where a new one
-  took 0.3, and a save took 1 to 5 ms. Those times were measured by hand.
+- A game of fifty years is about 75 KB. In Chromium it opened in under 0.2 seconds, where a new one
+  took 0.3, and a save took 1 to 5 ms. Those times were measured by hand, when it was 67 KB.
 
 ## Its rules
 
 These are proved, of the code in site/src/rules. They hold after every tick and every order.
 
 - **A wagon never runs on track of the wrong width,** or on a line that's being relaid. Its wheels are
-  only changed while it stands in a town that has a shed, and it stays in that town. Two trains never
-  meet head-on, and none runs into the back of another.
+  only changed while it stands in a town that has a shed, or by a rebuild that was paid for, and it
+  stays in that town. Two trains never meet head-on, and none runs into the back of another.
+- **Every train is accounted for.** The fleet is the 26 that were inherited, plus those that the news
+  has as bought or given, less those that it has as scrapped. A train only goes by being scrapped.
+- **An order for the fleet acts on one train.** It's taken just when the rules under "The fleet" allow
+  it and it can be paid for, and the purse changes by exactly its price. Any crates aboard are set
+  down on the train's old platform, so none is lost or changes gauge, and no other train or load
+  changes. A rebuild lasts 160 ticks, in which the train is empty and nothing interrupts it. That 160
+  ticks are a month, and which of several stranded trains is taken, are only tested.
 - **A line is converted only after its last wagon has left.** No rail is taken up while a train is on
   the line, and none enters a closed line. A run starts at its beginning and goes on by exactly one
   tick in each, so no train leaves a line early or comes to a town in any other way. A line reopens in
@@ -120,9 +127,9 @@ These are proved, of the code in site/src/rules. They hold after every tick and 
 - A project is begun only if it can be paid for, and takes exactly the price above. It's the project
   that was ordered, and leaves the plan that its forecast was made from. A delivery earns £1.
 - **No kept game opens against those rules,** however it was damaged or edited. None has a wagon
-  running on the wrong width, a line being relaid under a train, or a crate that's in two places or
-  unaccounted for. That's checked at every opening, and the check is proved to be enough. The routes
-  aren't kept, and are worked out again, so they're the cheapest.
+  running on the wrong width, a line being relaid under a train, a crate that's in two places, or a
+  crate or a train that's unaccounted for. That's checked at every opening, and the check is proved to
+  be enough. The routes aren't kept, and are worked out again, so they're the cheapest.
 - **Reopening never changes a game.** If a world's snapshot is restored, the result is that very world,
   down to the merchants' dice and the choice between equal routes. That a real game is never refused,
   and that its snapshot comes back from the browser as it went in, are only tested.
@@ -136,19 +143,24 @@ These are only tested:
 
 - That every crate gets there in the end, whatever is ordered and whenever. This is the weakest of the
   rules, and generated orders have twice found a way to leave a crate for ever. So after changing the
-  drivers, search for longer with `stet test site/src/rules/world.tests --for 10m`.
+  drivers, search for longer with `stet test site/src/rules/world.tests --for 10m`, and the same for
+  mixed_orders.tests, which gives orders for the fleet too.
 - What each crate pays in all. An inspector with his own fare table checks every crate's steps and
   adds them up, while lines close and reopen under it, ahead of it, and so as to cut it off.
 - How much the towns send, how many porters turn out, and which track is given a new train.
+- The average journey, which is compared with a stopwatch at every tick, and the counts of crates
+  that wait for trains.
+- That a game with no orders for the fleet goes as it did before there were any, and that one which
+  was kept then still opens.
 - The forecasts' figures, a route's detour, the ledger and the class's votes. So are the lessons,
   except that the one on one gauge is proved to be done just when every line is open to one.
 - When the game is saved, the notices, and which tab has the game. So are the checks that a kept game
   has a driver for each train, and counts that it could have reached.
 - The forecasts' colors, and that the names are whole, which is tried at sixty sizes of screen.
 - The picture. Tests read its pixels for territories, track, trains, heaps, porters, gangs, sheds,
-  sidings and routes. They check that it has one crate for each in the world, and rails under each
-  running wagon's wheels. The seasons, the smoke, the sparks and the look of the ships and coins were
-  only checked by eye.
+  sidings, scaffolds and routes. They check that it has one crate for each in the world, and rails
+  under each running wagon's wheels. The seasons, the smoke, the sparks and the look of the ships and
+  coins were only checked by eye.
 
 ## The code
 
@@ -156,7 +168,8 @@ It's all in site/src.
 
 - rules/ is the world, in whole numbers. Start with world.stet, whose claims are about a whole tick.
   They rest on those of railway.stet, cargo.stet and routes.stet, which the rest can only act
-  through, and on those of the drivers in traffic.stet and the porters in porters.stet.
+  through, and on those of the drivers in traffic.stet and the porters in porters.stet. A train's id
+  is its place in the list, so whatever is kept by id has to close up when one is scrapped.
 - picture/ draws it. Start with scene.stet. There are no images: the land and the track have their
   own shaders, and everything else is put together from the shapes in sketch.stet.
 - desk/ is the panel beside the map, and game.stet is the state that the two share.
