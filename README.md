@@ -9,9 +9,9 @@ carry them across one at a time. It's written in Stet and drawn by WebGPU.
 
 ## What you can do
 
-- **Choose a line,** and convert it or lay a third rail. Its card gives each project's price, how it
-  would change the hand carries in 100 crates, and how many trains it would strand or free. Each
-  of those is green if it's good news, and red if it's bad.
+- **Choose a line,** and convert it, lay a third rail, or take up a rail that's no longer wanted. Its
+  card gives each project's price, how it would change the hand carries in 100 crates, and how many
+  trains it would strand or free. Each of those is green if it's good news, and red if it's bad.
 - **Choose a town,** and build a shed that changes the wheels of loaded trains. A shed also frees the
   trains that are stranded there. Its card counts the crates that wait for porters, and for a train
   of each gauge.
@@ -19,7 +19,7 @@ carry them across one at a time. It's written in Stet and drawn by WebGPU.
   buy one for £150. The ledger's average journey shows what that's worth.
 - **Follow a crate.** With a town chosen, point at another to see the route and what it costs.
 - **Let the class decide,** and watch one gauge spread over the island in a few minutes. It
-  rebuilds the trains that it strands, and never builds a shed, buys or scraps.
+  rebuilds the trains that it strands, and never builds a shed, takes up a rail, buys or scraps.
 - Drag, pinch or scroll to get close to the porters, and pause or speed up the seasons. Eight lessons
   are ticked off as you go, each with a note of what really happened.
 - With the whole island in view, every town's name and counts are whole, on any screen from 320 pixels
@@ -45,6 +45,21 @@ carry them across one at a time. It's written in Stet and drawn by WebGPU.
   layouts, a layout's slowest crate typically took three minutes, and at worst 18.
 - Trains needn't take turns on a single line, so one waits for as long as others keep coming the
   other way. In 4,000 random layouts, no loaded train waited more than about 40 seconds.
+
+## Taking up a rail
+
+- A line with a third rail, and no work under way, offers to take up the rail of either gauge. Its
+  card has those in place of the conversions to the same two gauges.
+- The iron earns £1 a mile, which is paid with the order. The line never closes, and is left as a
+  plain line of the gauge that stays, which can be given a third rail again.
+- The rail comes up at once, even in a pause, and even while trains of the gauge that stays are on
+  the line. They're never held up by the work.
+- **If a train is running on that very rail, the rail waits for it.** The ticket doesn't cover this,
+  and no wagon may be on the wrong width. The order is taken and paid, and no more trains of that
+  gauge enter the line. The rail comes up in the tick that the last one comes in, which is within six
+  seconds. Until then the card says so, and offers nothing else.
+- Free trains are given as the rail comes up, as they are when a conversion is finished. It isn't a
+  conversion, so it doesn't tick "Convert a line".
 
 ## The fleet
 
