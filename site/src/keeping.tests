@@ -227,6 +227,19 @@ fn new_crates_delivered(world: World, first_new: Int) -> Int {
   world.cargo.shipped - first_new - under_way
 }
 
+// The page wrote this before a rail could be taken up, as May began in a game with a third rail for
+// broad from Eastport to Kingsferry.
+const old_mixed_game: [u8] = embed "kept_before_taking_up.json"
+
+test "a game that was kept before a rail could be taken up still opens, with its third rail" {
+  tab = new_game()
+  tab.store(:local, game_key, old_mixed_game.utf8_lossy())
+  tab.reload()
+  expect is_paused(tab) and tab.texts(css(".date, .purse")) == ["May 1846", "£457"]
+  choose_line(tab, "Eastport", "Kingsferry")
+  expect tab.texts(css(".about")) == ["55 miles of standard gauge, with a third rail for broad"]
+}
+
 const unreadable_notice = "The old game couldn't be opened, so a new one has begun."
 
 test "a game that's cut off, or edited to break a rule, gives way to a new one with a warning" {
