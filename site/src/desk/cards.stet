@@ -56,6 +56,12 @@ view Progress(line: Line, work: Work) {
       "Open. The gang is laying a third rail for {gauge.name}."
       <progress max={work_ticks} value={ticks}></progress>
     </label>
+    :taking_up(gauge) => {
+      trains = game.world.railway.trains_on_rail(line, gauge)
+      <p class="work">
+        "Open. The {gauge.name} rail is waiting for {trains.with_noun("train", "trains")} to leave it."
+      </p>
+    }
   }
 }
 
@@ -124,7 +130,7 @@ view Offer(project: Project) {
 
 fn gauge_of(project: Project) -> Gauge? {
   match project {
-    :convert(_, gauge) | :third_rail(_, gauge) => gauge
+    :convert(_, gauge) | :third_rail(_, gauge) | :take_up(_, gauge) => gauge
     :shed(_) => none
   }
 }

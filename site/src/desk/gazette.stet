@@ -26,6 +26,10 @@ fn story(event: Event) -> Text {
     :begun(:third_rail(line, _)) => "Work starts on a third rail from {line.title()}."
     :finished(:third_rail(line, gauge)) => "{gauge.title} wagons can now run from {line.title()}."
     :begun(:shed(town)) | :finished(:shed(town)) => "A wheel-changing shed opens at {town.title}."
+    :begun(:take_up(line, gauge)) =>
+      "{line.title()} takes no more {gauge.name} trains, as their rail is to come up."
+    :finished(:take_up(line, gauge)) =>
+      "The {gauge.name} rail is taken up from {line.title()}, and its iron is sold."
     :train_delivered(at) =>
       "Horses haul a new {at.gauge.name}-gauge train to {at.town.title}, which none could reach."
     :rebuild_begun(at, to) =>

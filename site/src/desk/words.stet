@@ -24,6 +24,7 @@ pub fn proposal(project: Project) -> Text {
     :convert(_, gauge) => "Convert to {gauge.name}"
     :third_rail(_, gauge) => "Third rail for {gauge.name}"
     :shed(_) => "Build a wheel-changing shed"
+    :take_up(_, gauge) => "Take up the {gauge.name} rail"
   }
 }
 

@@ -13,3 +13,15 @@ pub Gauge is Json
 pub data Track is Json { gauge: Gauge, third_rail: Gauge? = none }
 
 pub fn Track.fits(self, wheels: Gauge) -> Bool { @gauge == wheels or @third_rail == some(wheels) }
+
+// Whether this gauge's rail could be taken up, and still leave a track.
+pub fn Track.can_spare(self, gauge: Gauge) -> Bool { @third_rail is not none and @fits(gauge) }
+
+// What's left when this gauge's rail is taken up, whichever was laid first.
+pub fn Track.without(self, gauge: Gauge) -> Track {
+  match @third_rail {
+    some(third) if gauge == @gauge => Track { gauge: third }
+    some(third) if gauge == third => Track { gauge: @gauge }
+    else => self
+  }
+}

@@ -81,7 +81,7 @@ pub fn Layout.open(railway: Railway) -> Layout {
   claim every step: Step { result.allows(step) == step.is_open_on(railway) }
 
   Layout {
-    tracks: railway.sections.map(section => if section.is_closed() { none } else { section.track }),
+    tracks: railway.sections.map(section => section.open_track()),
     sheds: railway.sheds,
   }
 }
@@ -106,6 +106,7 @@ fn finished_track(section: Section) -> Track {
     none => section.track
     some(:clearing(gauge) | :relaying(gauge, _)) => Track { gauge }
     some(:adding_rail(gauge, _)) => Track { ..section.track, third_rail: gauge }
+    some(:taking_up(gauge)) => section.track.without(gauge)
   }
 }
 
@@ -118,6 +119,9 @@ pub fn Layout.after(self, project: Project) -> Layout {
       track.third_rail = gauge
     }
     :shed(town) => changed.sheds[Int(town)] = true
+    :take_up(line, gauge) => if edit changed.tracks[Int(line)] is some(track) {
+      track = track.without(gauge)
+    }
   }
 
   changed

@@ -53,10 +53,8 @@ pub fn Lesson.is_done(self, world: World, survey: Survey, waybill: Waybill?) -> 
     :shed => world.railway.sheds.has(true)
     :strand => world.railway.trains.count(train => world.is_stranded(train)) >= 3
     :cut_carries => survey.carries <= 10
-    :unite => Gauge.all.any(gauge => Line.all.all(line => {
-      section = world.railway.section(line)
-      section.track.fits(gauge) and not section.is_closed()
-    }))
+    :unite =>
+      Gauge.all.any(gauge => Line.all.all(line => world.railway.section(line).is_open_to(gauge)))
     :rebuild => world.news.any(news => news.event is :rebuilt(_))
   }
 }

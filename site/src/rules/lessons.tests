@@ -73,3 +73,19 @@ test "the country isn't united while a line is being relaid in another gauge" {
     expect not done(world).has(:unite)
   }
 }
+
+test "taking up a rail isn't a conversion, and a gauge that's going doesn't unite the country" {
+  var world = World(1)
+  last = Line.greyscar_threeways
+  for line in Line.all.filter(line => line.first_gauge != :broad) {
+    order(edit world, :third_rail(line, :broad))
+  }
+
+  finish_works(edit world)
+  expect done(world).has(:unite) and world.order(:take_up(last, :broad))
+
+  // A broad train is on the line, so its rail is still down.
+  expect world.railway.section(last).track.fits(:broad) and not done(world).has(:unite)
+  finish_works(edit world)
+  expect done(world) == [:third_rail, :cut_carries]
+}

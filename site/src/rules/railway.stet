@@ -20,11 +20,13 @@ pub const work_ticks = 140
 pub const rebuild_ticks = calendar.ticks_per_month
 
 // A conversion first closes the line and waits for it to clear, and then relays it. A third rail
-// goes in between trains.
+// goes in between trains. A rail that's to be taken up waits only for the trains that are running
+// on it, and takes no more.
 pub type Work =
   | clearing(to: Gauge)
   | relaying(to: Gauge, ticks: Int)
   | adding_rail(gauge: Gauge, ticks: Int)
+  | taking_up(gauge: Gauge)
 
 pub Work is Json
 
@@ -33,6 +35,16 @@ pub data Section is Json { track: Track, work: Work? = none }
 pub fn Section.is_closed(self) -> Bool { @work is some(:clearing(_) | :relaying(_, _)) }
 
 pub fn Section.is_torn_up(self) -> Bool { @work is some(:relaying(_, _)) }
+
+// The track that a train may set out on.
+pub fn Section.open_track(self) -> Track? {
+  if @work is some(:taking_up(gauge)) { return @track.without(gauge) }
+  if @is_closed() { none } else { @track }
+}
+
+pub fn Section.is_open_to(self, wheels: Gauge) -> Bool {
+  @open_track() is some(track) and track.fits(wheels)
+}
 
 pub data Run is Json { line: Line, ticks: Int = 0 }
 
@@ -47,6 +59,8 @@ pub fn Train.platform(self) -> Platform { Platform { town: @town, gauge: @wheels
 pub fn Train.is_at_hand(self) -> Bool { @run is none and @rebuild is none }
 
 pub fn Train.is_on(self, line: Line) -> Bool { @run is some(run) and run.line == line }
+
+fn Train.is_on_rail(self, line: Line, gauge: Gauge) -> Bool { @is_on(line) and @wheels == gauge }
 
 pub type Railway {
   pub readonly sections: List<Section>,
@@ -66,6 +80,10 @@ pub type Railway {
       some(:adding_rail(gauge, ticks)) => 0 <= ticks <= work_ticks and gauge != section.track.gauge
       else => true
     }
+  }
+  // A line's last track is never taken up.
+  claim every section in @sections {
+    if section.work is some(:taking_up(gauge)) { section.track.can_spare(gauge) }
   }
   // Trains that share a line are going the same way, so they never meet head-on.
   // allow(slow-guard): a game gains at most a few trains for each conversion that it pays for.
@@ -109,6 +127,10 @@ pub fn Railway.new() -> Railway {
 pub fn Railway.section(self, line: Line) -> Section { @sections[Int(line)] }
 
 pub fn Railway.has_shed(self, town: Town) -> Bool { @sheds[Int(town)] }
+
+pub fn Railway.trains_on_rail(self, line: Line, gauge: Gauge) -> Int {
+  @trains.count(train => train.is_on_rail(line, gauge))
+}
 
 pub fn Railway.miles_of(self, gauge: Gauge) -> Int {
   Line.all.filter(line => @section(line).track.fits(gauge)).sum(line => line.miles)
@@ -232,8 +254,7 @@ pub fn Railway.can_depart(self, train: Train, line: Line) -> Bool {
 
   train.is_at_hand()
     and line.touches(train.town)
-    and @section(line).track.fits(train.wheels)
-    and not @section(line).is_closed()
+    and @section(line).is_open_to(train.wheels)
     and not @trains.any(other => other.blocks(line, train.town))
 }
 
@@ -331,6 +352,7 @@ pub type Project =
   | convert(line: Line, to: Gauge)
   | third_rail(line: Line, gauge: Gauge)
   | shed(Town)
+  | take_up(line: Line, gauge: Gauge)
 
 pub Project is Json
 
@@ -340,6 +362,7 @@ pub spec fn Section.intended(self) -> Track {
     none => @track
     some(:clearing(gauge) | :relaying(gauge, _)) => Track { gauge, third_rail: none }
     some(:adding_rail(gauge, _)) => Track { gauge: @track.gauge, third_rail: gauge }
+    some(:taking_up(gauge)) => @track.without(gauge)
   }
 }
 
@@ -396,6 +419,7 @@ pub fn Railway.allows(self, project: Project) -> Bool {
       work is none and track.third_rail is none and track.gauge != gauge
     }
     :shed(town) => not @has_shed(town)
+    :take_up(line, gauge) => @section(line).work is none and @section(line).track.can_spare(gauge)
   }
 }
 
@@ -412,6 +436,7 @@ pub fn Railway.begin(edit self, project: Project) -> Bool {
     :convert(line, to) => @sections[Int(line)].work = :clearing(to)
     :third_rail(line, gauge) => @sections[Int(line)].work = :adding_rail(gauge, 0)
     :shed(town) => @sheds[Int(town)] = true
+    :take_up(line, gauge) => @sections[Int(line)].work = :taking_up(gauge)
   }
 
   true
@@ -464,6 +489,10 @@ pub fn Railway.work_on(edit self, line: Line) -> Project? {
     :adding_rail(gauge, _) => {
       section = Section { track: Track { ..section.track, third_rail: gauge } }
       return :third_rail(line, gauge)
+    }
+    :taking_up(gauge) => if not @trains.any(train => train.is_on_rail(line, gauge)) {
+      section = Section { track: section.track.without(gauge) }
+      return :take_up(line, gauge)
     }
   }
 

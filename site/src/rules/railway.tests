@@ -58,6 +58,24 @@ test "a third rail goes in under traffic, and then both widths run" {
     and railway.allows(:convert(line, :narrow))
 }
 
+test "a rail waits for its last train and takes no more, while the other gauge runs on" {
+  (gone, stays) = each((Gauge.narrow, Gauge.broad), (Gauge.broad, Gauge.narrow))
+  var railway = with_trains([gone, gone, gone, stays].map(gauge => (Town.greyscar, gauge)))
+  expect railway.begin(:third_rail(line, :broad))
+  pass(edit railway, work_ticks + 1)
+  expect railway.depart(0, line)
+  pass(edit railway, 30)
+  expect railway.depart(1, line) and railway.begin(:take_up(line, gone))
+  pass(edit railway, 30)
+  expect not railway.depart(2, line) and railway.depart(3, line)
+
+  pass(edit railway, 80)
+  expect railway.trains_on_rail(line, gone) == 1 and railway.section(line).track.fits(gone)
+  pass(edit railway, 1)
+  expect railway.section(line) == Section { track: Track { gauge: stays } }
+  expect railway.trains[3].run == some(Run { line, ticks: 81 })
+}
+
 test "a project that changes nothing is refused, and so is a second on the same line" {
   var railway = Railway()
   expect not railway.begin(:convert(line, :narrow))
@@ -129,6 +147,7 @@ test "a railway reads back as it was written, unless it has been edited to break
     (`["standard",0]`, `["standard",-1]`),
     (`["standard",0]`, `["broad",0]`),
     (`{"gauge":"standard"}`, `{"gauge":"standard","third_rail":"standard"}`),
+    (`{"clearing":"broad"}`, `{"taking_up":"narrow"}`),
     (`"sheds":[false,`, `"sheds":[`),
   )
   expect text.contains(was) and json.try_decode<Railway>(text.replace(was, now)) is none

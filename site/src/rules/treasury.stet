@@ -6,16 +6,19 @@ import ./railway { Project }
 const inheritance = 600
 const fare = 1
 
-pub fn price(project: Project) -> Size {
+// It's negative for a rail that's taken up, whose iron is sold.
+pub fn price(project: Project) -> Int {
   // An order is only as right as these prices, which are README.md's.
   claim if project is :convert(line, _) { result == 2 * line.miles }
   claim if project is :third_rail(line, _) { result == 4 * line.miles }
   claim if project is :shed(_) { result == 400 }
+  claim if project is :take_up(line, _) { result == -line.miles }
 
   match project {
     :convert(line, _) => 2 * line.miles
     :third_rail(line, _) => 4 * line.miles
     :shed(_) => 400
+    :take_up(line, _) => -line.miles
   }
 }
 

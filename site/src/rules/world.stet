@@ -148,8 +148,13 @@ pub fn World.order(edit self, project: Project) -> Bool {
   @treasury.pay_for(project)
   (@routes, @plan) = (Routes(Layout.open(@railway)), Layout.planned(@railway))
 
-  // A shed goes up at once.
-  @announce(if project is :shed(_) { :finished(project) } else { :begun(project) })
+  // A shed goes up at once, and a rail comes up at once unless a train is running on it.
+  match project {
+    :shed(_) => @announce(:finished(project))
+    :take_up(line, gauge) if @railway.trains_on_rail(line, gauge) == 0 => @work_on(line)
+    else => @announce(:begun(project))
+  }
+
   true
 }
 
