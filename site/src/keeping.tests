@@ -1,4 +1,5 @@
 import test_tabs { BrowserTab, css, open_blank_tab, wait }
+import ./desk/cards { eastport_offers }
 import ./helpers { NoOtherTabs, choose_line }
 import ./rules/calendar { ticks_per_month }
 import ./tabs { OtherTabs }
@@ -238,6 +239,7 @@ test "a game that was kept before a rail could be taken up still opens, with its
   expect is_paused(tab) and tab.texts(css(".date, .purse")) == ["May 1846", "£457"]
   choose_line(tab, "Eastport", "Kingsferry")
   expect tab.texts(css(".about")) == ["55 miles of standard gauge, with a third rail for broad"]
+  expect tab.texts(css(".offer")) == eastport_offers
 }
 
 const unreadable_notice = "The old game couldn't be opened, so a new one has begun."

@@ -25,8 +25,12 @@ pub view Card(subject: Subject) {
 
 view LineCard(line: Line) {
   live section = game.world.railway.section(line)
+
+  // A mixed line gets down to one of its own gauges by losing a rail, and not by a conversion.
+  live other_gauges = Gauge.all.filter(gauge => not @section.track.fits(gauge))
   live projects = (
-    Gauge.all.map(gauge => Project.convert(line, gauge))
+    Gauge.all.map(gauge => Project.take_up(line, gauge))
+      + @other_gauges.map(gauge => Project.convert(line, gauge))
       + Gauge.all.map(gauge => Project.third_rail(line, gauge))
   ).filter(project => game.world.railway.allows(project))
 
@@ -106,7 +110,7 @@ view Offer(project: Project) {
   live strands = game.world.would_strand(project)
   live frees = game.world.would_free(project)
   live forecast = words.forecast(game.survey.carries, @carries, @strands, @frees)
-  live price = words.pounds(treasury.price(project))
+  live price = words.price(treasury.price(project))
 
   <button
     class="offer plain"

@@ -8,19 +8,19 @@ import ../tabs { OtherTabs }
 
 with test_tabs, OtherTabs = NoOtherTabs {}
 
-fn choose_town(tab: BrowserTab, town: Str) { tab.click(css(".name", text: town)) }
+pub fn choose_town(tab: BrowserTab, town: Str) { tab.click(css(".name", text: town)) }
 
 fn offers(tab: BrowserTab) -> List<Text> { tab.texts(css(".depot button")) }
 
-fn purse(tab: BrowserTab) -> Text { tab.texts(css(".purse")).join("") }
+pub fn purse(tab: BrowserTab) -> Text { tab.texts(css(".purse")).join("") }
 
-fn latest_story(tab: BrowserTab) -> Text { tab.texts(css(".gazette p"))[0] }
+pub fn latest_story(tab: BrowserTab) -> Text { tab.texts(css(".gazette p"))[0] }
 
 fn companies(tab: BrowserTab) -> List<Text> {
   tab.texts(css(".companies li")).map(line => Text(line.cut_text("miles, ").1 else ""))
 }
 
-fn play(tab: BrowserTab, time: Duration) {
+pub fn play(tab: BrowserTab, time: Duration) {
   tab.click("Play")
   wait(time)
   tab.click("Pause")
