@@ -47,6 +47,7 @@ fn prices_on(railway: Railway) -> List<List<Int>> {
     if section.work is some(:clearing(_) | :relaying(_, _)) { continue }
     line = Line.all[index]
     for gauge in [section.track.gauge, section.track.third_rail else section.track.gauge] {
+      if section.work == some(:taking_up(gauge)) { continue }
       a = number(Platform { town: line.start, gauge })
       b = number(Platform { town: line.end, gauge })
       (prices[a][b], prices[b][a]) = (line.miles, line.miles)

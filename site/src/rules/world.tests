@@ -249,6 +249,23 @@ test "whatever has been ordered, a forecast is what then becomes of the trains" 
   }
 }
 
+test "whichever rail is taken up, its forecast is what then becomes of the trains" {
+  set_time_limit(5m)
+  (line, third) = (each(Line.all), each(Gauge.all))
+  var world = World(1)
+  if not world.order(:third_rail(line, third)) { return }
+  run(edit world, 30)
+  before = stuck_in_the_end(world)
+  for gauge in [line.first_gauge, third] {
+    project: Project = :take_up(line, gauge)
+    var changed = world
+    expect changed.order(project)
+    after = stuck_in_the_end(changed)
+    expect world.would_strand(project) == after.count(id => not before.has(id))
+    expect world.would_free(project) == 0 and before.all(id => after.has(id))
+  }
+}
+
 test "a train isn't counted as stranded until it has come in" {
   var world = World(1)
   line = Line.greyscar_threeways
