@@ -19,6 +19,10 @@ pub fn Track.can_spare(self, gauge: Gauge) -> Bool { @third_rail is not none and
 
 // What's left when this gauge's rail is taken up, whichever was laid first.
 pub fn Track.without(self, gauge: Gauge) -> Track {
+  claim if @third_rail is some(third) and third != @gauge {
+    every wheels: Gauge { result.fits(wheels) == (@fits(wheels) and wheels != gauge) }
+  }
+
   match @third_rail {
     some(third) if gauge == @gauge => Track { gauge: third }
     some(third) if gauge == third => Track { gauge: @gauge }

@@ -2,7 +2,7 @@
 import ./cheapest { Price }
 import ./country { Line, Platform, Town, line_count, town_count }
 import ./gauge { Gauge, Track }
-import ./railway { Project, Railway, Section }
+import ./railway { Project, Railway, Section, has_begun, lets_in }
 
 // Handling is priced in miles, so that freight can weigh it against distance.
 pub const porters_price = 90
@@ -55,7 +55,7 @@ pub spec fn Step.is_open_on(self, railway: Railway) -> Bool {
       Section { track, work } = railway.sections[Int(line)]
       (town == line.start or town == line.end)
         and (track.gauge == gauge or track.third_rail == some(gauge))
-        and work is none | some(:adding_rail(_, _))
+        and lets_in(work, gauge)
     }
     :by_porters(to) => to != gauge and not railway.sheds[Int(town)]
     :through_shed(to) => to != gauge and railway.sheds[Int(town)]
@@ -74,16 +74,17 @@ pub fn Layout.has_shed(self, town: Town) -> Bool { @sheds[Int(town)] }
 pub fn Layout.open(railway: Railway) -> Layout {
   claim every line: Line {
     section = railway.section(line)
-    result.track(line) == if section.is_closed() { none } else { some(section.track) }
+    result.track(line) == match section.work {
+      some(:clearing(_) | :relaying(_, _)) => none
+      some(:taking_up(_)) => some(section.intended())
+      else => some(section.track)
+    }
   }
 
   claim every town: Town { result.has_shed(town) == railway.has_shed(town) }
   claim every step: Step { result.allows(step) == step.is_open_on(railway) }
 
-  Layout {
-    tracks: railway.sections.map(section => section.open_track()),
-    sheds: railway.sheds,
-  }
+  Layout { tracks: railway.sections.map(section => section.open_track()), sheds: railway.sheds }
 }
 
 // What there will be once the gangs have finished.
@@ -125,6 +126,25 @@ pub fn Layout.after(self, project: Project) -> Layout {
   }
 
   changed
+}
+
+// Once a project is begun, the plan is the layout that its forecast was made from.
+pub proof fn plan_is_as_forecast(
+  project: Project,
+  before: Railway,
+  after: Railway,
+  was: Layout,
+  now: Layout,
+) {
+  require before.allows(project) and has_begun(project, before, after)
+  require was.is_plan_of(before) and now.is_plan_of(after)
+  claim now == was.after(project)
+
+  forecast = was.after(project)
+  prove every line: Line { now.track(line) == forecast.track(line) }
+  prove every k in 0..line_count { now.track(Line.all[k]) == forecast.track(Line.all[k]) }
+  prove now.tracks == forecast.tracks
+  prove every k in 0..town_count { now.has_shed(Town.all[k]) == forecast.has_shed(Town.all[k]) }
 }
 
 pub fn Layout.allows(self, step: Step) -> Bool {

@@ -46,6 +46,11 @@ pub fn Lesson.is_done(self, world: World, survey: Survey, waybill: Waybill?) -> 
     }
   }
 
+  prove every gauge: Gauge, line: Line {
+    step = Step { from: Platform { town: line.start, gauge }, move: :ride(line) }
+    step.is_open_on(world.railway) == world.railway.section(line).is_open_to(gauge)
+  }
+
   match self {
     :follow => waybill is some(route) and route.handling > 0
     :convert => world.news.any(news => news.event is :finished(:convert(_, _)))

@@ -36,6 +36,15 @@ pub fn Section.is_closed(self) -> Bool { @work is some(:clearing(_) | :relaying(
 
 pub fn Section.is_torn_up(self) -> Bool { @work is some(:relaying(_, _)) }
 
+// Whether the work on a line, if there is any, lets a train with these wheels enter it.
+pub spec fn lets_in(work: Work?, wheels: Gauge) -> Bool {
+  match work {
+    none | some(:adding_rail(_, _)) => true
+    some(:taking_up(gauge)) => gauge != wheels
+    some(:clearing(_) | :relaying(_, _)) => false
+  }
+}
+
 // The track that a train may set out on.
 pub fn Section.open_track(self) -> Track? {
   if @work is some(:taking_up(gauge)) { return @track.without(gauge) }
@@ -43,7 +52,9 @@ pub fn Section.open_track(self) -> Track? {
 }
 
 pub fn Section.is_open_to(self, wheels: Gauge) -> Bool {
-  @open_track() is some(track) and track.fits(wheels)
+  claim result == (@track.fits(wheels) and lets_in(@work, wheels))
+
+  @track.fits(wheels) and not @is_closed() and @work != some(:taking_up(wheels))
 }
 
 pub data Run is Json { line: Line, ticks: Int = 0 }
@@ -155,7 +166,7 @@ pub spec fn has_set_off(before: Train, after: Train, railway: Railway) -> Bool {
     and after.rebuild is none
     and after.wheels == before.wheels
     and [(line.start, line.end), (line.end, line.start)].has((before.town, after.town))
-    and railway.section(line).work is none | some(:adding_rail(_, _))
+    and lets_in(railway.section(line).work, before.wheels)
 }
 
 // The train has stood still in a town that has a shed, and only its wheels may differ.
@@ -242,14 +253,23 @@ pub fn Railway.add_train(edit self, at: Platform) {
 
 // Every line is a single track, so a train waits for any that's coming the other way.
 pub fn Railway.can_depart(self, train: Train, line: Line) -> Bool {
-  // Only a conversion or a rebuild holds a train back from an empty line of its own width.
+  // Only a conversion, a rebuild or the loss of its own rail holds a train back from an empty line
+  // of its own width.
   claim if train.is_at_hand() and (line.start == train.town or line.end == train.town) {
     Section { track, work } = @section(line)
-    is_free = work is none | some(:adding_rail(_, _))
-      and every other in @trains { not other.is_on(line) }
+    is_free = lets_in(work, train.wheels) and every other in @trains { not other.is_on(line) }
     if is_free and (track.gauge == train.wheels or track.third_rail == some(train.wheels)) {
       result
     }
+  }
+
+  // While the other gauge's rail waits to come up, a train has only the usual traffic to wait for.
+  claim if @section(line).work is some(:taking_up(gauge)) and gauge != train.wheels {
+    result
+      == (train.is_at_hand()
+        and line.touches(train.town)
+        and @section(line).track.fits(train.wheels)
+        and every other in @trains { not other.blocks(line, train.town) })
   }
 
   train.is_at_hand()
@@ -372,14 +392,21 @@ pub spec fn keeps_to_the_plan(before: Railway, after: Railway) -> Bool {
   }
 }
 
-// A line that has a train on it afterward has lost no rail, and isn't being relaid.
+// A line that has a train on it afterward isn't being relaid. If it was closed for a conversion, it
+// still is, and has lost no rail. An open one may have lost a rail, but not that train's.
 pub spec fn spares_lines_in_use(before: Railway, after: Railway) -> Bool {
   every train in after.trains {
     if train.run is some(run) {
       (was, now) = (before.section(run.line), after.section(run.line))
-      now.track.gauge == was.track.gauge
+      has_every_rail = now.track.gauge == was.track.gauge
         and (was.track.third_rail is none or now.track.third_rail == was.track.third_rail)
-        and now.work is not some(:relaying(_, _))
+      has_own_rail = was.track.fits(train.wheels) and now.track == Track { gauge: train.wheels }
+      now.work is not some(:relaying(_, _))
+        and if was.is_closed() {
+          now.is_closed() and has_every_rail
+        } else {
+          has_every_rail or has_own_rail
+        }
     }
   }
 }
@@ -395,20 +422,44 @@ pub spec fn has_begun(project: Project, before: Railway, after: Railway) -> Bool
         and after.section(line).work == match project {
           :convert(chosen, to) if chosen == line => some(Work.clearing(to))
           :third_rail(chosen, gauge) if chosen == line => some(Work.adding_rail(gauge, 0))
+          :take_up(chosen, gauge) if chosen == line => some(Work.taking_up(gauge))
           else => before.section(line).work
         }
     }
 }
 
+// The line is left with just its other gauge, or if a train is running on this rail, the rail waits
+// for it. No other line has changed, and no train has, though there may be new ones.
+pub spec fn has_taken_up(line: Line, gauge: Gauge, before: Railway, after: Railway) -> Bool {
+  (was, now) = (before.section(line).track, after.section(line))
+  is_in_use = any train in before.trains { train.is_on(line) and train.wheels == gauge }
+  is_plain = now.track.third_rail is none and now.track.gauge != gauge and was.fits(now.track.gauge)
+  (if is_in_use {
+    now == Section { track: was, work: :taking_up(gauge) }
+  } else {
+    is_plain and now.work is none
+  })
+    and after.sheds == before.sheds
+    and (every other: Line {
+      other == line or after.section(other) == before.section(other)
+    })
+    and every id, train in before.trains { after.trains.get(id) == some(train) }
+}
+
 // A line has one job on it at a time, and a project has to change something.
 pub fn Railway.allows(self, project: Project) -> Bool {
   // No order cuts short one that's been paid for, and any idle line can be given any other gauge.
-  claim if project is :convert(line, _) | :third_rail(line, _) and result {
+  claim if project is :convert(line, _) | :third_rail(line, _) | :take_up(line, _) and result {
     @section(line).work is none
   }
 
   claim if project is :convert(line, to) and @section(line).work is none {
     result == (@section(line).track.gauge != to or @section(line).track.third_rail is not none)
+  }
+
+  claim if project is :take_up(line, gauge) and @section(line).work is none {
+    track = @section(line).track
+    result == (track.third_rail is some(third) and (gauge == third or gauge == track.gauge))
   }
 
   match project {
@@ -448,7 +499,7 @@ pub fn Railway.work_on(edit self, line: Line) -> Project? {
   spec is_in_use = any train in old @trains { train.is_on(line) }
 
   // A line is converted only after its last wagon has left, and the gangs start as soon as it has.
-  claim if is_in_use {
+  claim if is_in_use and before.work is not some(:taking_up(_)) {
     every gauge: Gauge {
       if before.track.fits(gauge) { @section(line).track.fits(gauge) }
     }
@@ -457,6 +508,11 @@ pub fn Railway.work_on(edit self, line: Line) -> Project? {
   claim if before.work is some(:clearing(_)) { @section(line).is_torn_up() == not is_in_use }
   claim if result is some(:convert(_, to)) {
     not is_in_use and @section(line) == Section { track: Track { gauge: to } }
+  }
+
+  // A rail waits for the trains that are running on it, and for nothing else.
+  claim if before.work is some(:taking_up(gauge)) {
+    (result is none) == any train in old @trains { train.is_on(line) and train.wheels == gauge }
   }
 
   // The rails only move as a project is finished, and then the line opens with what was ordered.

@@ -9,8 +9,8 @@ import ./journeys { Journeys }
 import ./layout { Layout, Step }
 import ./porters { Porters }
 import ./railway {
-  Project, Railway, Train, changes_only_train, has_been_worked_on, has_begun, has_rolled,
-  keep_their_distance, keeps_to_the_plan, moves_trains_lawfully, spares_lines_in_use,
+  Project, Railway, Section, Train, changes_only_train, has_been_worked_on, has_begun, has_rolled,
+  has_taken_up, keep_their_distance, keeps_to_the_plan, moves_trains_lawfully, spares_lines_in_use,
 }
 import ./routes { Routes, is_journey }
 import ./survey
@@ -134,12 +134,30 @@ pub fn World.can_order(self, project: Project) -> Bool {
   @railway.allows(project) and @treasury.can_pay_for(project)
 }
 
+// No driver has longer to wait, and a train of any other gauge may set out just where it could.
+spec fn holds_up_only(gauge: Gauge, before: World, after: World) -> Bool {
+  (every id, driver in before.traffic.drivers { after.traffic.drivers.get(id) == some(driver) })
+    and every train: Train, line: Line {
+      train.wheels == gauge
+        or after.railway.can_depart(train, line) == before.railway.can_depart(train, line)
+    }
+}
+
 // Returns whether the project was begun.
 pub fn World.order(edit self, project: Project) -> Bool {
   claim result == (old self).can_order(project)
   claim @treasury.pounds == old @treasury.pounds - if result { treasury.price(project) } else { 0 }
   claim identical(@cargo, old @cargo)
-  claim if result { has_begun(project, old @railway, @railway) } else { identical(self, old self) }
+  claim if not result { identical(self, old self) }
+  claim if result and project is not :take_up(_, _) { has_begun(project, old @railway, @railway) }
+  claim if result and project is :take_up(line, gauge) {
+    has_taken_up(line, gauge, old @railway, @railway) and holds_up_only(gauge, old self, self)
+  }
+
+  // The same iron is never sold twice, and nor is the line's last track.
+  claim if result and project is :take_up(line, _) {
+    every gauge: Gauge { not @can_order(:take_up(line, gauge)) }
+  }
 
   // The layout that a card's forecast was made from is the one that the class gets.
   claim if result { @plan == (old @plan).after(project) }
@@ -147,6 +165,7 @@ pub fn World.order(edit self, project: Project) -> Bool {
   if not @treasury.can_pay_for(project) or not @railway.begin(project) { return false }
   @treasury.pay_for(project)
   (@routes, @plan) = (Routes(Layout.open(@railway)), Layout.planned(@railway))
+  proof layout.plan_is_as_forecast(project, old @railway, @railway, old @plan, @plan)
 
   // A shed goes up at once, and a rail comes up at once unless a train is running on it.
   match project {
@@ -393,12 +412,27 @@ fn World.work_on_trains(edit self) {
 fn World.work_on_lines(edit self) {
   claim has_only_built(old @railway, @railway)
 
-  for line in Line.all { @work_on(line) }
+  for done, line in Line.all {
+    invariant has_only_built(old @railway, @railway)
+    invariant every later: Line {
+      Int(later) < done or @railway.section(later) == (old @railway).section(later)
+    }
+
+    @work_on(line)
+  }
 }
 
 // The plan already has whatever a gang finishes, so only the routes change.
 fn World.work_on(edit self, line: Line) {
-  claim has_only_built(old @railway, @railway)
+  spec was = (old @railway).section(line)
+  claim has_only_built(old @railway, @railway) and has_only_added_trains(old self, self)
+  claim every other: Line {
+    other == line or @railway.section(other) == (old @railway).section(other)
+  }
+
+  claim if was.work is some(:taking_up(gauge)) and (old @railway).trains_on_rail(line, gauge) == 0 {
+    @railway.section(line) == Section { track: was.intended() }
+  }
 
   project = @railway.work_on(line) else return
   @routes = Routes(Layout.open(@railway))
@@ -408,7 +442,8 @@ fn World.work_on(edit self, line: Line) {
 
 // Freight would wait for ever on track that no wagon can reach, so such track is given a train.
 fn World.serve_all_track(edit self) {
-  claim has_only_built(old @railway, @railway)
+  claim has_only_built(old @railway, @railway) and has_only_added_trains(old self, self)
+  claim @railway.sections == old @railway.sections
 
   for platform in survey.unserved(@plan, @railway.trains) {
     @traffic.add_train(edit @railway, platform)

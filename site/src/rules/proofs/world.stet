@@ -36,6 +36,14 @@ spec fn has_only_built(before: Railway, after: Railway) -> Bool {
     }
 }
 
+// Any new train is empty, and the old ones have the drivers that they had.
+spec fn has_only_added_trains(before: World, after: World) -> Bool {
+  (every id, driver in before.traffic.drivers { after.traffic.drivers.get(id) == some(driver) })
+    and every platform: Platform, crate: Crate {
+      if after.has_at(platform, crate) { before.has_at(platform, crate) }
+    }
+}
+
 // The crate is one signposted step short of this platform.
 spec fn World.sends_to(self, platform: Platform, crate: Crate) -> Bool {
   any step: Step {
