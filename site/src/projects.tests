@@ -86,6 +86,26 @@ test "a third rail bands its line in two colors, and a shed has a door for each 
   })
 }
 
+test "a line that loses a rail is drawn in one color, and its land too, even in a pause" {
+  set_time_limit(20m)
+  tab = open_map()
+  var world = twin()
+  line = Line.skarn_tarnwick
+  choose_line(tab, "Skarn", "Tarnwick")
+  tab.click("Third rail for broad")
+  expect world.order(:third_rail(line, :broad))
+  skip_until(tab, edit world, now => now.railway.section(line).work is none and is_empty(line, now))
+  bands = [F32(127), 142].map(along => beside(line, along / atlas.course(line).length(), 2.5))
+  expect bands.map(at => hue(seen(tab, at))) == [Hue.blue, :green]
+
+  tab.click("Pause")
+  tab.click("Take up the narrow rail")
+  tab.click("Close")
+  skip(tab, 400ms)
+  land = [F32(0.4), 0.45, 0.5, 0.55].map(share => beside(line, share, 14))
+  expect (bands + land).all(at => hue(seen(tab, at)) == :blue)
+}
+
 fn has_scaffold(tab: BrowserTab, berth: Vec2) -> Bool {
   pole = seen(tab, berth - vec2(36.5, 0))
   pole.r > pole.b + 120
