@@ -265,11 +265,9 @@ pub fn Railway.can_depart(self, train: Train, line: Line) -> Bool {
 
   // While the other gauge's rail waits to come up, a train has only the usual traffic to wait for.
   claim if @section(line).work is some(:taking_up(gauge)) and gauge != train.wheels {
-    result
-      == (train.is_at_hand()
-        and line.touches(train.town)
-        and @section(line).track.fits(train.wheels)
-        and every other in @trains { not other.blocks(line, train.town) })
+    is_ready = train.is_at_hand() and line.touches(train.town)
+    is_clear = every other in @trains { not other.blocks(line, train.town) }
+    result == (is_ready and is_clear and @section(line).track.fits(train.wheels))
   }
 
   train.is_at_hand()
