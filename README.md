@@ -97,7 +97,8 @@ The game and its lessons are kept in the browser, with nothing to press.
   says that the old one couldn't be opened. Its lessons go with it. An edit that keeps to the rules,
   such as a fuller purse, isn't noticed.
 - A game that was kept before the class ran the fleet still opens. The crates that it had under way
-  are left out of the average journey. It inherited the same 5.8 months as any other.
+  are left out of the average journey. It inherited the same 5.8 months as any other. One that was
+  kept before a rail could be taken up opens as it was.
 - If the browser won't keep the game, play goes on, and the desk says that it isn't being saved, for
   as long as that's so.
 - The tab that was opened last has the game. Any other stops, says that the game has moved, and saves
@@ -122,10 +123,17 @@ These are proved, of the code in site/src/rules. They hold after every tick and 
   down on the train's old platform, so none is lost or changes gauge, and no other train or load
   changes. A rebuild lasts 160 ticks, in which the train is empty and nothing interrupts it. That 160
   ticks are a month, and which of several stranded trains is taken, are only tested.
-- **A line is converted only after its last wagon has left.** No rail is taken up while a train is on
-  the line, and none enters a closed line. A run starts at its beginning and goes on by exactly one
-  tick in each, so no train leaves a line early or comes to a town in any other way. A line reopens in
-  the gauge that was ordered. How many ticks a run or a gang takes is only tested.
+- **A line is converted only after its last wagon has left.** A conversion moves no rail while any
+  train is on the line, and none enters a closed line. A run starts at its beginning and goes on by
+  exactly one tick in each, so no train leaves a line early or comes to a town in any other way. A
+  line reopens in the gauge that was ordered. How many ticks a run or a gang takes is only tested.
+- **Taking up a rail earns exactly £1 a mile, once, and changes the track of no other line.** It can
+  be ordered just when the line has a third rail and no work, whatever is in the purse. The order
+  leaves a plain line of the other gauge, unless a train is running on that rail. Then no more enter
+  on it. That it then comes up in the very tick that the last one leaves is only tested.
+- **Trains of the gauge that stays are never held up by the work.** The order changes no train, driver
+  or load, and such a train may set out just where it could before. While the rail waits, only other
+  trains can keep it off the line. Its driver may still choose another way, as the routes change.
 - **Transferring cargo never changes the number of crates.** A transfer moves one crate and no other,
   and no crate is in two places. The crates in heaps, in wagons and on porters' backs always add up to
   those that were shipped less those that were delivered, and a crate is only delivered in the town
@@ -159,14 +167,16 @@ These are only tested:
 - That every crate gets there in the end, whatever is ordered and whenever. This is the weakest of the
   rules, and generated orders have twice found a way to leave a crate for ever. So after changing the
   drivers, search for longer with `stet test site/src/rules/world.tests --for 10m`, and the same for
-  mixed_orders.tests, which gives orders for the fleet too.
+  mixed_orders.tests, which gives orders for the fleet, and takes up rails, too.
 - What each crate pays in all. An inspector with his own fare table checks every crate's steps and
   adds them up, while lines close and reopen under it, ahead of it, and so as to cut it off.
 - How much the towns send, how many porters turn out, and which track is given a new train.
 - The average journey, which is compared with a stopwatch at every tick, and the counts of crates
   that wait for trains.
-- That a game with no orders for the fleet goes as it did before there were any, and that one which
-  was kept then still opens.
+- That a game with no orders for the fleet, and no rail taken up, goes as it did before there were
+  any, and that one which was kept before either still opens.
+- Which offers a line's card has. The rules still allow a mixed line to be converted to one of its own
+  gauges, as an old game may be doing, but nothing offers it.
 - The forecasts' figures, a route's detour, the ledger and the class's votes. So are the lessons,
   except that the one on one gauge is proved to be done just when every line is open to one.
 - When the game is saved, the notices, and which tab has the game. So are the checks that a kept game
