@@ -111,74 +111,76 @@ The game and its lessons are kept in the browser, with nothing to press.
 
 ## Its rules
 
-These are proved, of the code in site/src/rules. They hold after every tick and every order.
+These are proved, of the code in site/src/rules. They hold after every order, and after every tick of
+the game's clock, which has 20 ticks to the second.
 
-- **A wagon never runs on track of the wrong width,** or on a line that's being relaid. Its wheels are
-  only changed while it stands in a town that has a shed, or by a rebuild that was paid for, and it
-  stays in that town. Two trains never meet head-on, and none runs into the back of another.
-- **Every train is accounted for.** The fleet is the 26 that were inherited, plus those that the news
-  has as bought or given, less those that it has as scrapped. A train only goes by being scrapped.
-- **An order for the fleet acts on one train.** It's taken just when the rules under "The fleet" allow
-  it and it can be paid for, and the purse changes by exactly its price. Any crates aboard are set
-  down on the train's old platform, so none is lost or changes gauge, and no other train or load
-  changes. A rebuild lasts 160 ticks, in which the train is empty and nothing interrupts it. That 160
-  ticks are a month, and which of several stranded trains is taken, are only tested.
-- **A line is converted only after its last wagon has left.** A conversion moves no rail while any
-  train is on the line, and none enters a closed line. A run starts at its beginning and goes on by
-  exactly one tick in each, so no train leaves a line early or comes to a town in any other way. A
-  line reopens in the gauge that was ordered. How many ticks a run or a gang takes is only tested.
-- **Taking up a rail earns exactly £1 a mile, once, and changes the track of no other line.** It can
-  be ordered just when the line has a third rail and no work, whatever is in the purse. The order
-  leaves a plain line of the other gauge, unless a train is running on that rail. Then no more enter
-  on it. That it then comes up in the very tick that the last one leaves is only tested.
-- **Trains of the gauge that stays are never held up by the work.** The order changes no train, driver
-  or load, and such a train may set out just where it could before. While the rail waits, only other
-  trains can keep it off the line. Its driver may still choose another way, as the routes change.
-- **Transferring cargo never changes the number of crates.** A transfer moves one crate and no other,
-  and no crate is in two places. The crates in heaps, in wagons and on porters' backs always add up to
-  those that were shipped less those that were delivered, and a crate is only delivered in the town
-  that it's addressed to. A train has at most 12 crates, and a porter one.
+- **A wagon never runs on track of the wrong width,** or on a line that's being relaid. Its wheels
+  change only while it stands in a town, in a shed or by a rebuild that was paid for.
+- **Trains never collide or jump.** A train runs the whole of its line at a steady pace, and never
+  meets another head-on or runs into the back of one.
+- **A line is converted only after its last wagon has left.** No train enters it while it's closed,
+  and it can only reopen in the gauge that was ordered.
+- **Transferring cargo never changes the number of crates.** Each crate that was shipped is in just
+  one heap, train or porter's hands, or was delivered in the town that it's addressed to. A train
+  holds at most 12, and a porter one.
 - **The routes are the cheapest, handling included,** over the track that's open at that moment and
-  at the prices above. No journey on that track costs less than the one that's signposted. Each
-  signposted step is open, and takes exactly its price off what's left. The search for routes always
-  ends, and a waybill has the signposted steps and their cost.
-- **Freight takes those routes.** A new crate starts on its town's best platform. In each tick a crate
-  stays where it was, or sets out on the one step that its signpost points to. It only changes hands
-  within a town, and never leaves a train between two. If the track changes, it finishes the step
-  that it's on and takes the cheapest way from there, so its whole way may cost more than a new
-  crate's would. That a crate moves at all is only tested.
-- A project is begun only if it can be paid for, and takes exactly the price above. It's the project
-  that was ordered, and leaves the plan that its forecast was made from. A delivery earns £1.
-- **No kept game opens against those rules,** however it was damaged or edited. None has a wagon
-  running on the wrong width, a line being relaid under a train, a crate that's in two places, or a
-  crate or a train that's unaccounted for. That's checked at every opening, and the check is proved to
-  be enough. The routes aren't kept, and are worked out again, so they're the cheapest.
-- **Reopening never changes a game.** If a world's snapshot is restored, the result is that very world,
-  down to the merchants' dice and the choice between equal routes. That a real game is never refused,
-  and that its snapshot comes back from the browser as it went in, are only tested.
+  at the prices above. "Follow a crate" is given that same route, and its true total cost.
+- **Freight takes those routes.** A new crate starts on the platform that has the cheapest way, and
+  only changes hands in a town. If the track changes, it finishes the step that it's on and takes the
+  cheapest way from there, so its whole journey may cost more than a new crate's would.
+- **The money adds up.** An order is taken only if it can be paid for, and changes the purse by exactly
+  the price above. The work that's begun is the work that was ordered. A delivery earns £1.
+- **Taking up a rail earns exactly £1 a mile, once, and changes the track of no other line.** It can
+  be ordered just when the line has a third rail and no work under way, even with an empty purse. It
+  leaves a plain line of the other gauge at once, unless a train is running on that rail. Then the
+  rail waits, and takes no more trains.
+- **Taking up a rail never closes the line to the gauge that stays.** A train that's on its way keeps
+  its pace and its load. The order adds nothing to a standing train's stop, and one of the gauge that
+  stays is still allowed on the line. The ticket asks for more: that such trains are never held up by
+  the work. That their drivers really do set out while a rail waits was only checked by hand, and has
+  no proof or test. A driver may also choose another way, as the routes change.
+- **Every train is accounted for.** The fleet is the 26 that were inherited, plus those that were
+  bought or given, less those that were scrapped.
+- **Buying, rebuilding or scrapping changes just one train.** The order is taken just when "The fleet"
+  above allows it and there's the money. Any crates aboard are set down on the train's old platform.
+  A rebuild lasts 160 ticks, in which the train stands empty and nothing interrupts it.
+- **A kept game never opens in an impossible state,** however it was damaged or edited. None has a
+  wagon on the wrong width, a line being relaid under a train, a crate in two places, or a crate or a
+  train that's unaccounted for. That's checked at every opening, and the check is proved to be enough.
+  Its routes are worked out again, so they're the cheapest.
+- **If a kept game opens, it's the very game that was kept,** down to what the towns will send next
+  and the choice between equal routes. That's so long as the browser gives back what it was given.
 
-It's also proved that the page only writes the game once the tab has checked that it still has it.
-Otherwise the proofs stop at the `World`. They don't cover how the page drives it or what the page
-shows, or whether the table of towns and lines is right. Nor do they rule out a panic, since indexes
-and sums are still checked as the program runs.
+It's also proved that a tab asks whether it still has the game before each save, and only saves if the
+answer is yes. Otherwise the proofs don't cover the page: what it shows, or which orders its buttons
+give. Nor do they say that the table of towns and lines is right, or that the program never stops
+with an error.
 
 These are only tested:
 
+- That things get moving at all. The proofs limit what may happen, and would still hold if no train
+  set out, no porter lifted a crate and no gang finished.
 - That every crate gets there in the end, whatever is ordered and whenever. This is the weakest of the
   rules, and generated orders have twice found a way to leave a crate for ever. So after changing the
   drivers, search for longer with `stet test site/src/rules/world.tests --for 10m`, and the same for
   mixed_orders.tests, which gives orders for the fleet, and takes up rails, too.
 - What each crate pays in all. An inspector with his own fare table checks every crate's steps and
   adds them up, while lines close and reopen under it, ahead of it, and so as to cut it off.
-- How much the towns send, how many porters turn out, and which track is given a new train.
+- How long a run, a gang or a shed takes, that a rebuild's 160 ticks are a month, and that a waiting
+  rail comes up just as its last train comes in.
+- How much the towns send, how many porters turn out, which track is given a new train, and which of
+  several stranded trains an order takes.
 - The average journey, which is compared with a stopwatch at every tick, and the counts of crates
   that wait for trains.
 - That a game with no orders for the fleet, and no rail taken up, goes as it did before there were
   any, and that one which was kept before either still opens.
 - Which offers a line's card has. The rules still allow a mixed line to be converted to one of its own
   gauges, as an old game may be doing, but nothing offers it.
-- The forecasts' figures, a route's detour, the ledger and the class's votes. So are the lessons,
-  except that the one on one gauge is proved to be done just when every line is open to one.
+- The forecasts' figures, the ledger, the Gazette and the class's votes. So are a route's detour, and
+  how its cost is split between miles and handling.
+- The lessons, except that "Run one gauge over every line" is proved to be done just when every line
+  is open to one gauge.
+- That an undamaged game is never refused, and that it's written and read back unchanged.
 - When the game is saved, the notices, and which tab has the game. So are the checks that a kept game
   has a driver for each train, and counts that it could have reached.
 - The forecasts' colors, and that the names are whole, which is tried at sixty sizes of screen.
