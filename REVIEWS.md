@@ -55,3 +55,53 @@ One small bug was found. Nothing broke a rule of SPEC.md, lost a crate or miscou
   with the warning.
 - Names and counts at sixty sizes of screen, with a stranded train in every town and a heap in most.
   None was cut off or overlapped.
+
+## 2027-01-09, of 1cd8360
+
+One bug was found, which is rare but loses a class's game. Nothing broke a rule of SPEC.md. The code
+hasn't changed since the review above, so its bug and its questions still stand.
+
+### The bug: two tabs that load together can both have the game, and one wipes out the other's
+
+- **Input.** Keep a new game, paused in March 1846, and have it open in two tabs. Reload both at the
+  same moment, and repeat until neither says that the game has moved. In one, build a shed at Marlow,
+  play until August, and pause. In the other, press "Carry on". Then reload the first.
+- **The right answer.** One tab stops as they load, and the shed and its lesson are kept. README.md
+  says that any tab but the last "stops, says that the game has moved, and saves nothing more", and
+  that a reload "never loses an order or a lesson".
+- **What it did,** in Chromium, with the released site and room in the storage. Neither tab stopped or
+  gave a warning. The first played and saved as usual, up to August 1846, £409 and one lesson. "Carry
+  on" in the second put March 1846, £600 and no lessons in its place, and the first came back as that.
+- **How often.** A script reloaded two tabs together 60 times, and opened two together 60 times. Both
+  kept the game in 26 of those, and in 15 the play was then lost. In the other 11, one tab stopped at
+  its next save. It wasn't seen in 80 reloads that were 25 or 150 ms apart, or in 30 restarts of a
+  browser that restored both tabs.
+
+### For the owner to decide
+
+- **A town's orders move under the pointer while the game runs.** In a new game, open Kingsferry's
+  card, and late in May 1846 point at the word "Buy" on "Buy a standard train". In June the line about
+  porters comes back, and the orders drop 25 pixels. A click just after that built the £400 shed in
+  place of the £150 train, and an order can't be undone. Four other border towns' cards stayed still
+  for the 45 seconds that they were watched.
+- **A small, short window leaves almost no desk.** It's 54 pixels high at 480 by 320. At 546 by 263,
+  which is about a small laptop zoomed to 250%, it's 28 pixels high and starts below the window's
+  edge. README.md only promises that the map's names fit.
+
+### What else was tried
+
+All of it was in Chromium, and nearly all without a GPU.
+
+- 63 games played through the page's buttons, with about 5,000 orders, beside a separate model of the
+  rules. About half began with a purse edited to £30,000. Each price, forecast, route's cost, detour,
+  count of territories and count of stranded trains agreed. So did the carries, within what ties
+  between routes allow. Each game came back the same from a reload.
+- The class, left with 42 of those games and an empty purse. It kept to one gauge in each, and united
+  the island within 11 minutes of play.
+- One game run for 600 years. It didn't slow down, its memory and its save didn't grow, and it reopened.
+- Double clicks and double taps, at two speeds, on conversions, third rails, a shed and "Carry on".
+  None gave a second order.
+- Storage that the browser blocks; Back to the page, with and without a second tab opened meanwhile;
+  Escape five times on "The game has moved"; and resizing while zoomed in.
+- Fifty trains on "Fast", with the class deciding and the processor slowed four times. It ran at about
+  50 frames a second.
