@@ -1,13 +1,12 @@
 // The latest news from the lines.
 import ../game
 import ../rules/calendar
+import ../rules/headlines
 import ../rules/world { Event }
-
-const stories_shown = 4
 
 pub view Gazette() {
   live count = game.world.news.size
-  live latest = game.world.news[max(@count - stories_shown, 0)..].reversed()
+  live latest = headlines.shown(game.world.news, game.world.now)
 
   if @count > 0 {
     <section class="gazette" role="log" aria-label="The Gazette">
