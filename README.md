@@ -22,6 +22,8 @@ carry them across one at a time. It's written in Stet and drawn by WebGPU.
   rebuilds the trains that it strands, and never builds a shed, takes up a rail, buys or scraps.
 - Drag, pinch or scroll to get close to the porters, and pause or speed up the seasons. Eight lessons
   are ticked off as you go, each with a note of what really happened.
+- Read the Gazette, which has every story of this month and last, newest first. If those are fewer
+  than four, it has the latest four.
 - With the whole island in view, every town's name and counts are whole, on any screen from 320 pixels
   up. One that's near an edge, or the zoom buttons, slides in to make room.
 
@@ -150,6 +152,8 @@ the game's clock, which has 20 ticks to the second.
   Its routes are worked out again, so they're the cheapest.
 - **If a kept game opens, it's the very game that was kept,** down to what the towns will send next
   and the choice between equal routes. That's so long as the browser gives back what it was given.
+- **Every story is among the Gazette's for at least a whole month.** They're the latest, with none
+  skipped, and go back just as far as "What you can do" says. That the page prints them is only tested.
 
 It's also proved that a tab asks whether it still has the game before each save, and only saves if the
 answer is yes. Otherwise the proofs don't cover the page: what it shows, or which orders its buttons
@@ -176,8 +180,8 @@ These are only tested:
   any, and that one which was kept before either still opens.
 - Which offers a line's card has. The rules still allow a mixed line to be converted to one of its own
   gauges, as an old game may be doing, but nothing offers it.
-- The forecasts' figures, the ledger, the Gazette and the class's votes. So are a route's detour, and
-  how its cost is split between miles and handling.
+- The forecasts' figures, the ledger, the Gazette's words and the class's votes. So are a route's
+  detour, and how its cost is split between miles and handling.
 - The lessons, except that "Run one gauge over every line" is proved to be done just when every line
   is open to one gauge.
 - That an undamaged game is never refused, and that it's written and read back unchanged.

@@ -224,7 +224,7 @@ test "lessons are ticked off with their history, and the gazette reports the wor
   expect tab.texts(css("summary"))
     == ["Follow a crate across a border", "Convert a line", "Lay a third rail"]
   stories = tab.texts(css(".gazette p"))
-  expect stories.size == 4
+  expect stories.size == 6
     and stories.any(story => story.ends_with("Skarn to Highfell reopens in broad gauge."))
   expect stories.any(story => story.ends_with("Narrow wagons can now run from Saltby to Eastport."))
   expect stories.any(story => story.contains("a new broad-gauge train to Skarn"))

@@ -24,5 +24,7 @@ pub fn shown(news: [News], now: Int) -> List<News> {
   // However much happens after it, there's a whole month in which to read a story.
   claim every story in news { now - story.tick > ticks_per_month or result.has(story) }
 
-  news[max(news.size - fewest_stories, 0)..].reversed()
+  last_month_began = (now.floor_div(ticks_per_month) - 1) * ticks_per_month
+  first_recent = news.find_where(story => story.tick >= last_month_began) else news.size
+  news[min(first_recent, max(news.size - fewest_stories, 0))..].reversed()
 }
