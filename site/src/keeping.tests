@@ -298,3 +298,51 @@ test "a first visit is told at once if nothing can be saved" {
   tab.visit("/")
   expect says_unsaved(tab) and not is_paused(tab) and not tab.is_visible(unreadable_notice)
 }
+
+type Deed = wait | carry_on | build | follow | vote | start_again
+
+fn carry_out(tab: BrowserTab, deed: Deed) {
+  match deed {
+    :wait => {}
+    :carry_on => tab.click("Carry on")
+    :build => build_shed(tab, "Threeways")
+    :follow => {
+      tab.click(css(".name", text: "Skarn"))
+      tab.type(css("select"), "Pippin")
+    }
+    :vote => tab.click("Let the class decide, and watch")
+    :start_again => {
+      tab.click("Start again from 1846")
+      tab.click("Start again")
+    }
+  }
+}
+
+// Opens a game whose last tab then saves a shed at Marlow, too late for this one to have read it.
+fn open_too_soon(is_heard: Bool) -> BrowserTab {
+  tab = new_game()
+  before = kept_text(tab)
+  build_shed(tab, "Marlow")
+  after = kept_text(tab)
+  tab.store(:local, game_key, before, is_heard: false)
+  tab.reload()
+  tab.store(:local, game_key, after, is_heard: is_heard)
+  tab
+}
+
+test "whatever is done in a tab, it never saves over play that it hasn't seen" {
+  tab = open_too_soon(false)
+  carry_out(tab, each(Deed.all))
+  wait(9s)
+  expect kept_world(tab).railway.has_shed(:marlow)
+}
+
+test "a tab that hears of play that it opened too soon for takes it up, and keeps the game" {
+  tab = open_too_soon(true)
+  expect tab.texts(css(".purse, .lessons h2")) == ["£200", "Lessons 1 of 8"]
+  expect is_paused(tab) and tab.count(css("dialog, .toast")) == 0
+  tab.click("Carry on")
+  wait(9s)
+  tab.reload()
+  expect tab.texts(css(".date")) == ["April 1846"] and has_shed(tab, "Marlow")
+}

@@ -1,4 +1,4 @@
-import test_tabs { BrowserTab, becomes_true, open_blank_tab, wait }
+import test_tabs { BrowserTab, becomes_true, css, open_blank_tab, wait }
 import ./keeping {
   build_shed, figures, has_shed, kept_text, kept_world, new_game, open_page, says_unsaved,
 }
@@ -73,4 +73,25 @@ test "a tab takes the game whatever turn it finds, even one from a clock that wa
   expect not says_moved(first) and not says_unsaved(first)
   second = open_page()
   expect becomes_true(1s, () => says_moved(first)) and not says_moved(second)
+}
+
+// Tabs that load together don't find each other's turns in the storage, so the one that speaks up
+// last may have any place in the order.
+test "whichever turns three tabs take, just one has the game, and its play is kept" {
+  set_time_limit(2m)
+  tabs = [open_blank_tab(), open_blank_tab(), open_blank_tab()]
+  for k, found in [each(0..2), each(0..2), each(0..2)] {
+    tabs[k].set_frame_rate(5)
+    tabs[k].store(:local, turn_key, "{4_000_000_000_000 + found}", is_heard: false)
+    tabs[k].visit("/")
+  }
+
+  expect becomes_true(1s, () => tabs.count(says_moved) >= 2)
+  wait(1s)
+  [keeper] = tabs.filter(tab => not says_moved(tab)) else panic("no tab has the game")
+  build_shed(keeper, "Marlow")
+  stopped = tabs.first_where(says_moved) else panic("two have stopped")
+  expect stopped.texts(css("dialog button")) == ["Reload"]
+  stopped.click("Reload")
+  expect becomes_true(1s, () => says_moved(keeper)) and has_shed(stopped, "Marlow")
 }
