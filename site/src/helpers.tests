@@ -2,14 +2,14 @@
 import shading { Vec2 }
 import test_tabs { BrowserTab, TestColor, css, open_blank_tab, wait }
 import ./rules/world { World }
-import ./tabs { OtherTabs }
+import ./tabs { OtherTabs, Turn }
 
 // The simulated browser has no broadcasts, so this spares a test with one tab from needing
 // Chromium.
 pub data NoOtherTabs {}
 
 pub NoOtherTabs is OtherTabs {
-  fn wait_for_later(self, _turn: Int) -> OtherTabs.wait_for_later { :timed_out }
+  fn wait_for_later(self, _turn: Turn) -> OtherTabs.wait_for_later { :timed_out }
 }
 
 // The window leaves the map 1050 by 832 pixels, which is three to every four of its units.

@@ -1,13 +1,25 @@
 // Which tab has the game. Each takes a turn as it opens, and the one with the latest turn has it.
 import browser
+import json { Json }
 
 const turn_key = "turn"
 
-// The clock puts tabs in order if they can't save, and the stored turn does if the clock's set
-// back.
-var turn = max(Clock.now().ms(), (stored_turn() else 0) + 1)
+// Only the number is stored. Two tabs can take the same one, and then the clock decides between
+// them, or in a dead heat the lot.
+pub data Turn is Json { number: Int, taken_at: Int, lot: Int }
+
+pub Turn is Ordered
+
+var turn = next_turn()
 
 pub var has_moved = false
+
+// The clock puts tabs in order if they can't save, and the stored turn does if the clock's set
+// back.
+fn next_turn() -> Turn {
+  now = Clock.now().ms()
+  Turn { number: max(now, (stored_turn() else 0) + 1), taken_at: now, lot: Random.below(1 << 48) }
+}
 
 // A turn that no other could follow has been tampered with, and would lock the game for good.
 fn stored_turn() -> Int? {
@@ -17,30 +29,36 @@ fn stored_turn() -> Int? {
 
 pub port OtherTabs {
   // Tells them of this tab's turn, and waits to hear of one that's as late.
-  wait_for_later(turn: Int) within forever
+  wait_for_later(turn: Turn) within forever
 }
 
 // This reaches them even when the storage is full.
 pub data Broadcast {}
 
 pub Broadcast is OtherTabs {
-  fn wait_for_later(self, turn: Int) -> OtherTabs.wait_for_later {
+  fn wait_for_later(self, turn: Turn) -> OtherTabs.wait_for_later {
     channel = BroadcastChannel(turn_key)
-    channel.post_message("{turn}")
+    channel.post_message(json.encode(turn))
     loop {
       message = await channel.next_message()
-      if message.data?.as_text()?.to_int() is some(other) and other >= turn { return :ok }
+      other = json.try_decode<Turn>(message.data?.as_text() else continue) else continue
+      if other >= turn { return :ok }
+
+      // A tab with an earlier turn may not have been listening yet when this one spoke.
+      channel.post_message(json.encode(turn))
     }
   }
 }
 
 task give_way {
+  run while not @has_moved
+
   if await OtherTabs.wait_for_later(@turn) is :ok { @has_moved = true }
 }
 
 // Returns whether this tab may save. A tab that was asleep may not have heard of a later one, so
 // the turn is stored too.
 pub fn hold_game() -> Bool {
-  if stored_turn() is some(latest) and latest > @turn { @has_moved = true }
-  not @has_moved and Storage.set(:local, turn_key, "{@turn}")
+  if stored_turn() is some(latest) and latest > @turn.number { @has_moved = true }
+  not @has_moved and Storage.set(:local, turn_key, "{@turn.number}")
 }

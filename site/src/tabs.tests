@@ -45,6 +45,7 @@ test "the last tab has the game even if it was opened while the storage was full
   first.set_storage_full(each(false, true))
   first.visit("/")
   first.set_storage_full(true)
+  wait(1ms)
   second = open_page()
   expect becomes_true(1s, () => says_moved(first)) and says_unsaved(second)
 
