@@ -103,9 +103,11 @@ The game and its lessons are kept in the browser, with nothing to press.
   kept before a rail could be taken up opens as it was.
 - If the browser won't keep the game, play goes on, and the desk says that it isn't being saved, for
   as long as that's so.
-- The tab that was opened last has the game. Any other stops, says that the game has moved, and saves
-  nothing more unless it's reloaded. That holds even while the game isn't being saved, so the new tab
-  then has only what was last kept.
+- Just one tab has the game, however close together they load. It's the one that was opened last, or
+  in a dead heat any one. Each other stops, says that the game has moved, and saves nothing more. That
+  holds even while the game isn't being saved, so the new tab then has only what was last kept.
+- A tab never saves over play that it hasn't seen. If the old tab saves while the new one is loading,
+  the new one reads the game again. If it already has an order or a lesson of its own, it stops.
 - It's saved each month, and at each order, lesson and change of speed. A browser that's killed, as in
   a power cut, can lose its last minute of saves. The zoom and the open card aren't kept.
 - A game of fifty years is about 75 KB. In Chromium it opened in under 0.2 seconds, where a new one
@@ -155,8 +157,11 @@ the game's clock, which has 20 ticks to the second.
 - **Every story is among the Gazette's for at least a whole month.** They're the latest, with none
   skipped, and go back just as far as "What you can do" says. That the page prints them is only tested.
 
-It's also proved that a tab asks whether it still has the game before each save, and only saves if the
-answer is yes. Otherwise the proofs don't cover the page: what it shows, or which orders its buttons
+It's also proved that before each save a tab asks whether it still has the game, and whether there's
+play that it hasn't seen, and only saves if the answers allow it. That the answers are right is only
+tested, and a browser has no lock to keep apart two saves in the same few milliseconds.
+
+Otherwise the proofs don't cover the page: what it shows, or which orders its buttons
 give. Nor do they say that the table of towns and lines is right, or that the program never stops
 with an error.
 
@@ -186,7 +191,8 @@ These are only tested:
   is open to one gauge.
 - That an undamaged game is never refused, and that it's written and read back unchanged.
 - When the game is saved, the notices, and which tab has the game. So are the checks that a kept game
-  has a driver for each train, and counts that it could have reached.
+  has a driver for each train, and counts that it could have reached. test/tabs_together.py loads two
+  tabs at once in Chromium, and holds one up while the other plays.
 - The forecasts' colors, and that the names are whole, which is tried at sixty sizes of screen.
 - The picture. Tests read its pixels for territories, track, trains, heaps, porters, gangs, sheds,
   sidings, scaffolds and routes. They check that it has one crate for each in the world, and rails

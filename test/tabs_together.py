@@ -7,6 +7,21 @@ MOVED = "document.body.innerText.includes('The game has moved')"
 FIGURES = "[...document.querySelectorAll('.purse, .lessons h2')].map(it => it.textContent)"
 WITH_SHED = ["£200", "Lessons 1 of 8"]
 
+# This holds a tab up just after it has read the game, until the script lets it go on.
+STALL_AFTER_READING = """
+    const getItem = Storage.prototype.getItem
+    Storage.prototype.getItem = function (key) {
+      const text = getItem.call(this, key)
+      if (key == 'game') {
+        Storage.prototype.getItem = getItem
+        const request = new XMLHttpRequest()
+        request.open('POST', '/stall', false)
+        request.send()
+      }
+      return text
+    }"""
+has_stalled, may_go_on = threading.Event(), threading.Event()
+
 
 class Chromium:
     """Drives Chromium through the DevTools protocol, which it reads at 3 and writes at 4."""
@@ -91,36 +106,60 @@ def keeper_and_other(tabs):
     return keepers[0], next(tab for tab in tabs if tab not in keepers)
 
 
-def reloaded_together(tabs):
-    for _ in range(ROUNDS):
-        load(*tabs)
-        keeper, other = keeper_and_other(tabs)
-    keeper.build_shed()
-    load(other)
-    assert other.ask(FIGURES) == WITH_SHED, other.ask(FIGURES)
+def open_new_game(tab):
+    load(tab)
+    for label in ["Pause", "Start again from 1846", "Start again"]:
+        tab.click(label)
 
 
-def ordered_while_the_other_loads(tabs):
-    first, second = tabs
-    second.call("Page.addScriptToEvaluateOnNewDocument", source="""
-        const getItem = Storage.prototype.getItem
-        Storage.prototype.getItem = function (key) {
-          const text = getItem.call(this, key)
-          if (key == 'game') {
-            Storage.prototype.getItem = getItem
-            for (const end = Date.now() + 3000; Date.now() < end;);
-          }
-          return text
-        }""")
-    load(second, meanwhile=lambda: (time.sleep(1.5), first.build_shed()))
-    keeper, other = keeper_and_other(tabs)
+def expect_shed_is_kept(keeper, other):
     until("the tab that has the game has the shed", lambda: keeper.ask(FIGURES) == WITH_SHED)
     keeper.click("Pause")
     load(other)
     assert other.ask(FIGURES) == WITH_SHED, other.ask(FIGURES)
 
 
+def reloaded_together(*tabs):
+    open_new_game(tabs[0])
+    for _ in range(ROUNDS):
+        load(*tabs)
+        keeper, other = keeper_and_other(tabs)
+    keeper.build_shed()
+    expect_shed_is_kept(keeper, other)
+
+
+def played_while_the_other_loads(quick, slow, is_first_visit=False):
+    def play():
+        until("the slow tab has read the game", has_stalled.is_set)
+        if is_first_visit:
+            open_new_game(quick)
+        quick.build_shed()
+        time.sleep(0.5)
+        may_go_on.set()
+
+    has_stalled.clear()
+    may_go_on.clear()
+    if not is_first_visit:
+        open_new_game(quick)
+    slow.call("Page.addScriptToEvaluateOnNewDocument", source=STALL_AFTER_READING)
+    load(slow, meanwhile=play)
+    expect_shed_is_kept(*keeper_and_other([quick, slow]))
+
+
+def first_played_while_the_other_loads(quick, slow):
+    played_while_the_other_loads(quick, slow, is_first_visit=True)
+
+
+CASES = [reloaded_together, played_while_the_other_loads, first_played_while_the_other_loads]
+
+
 class Files(http.server.SimpleHTTPRequestHandler):
+    def do_POST(self):
+        has_stalled.set()
+        may_go_on.wait(60)
+        self.send_response(204)
+        self.end_headers()
+
     def log_message(self, *_):
         pass
 
@@ -132,15 +171,11 @@ def main():
     with tempfile.TemporaryDirectory(ignore_cleanup_errors=True) as profile:
         browser = Chromium(profile)
         try:
-            for case in [reloaded_together, ordered_while_the_other_loads]:
+            for case in CASES:
+                print(case.__name__, flush=True)
                 context = browser.call("Target.createBrowserContext")["browserContextId"]
                 address = f"http://127.0.0.1:{server.server_port}/"
-                tabs = [Tab(browser, context, address) for _ in range(2)]
-                load(tabs[0])
-                tabs[0].click("Pause")
-                tabs[0].click("Start again from 1846")
-                tabs[0].click("Start again")
-                case(tabs)
+                case(Tab(browser, context, address), Tab(browser, context, address))
                 browser.call("Target.disposeBrowserContext", browserContextId=context)
         finally:
             browser.process.terminate()

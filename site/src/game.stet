@@ -18,6 +18,7 @@ pub table Speed | label: Str | rate: F64 {
   fast          | "Fast"     | 4.0
 }
 
+var began_at = Clock.now()
 var opening = keeping.open()
 
 pub var world = @opening.world
@@ -51,7 +52,11 @@ fn follow_crate() -> Waybill? {
   Waybill.of(@world.routes, from, try @destination)
 }
 
-task begin { keep() }
+task begin {
+  // What other tabs have saved while this one was loading only reaches it once it waits.
+  if Clock.now() > @began_at { await sleep(1ms) }
+  keep()
+}
 
 // Room may be made while the game is paused, when nothing else would save it.
 task try_again {
@@ -63,8 +68,29 @@ task try_again {
   }
 }
 
+task watch_storage {
+  run while not tabs.has_moved
+
+  loop {
+    await Window.wait_for(["storage"])
+    if keeping.has_unseen_play() { keep() }
+  }
+}
+
+// A tab that read the game too soon reads it again, unless it has an order or a lesson to lose.
+fn catch_up() {
+  is_unplayed = @world.news == @opening.world.news and @learned == @opening.learned
+  if not is_unplayed or not keeping.has_unseen_play() { return }
+  keeping.look_again()
+  @opening = keeping.open()
+  (@world, @between, @learned) = (@opening.world, @opening.between, @opening.learned)
+  (@speed, @is_resuming, @class_decides) = (:paused, true, false)
+  @restarts += 1
+}
+
 // It's called as each month begins, and after anything that the class does to the game.
 fn keep() {
+  catch_up()
   @is_saved = keeping.save(Kept { world: @world.snapshot(), between: @between, learned: @learned })
 }
 

@@ -62,3 +62,5 @@ pub fn hold_game() -> Bool {
   if stored_turn() is some(latest) and latest > @turn.number { @has_moved = true }
   not @has_moved and Storage.set(:local, turn_key, "{@turn.number}")
 }
+
+pub fn give_up_game() { @has_moved = true }
