@@ -30,7 +30,7 @@ pub fn has_shed(tab: BrowserTab, town: Str) -> Bool {
   tab.has_text(css(".subject"), "Its shed changes wagons' wheels")
 }
 
-fn is_paused(tab: BrowserTab) -> Bool { tab.attribute("Pause", "aria-pressed") == some("true") }
+pub fn is_paused(tab: BrowserTab) -> Bool { tab.attribute("Pause", "aria-pressed") == some("true") }
 
 // The date, the purse, the ledger's three figures and the count of lessons.
 pub fn figures(tab: BrowserTab) -> List<Text> { tab.texts(css(".date, .purse, dd, .lessons h2")) }

@@ -1,6 +1,7 @@
 import test_tabs { BrowserTab, becomes_true, css, open_blank_tab, wait }
 import ./keeping {
-  build_shed, figures, has_shed, kept_text, kept_world, new_game, open_page, says_unsaved,
+  build_shed, figures, has_shed, is_paused, kept_text, kept_world, new_game, open_page,
+  says_unsaved,
 }
 
 with test_tabs
@@ -92,7 +93,42 @@ test "whichever turns three tabs take, just one has the game, and its play is ke
   [keeper] = tabs.filter(tab => not says_moved(tab)) else panic("no tab has the game")
   build_shed(keeper, "Marlow")
   stopped = tabs.first_where(says_moved) else panic("two have stopped")
-  expect stopped.texts(css("dialog button")) == ["Reload"]
+  expect stopped.texts(css("dialog footer button")) == ["Reload"]
   stopped.click("Reload")
   expect becomes_true(1s, () => says_moved(keeper)) and has_shed(stopped, "Marlow")
+}
+
+fn choices(tab: BrowserTab) -> List<Text> { tab.texts(css("dialog footer button")) }
+
+fn purse_and_lessons(tab: BrowserTab) -> List<Text> { tab.texts(css(".purse, .lessons h2")) }
+
+test "a game that isn't being saved can be taken back from a second tab, and is saved in the end" {
+  set_time_limit(2m)
+  first = new_game()
+  first.set_storage_full(true)
+  build_shed(first, "Marlow")
+  wait(1s)
+  second = open_page()
+  expect purse_and_lessons(second) == ["£600", "Lessons 0 of 8"]
+  expect becomes_true(1s, () => says_moved(first)) and choices(first) == ["Reload", "Play on here"]
+  expect first.has_text(css("dialog"), "gives up anything done in the other tab")
+
+  first.click("Play on here")
+  expect becomes_true(1s, () => says_moved(second)) and not says_moved(first)
+  expect is_paused(first) and has_shed(first, "Marlow") and says_unsaved(first)
+  expect purse_and_lessons(first) == ["£200", "Lessons 1 of 8"]
+
+  first.set_storage_full(false)
+  expect becomes_true(3s, () => not says_unsaved(first))
+  first.reload()
+  expect has_shed(first, "Marlow") and purse_and_lessons(first) == ["£200", "Lessons 1 of 8"]
+}
+
+test "a tab whose game was being saved offers only to reload" {
+  set_time_limit(2m)
+  first = new_game()
+  build_shed(first, "Marlow")
+  second = open_page()
+  expect becomes_true(1s, () => says_moved(first)) and choices(first) == ["Reload"]
+  expect has_shed(second, "Marlow")
 }
