@@ -63,7 +63,7 @@ test "a tab that slept through another's opening finds out before it saves" {
   tab.store(:local, turn_key, "{taken + 1}", is_heard: false)
   text = kept_text(tab)
   build_shed(tab, "Marlow")
-  expect says_moved(tab) and kept_text(tab) == text
+  expect says_moved(tab) and kept_text(tab) == text and choices(tab) == ["Reload"]
 }
 
 test "a tab takes the game whatever turn it finds, even one from a clock that was fast" {
@@ -93,7 +93,7 @@ test "whichever turns three tabs take, just one has the game, and its play is ke
   [keeper] = tabs.filter(tab => not says_moved(tab)) else panic("no tab has the game")
   build_shed(keeper, "Marlow")
   stopped = tabs.first_where(says_moved) else panic("two have stopped")
-  expect stopped.texts(css("dialog footer button")) == ["Reload"]
+  expect choices(stopped) == ["Reload"]
   stopped.click("Reload")
   expect becomes_true(1s, () => says_moved(keeper)) and has_shed(stopped, "Marlow")
 }
@@ -131,4 +131,43 @@ test "a tab whose game was being saved offers only to reload" {
   second = open_page()
   expect becomes_true(1s, () => says_moved(first)) and choices(first) == ["Reload"]
   expect has_shed(second, "Marlow")
+}
+
+type Visit = looks | closes | saves_a_shed | saves_a_shed_late
+
+fn all_figures(tab: BrowserTab) -> List<Text> {
+  tab.texts(css(".label, .clock, .ledger, .lessons, .gazette"))
+}
+
+test "whatever a second tab does, an unsaved game can be had back exactly, and is then kept" {
+  set_time_limit(2m)
+  first = open_blank_tab()
+  first.set_frame_rate(5)
+  first.set_storage_full(each(true, false))
+  first.visit("/")
+  first.set_storage_full(true)
+  build_shed(first, "Marlow")
+  wait(3s)
+  second = open_page()
+  expect becomes_true(1s, () => says_moved(first))
+  shown = all_figures(first)
+
+  visit = each(Visit.all)
+  first.set_storage_full(visit is :looks | :closes)
+  if visit is :saves_a_shed | :saves_a_shed_late { build_shed(second, "Threeways") }
+  other_game = second.stored(:local, "game")
+  if visit == :closes { second.close() }
+  first.click("Play on here")
+  if visit == :saves_a_shed_late { first.store(:local, "game", other_game) }
+  wait(3s)
+  expect not says_moved(first) and is_paused(first) and all_figures(first) == shown
+  expect visit == :closes or says_moved(second)
+
+  // The second tab was warning too, unless it found room.
+  if visit == :looks { expect choices(second) == ["Reload", "Play on here"] }
+  if visit == :saves_a_shed { expect choices(second) == ["Reload"] }
+  first.set_storage_full(false)
+  expect becomes_true(3s, () => not says_unsaved(first))
+  first.reload()
+  expect all_figures(first) == shown
 }
