@@ -106,8 +106,12 @@ The game and its lessons are kept in the browser, with nothing to press.
 - Just one tab has the game, however close together they load. It's the one that was opened last, or
   in a dead heat any one. Each other stops, says that the game has moved, and saves nothing more. That
   holds even while the game isn't being saved, so the new tab then has only what was last kept.
-- A tab never saves over play that it hasn't seen. If the old tab saves while the new one is loading,
-  the new one reads the game again. If it already has an order or a lesson of its own, it stops.
+- A stopped tab offers "Reload". One that was warning that its game isn't being saved also offers
+  "Play on here", and says that this gives up anything done in the other tab. That takes the game back
+  exactly as this tab has it, paused, and every other tab stops. It's saved as soon as there's room.
+- Unless the class chose "Play on here", a tab never saves over play that it hasn't seen. If the old
+  tab saves while the new one is loading, the new one reads the game again, or stops if it already has
+  an order or a lesson of its own.
 - It's saved each month, and at each order, lesson and change of speed. A browser that's killed, as in
   a power cut, can lose its last minute of saves. The zoom and the open card aren't kept.
 - A game of fifty years is about 75 KB. In Chromium it opened in under 0.2 seconds, where a new one
@@ -157,9 +161,9 @@ the game's clock, which has 20 ticks to the second.
 - **Every story is among the Gazette's for at least a whole month.** They're the latest, with none
   skipped, and go back just as far as "What you can do" says. That the page prints them is only tested.
 
-It's also proved that before each save a tab asks whether it still has the game, and whether there's
-play that it hasn't seen, and only saves if the answers allow it. That the answers are right is only
-tested, and a browser has no lock to keep apart two saves in the same few milliseconds.
+It's also proved that a tab only saves once it's been told that it still has the game, and either that
+there's no play that it hasn't seen, or that the class chose "Play on here". That it's told the truth
+is only tested, and a browser has no lock to keep apart two saves in the same few milliseconds.
 
 Otherwise the proofs don't cover the page: what it shows, or which orders its buttons
 give. Nor do they say that the table of towns and lines is right, or that the program never stops

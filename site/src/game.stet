@@ -28,6 +28,8 @@ pub var speed: Speed = if @opening.origin == :reopened { :paused } else { :stead
 // A game that has come back waits for the class to carry on with it, or to begin another.
 pub var is_resuming = @opening.origin == :reopened
 pub live was_unreadable = @opening.origin == :unreadable
+
+// Once the game has moved, this stays as it was.
 pub var is_saved = true
 
 pub var class_decides = false
@@ -80,7 +82,7 @@ task watch_storage {
 // A tab that read the game too soon reads it again, unless it has an order or a lesson to lose.
 fn catch_up() {
   is_unplayed = @world.news == @opening.world.news and @learned == @opening.learned
-  if not is_unplayed or not keeping.has_unseen_play() { return }
+  if tabs.was_taken_back or not is_unplayed or not keeping.has_unseen_play() { return }
   keeping.look_again()
   @opening = keeping.open()
   (@world, @between, @learned) = (@opening.world, @opening.between, @opening.learned)
@@ -91,7 +93,14 @@ fn catch_up() {
 // It's called as each month begins, and after anything that the class does to the game.
 fn keep() {
   catch_up()
-  @is_saved = keeping.save(Kept { world: @world.snapshot(), between: @between, learned: @learned })
+  kept = Kept { world: @world.snapshot(), between: @between, learned: @learned }
+  is_kept = keeping.save(kept, tabs.was_taken_back)
+  if not tabs.has_moved { @is_saved = is_kept }
+}
+
+pub fn play_on_here() {
+  tabs.take_game_back()
+  set_speed(:paused)
 }
 
 pub fn pass(seconds: F64) {

@@ -43,11 +43,13 @@ fn reopen(text: Str) -> Opening? {
 }
 
 // Returns whether the game was kept.
-pub fn save(kept: Kept) -> Bool {
+pub fn save(kept: Kept, was_taken_back: Bool) -> Bool {
   claim before Storage.set(_, key, _) { key != game_key or tabs.hold_game returned true }
-  claim before Storage.set(_, key, _) { key != game_key or has_unseen_play returned false }
+  claim before Storage.set(_, key, _) {
+    key != game_key or was_taken_back or has_unseen_play returned false
+  }
 
-  if has_unseen_play() {
+  if not was_taken_back and has_unseen_play() {
     tabs.give_up_game()
     return false
   }

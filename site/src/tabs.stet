@@ -10,26 +10,34 @@ pub data Turn is Json { number: Int, taken_at: Int, lot: Int }
 
 pub Turn is Ordered
 
-var turn = next_turn()
+var turn = next_turn(none)
+
+// The number of the turn that this tab last gave way to.
+var heard: Int? = none
 
 pub var has_moved = false
 
-// The clock puts tabs in order if they can't save, and the stored turn does if the clock's set
-// back.
-fn next_turn() -> Turn {
+// The class has chosen this tab's game over whatever was done in the others.
+pub var was_taken_back = false
+
+// The clock puts tabs in order if they can't save, and the turns that are known do if the clock's
+// set back.
+fn next_turn(after: Int?) -> Turn {
   now = Clock.now().ms()
-  Turn { number: max(now, (stored_turn() else 0) + 1), taken_at: now, lot: Random.below(1 << 48) }
+  latest = max(stored_turn() else 0, genuine(after) else 0)
+  Turn { number: max(now, latest + 1), taken_at: now, lot: Random.below(1 << 48) }
 }
 
+fn stored_turn() -> Int? { genuine(Storage.get(:local, turn_key)?.to_int()) }
+
 // A turn that no other could follow has been tampered with, and would lock the game for good.
-fn stored_turn() -> Int? {
-  stored = try Storage.get(:local, turn_key)?.to_int()
-  if stored < Int.max_value() { stored } else { none }
+fn genuine(number: Int?) -> Int? {
+  if number == some(Int.max_value()) { none } else { number }
 }
 
 pub port OtherTabs {
   // Tells them of this tab's turn, and waits to hear of one that's as late.
-  wait_for_later(turn: Turn) within forever
+  wait_for_later(turn: Turn) within forever -> heard(Turn)
 }
 
 // This reaches them even when the storage is full.
@@ -42,7 +50,7 @@ pub Broadcast is OtherTabs {
     loop {
       message = await channel.next_message()
       other = json.try_decode<Turn>(message.data?.as_text() else continue) else continue
-      if other >= turn { return :ok }
+      if other >= turn { return :heard(other) }
 
       // A tab with an earlier turn may not have been listening yet when this one spoke.
       channel.post_message(json.encode(turn))
@@ -53,7 +61,9 @@ pub Broadcast is OtherTabs {
 task give_way {
   run while not @has_moved
 
-  if await OtherTabs.wait_for_later(@turn) is :ok { @has_moved = true }
+  if await OtherTabs.wait_for_later(@turn) is :heard(later) {
+    (@has_moved, @heard) = (true, later.number)
+  }
 }
 
 // Returns whether this tab may save. A tab that was asleep may not have heard of a later one, so
@@ -64,3 +74,7 @@ pub fn hold_game() -> Bool {
 }
 
 pub fn give_up_game() { @has_moved = true }
+
+pub fn take_game_back() {
+  (@turn, @has_moved, @was_taken_back) = (next_turn(@heard), false, true)
+}

@@ -18,7 +18,16 @@ pub view Notices() {
     <dialog.AlertDialog aria-labelledby="moved" on.close={}>
       <h2 id="moved">"The game has moved to another tab"</h2>
       <p>"Play on there, or reload this page to bring it back."</p>
-      <footer><button class="primary" on.click={Nav.reload()}>"Reload"</button></footer>
+      if not game.is_saved {
+        <p>
+          "This tab's game wasn't being saved, so reloading loses it. "
+          "You can play on here, but that gives up anything done in the other tab."
+        </p>
+      }
+      <footer>
+        <button class.primary={game.is_saved} on.click={Nav.reload()}>"Reload"</button>
+        if not game.is_saved { <button on.click={game.play_on_here()}>"Play on here"</button> }
+      </footer>
     </dialog.AlertDialog>
   } else if not game.is_saved {
     <p class="alert warning" role="alert">
