@@ -48,6 +48,14 @@ carry them across one at a time. It's written in Stet and drawn by WebGPU.
 - Trains needn't take turns on a single line, so one waits for as long as others keep coming the
   other way. In 4,000 random layouts, no loaded train waited more than about 40 seconds.
 
+## Orders stay still
+
+- While nobody gives an order, the running game never moves an order on the open card, or puts one
+  where another stood. A vote of the class is an order, so a card can change when the class decides.
+- So a town's counts are below its orders, and a forecast has room for the most that it could say.
+  A gauge that's newly stranded gets its orders below those that are there. The warning that the game
+  isn't being saved lies over the title, and the desk never scrolls by itself while a card is open.
+
 ## Taking up a rail
 
 - A line with a third rail, and no work under way, offers to take up the rail of either gauge. Its
@@ -197,6 +205,8 @@ These are only tested:
 - When the game is saved, the notices, and which tab has the game. So are the checks that a kept game
   has a driver for each train, and counts that it could have reached. test/tabs_together.py loads two
   tabs at once in Chromium, and holds one up while the other plays.
+- That orders stay still. test/steady_orders.py watches all 43 cards through three busy months, at three
+  sizes of window.
 - The forecasts' colors, and that the names are whole, which is tried at sixty sizes of screen.
 - The picture. Tests read its pixels for territories, track, trains, heaps, porters, gangs, sheds,
   sidings, scaffolds and routes. They check that it has one crate for each in the world, and rails

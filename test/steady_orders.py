@@ -4,6 +4,7 @@
 A page test takes too long over each measurement for this, so the page's frames are run by hand.
 """
 import json, os, random, sys
+from concurrent.futures import ThreadPoolExecutor
 
 sys.dont_write_bytecode = True
 from lib.chromium import load, open_tabs
@@ -66,12 +67,11 @@ HELPERS = """
 
     // Gives the first order that moves or goes in three months. Saving fails in the second.
     async function watch(card, isScrolled) {
-      await press('button', 'Fast')
       await choose(card)
       const desk = document.querySelector('aside')
       if (isScrolled) desk.scrollTop = desk.scrollHeight
       desk.dispatchEvent(new Event('scroll'))
-      await settle()
+      await press('button', 'Fast')
       let before = {}
       for (let k = 0; k < 28; k++) {
         const after = Object.fromEntries(all('.offer').map(order => {
@@ -109,8 +109,8 @@ def upheaval(tab, cards, rng):
     return tab.ask(f"play({json.dumps(steps)})")
 
 
-faults = []
-for number, (width, height) in enumerate(SIZES):
+def faults_at(number):
+    width, height = SIZES[number]
     rng = random.Random(SEED * len(SIZES) + number)
     with open_tabs(1) as [tab]:
         tab.call("Emulation.setDeviceMetricsOverride",
@@ -119,10 +119,13 @@ for number, (width, height) in enumerate(SIZES):
         load(tab)
         cards = tab.ask("cards()")
         assert len(cards) == 17 + 26
-        game = upheaval(tab, cards, rng)
+        game, faults = upheaval(tab, cards, rng), []
         for card in cards:
             reopen(tab, game)
             if fault := tab.ask(f"watch({json.dumps(card)}, {rng.randrange(2)})"):
                 faults.append(f"{' to '.join(card)}, at {width} by {height}: {fault}")
+        return faults
 
-sys.exit("\n".join(faults) or None)
+
+with ThreadPoolExecutor() as pool:
+    sys.exit("\n".join(sum(pool.map(faults_at, range(len(SIZES))), [])) or None)

@@ -2,13 +2,13 @@
 import widgets/dialog
 import widgets/toasts
 import widgets/tooltips
-import ./desk/desk { Desk }
+import ./desk/desk { Desk, ScrollEvents, Scrolling }
 import ./game
 import ./keeping
 import ./map { MapView }
 import ./tabs { Broadcast, OtherTabs }
 
-with OtherTabs = Broadcast {}
+with OtherTabs = Broadcast {}, Scrolling = ScrollEvents {}
 
 // Nothing is written to the browser's storage but by a save, in a tab that still has the game.
 claim never uses Storage.set except [keeping.save]

@@ -1,6 +1,8 @@
 // Opening the page with a GPU, and looking at places on its map.
+import browser
 import shading { Vec2 }
 import test_tabs { BrowserTab, TestColor, css, open_blank_tab, wait }
+import ./desk/desk { Scrolling }
 import ./rules/world { World }
 import ./tabs { OtherTabs, Turn }
 
@@ -10,6 +12,13 @@ pub data NoOtherTabs {}
 
 pub NoOtherTabs is OtherTabs {
   fn wait_for_later(self, _turn: Turn) -> OtherTabs.wait_for_later { :timed_out }
+}
+
+// Nor has it any scroll events.
+pub data NoScrolling {}
+
+pub NoScrolling is Scrolling {
+  fn wait_for_scroll(self, _element: HTMLElement) -> Scrolling.wait_for_scroll { :timed_out }
 }
 
 // The window leaves the map 1050 by 832 pixels, which is three to every four of its units.

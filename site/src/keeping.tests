@@ -1,10 +1,11 @@
 import test_tabs { BrowserTab, css, open_blank_tab, wait }
 import ./desk/cards { eastport_offers }
-import ./helpers { NoOtherTabs, choose_line }
+import ./desk/desk { Scrolling }
+import ./helpers { NoOtherTabs, NoScrolling, choose_line }
 import ./rules/calendar { ticks_per_month }
 import ./tabs { OtherTabs }
 
-with test_tabs, OtherTabs = NoOtherTabs {}
+with test_tabs, OtherTabs = NoOtherTabs {}, Scrolling = NoScrolling {}
 
 pub fn open_page() -> BrowserTab {
   tab = open_blank_tab()

@@ -81,6 +81,20 @@ view TownCard(town: Town) {
 
   <h2>{town.title}</h2>
   <p class="about">"Sends {town.goods}, mostly in {town.busy_season.name}"</p>
+  <p class="lines">
+    "Lines to"
+    for line in town.lines() key line.name {
+      <button class="link" on.click={game.choose(:line(line))}>{line.other_end(town).title}</button>
+    }
+  </p>
+  if game.world.railway.has_shed(town) {
+    <p>"Its shed changes wagons' wheels, so nothing is carried by hand."</p>
+  } else {
+    <Offer project={:shed(town)}/>
+  }
+  <Depot town={town} key={town.name}/>
+
+  // Whatever changes as the game runs is below the orders, where it can't move them.
   if @waiting > 0 {
     <p>
       "{@waiting.with_noun("crate is", "crates are")} waiting for {max(@porters, 1).with_noun("porter", "porters")}."
@@ -90,18 +104,6 @@ view TownCard(town: Town) {
   if @stranded > 0 {
     <p class="danger">"{@stranded.with_noun("train has", "trains have")} nowhere to go."</p>
   }
-  if game.world.railway.has_shed(town) {
-    <p>"Its shed changes wagons' wheels, so nothing is carried by hand."</p>
-  } else {
-    <Offer project={:shed(town)}/>
-  }
-  <Depot town={town}/>
-  <p class="lines">
-    "Lines to"
-    for line in town.lines() key line.name {
-      <button class="link" on.click={game.choose(:line(line))}>{line.other_end(town).title}</button>
-    }
-  </p>
   <Follow from={town}/>
 }
 
@@ -112,9 +114,15 @@ view Offer(project: Project) {
   live forecast = words.forecast(game.survey.carries, @carries, @strands, @frees)
   live price = words.price(treasury.price(project))
 
+  // The trains come and go as the game runs, so there's room for the most that could be said of
+  // them.
+  live most_stranded = if project is :shed(_) { 0 } else { 99 }
+  live longest = words.forecast(game.survey.carries, @carries, @most_stranded, 99)
+
   <button
     class="offer plain"
     data-gauge={gauge_of(project)?.name}
+    data-longest={words.sentence(@longest)}
     aria-label={words.proposal(project)}
     aria-description="{@price}. {words.sentence(@forecast)}"
     disabled={not game.world.can_order(project)}

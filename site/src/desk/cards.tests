@@ -1,12 +1,13 @@
 // Taking up a rail from a line's card.
 import test_tabs { BrowserTab, css }
-import ../helpers { NoOtherTabs, choose_line }
+import ../helpers { NoOtherTabs, NoScrolling, choose_line }
 import ../keeping { kept_text, kept_world, new_game }
 import ../rules/railway { Railway }
 import ../tabs { OtherTabs }
 import ./depot { choose_town, latest_story, play, purse }
+import ./desk { Scrolling }
 
-with test_tabs, OtherTabs = NoOtherTabs {}
+with test_tabs, OtherTabs = NoOtherTabs {}, Scrolling = NoScrolling {}
 
 // Orders a third rail in March 1846, and pauses with the line's card open as May begins.
 fn in_may(from: Str, to: Str, third: Str) -> BrowserTab {

@@ -14,18 +14,24 @@ pub view Depot(town: Town) {
     gauge => @trains.any(train => train.wheels == gauge and game.world.is_stranded(train))
   )
 
+  // The stranded gauges in the order that they came, so that a new one's orders move no others.
+  var rows = @stranded
+  task add_rows {
+    restart on @stranded
+
+    @rows =
+      @rows.filter(gauge => @stranded.has(gauge)) + @stranded.filter(gauge => not @rows.has(gauge))
+  }
+
   <div class="depot">
     <div class="orders">
       for gauge in @gauges key gauge.name {
         <Order order={:buy(Platform { town, gauge })} gauge={gauge}/>
       }
     </div>
-    if fleet.is_full(game.world.railway.trains) {
-      <p>"No more can be bought while the island has {fleet.full_size} trains or more."</p>
-    }
 
-    // These come last, so that "Buy" doesn't slide under the pointer as they go.
-    for gauge in @stranded key gauge.name {
+    // These are the last orders, so that "Buy" doesn't slide under the pointer as they come and go.
+    for gauge in @rows key gauge.name {
       at = Platform { town, gauge }
       <div class="orders">
         for to in @gauges key to.name { <Order order={:rebuild(at, to)} gauge={to}/> }
@@ -38,6 +44,9 @@ pub view Depot(town: Town) {
         "Rebuilding for {train.wheels.name}"
         <progress max={rebuild_ticks} value={ticks}></progress>
       </label>
+    }
+    if fleet.is_full(game.world.railway.trains) {
+      <p>"No more can be bought while the island has {fleet.full_size} trains or more."</p>
     }
   </div>
 }

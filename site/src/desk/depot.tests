@@ -1,12 +1,13 @@
 // Running the fleet from the towns' cards.
 import json
 import test_tabs { BrowserTab, css, wait }
-import ../helpers { NoOtherTabs, choose_line }
+import ../helpers { NoOtherTabs, NoScrolling, choose_line }
 import ../keeping { build_shed, kept_text, kept_world, new_game }
 import ../rules/fleet { aldmoor_standard, with_aldmoor_converted }
 import ../tabs { OtherTabs }
+import ./desk { Scrolling }
 
-with test_tabs, OtherTabs = NoOtherTabs {}
+with test_tabs, OtherTabs = NoOtherTabs {}, Scrolling = NoScrolling {}
 
 pub fn choose_town(tab: BrowserTab, town: Str) { tab.click(css(".name", text: town)) }
 

@@ -1,4 +1,5 @@
 // The class's desk, beside the map.
+import browser
 import icons { Icon }
 import widgets/dialog
 import ../game { Speed }
@@ -6,13 +7,39 @@ import ../rules/calendar
 import ./cards { Card }
 import ./gazette { Gazette }
 import ./ledger { Ledger }
-import ./notices { Notices }
+import ./notices { Notices, UnsavedWarning }
 import ./syllabus { Syllabus }
 import ./words
 
+pub port Scrolling {
+  wait_for_scroll(element: HTMLElement) within forever -> scrolled(top: F64)
+}
+
+pub data ScrollEvents {}
+
+pub ScrollEvents is Scrolling {
+  fn wait_for_scroll(self, element: HTMLElement) -> Scrolling.wait_for_scroll {
+    _ = await element.next_scroll()
+    :scrolled(element.scroll_top)
+  }
+}
+
 pub view Desk() {
-  <aside>
-    <h1>"Where the Gauges Meet"</h1>
+  var desk: HTMLElement? = none
+  var scrolled = 0.0
+
+  task follow_scrolling {
+    run while @desk is some(desk)
+
+    while await Scrolling.wait_for_scroll(desk) is :scrolled(top) { @scrolled = top }
+  }
+
+  <aside
+    class.with-card={game.chosen is not none}
+    style.--scrolled="{@scrolled}px"
+    on.mount={@desk = element}
+  >
+    <header><h1>"Where the Gauges Meet"</h1><UnsavedWarning/></header>
     <div class="clock">
       <span class="date">{calendar.date(game.world.now)}</span>
       <b class="purse number" tabindex="0" data-tip="Each crate that's delivered earns £1">

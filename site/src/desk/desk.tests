@@ -1,13 +1,13 @@
 import shading { vec2 }
 import test_tabs { BrowserTab, css, role, wait }
-import ../helpers { NoOtherTabs, advance, choose_line, open_desk, twin }
+import ../helpers { NoOtherTabs, NoScrolling, advance, choose_line, open_desk, twin }
 import ../picture/atlas
 import ../picture/pointing { Subject }
 import ../rules/country { Line, Town }
 import ../rules/gauge { Gauge }
 import ../tabs { OtherTabs }
 
-with test_tabs, OtherTabs = NoOtherTabs {}
+with test_tabs, OtherTabs = NoOtherTabs {}, Scrolling = NoScrolling {}
 
 test "a month takes eight seconds, or two when it's fast, and none passes in a pause" {
   tab = open_desk()

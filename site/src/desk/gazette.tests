@@ -1,10 +1,11 @@
 import test_tabs { BrowserTab, css }
-import ../helpers { NoOtherTabs, choose_line }
+import ../helpers { NoOtherTabs, NoScrolling, choose_line }
 import ../keeping { new_game }
 import ../tabs { OtherTabs }
 import ./depot { play, purse }
+import ./desk { Scrolling }
 
-with test_tabs, OtherTabs = NoOtherTabs {}
+with test_tabs, OtherTabs = NoOtherTabs {}, Scrolling = NoScrolling {}
 
 fn stories(tab: BrowserTab) -> List<Text> { tab.texts(css(".gazette p")) }
 

@@ -12,6 +12,15 @@ task tell_of_lost_game {
   }
 }
 
+// It lies over the title, so that it moves nothing as it comes and goes.
+pub view UnsavedWarning() {
+  if not game.is_saved and not tabs.has_moved {
+    <p class="alert warning" role="alert">
+      "This game isn't being saved. The browser's storage is full, or is turned off."
+    </p>
+  }
+}
+
 pub view Notices() {
   if tabs.has_moved {
     // There's no closing this, since nothing that's done in this tab would be kept.
@@ -26,13 +35,11 @@ pub view Notices() {
       }
       <footer>
         <button class.primary={game.is_saved} on.click={Nav.reload()}>"Reload"</button>
-        if not game.is_saved { <button on.click={game.play_on_here()}>"Play on here"</button> }
+        if not game.is_saved {
+          <button on.click={game.play_on_here()}>"Play on here"</button>
+        }
       </footer>
     </dialog.AlertDialog>
-  } else if not game.is_saved {
-    <p class="alert warning" role="alert">
-      "This game isn't being saved. The browser's storage is full, or is turned off."
-    </p>
   }
   if game.is_resuming {
     <section class="resume" role="status">
