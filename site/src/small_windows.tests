@@ -1,0 +1,57 @@
+// The map and the desk in windows of every size. These all run in Chromium.
+import test_tabs { BrowserTab, css, wait }
+import ./helpers { NoOtherTabs }
+import ./keeping { new_game }
+import ./tabs { OtherTabs }
+
+with test_tabs, OtherTabs = NoOtherTabs {}
+
+fn is_in_view(tab: BrowserTab, target: Str, height: Int) -> Bool {
+  box = tab.bounding_box(target)
+  box.y > -1.0 and box.y + box.height < F64(height + 1)
+}
+
+fn desk_in_view(tab: BrowserTab, height: Int) -> F64 {
+  desk = tab.bounding_box(css("aside"))
+  min(desk.y + desk.height, F64(height)) - max(desk.y, 0.0)
+}
+
+test "in a small, short window, a shed can be built, and the wheel reaches all of the desk" {
+  set_time_limit(5m)
+  (width, height) = each((546, 263), (480, 320), (320, 256))
+  tab = new_game()
+  tab.resize(width, height)
+  wait(400ms)
+  tab.click(css(".name", text: "Marlow"))
+  expect desk_in_view(tab, height) >= 150.0
+  expect is_in_view(tab, "Build a wheel-changing shed", height)
+  tab.click("Build a wheel-changing shed")
+  tab.click(css(".toast button"))
+
+  tab.scroll_by(css(".subject"), 0.0, -100.0)
+  expect tab.texts(css(".purse")) == ["£200"] and is_in_view(tab, css(".purse"), height)
+  tab.scroll_by(css(".purse"), 0.0, 5000.0)
+  expect is_in_view(tab, css(".gazette"), height)
+  expect is_in_view(tab, "Start again from 1846", height)
+  expect not tab.overflows_horizontally(css("html, aside"))
+  tab.scroll_by(css(".gazette"), 0.0, -5000.0)
+  expect is_in_view(tab, css("canvas"), height)
+}
+
+test "where the desk had room, the map and the desk are the sizes that they were" {
+  set_time_limit(5m)
+  tab = new_game()
+  for (width, height, map_size, desk_size) in [
+    (390, 800, (390, 359), (390, 441)),
+    (667, 375, (347, 375), (320, 375)),
+    (1366, 768, (1046, 768), (320, 768)),
+    (567, 416, (567, 266), (567, 150)),
+    (568, 256, (248, 256), (320, 256)),
+  ] {
+    tab.resize(width, height)
+    wait(400ms)
+    sizes =
+      tab.bounding_boxes(css("canvas, aside")).map(box => (box.width.round(), box.height.round()))
+    expect sizes == [map_size, desk_size].map(((across, down)) => (F64(across), F64(down)))
+  }
+}
