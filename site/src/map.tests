@@ -38,8 +38,8 @@ test "with the whole island in view, no name or count is cut off or covered, on 
   wait(40s)
   tab.click("Pause")
   expect tab.count(css(".waiting")) == 9 and tab.count(css(".stranded")) == 1
-  for width in [320, 360, 390, 480, 568, 600, 667, 740, 1024, 1920] {
-    for height in [320, 360, 480, 568, 800, 1080] {
+  for width in [320, 360, 390, 480, 546, 568, 600, 667, 740, 1024, 1920] {
+    for height in [256, 320, 360, 480, 568, 800, 1080] {
       tab.resize(width, height)
       wait(400ms)
       map = tab.bounding_box(css("canvas"))

@@ -55,3 +55,40 @@ test "where the desk had room, the map and the desk are the sizes that they were
     expect sizes == [map_size, desk_size].map(((across, down)) => (F64(across), F64(down)))
   }
 }
+
+type Means = wheel | finger | keyboard
+
+// Each starts on the map, which may be all that's in view.
+fn go_to_desk(tab: BrowserTab, means: Means) {
+  match means {
+    :wheel => tab.scroll_by(css("canvas"), 0.0, 240.0)
+    :finger => {
+      tab.finger_down(css("canvas"), 20.0, 245.0)
+      tab.finger_move(css("canvas"), 20.0, 5.0)
+      tab.finger_up()
+    }
+    :keyboard => {
+      tab.press_in("Show all", "tab")
+      for _ in 0..4 { tab.press("tab") }
+    }
+  }
+
+  wait(400ms)
+}
+
+test "from 320 by 256 up, a mouse, a finger or the keyboard brings 150 pixels of desk into view" {
+  set_time_limit(10m)
+  means = each(Means.all)
+  tab = new_game()
+  for width in [320, 567, 568] {
+    for height in [256, 330, 415, 416, 600] {
+      tab.resize(width, height)
+      wait(400ms)
+      tab.focus(css("canvas"))
+      if desk_in_view(tab, height) < 150.0 { go_to_desk(tab, means) }
+      expect (width, height, desk_in_view(tab, height) >= 150.0) == (width, height, true)
+      tab.focus("Start again from 1846")
+      expect is_in_view(tab, "Start again from 1846", height)
+    }
+  }
+}
