@@ -26,6 +26,10 @@ carry them across one at a time. It's written in Stet and drawn by WebGPU.
   than four, it has the latest four.
 - With the whole island in view, every town's name and counts are whole, on any screen from 320 pixels
   up. One that's near an edge, or the zoom buttons, slides in to make room.
+- From 320 by 256 up, a mouse, a finger or the keyboard can reach all of the desk, with at least 150
+  pixels of it in view. In a window that's both under 568 wide and under 416 high, the whole page
+  scrolls, with the desk below the map. There the wheel zooms only with Ctrl, and a finger scrolls the
+  page unless the map is zoomed in.
 
 ## How it works
 
@@ -207,7 +211,8 @@ These are only tested:
   tabs at once in Chromium, and holds one up while the other plays.
 - That orders stay still. test/steady_orders.py watches all 43 cards through three busy months, at three
   sizes of window.
-- The forecasts' colors, and that the names are whole, which is tried at sixty sizes of screen.
+- The forecasts' colors, that the names are whole, which is tried at 77 sizes of screen, and that the
+  desk is within reach, which is tried at 17.
 - The picture. Tests read its pixels for territories, track, trains, heaps, porters, gangs, sheds,
   sidings, scaffolds and routes. They check that it has one crate for each in the world, and rails
   under each running wagon's wheels. The seasons, the smoke, the sparks and the look of the ships and

@@ -27,9 +27,15 @@ main {
 [data-gauge="standard"] { --gauge: #cf4630; }
 [data-gauge="broad"] { --gauge: #4558bd; }
 
-/* The towns' names need a map of at least 248 by 266 pixels. */
+/* The towns' names need a map that's 248 pixels wide, and it's 266 high if the window is. */
 @media (max-aspect-ratio: 1/1), (max-width: 567px) {
   main { grid-template: clamp(266px, 60dvh, 92vw) minmax(0, 1fr) / 100%; }
+}
+
+/* Where that would leave the desk under 150 pixels, the whole page scrolls. map.stet, map.css and desk.css have this query too. */
+@media (max-width: 567px) and (height < 416px) {
+  html, body { height: auto; overflow: visible; }
+  main { grid-template-rows: min(266px, 100svh) auto; height: auto; }
 }
 
 h1, h2, p, ul, ol, dl { margin: 0; }

@@ -19,6 +19,10 @@ var screen: HTMLCanvasElement? = none
 var has_gpu: Bool? = none
 var pointers = gestures.Pointers.new()
 
+// Choosing can scroll a card under the finger, so it waits for the tap's click, which would
+// otherwise land on an order.
+var was_tap = false
+
 // A browser may take its GPU away, as after a long sleep, and then have none for a while.
 task find_gpu {
   loop {
@@ -90,8 +94,23 @@ fn move_pointer(event: PointerEvent) {
   }
 }
 
+// In a window so small that the page scrolls, the wheel does that, and only zooms with Ctrl.
+fn turn_wheel(event: PointerEvent) {
+  if not event.ctrl and Window.matches_media("(max-width: 567px) and (height < 416px)") { return }
+  event.prevent_default()
+  viewport.follow(gestures.wheel(event, always_zooms: true))
+}
+
+// The arrows move a map that's zoomed in, and otherwise may scroll the page.
+fn press_key(event: KeyEvent) {
+  motion = viewport.motion_for(event) else return
+  if viewport.can_zoom_out { event.prevent_default() }
+  viewport.follow(motion)
+}
+
 pub view MapView() {
-  <div class="map" on.wheel.prevent={viewport.follow(gestures.wheel(event, always_zooms: true))}>
+  <div class="map" on.wheel={turn_wheel(event)}>
+    // allow(a11y): the keyboard chooses by the towns' names, which are buttons.
     <canvas
       role="img"
       aria-label="A map of Trevalia, whose railways have three widths of track."
@@ -101,9 +120,11 @@ pub view MapView() {
       on.pointermove={move_pointer(event)}
       on.pointerleave={game.hover(none)}
       class.pointing={game.hovered is not none}
-      on.pointerup={if @pointers.lift(event) { game.choose(subject_under(event)) }}
+      class.zoomed={viewport.can_zoom_out}
+      on.pointerup={@was_tap = @pointers.lift(event)}
+      on.click={if @was_tap { game.choose(subject_under(event)) }}
       on.pointercancel={@pointers.cancel(event)}
-      on.keydown={if viewport.motion_for(event) is some(motion) { viewport.follow(motion) }}
+      on.keydown={press_key(event)}
     ></canvas>
     for town in Town.all { <TownName town={town}/> }
     <buttons.Buttons

@@ -1,5 +1,5 @@
 // The map and the desk in windows of every size. These all run in Chromium.
-import test_tabs { BrowserTab, css, wait }
+import test_tabs { BoundingBox, BrowserTab, css, wait }
 import ./helpers { NoOtherTabs }
 import ./keeping { new_game }
 import ./tabs { OtherTabs }
@@ -91,4 +91,51 @@ test "from 320 by 256 up, a mouse, a finger or the keyboard brings 150 pixels of
       expect is_in_view(tab, "Start again from 1846", height)
     }
   }
+}
+
+test "where the page scrolls, a pinch still zooms the map, and a finger or an arrow then moves it" {
+  set_time_limit(5m)
+  tab = new_game()
+  tab.resize(480, 320)
+  wait(400ms)
+  (map, marlow) = (css("canvas"), css(".name", text: "Marlow"))
+  tab.finger_down(map, 30.0, 130.0)
+  tab.finger_down(map, 70.0, 130.0, finger: 2)
+  tab.finger_move(map, 130.0, 130.0, finger: 2)
+  tab.finger_up()
+  tab.finger_up(finger: 2)
+  expect tab.attribute("Zoom out", "aria-disabled") != some("true")
+
+  before = tab.bounding_box(marlow).y
+  if each(true, false) {
+    tab.finger_down(map, 20.0, 200.0)
+    tab.finger_move(map, 20.0, 140.0)
+    tab.finger_up()
+  } else {
+    tab.press_in(map, "down")
+  }
+
+  wait(400ms)
+  expect tab.bounding_box(marlow).y < before and tab.bounding_box(map).y == 0.0
+}
+
+test "where the page doesn't scroll, the wheel zooms the map" {
+  set_time_limit(5m)
+  tab = new_game()
+  expect tab.attribute("Zoom out", "aria-disabled") == some("true")
+  tab.scroll_by(css("canvas"), 0.0, -200.0)
+  expect tab.attribute("Zoom out", "aria-disabled") != some("true")
+}
+
+test "a tap on the map gives no order, though it scrolls a card under the finger" {
+  set_time_limit(5m)
+  tab = new_game()
+  tab.resize(480, 320)
+  wait(400ms)
+  tab.finger_down(css("canvas"), 245.0, 108.0)
+  tab.finger_up()
+  wait(400ms)
+  finger = BoundingBox { x: 245.0, y: 108.0, width: 1.0, height: 1.0 }
+  expect tab.bounding_boxes(css(".offer")).any(order => order.overlaps(finger))
+  expect tab.texts(css(".purse")) == ["£600"]
 }

@@ -27,4 +27,9 @@ h1 { font-size: 1.5rem; font-variant: small-caps; text-align: center; }
   aside { border-left: 0; border-top: 4px double var(--ink); }
 }
 
+@media (max-width: 567px) and (height < 416px) {
+  aside { overflow-y: visible; }
+  .with-card::after { content: none; }
+}
+
 .again { justify-self: center; font-size: 0.9em; }
