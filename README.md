@@ -4,8 +4,9 @@ A history class inherits Trevalia, an island whose three railway companies laid 
 widths. A wagon can't leave its own gauge, so crates heap up wherever two systems meet, and porters
 carry them across one at a time. It's written in Stet and drawn by WebGPU.
 
-    stet run     # serves it at http://127.0.0.1:8080
-    stet test    # takes a few minutes, since it draws the map in software
+    stet run               # serves it at http://127.0.0.1:8080
+    stet test              # takes several minutes, since it draws the map in software
+    stet test --scripts    # also drives the built site from test/, with Python and Chromium
 
 ## What you can do
 
@@ -56,6 +57,7 @@ carry them across one at a time. It's written in Stet and drawn by WebGPU.
 
 - While nobody gives an order, the running game never moves an order on the open card, or puts one
   where another stood. A vote of the class is an order, so a card can change when the class decides.
+  The card also moves up as play is resumed, when the notice of a kept game goes.
 - So a town's counts are below its orders, and a forecast has room for the most that it could say.
   A gauge that's newly stranded gets its orders below those that are there. The warning that the game
   isn't being saved lies over the title, and the desk never scrolls by itself while a card is open.
@@ -117,7 +119,8 @@ The game and its lessons are kept in the browser, with nothing to press.
   as long as that's so.
 - Just one tab has the game, however close together they load. It's the one that was opened last, or
   in a dead heat any one. Each other stops, says that the game has moved, and saves nothing more. That
-  holds even while the game isn't being saved, so the new tab then has only what was last kept.
+  holds even while the game isn't being saved, so the new tab then has only what was last kept. If
+  nothing can be stored and the clock has been set back, it's the new tab that stops.
 - A stopped tab offers "Reload". One that was warning that its game isn't being saved also offers
   "Play on here", and says that this gives up anything done in the other tab. That takes the game back
   exactly as this tab has it, paused, and every other tab stops. It's saved as soon as there's room.
@@ -170,16 +173,16 @@ the game's clock, which has 20 ticks to the second.
   Its routes are worked out again, so they're the cheapest.
 - **If a kept game opens, it's the very game that was kept,** down to what the towns will send next
   and the choice between equal routes. That's so long as the browser gives back what it was given.
-- **Every story is among the Gazette's for at least a whole month.** They're the latest, with none
-  skipped, and go back just as far as "What you can do" says. That the page prints them is only tested.
+- **Of the news so far, the Gazette picks every story of this month and last,** newest first with none
+  skipped, and older ones only to make up four. So each is picked for at least a whole month. That the
+  news has every story, and that the page prints what's picked, is only tested.
 
 It's also proved that a tab only saves once it's been told that it still has the game, and either that
 there's no play that it hasn't seen, or that the class chose "Play on here". That it's told the truth
 is only tested, and a browser has no lock to keep apart two saves in the same few milliseconds.
 
-Otherwise the proofs don't cover the page: what it shows, or which orders its buttons
-give. Nor do they say that the table of towns and lines is right, or that the program never stops
-with an error.
+Otherwise the proofs don't cover the page: what it shows, or which orders its buttons give. Nor do
+they say that the table of towns and lines is right, or that the program never stops with an error.
 
 These are only tested:
 

@@ -88,11 +88,11 @@ def played_while_the_other_loads(quick, slow, is_first_visit=False):
     expect_shed_is_kept(*keeper_and_other([quick, slow]))
 
 
-def first_played_while_the_other_loads(quick, slow):
+def first_visits_while_the_other_loads(quick, slow):
     played_while_the_other_loads(quick, slow, is_first_visit=True)
 
 
-for case in [reloaded_together, played_while_the_other_loads, first_played_while_the_other_loads]:
+for case in [reloaded_together, played_while_the_other_loads, first_visits_while_the_other_loads]:
     print(case.__name__, flush=True)
     with open_tabs(2, StallingFiles) as tabs:
         case(*tabs)

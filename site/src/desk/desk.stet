@@ -11,6 +11,8 @@ import ./notices { Notices, UnsavedWarning }
 import ./syllabus { Syllabus }
 import ./words
 
+// desk.css needs to know how far the desk is scrolled. It's a port so that a test can do without
+// Chromium.
 pub port Scrolling {
   wait_for_scroll(element: HTMLElement) within forever -> scrolled(top: F64)
 }

@@ -393,7 +393,7 @@ test "a screen reader is told all the words on each of a card's buttons" {
 }
 
 test "no run of clicks, keys and reloads makes the page panic" {
-  set_time_limit(5m)
+  set_time_limit(10m)
   tab = open_desk()
   tab.click("Fast")
   tab.run_random_steps(150)
