@@ -1,8 +1,11 @@
 import shading { Vec2, vec2 }
 import test_tabs { css, open_tab, wait }
-import ./helpers { click_map, Hue, hue, is_dark, is_wood, open_map, seen, skip, skip_until, twin }
+import ./helpers { choose_town }
 import ./picture/atlas
 import ./picture/heaps
+import ./picture/looking {
+  Hue, click_map, hue, is_dark, is_wood, open_map, seen, skip, skip_until, twin,
+}
 import ./picture/scenery
 import ./rules/country { Line, Platform, Town }
 import ./rules/porters { Errand }
@@ -158,7 +161,7 @@ test "a click on the map chooses a line or a town, which is ringed in gold" {
   expect halo.r > 245 and halo.g > 190 and halo.b < 90
 
   // A route is marked along its lines, and with both colors where it changes gauge.
-  tab.click("Greyscar")
+  choose_town(tab, "Greyscar")
   tab.hover(css(".name", text: "Aldmoor"))
   skip(tab, 400ms)
   route = atlas.course(:threeways_aldmoor)

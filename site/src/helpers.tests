@@ -1,8 +1,9 @@
-// Opening the page with a GPU, and looking at places on its map.
+// What the page's tests share. Those that look at the picture have more in picture/looking.tests.
 import browser
-import shading { Vec2 }
-import test_tabs { BrowserTab, TestColor, css, open_blank_tab, wait }
+import json
+import test_tabs { BrowserTab, css, open_blank_tab, wait }
 import ./desk/desk { Scrolling }
+import ./keeping { Kept }
 import ./rules/world { World }
 import ./tabs { OtherTabs, Turn }
 
@@ -21,86 +22,123 @@ pub NoScrolling is Scrolling {
   fn wait_for_scroll(self, _element: HTMLElement) -> Scrolling.wait_for_scroll { :timed_out }
 }
 
-// The window leaves the map 1050 by 832 pixels, which is three to every four of its units.
-// Drawing is slow, so it's left off, and the canvas keeps its last picture.
-pub fn open_map() -> BrowserTab {
+// ## Opening the page
+
+// It has no GPU and five frames a second, which makes tests quick. A frame is then four ticks.
+pub fn open_page() -> BrowserTab {
+  open_page_after(_ => {})
+}
+
+// `prepare` can set up the tab or its storage before the page loads.
+pub fn open_page_after(prepare: fn(BrowserTab)) -> BrowserTab {
   tab = open_blank_tab()
-  tab.add_gpu()
-  tab.resize(1370, 832)
   tab.set_frame_rate(5)
+  prepare(tab)
   tab.visit("/")
-  wait(600ms)
-  tab.set_gpu_drawing(false)
   tab
 }
 
-// The desk works without a GPU, which makes these quick.
-pub fn open_desk() -> BrowserTab {
-  tab = open_blank_tab()
-  tab.set_frame_rate(5)
-  tab.visit("/")
-  wait(600ms)
+// It's paused in March 1846, with £600 and 635 crates delivered. Its world is `World.inherited(1)`.
+pub fn new_game() -> BrowserTab {
+  tab = open_page()
+  tab.click("Pause")
   tab
 }
 
-// Lets time pass without drawing, which is much quicker, and then draws the last frame.
-pub fn skip(tab: BrowserTab, time: Duration) {
-  wait(time - 200ms)
-  tab.set_gpu_drawing(true)
-  wait(200ms)
-  tab.set_gpu_drawing(false)
+// ## Playing
+
+pub fn play(tab: BrowserTab, time: Duration) {
+  tab.click("Play")
+  wait(time)
+  tab.click("Pause")
 }
 
-pub fn seen(tab: BrowserTab, at: Vec2) -> TestColor {
-  tab.color_at(css("canvas"), F64(at.x) * 0.75, F64(at.y) * 0.75)
+pub fn choose_town(tab: BrowserTab, town: Str) { tab.click(css(".name", text: town)) }
+
+// Opens a line's card, by way of one of its towns.
+pub fn choose_line(tab: BrowserTab, from: Str, to: Str) {
+  choose_town(tab, from)
+  tab.click(css(".lines button", text: to))
 }
 
-pub type Hue = red | green | blue | gray
-
-// The channel that's clearly the strongest.
-pub fn hue(color: TestColor) -> Hue {
-  if color.r > max(color.g, color.b) + 8 { return :red }
-  if color.g > max(color.r, color.b) + 8 { return :green }
-  if color.b > max(color.r, color.g) + 8 { :blue } else { :gray }
+pub fn convert(tab: BrowserTab, from: Str, to: Str, gauge: Str) {
+  choose_line(tab, from, to)
+  tab.click("Convert to {gauge}")
 }
 
-pub fn is_dark(color: TestColor) -> Bool { color.r + color.g + color.b < 400 }
+pub fn lay_third_rail(tab: BrowserTab, from: Str, to: Str, gauge: Str) {
+  choose_line(tab, from, to)
+  tab.click("Third rail for {gauge}")
+}
 
-// The world is the same on every run, so a test can keep a copy to say where things should be. This
-// is the page's world when `open_map` returns, three frames after it began.
-pub fn twin() -> World {
-  var world = World.inherited(1)
-  advance(edit world, 600ms)
-  world
+pub fn build_shed(tab: BrowserTab, town: Str) {
+  choose_town(tab, town)
+  tab.click("Build a wheel-changing shed")
+}
+
+pub fn follow_crate(tab: BrowserTab, from: Str, to: Str) {
+  choose_town(tab, from)
+  tab.type(css("select"), to)
+}
+
+pub fn start_again(tab: BrowserTab) {
+  tab.click("Start again from 1846")
+  tab.click("Start again")
 }
 
 pub fn advance(edit world: World, time: Duration) {
   for _ in 0..time.ms() / 50 { world.tick() }
 }
 
-pub fn is_wood(color: TestColor) -> Bool { color.r > color.g + 20 and color.g > color.b + 45 }
+// ## Reading the page
 
-// Takes the page and its twin on to the first frame at which there's something to look at.
-pub fn skip_until(tab: BrowserTab, edit world: World, is_ready: fn(World) -> Bool) {
-  var time = 400ms
-  advance(edit world, time)
-  while not is_ready(world) {
-    expect time < 2m
-    advance(edit world, 200ms)
-    time += 200ms
-  }
+pub fn date(tab: BrowserTab) -> Text { tab.texts(css(".date")).join("") }
 
-  skip(tab, time)
+pub fn purse(tab: BrowserTab) -> Text { tab.texts(css(".purse")).join("") }
+
+pub fn purse_and_lessons(tab: BrowserTab) -> List<Text> { tab.texts(css(".purse, .lessons h2")) }
+
+// The date, the purse, the ledger's three figures and the count of lessons.
+pub fn figures(tab: BrowserTab) -> List<Text> { tab.texts(css(".date, .purse, dd, .lessons h2")) }
+
+// All that the map and the desk say of the game.
+pub fn all_figures(tab: BrowserTab) -> List<Text> {
+  tab.texts(css(".label, .clock, .ledger, .lessons, .gazette"))
 }
 
-pub fn click_map(tab: BrowserTab, at: Vec2) {
-  tab.point_at(css("canvas"), F64(at.x) * 0.75, F64(at.y) * 0.75)
-  tab.pointer_down()
-  tab.pointer_up()
+pub fn ticked_lessons(tab: BrowserTab) -> List<Text> { tab.texts(css("summary")) }
+
+// The Gazette's, newest first.
+pub fn stories(tab: BrowserTab) -> List<Text> { tab.texts(css(".gazette p")) }
+
+pub fn latest_story(tab: BrowserTab) -> Text { stories(tab)[0] }
+
+// This opens the town's card to find out.
+pub fn has_shed(tab: BrowserTab, town: Str) -> Bool {
+  choose_town(tab, town)
+  tab.has_text(css(".subject"), "Its shed changes wagons' wheels")
 }
 
-// Opens a line's card, by way of one of its towns.
-pub fn choose_line(tab: BrowserTab, from: Str, to: Str) {
-  tab.click(css(".name", text: from))
-  tab.click(css(".lines button", text: to))
+pub fn is_paused(tab: BrowserTab) -> Bool { tab.attribute("Pause", "aria-pressed") == some("true") }
+
+pub fn says_unsaved(tab: BrowserTab) -> Bool { tab.has_text(css("aside"), "isn't being saved") }
+
+// ## The kept game
+
+pub fn kept_text(tab: BrowserTab) -> Text { tab.stored(:local, "game") else panic("none is kept") }
+
+pub fn kept_world(tab: BrowserTab) -> World {
+  kept = json.decode_saved<Kept>(kept_text(tab)) catch _ { panic("it can't be read") }
+  World.restored(kept.world) else panic("it's refused")
+}
+
+// Puts this in the kept game's place, and opens it.
+pub fn reload_with(tab: BrowserTab, text: Str) {
+  tab.store(:local, "game", text)
+  tab.reload()
+}
+
+// Writes a 9 in front of the purse's pounds, and reloads.
+pub fn fill_purse(tab: BrowserTab) {
+  reload_with(tab, kept_text(tab).replace(`"pounds":`, `"pounds":9`))
 }

@@ -1,48 +1,14 @@
-import test_tabs { BrowserTab, css, open_blank_tab, wait }
-import ./desk/cards { eastport_offers }
+import test_tabs { BrowserTab, css, wait }
 import ./desk/desk { Scrolling }
-import ./helpers { NoOtherTabs, NoScrolling, choose_line }
+import ./helpers {
+  NoOtherTabs, NoScrolling, all_figures, build_shed, choose_line, convert, date, figures,
+  follow_crate, has_shed, is_paused, kept_text, kept_world, new_game, open_page, open_page_after,
+  play, purse, purse_and_lessons, reload_with, says_unsaved, start_again, stories, ticked_lessons,
+}
 import ./rules/calendar { ticks_per_month }
 import ./tabs { OtherTabs }
 
 with test_tabs, OtherTabs = NoOtherTabs {}, Scrolling = NoScrolling {}
-
-pub fn open_page() -> BrowserTab {
-  tab = open_blank_tab()
-  tab.set_frame_rate(5)
-  tab.visit("/")
-  tab
-}
-
-// It's paused in March 1846, with £600 and 635 crates delivered.
-pub fn new_game() -> BrowserTab {
-  tab = open_page()
-  tab.click("Pause")
-  tab
-}
-
-pub fn build_shed(tab: BrowserTab, town: Str) {
-  tab.click(css(".name", text: town))
-  tab.click("Build a wheel-changing shed")
-}
-
-pub fn has_shed(tab: BrowserTab, town: Str) -> Bool {
-  tab.click(css(".name", text: town))
-  tab.has_text(css(".subject"), "Its shed changes wagons' wheels")
-}
-
-pub fn is_paused(tab: BrowserTab) -> Bool { tab.attribute("Pause", "aria-pressed") == some("true") }
-
-// The date, the purse, the ledger's three figures and the count of lessons.
-pub fn figures(tab: BrowserTab) -> List<Text> { tab.texts(css(".date, .purse, dd, .lessons h2")) }
-
-pub fn kept_text(tab: BrowserTab) -> Text {
-  tab.stored(:local, game_key) else panic("none is kept")
-}
-
-pub fn kept_world(tab: BrowserTab) -> World {
-  reopen(kept_text(tab))?.world else panic("it's refused")
-}
 
 test "a shed, its cost and its lesson outlast a reload, and the lesson isn't announced again" {
   tab = new_game()
@@ -53,20 +19,19 @@ test "a shed, its cost and its lesson outlast a reload, and the lesson isn't ann
   expect is_paused(tab) and tab.count(css(".toast")) == 0
   expect figures(tab) == ["March 1846", "£200", "20", "3", "635", "Lessons 1 of 8"]
   expect has_shed(tab, "Threeways") and tab.count(css("rect")) == 24
-  expect tab.texts(css(".gazette p")) == ["March 1846. A wheel-changing shed opens at Threeways."]
+  expect stories(tab) == ["March 1846. A wheel-changing shed opens at Threeways."]
 
   tab.click("Carry on")
   wait(9s)
-  expect tab.texts(css(".date")) == ["April 1846"] and not tab.is_visible("Carry on")
+  expect date(tab) == "April 1846" and not tab.is_visible("Carry on")
 }
 
 test "a gang that was waiting for a train still waits for it, and isn't paid again" {
   tab = new_game()
-  choose_line(tab, "Eastport", "Kingsferry")
-  tab.click("Convert to broad")
+  convert(tab, "Eastport", "Kingsferry", "broad")
   tab.reload()
   choose_line(tab, "Eastport", "Kingsferry")
-  expect tab.texts(css(".purse")) == ["£490"]
+  expect purse(tab) == "£490"
   tab.click("Carry on")
   while tab.count(css(".stranded")) == 0 {
     expect tab.texts(css(".work")) == ["Closed. The gang is waiting for 1 train to leave."]
@@ -78,17 +43,15 @@ test "a gang that was waiting for a train still waits for it, and isn't paid aga
   wait(8s)
   expect tab.texts(css(".about")) == ["55 miles of broad gauge, 7 ft"]
   delivered = tab.texts(css("dd"))[2].to_int() else panic("it isn't a number")
-  expect tab.texts(css(".purse")) == ["£{490 + delivered - 635}"]
+  expect purse(tab) == "£{490 + delivered - 635}"
 }
 
 test "a paused game comes back exactly, even part of the way through a tick" {
-  tab = open_blank_tab()
-  tab.set_frame_rate(7)
-  tab.visit("/")
+  tab = open_page_after(blank => blank.set_frame_rate(7))
   tab.click("Let the class decide, and watch")
   wait(11s)
   tab.click("Pause")
-  (shown, text) = (tab.texts(css(".label, .clock, .ledger, .lessons, .gazette")), kept_text(tab))
+  (shown, text) = (all_figures(tab), kept_text(tab))
   expect reopen(text) is some(opening) and opening.between > 0.01
   tab.close()
   wait(1h)
@@ -110,17 +73,15 @@ test "a running game goes back by less than a month, and never loses an order or
     expect kept_world(tab).now > start + second * ticks_a_second - ticks_per_month - 20
   }
 
-  choose_line(tab, "Skarn", "Tarnwick")
-  tab.click("Convert to broad")
+  convert(tab, "Skarn", "Tarnwick", "broad")
   tab.reload()
   expect is_paused(tab) and tab.has_text(css(".gazette"), "Skarn to Tarnwick closes")
 
   tab.click(speed)
   wait(1s)
-  tab.click("Skarn")
-  tab.type(css("select"), "Pippin")
+  follow_crate(tab, "Skarn", "Pippin")
   tab.reload()
-  expect tab.texts(css("summary")) == ["Follow a crate across a border"]
+  expect ticked_lessons(tab) == ["Follow a crate across a border"]
 }
 
 test "an order that the class votes for is kept at once, in a pause or at the turn of a month" {
@@ -128,7 +89,7 @@ test "an order that the class votes for is kept at once, in a pause or at the tu
   tab.click("Let the class decide, and watch")
   expect kept_world(tab).news.size == 1
   tab.click("Fast")
-  while tab.texts(css(".gazette p")).count(story => story.contains("closes")) < 2 { wait(200ms) }
+  while stories(tab).count(story => story.contains("closes")) < 2 { wait(200ms) }
   expect kept_world(tab).news.count(news => news.event is :begun(_)) == 2
 }
 
@@ -137,14 +98,11 @@ test "a game that's reloaded again and again is, a year on, the game that was le
   tab = new_game()
   var left_open = kept_world(tab)
   build_shed(tab, "Threeways")
-  choose_line(tab, "Skarn", "Tarnwick")
-  tab.click("Convert to broad")
+  convert(tab, "Skarn", "Tarnwick", "broad")
   expect left_open.order(:shed(:threeways)) and left_open.order(:convert(:skarn_tarnwick, :broad))
   for time in [2s, 2s, 2s, 3s, 5s, 96s] {
     tab.reload()
-    tab.click("Play")
-    wait(time)
-    tab.click("Pause")
+    play(tab, time)
   }
 
   reloaded = kept_world(tab)
@@ -169,8 +127,7 @@ test "starting again keeps the lessons, a new class doesn't, and each is kept at
   tab = new_game()
   build_shed(tab, "Threeways")
   tab.reload()
-  tab.click("Start again from 1846")
-  tab.click("Start again")
+  start_again(tab)
   expect tab.count(css(".resume")) == 0
   tab.reload()
   expect figures(tab) == ["March 1846", "£600", "52", "3", "635", "Lessons 1 of 8"]
@@ -196,16 +153,14 @@ const old_game: [u8] = embed "kept_before_the_fleet.json"
 
 test "a game that was kept before the class ran the fleet still opens, with its lessons" {
   tab = new_game()
-  tab.store(:local, game_key, old_game.utf8_lossy())
-  tab.reload()
+  reload_with(tab, old_game.utf8_lossy())
   expect is_paused(tab) and has_shed(tab, "Threeways")
   expect figures(tab) == ["March 1846", "£200", "20", "3", "635", "Lessons 1 of 8"]
 }
 
 test "an old game's average is a dash until a month begins with a new crate to count" {
   tab = new_game()
-  tab.store(:local, game_key, old_game.utf8_lossy())
-  tab.reload()
+  reload_with(tab, old_game.utf8_lossy())
   var world = kept_world(tab), month = 0
   first_new = world.cargo.shipped
   tab.click("Carry on")
@@ -229,20 +184,6 @@ fn new_crates_delivered(world: World, first_new: Int) -> Int {
   world.cargo.shipped - first_new - under_way
 }
 
-// The page wrote this before a rail could be taken up, as May began in a game with a third rail for
-// broad from Eastport to Kingsferry.
-const old_mixed_game: [u8] = embed "kept_before_taking_up.json"
-
-test "a game that was kept before a rail could be taken up still opens, with its third rail" {
-  tab = new_game()
-  tab.store(:local, game_key, old_mixed_game.utf8_lossy())
-  tab.reload()
-  expect is_paused(tab) and tab.texts(css(".date, .purse")) == ["May 1846", "£457"]
-  choose_line(tab, "Eastport", "Kingsferry")
-  expect tab.texts(css(".about")) == ["55 miles of standard gauge, with a third rail for broad"]
-  expect tab.texts(css(".offer")) == eastport_offers
-}
-
 const unreadable_notice = "The old game couldn't be opened, so a new one has begun."
 
 test "a game that's cut off, or edited to break a rule, gives way to a new one with a warning" {
@@ -263,8 +204,7 @@ test "a game that's cut off, or edited to break a rule, gives way to a new one w
     text.replace(`"run":`, `"rum":`),
     "",
   ] {
-    tab.store(:local, game_key, damaged)
-    tab.reload()
+    reload_with(tab, damaged)
     expect tab.is_visible(unreadable_notice) and not is_paused(tab)
     expect figures(tab) == ["March 1846", "£600", "52", "3", "635", "Lessons 0 of 8"]
 
@@ -273,15 +213,13 @@ test "a game that's cut off, or edited to break a rule, gives way to a new one w
   }
 }
 
-pub fn says_unsaved(tab: BrowserTab) -> Bool { tab.has_text(css("aside"), "isn't being saved") }
-
 test "with the storage full, play goes on under a warning, and is saved once there's room" {
   set_time_limit(2m)
   tab = new_game()
   expect not says_unsaved(tab)
   tab.set_storage_full(true)
   build_shed(tab, "Threeways")
-  expect has_shed(tab, "Threeways") and tab.texts(css(".purse")) == ["£200"] and says_unsaved(tab)
+  expect has_shed(tab, "Threeways") and purse(tab) == "£200" and says_unsaved(tab)
 
   tab.click(each("Play", "Pause"))
   wait(20s)
@@ -294,9 +232,7 @@ test "with the storage full, play goes on under a warning, and is saved once the
 }
 
 test "a first visit is told at once if nothing can be saved" {
-  tab = open_blank_tab()
-  tab.set_storage_full(true)
-  tab.visit("/")
+  tab = open_page_after(blank => blank.set_storage_full(true))
   expect says_unsaved(tab) and not is_paused(tab) and not tab.is_visible(unreadable_notice)
 }
 
@@ -307,15 +243,9 @@ fn carry_out(tab: BrowserTab, deed: Deed) {
     :wait => {}
     :carry_on => tab.click("Carry on")
     :build => build_shed(tab, "Threeways")
-    :follow => {
-      tab.click(css(".name", text: "Skarn"))
-      tab.type(css("select"), "Pippin")
-    }
+    :follow => follow_crate(tab, "Skarn", "Pippin")
     :vote => tab.click("Let the class decide, and watch")
-    :start_again => {
-      tab.click("Start again from 1846")
-      tab.click("Start again")
-    }
+    :start_again => start_again(tab)
   }
 }
 
@@ -340,10 +270,10 @@ test "whatever is done in a tab, it never saves over play that it hasn't seen" {
 
 test "a tab that hears of play that it opened too soon for takes it up, and keeps the game" {
   tab = open_too_soon(true)
-  expect tab.texts(css(".purse, .lessons h2")) == ["£200", "Lessons 1 of 8"]
+  expect purse_and_lessons(tab) == ["£200", "Lessons 1 of 8"]
   expect is_paused(tab) and tab.count(css("dialog, .toast")) == 0
   tab.click("Carry on")
   wait(9s)
   tab.reload()
-  expect tab.texts(css(".date")) == ["April 1846"] and has_shed(tab, "Marlow")
+  expect date(tab) == "April 1846" and has_shed(tab, "Marlow")
 }

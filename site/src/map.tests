@@ -1,11 +1,11 @@
 import test_tabs { BoundingBox, css, wait }
-import ./helpers { choose_line, open_desk }
+import ./helpers { convert, open_page }
 
 with test_tabs
 
 test "on a phone, all of Kingsferry's name is on the screen" {
   set_time_limit(5m)
-  tab = open_desk()
+  tab = open_page()
   width = each(390, 360)
   tab.resize(width, 800)
   wait(400ms)
@@ -22,17 +22,17 @@ fn is_inside(box: BoundingBox, frame: BoundingBox) -> Bool {
 
 test "with the whole island in view, no name or count is cut off or covered, on any screen" {
   set_time_limit(10m)
-  tab = open_desk()
+  tab = open_page()
 
-  // These give counts to the towns along the south and east coasts.
+  // Given at this moment, these give counts to the towns along the south and east coasts.
+  wait(600ms)
   for (from, to, gauge) in [
     ("Eastport", "Kingsferry", "narrow"),
     ("Pippin", "Lowmouth", "standard"),
     ("Kingsferry", "Lowmouth", "narrow"),
     ("Port Regent", "Pippin", "standard"),
   ] {
-    choose_line(tab, from, to)
-    tab.click("Convert to {gauge}")
+    convert(tab, from, to, gauge)
   }
 
   wait(40s)
@@ -58,7 +58,7 @@ test "with the whole island in view, no name or count is cut off or covered, on 
 
 test "when the map is zoomed in, a name goes out of sight with its town" {
   set_time_limit(5m)
-  tab = open_desk()
+  tab = open_page()
   tab.resize(360, 800)
   tab.click("Zoom in")
   wait(400ms)

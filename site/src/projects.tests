@@ -1,9 +1,10 @@
 // What each kind of project looks like on the map.
 import shading { Vec2, vec2 }
 import test_tabs { BrowserTab, css }
-import ./helpers { Hue, choose_line, hue, is_dark, open_map, seen, skip, skip_until, twin }
+import ./helpers { build_shed, choose_town, convert, lay_third_rail }
 import ./picture/atlas
 import ./picture/berths
+import ./picture/looking { Hue, hue, is_dark, open_map, seen, skip, skip_until, twin }
 import ./rules/country { Line }
 import ./rules/world { World }
 
@@ -23,8 +24,7 @@ test "a conversion moves along its line behind barriers, takes the land with it,
   var world = twin()
   line = Line.highfell_northgate
   skip_until(tab, edit world, now => now.would_strand(:convert(line, :broad)) > 0)
-  choose_line(tab, "Northgate", "Highfell")
-  tab.click("Convert to broad")
+  convert(tab, "Northgate", "Highfell", "broad")
   tab.click("Close")
   expect world.order(:convert(line, :broad))
 
@@ -57,12 +57,10 @@ test "a third rail bands its line in two colors, and a shed has a door for each 
   tab = open_map()
   var world = twin()
   line = Line.skarn_tarnwick
-  tab.click("Threeways")
-  tab.click("Build a wheel-changing shed")
+  build_shed(tab, "Threeways")
   expect world.order(:shed(:threeways))
   skip_until(tab, edit world, now => now.can_order(:third_rail(line, :broad)))
-  choose_line(tab, "Skarn", "Tarnwick")
-  tab.click("Third rail for broad")
+  lay_third_rail(tab, "Skarn", "Tarnwick", "broad")
   expect world.order(:third_rail(line, :broad))
 
   skip_until(tab, edit world, now => now.railway.section(line).work is none and is_empty(line, now))
@@ -91,8 +89,7 @@ test "a line that loses a rail is drawn in one color, and its land too, even in 
   tab = open_map()
   var world = twin()
   line = Line.skarn_tarnwick
-  choose_line(tab, "Skarn", "Tarnwick")
-  tab.click("Third rail for broad")
+  lay_third_rail(tab, "Skarn", "Tarnwick", "broad")
   expect world.order(:third_rail(line, :broad))
   skip_until(tab, edit world, now => now.railway.section(line).work is none and is_empty(line, now))
   bands = [F32(127), 142].map(along => beside(line, along / atlas.course(line).length(), 2.5))
@@ -119,9 +116,8 @@ fn has_warning(tab: BrowserTab, berth: Vec2) -> Bool {
 test "a train has a scaffold round it while it's rebuilt, and one that's scrapped has gone" {
   set_time_limit(20m)
   tab = open_map()
-  choose_line(tab, "Greyscar", "Threeways")
-  tab.click("Convert to broad")
-  tab.click(css(".name", text: "Threeways"))
+  convert(tab, "Greyscar", "Threeways", "broad")
+  choose_town(tab, "Threeways")
   skip(tab, 10s)
   spots = List.filled_by(6, number => berths.center(:threeways, number))
   expect spots.count(at => has_warning(tab, at)) == 3

@@ -1,7 +1,6 @@
 // The map and the desk in windows of every size. These all run in Chromium.
 import test_tabs { BoundingBox, BrowserTab, css, wait }
-import ./helpers { NoOtherTabs }
-import ./keeping { new_game }
+import ./helpers { NoOtherTabs, choose_town, new_game, purse }
 import ./tabs { OtherTabs }
 
 with test_tabs, OtherTabs = NoOtherTabs {}
@@ -22,14 +21,14 @@ test "in a small, short window, a shed can be built, and the wheel reaches all o
   tab = new_game()
   tab.resize(width, height)
   wait(400ms)
-  tab.click(css(".name", text: "Marlow"))
+  choose_town(tab, "Marlow")
   expect desk_in_view(tab, height) >= 150.0
   expect is_in_view(tab, "Build a wheel-changing shed", height)
   tab.click("Build a wheel-changing shed")
   tab.click(css(".toast button"))
 
   tab.scroll_by(css(".subject"), 0.0, -100.0)
-  expect tab.texts(css(".purse")) == ["£200"] and is_in_view(tab, css(".purse"), height)
+  expect purse(tab) == "£200" and is_in_view(tab, css(".purse"), height)
   tab.scroll_by(css(".purse"), 0.0, 5000.0)
   expect is_in_view(tab, css(".gazette"), height)
   expect is_in_view(tab, "Start again from 1846", height)
@@ -137,5 +136,5 @@ test "a tap on the map gives no order, though it scrolls a card under the finger
   wait(400ms)
   finger = BoundingBox { x: 245.0, y: 108.0, width: 1.0, height: 1.0 }
   expect tab.bounding_boxes(css(".offer")).any(order => order.overlaps(finger))
-  expect tab.texts(css(".purse")) == ["£600"]
+  expect purse(tab) == "£600"
 }

@@ -1,7 +1,7 @@
-import test_tabs { BrowserTab, becomes_true, css, open_blank_tab, wait }
-import ./keeping {
-  build_shed, figures, has_shed, is_paused, kept_text, kept_world, new_game, open_page,
-  says_unsaved,
+import test_tabs { BrowserTab, becomes_true, css, wait }
+import ./helpers {
+  all_figures, build_shed, figures, has_shed, is_paused, kept_text, kept_world, new_game, open_page,
+  open_page_after, purse_and_lessons, says_unsaved,
 }
 
 with test_tabs
@@ -41,10 +41,8 @@ test "a tab that has lost the game takes it back when it's reloaded" {
 
 test "the last tab has the game even if it was opened while the storage was full" {
   set_time_limit(2m)
-  first = open_blank_tab()
-  first.set_frame_rate(5)
-  first.set_storage_full(each(false, true))
-  first.visit("/")
+  was_full = each(false, true)
+  first = open_page_after(blank => blank.set_storage_full(was_full))
   first.set_storage_full(true)
   wait(1ms)
   second = open_page()
@@ -68,10 +66,8 @@ test "a tab that slept through another's opening finds out before it saves" {
 
 test "a tab takes the game whatever turn it finds, even one from a clock that was fast" {
   set_time_limit(2m)
-  first = open_blank_tab()
-  first.store(:local, turn_key, each("4000000000000", "9223372036854775807", "-1", "tea"))
-  first.set_frame_rate(5)
-  first.visit("/")
+  found = each("4000000000000", "9223372036854775807", "-1", "tea")
+  first = open_page_after(blank => blank.store(:local, turn_key, found))
   expect not says_moved(first) and not says_unsaved(first)
   second = open_page()
   expect becomes_true(1s, () => says_moved(first)) and not says_moved(second)
@@ -81,12 +77,11 @@ test "a tab takes the game whatever turn it finds, even one from a clock that wa
 // last may have any place in the order.
 test "whichever turns three tabs take, just one has the game, and its play is kept" {
   set_time_limit(2m)
-  tabs = [open_blank_tab(), open_blank_tab(), open_blank_tab()]
-  for k, found in [each(0..2), each(0..2), each(0..2)] {
-    tabs[k].set_frame_rate(5)
-    tabs[k].store(:local, turn_key, "{4_000_000_000_000 + found}", is_heard: false)
-    tabs[k].visit("/")
-  }
+  tabs = [each(0..2), each(0..2), each(0..2)].map(
+    found => open_page_after(
+      blank => blank.store(:local, turn_key, "{4_000_000_000_000 + found}", is_heard: false)
+    )
+  )
 
   expect becomes_true(1s, () => tabs.count(says_moved) >= 2)
   wait(1s)
@@ -99,8 +94,6 @@ test "whichever turns three tabs take, just one has the game, and its play is ke
 }
 
 fn choices(tab: BrowserTab) -> List<Text> { tab.texts(css("dialog footer button")) }
-
-fn purse_and_lessons(tab: BrowserTab) -> List<Text> { tab.texts(css(".purse, .lessons h2")) }
 
 test "a game that isn't being saved can be taken back from a second tab, and is saved in the end" {
   set_time_limit(2m)
@@ -135,16 +128,10 @@ test "a tab whose game was being saved offers only to reload" {
 
 type Visit = looks | closes | saves_a_shed | saves_a_shed_late
 
-fn all_figures(tab: BrowserTab) -> List<Text> {
-  tab.texts(css(".label, .clock, .ledger, .lessons, .gazette"))
-}
-
 test "whatever a second tab does, an unsaved game can be had back exactly, and is then kept" {
   set_time_limit(2m)
-  first = open_blank_tab()
-  first.set_frame_rate(5)
-  first.set_storage_full(each(true, false))
-  first.visit("/")
+  was_full = each(true, false)
+  first = open_page_after(blank => blank.set_storage_full(was_full))
   first.set_storage_full(true)
   build_shed(first, "Marlow")
   wait(3s)

@@ -1,10 +1,11 @@
 // Taking up a rail from a line's card.
 import test_tabs { BrowserTab, css }
-import ../helpers { NoOtherTabs, NoScrolling, choose_line }
-import ../keeping { kept_text, kept_world, new_game }
+import ../helpers {
+  NoOtherTabs, NoScrolling, choose_line, choose_town, is_paused, kept_text, kept_world,
+  latest_story, lay_third_rail, new_game, play, purse, reload_with, ticked_lessons,
+}
 import ../rules/railway { Railway }
 import ../tabs { OtherTabs }
-import ./depot { choose_town, latest_story, play, purse }
 import ./desk { Scrolling }
 
 with test_tabs, OtherTabs = NoOtherTabs {}, Scrolling = NoScrolling {}
@@ -12,8 +13,7 @@ with test_tabs, OtherTabs = NoOtherTabs {}, Scrolling = NoScrolling {}
 // Orders a third rail in March 1846, and pauses with the line's card open as May begins.
 fn in_may(from: Str, to: Str, third: Str) -> BrowserTab {
   tab = new_game()
-  choose_line(tab, from, to)
-  tab.click("Third rail for {third}")
+  lay_third_rail(tab, from, to, third)
   play(tab, 16s)
   tab
 }
@@ -27,7 +27,7 @@ fn miles(tab: BrowserTab) -> List<Text> {
 }
 
 // Eastport to Kingsferry's, once it has a third rail for broad.
-pub const eastport_offers: List<Text> = [
+const eastport_offers: List<Text> = [
   "Take up the standard rail +£55 4 more carries",
   "Take up the broad rail +£55 5 more carries",
   "Convert to narrow £110 10 more carries",
@@ -54,7 +54,7 @@ test "the older rail comes up in a pause, and leaves a plain line that wasn't co
   expect miles(tab) == ["Narrow 443", "Standard 404", "Broad 635"]
   expect latest_story(tab)
     == "May 1846. The standard rail is taken up from Eastport to Kingsferry, and its iron is sold."
-  expect tab.texts(css("summary")) == ["Lay a third rail"]
+  expect ticked_lessons(tab) == ["Lay a third rail"]
   expect proposals(tab) == [
     "Convert to narrow",
     "Convert to standard",
@@ -89,8 +89,7 @@ test "a train that loses its rail is foretold and stranded, and can be scrapped 
 
 test "an empty purse is no bar" {
   tab = in_may("Eastport", "Kingsferry", "broad")
-  tab.store(:local, "game", kept_text(tab).replace(`"pounds":457`, `"pounds":0`))
-  tab.reload()
+  reload_with(tab, kept_text(tab).replace(`"pounds":457`, `"pounds":0`))
   choose_line(tab, "Eastport", "Kingsferry")
   expect tab.texts(css(".offer .number.danger")) == ["£110"]
   tab.click("Take up the broad rail")
@@ -120,4 +119,17 @@ test "a double click takes up a rail, and doesn't order the conversion that take
   spot = tab.bounding_box("Take up the standard rail")
   tab.double_click("Take up the standard rail")
   expect purse(tab) == "£512" and tab.bounding_box("Convert to narrow").overlaps(spot)
+}
+
+// The page wrote this before a rail could be taken up, as May began in a game with a third rail for
+// broad from Eastport to Kingsferry.
+const old_mixed_game: [u8] = embed "../kept_before_taking_up.json"
+
+test "a game that was kept before a rail could be taken up still opens, with its third rail" {
+  tab = new_game()
+  reload_with(tab, old_mixed_game.utf8_lossy())
+  expect is_paused(tab) and tab.texts(css(".date, .purse")) == ["May 1846", "£457"]
+  choose_line(tab, "Eastport", "Kingsferry")
+  expect tab.texts(css(".about")) == ["55 miles of standard gauge, with a third rail for broad"]
+  expect tab.texts(css(".offer")) == eastport_offers
 }

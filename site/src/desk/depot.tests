@@ -1,35 +1,20 @@
 // Running the fleet from the towns' cards.
 import json
 import test_tabs { BrowserTab, css, wait }
-import ../helpers { NoOtherTabs, NoScrolling, choose_line }
-import ../keeping { build_shed, kept_text, kept_world, new_game }
+import ../helpers {
+  NoOtherTabs, NoScrolling, build_shed, choose_town, convert, fill_purse, kept_world, latest_story,
+  new_game, play, purse, stories, ticked_lessons,
+}
 import ../rules/fleet { aldmoor_standard, with_aldmoor_converted }
 import ../tabs { OtherTabs }
 import ./desk { Scrolling }
 
 with test_tabs, OtherTabs = NoOtherTabs {}, Scrolling = NoScrolling {}
 
-pub fn choose_town(tab: BrowserTab, town: Str) { tab.click(css(".name", text: town)) }
-
 fn offers(tab: BrowserTab) -> List<Text> { tab.texts(css(".depot button")) }
-
-pub fn purse(tab: BrowserTab) -> Text { tab.texts(css(".purse")).join("") }
-
-pub fn latest_story(tab: BrowserTab) -> Text { tab.texts(css(".gazette p"))[0] }
 
 fn companies(tab: BrowserTab) -> List<Text> {
   tab.texts(css(".companies li")).map(line => Text(line.cut_text("miles, ").1 else ""))
-}
-
-pub fn play(tab: BrowserTab, time: Duration) {
-  tab.click("Play")
-  wait(time)
-  tab.click("Pause")
-}
-
-fn fill_purse(tab: BrowserTab) {
-  tab.store(:local, "game", kept_text(tab).replace(`"pounds":`, `"pounds":9`))
-  tab.reload()
 }
 
 test "a card and the ledger count the crates that wait for trains, which a shed adds to" {
@@ -48,8 +33,7 @@ test "a card and the ledger count the crates that wait for trains, which a shed 
 
 test "crates only wait for a train of a gauge that has gone if their town has a shed" {
   tab = new_game()
-  choose_line(tab, "Marlow", "Aldmoor")
-  tab.click("Convert to broad")
+  convert(tab, "Marlow", "Aldmoor", "broad")
   choose_town(tab, "Marlow")
   expect not tab.has_text(css(".for-trains"), "standard")
   build_shed(tab, "Marlow")
@@ -93,8 +77,7 @@ test "at 40 trains no town will sell another, and its card says why" {
 
 test "a train that has come in stranded can be rebuilt, and a month later its lesson is ticked" {
   tab = new_game()
-  choose_line(tab, "Greyscar", "Threeways")
-  tab.click("Convert to broad")
+  convert(tab, "Greyscar", "Threeways", "broad")
   choose_town(tab, "Threeways")
   expect offers(tab) == ["Buy £150 a standard train", "Buy £150 a broad train"]
   play(tab, 8200ms)
@@ -117,15 +100,12 @@ test "a train that has come in stranded can be rebuilt, and a month later its le
   play(tab, 200ms)
   expect tab.count(css(".rebuilding")) == 0
   expect latest_story(tab) == "May 1846. A train at Threeways has been rebuilt for broad gauge."
-  expect tab.texts(css("summary")).last() == some("Rebuild a stranded train")
+  expect ticked_lessons(tab).last() == some("Rebuild a stranded train")
   expect tab.texts(css(".toast")).any(toast => toast.contains("so that they could be converted"))
 }
 
 fn convert_aldmoor(tab: BrowserTab) {
-  for line in Town.aldmoor.lines() {
-    choose_line(tab, line.start.title, line.end.title)
-    tab.click("Convert to broad")
-  }
+  for line in Town.aldmoor.lines() { convert(tab, line.start.title, line.end.title, "broad") }
 
   choose_town(tab, "Aldmoor")
 }
@@ -147,8 +127,7 @@ test "of two stranded trains, one is rebuilt and the other scrapped, in either o
   for order in each(rebuild_and_scrap, rebuild_and_scrap.reversed()) { tab.click(order) }
   expect purse(tab) == "£106" and offers(tab) == ["Buy £150 a broad train"]
   expect companies(tab) == ["8 trains", "6 trains", "11 trains"]
-  expect tab.texts(css(".gazette p"))
-    .has("March 1846. A standard-gauge train is scrapped at Aldmoor.")
+  expect stories(tab).has("March 1846. A standard-gauge train is scrapped at Aldmoor.")
 }
 
 test "a game that's reloaded halfway through a rebuild goes on as one that was left open" {
@@ -177,10 +156,7 @@ test "a game that's reloaded halfway through a rebuild goes on as one that was l
 // Threeways is left with only the broad gauge.
 fn strand_two_gauges(tab: BrowserTab) {
   fill_purse(tab)
-  for town in ["Greyscar", "Northgate", "Aldmoor"] {
-    choose_line(tab, "Threeways", town)
-    tab.click("Convert to broad")
-  }
+  for town in ["Greyscar", "Northgate", "Aldmoor"] { convert(tab, "Threeways", town, "broad") }
 
   play(tab, 8s)
   choose_town(tab, "Threeways")
@@ -202,8 +178,7 @@ test "where two gauges are stranded, each has its own orders" {
 test "a rebuild that can't be paid for is disabled, and a scrapping never is" {
   tab = new_game()
   convert_aldmoor(tab)
-  choose_line(tab, "Skarn", "Tarnwick")
-  tab.click("Convert to broad")
+  convert(tab, "Skarn", "Tarnwick", "broad")
   choose_town(tab, "Aldmoor")
   expect purse(tab) == "£42" and tab.is_disabled("Rebuild a standard train for broad")
   tab.click("Scrap a standard train")
@@ -217,8 +192,7 @@ test "on a phone, a card with every kind of order fits, and so does the ledger" 
   if each(true, false) {
     strand_two_gauges(tab)
   } else {
-    choose_line(tab, "Greyscar", "Threeways")
-    tab.click("Convert to broad")
+    convert(tab, "Greyscar", "Threeways", "broad")
     play(tab, 8s)
     choose_town(tab, "Threeways")
   }

@@ -1,36 +1,39 @@
 import shading { vec2 }
 import test_tabs { BrowserTab, css, role, wait }
-import ../helpers { NoOtherTabs, NoScrolling, advance, choose_line, open_desk, twin }
+import ../helpers {
+  NoOtherTabs, NoScrolling, advance, build_shed, choose_line, choose_town, convert, date,
+  follow_crate, lay_third_rail, new_game, open_page, purse, start_again, stories, ticked_lessons,
+}
 import ../picture/atlas
 import ../picture/pointing { Subject }
 import ../rules/country { Line, Town }
 import ../rules/gauge { Gauge }
+import ../rules/world { World }
 import ../tabs { OtherTabs }
 
 with test_tabs, OtherTabs = NoOtherTabs {}, Scrolling = NoScrolling {}
 
 test "a month takes eight seconds, or two when it's fast, and none passes in a pause" {
-  tab = open_desk()
-  expect tab.texts(css(".date")) == ["March 1846"]
+  tab = open_page()
+  expect date(tab) == "March 1846"
   wait(8s)
-  expect tab.texts(css(".date")) == ["April 1846"]
+  expect date(tab) == "April 1846"
   tab.click("Pause")
   wait(20s)
   tab.click("Fast")
   wait(4s)
-  expect tab.texts(css(".date")) == ["June 1846"]
+  expect date(tab) == "June 1846"
 }
 
 test "a line's card prices each project, and one that's ordered is paid for and carried out" {
-  tab = open_desk()
-  tab.click("Pause")
+  tab = new_game()
   choose_line(tab, "Greyscar", "Threeways")
   expect tab.texts(css(".about")) == ["61 miles of narrow gauge, 3 ft"]
   expect tab.texts(css(".offer .number")) == ["£122", "£122", "£244", "£244"]
   expect tab.has_text("Third rail for broad", "6 fewer carries")
 
   tab.click("Convert to broad")
-  expect tab.texts(css(".purse")) == ["£{twin().treasury.pounds - 122}"]
+  expect purse(tab) == "£478"
   expect tab.has_text(css(".work"), "Closed.") and tab.count(css(".offer")) == 0
   tab.click("Play")
   wait(14s)
@@ -38,9 +41,8 @@ test "a line's card prices each project, and one that's ordered is paid for and 
 }
 
 test "a card tells of the trains that a project would strand, and of those that it would free" {
-  tab = open_desk()
-  choose_line(tab, "Kingsferry", "Eastport")
-  tab.click("Convert to narrow")
+  tab = open_page()
+  convert(tab, "Kingsferry", "Eastport", "narrow")
   wait(20s)
 
   // A standard train is left at Kingsferry, and the line has been given a narrow one.
@@ -51,8 +53,7 @@ test "a card tells of the trains that a project would strand, and of those that 
 }
 
 test "a stranded train is bad news, even if the project saves a carry" {
-  tab = open_desk()
-  tab.click("Pause")
+  tab = new_game()
   choose_line(tab, "Eastport", "Kingsferry")
   expect tab.has_text("Convert to broad", "1 fewer carry, and strands 1 train")
   offer = ".offer[aria-label='Convert to broad']"
@@ -68,9 +69,8 @@ fn mentions(tab: BrowserTab, selector: Str, words: [Str]) -> Int {
 // The first order leaves a train to free, so the cards have each mix of good and bad news.
 test "on every card, all of the good news is green, all of the bad is red, and nothing else is" {
   set_time_limit(5m)
-  tab = open_desk()
-  choose_line(tab, "Kingsferry", "Eastport")
-  tab.click("Convert to narrow")
+  tab = open_page()
+  convert(tab, "Kingsferry", "Eastport", "narrow")
   wait(20s)
   tab.click("Pause")
   (good, bad, neither) = (["fewer", "frees"], ["more", "strands"], ["change"])
@@ -78,7 +78,7 @@ test "on every card, all of the good news is green, all of the bad is red, and n
   for subject in Line.all.map(line => Subject.line(line)) + Town.all.map(town => :town(town)) {
     match subject {
       :line(line) => choose_line(tab, line.start.title, line.end.title)
-      :town(town) => tab.click(css(".name", text: town.title))
+      :town(town) => choose_town(tab, town.title)
     }
 
     expect mentions(tab, ".offer .success", good) == mentions(tab, ".offer", good)
@@ -92,20 +92,17 @@ test "on every card, all of the good news is green, all of the bad is red, and n
 }
 
 test "the gang isn't said to be waiting for trains on an empty line" {
-  tab = open_desk()
-  tab.click("Pause")
-  expect not twin().railway.trains.any(train => train.is_on(:skarn_tarnwick))
-  choose_line(tab, "Skarn", "Tarnwick")
-  tab.click("Convert to broad")
+  tab = new_game()
+  expect not World.inherited(1).railway.trains.any(train => train.is_on(:skarn_tarnwick))
+  convert(tab, "Skarn", "Tarnwick", "broad")
   expect tab.texts(css(".work")) == ["Closed. The line is clear for the gang."]
 }
 
 test "a closed line's card counts the trains that are still on it, and is relaid after the last" {
   set_time_limit(2m)
   line = each(Town.threeways.lines() + Town.skarn.lines())
-  tab = open_desk()
-  tab.click("Pause")
-  var world = twin()
+  tab = new_game()
+  var world = World.inherited(1)
   choose_line(tab, line.start.title, line.end.title)
   to: Gauge = if line.first_gauge == :broad { :narrow } else { :broad }
   tab.click("Convert to {to.name}")
@@ -127,40 +124,36 @@ test "a closed line's card counts the trains that are still on it, and is relaid
 }
 
 test "a town's card counts its heap, and a shed can't be had without the money" {
-  tab = open_desk()
-  tab.click("Pause")
-  tab.click("Threeways")
-  expect tab.has_text(css(".subject"), "{twin().backlog(:threeways)} crates are waiting")
+  tab = new_game()
+  choose_town(tab, "Threeways")
+  expect tab.has_text(
+    css(".subject"),
+    "{World.inherited(1).backlog(:threeways)} crates are waiting",
+  )
   tab.click("Build a wheel-changing shed")
   expect tab.is_visible("Its shed changes wagons' wheels, so nothing is carried by hand.")
-  tab.click("Marlow")
+  choose_town(tab, "Marlow")
   expect tab.is_disabled("Build a wheel-changing shed")
 }
 
 test "a crate's route is listed with its miles and its handling, and changes with the track" {
-  tab = open_desk()
-  tab.click("Pause")
-  tab.click("Greyscar")
-  tab.type(css("select"), "Aldmoor")
+  tab = new_game()
+  follow_crate(tab, "Greyscar", "Aldmoor")
   expect tab.texts(css(".itinerary li"))
     == ["To Threeways 61", "Carried by hand to the standard gauge 90", "To Aldmoor 63"]
   expect tab.texts(css(".total")) == ["124 miles + 90 for handling = 214"]
 
-  tab.click(css(".name", text: "Threeways"))
-  tab.click("Build a wheel-changing shed")
-  tab.click(css(".name", text: "Greyscar"))
+  build_shed(tab, "Threeways")
+  choose_town(tab, "Greyscar")
   tab.hover(css(".name", text: "Barleigh"))
   expect tab.texts(css(".itinerary li"))
     == ["To Threeways 61", "Wheels changed to broad 50", "To Barleigh 55"]
 }
 
 test "a route tells of a shorter way that's dearer, and not of one that's closed" {
-  tab = open_desk()
-  tab.click("Pause")
-  choose_line(tab, "Skarn", "Tarnwick")
-  tab.click("Convert to broad")
-  tab.click("Skarn")
-  tab.type(css("select"), "Wendle")
+  tab = new_game()
+  convert(tab, "Skarn", "Tarnwick", "broad")
+  follow_crate(tab, "Skarn", "Wendle")
   expect tab.texts(css(".total")) == ["166 miles + 0 for handling = 166"]
 
   // Once it has reopened, the way by Tarnwick is 52 + 57 miles, with a carry between them.
@@ -172,8 +165,8 @@ test "a route tells of a shorter way that's dearer, and not of one that's closed
 }
 
 test "the ledger and the map's notes agree with the world" {
-  tab = open_desk()
-  var world = twin()
+  tab = open_page()
+  var world = World.inherited(1)
   expect tab.texts(css("dd")) == ["52", "3", "{world.cargo.delivered}"]
   expect tab.texts(css("figcaption")) == [
     "{world.whole_backlog()} crates wait for porters, and {world.whole_train_backlog()} for trains",
@@ -185,8 +178,7 @@ test "the ledger and the map's notes agree with the world" {
     == ["Narrow 443 miles, 8 trains", "Standard 459 miles, 8 trains", "Broad 580 miles, 10 trains"]
 
   // This cuts Threeways off from the narrow gauge, and leaves whichever trains were there.
-  choose_line(tab, "Greyscar", "Threeways")
-  tab.click("Convert to broad")
+  convert(tab, "Greyscar", "Threeways", "broad")
   expect world.order(:convert(:greyscar_threeways, :broad))
   wait(16s)
   advance(edit world, 16s)
@@ -197,9 +189,9 @@ test "the ledger and the map's notes agree with the world" {
 }
 
 test "the ledger gives the average journey beside the inherited one, as each month begins" {
-  tab = open_desk()
+  tab = open_page()
   inherited = "(inherited: 5.8 months)"
-  wait(7s)
+  wait(7600ms)
   expect tab.texts(css(".journey")) == ["Average journey 5.8 months {inherited}"]
   wait(89s)
   expect tab.texts(css(".date, .journey"))
@@ -207,59 +199,53 @@ test "the ledger gives the average journey beside the inherited one, as each mon
 }
 
 test "lessons are ticked off with their history, and the gazette reports the work" {
-  tab = open_desk()
+  tab = open_page()
   expect tab.count(css(".to-do")) == 8 and tab.count(css(".gazette")) == 0
-  tab.click("Skarn")
-  tab.type(css("select"), "Wendle")
+  follow_crate(tab, "Skarn", "Wendle")
   expect tab.count(css("summary")) == 0
   tab.type(css("select"), "Pippin")
   expect tab.has_text(css(".toast"), "At Gloucester")
 
-  choose_line(tab, "Skarn", "Highfell")
-  tab.click("Convert to broad")
-  choose_line(tab, "Saltby", "Eastport")
-  tab.click("Third rail for narrow")
-  expect tab.texts(css("summary")) == ["Follow a crate across a border"]
+  convert(tab, "Skarn", "Highfell", "broad")
+  lay_third_rail(tab, "Saltby", "Eastport", "narrow")
+  expect ticked_lessons(tab) == ["Follow a crate across a border"]
   wait(14s)
-  expect tab.texts(css("summary"))
+  expect ticked_lessons(tab)
     == ["Follow a crate across a border", "Convert a line", "Lay a third rail"]
-  stories = tab.texts(css(".gazette p"))
-  expect stories.size == 6
-    and stories.any(story => story.ends_with("Skarn to Highfell reopens in broad gauge."))
-  expect stories.any(story => story.ends_with("Narrow wagons can now run from Saltby to Eastport."))
-  expect stories.any(story => story.contains("a new broad-gauge train to Skarn"))
+  told = stories(tab)
+  expect told.size == 6
+    and told.any(story => story.ends_with("Skarn to Highfell reopens in broad gauge."))
+  expect told.any(story => story.ends_with("Narrow wagons can now run from Saltby to Eastport."))
+  expect told.any(story => story.contains("a new broad-gauge train to Skarn"))
 }
 
 test "the class orders projects only while it's left to decide" {
-  tab = open_desk()
+  tab = open_page()
   tab.click("Let the class decide, and watch")
   wait(40s)
   tab.click("Let the class decide, and watch")
   wait(14s)
-  stories = tab.texts(css(".gazette p"))
-  expect stories.count(story => story.ends_with("reopens in broad gauge.")) == 2
+  told = stories(tab)
+  expect told.count(story => story.ends_with("reopens in broad gauge.")) == 2
   wait(40s)
-  expect tab.texts(css(".gazette p")) == stories
+  expect stories(tab) == told
 }
 
 test "starting again asks first, and then brings back the inherited country" {
-  tab = open_desk()
-  tab.click("Pause")
-  tab.click("Threeways")
-  tab.click("Build a wheel-changing shed")
+  tab = new_game()
+  build_shed(tab, "Threeways")
   tab.click("Start again from 1846")
   tab.click("Cancel")
-  expect tab.texts(css(".purse")) == ["£200"]
-  tab.click("Start again from 1846")
-  tab.click("Start again")
-  expect tab.texts(css(".purse")) == ["£600"] and tab.texts(css("dd"))[0] == "52"
+  expect purse(tab) == "£200"
+  start_again(tab)
+  expect purse(tab) == "£600" and tab.texts(css("dd"))[0] == "52"
 }
 
 test "on a phone, the map and the card both fit" {
-  tab = open_desk()
+  tab = open_page()
   tab.resize(390, 800)
   wait(400ms)
-  tab.click("Threeways")
+  choose_town(tab, "Threeways")
   (map, card) = (tab.bounding_box(css("canvas")), tab.bounding_box(css(".subject")))
   expect map.width == 390.0 and not map.overlaps(card) and card.y < 600.0
   expect not tab.overflows_horizontally(css("aside"))
@@ -267,7 +253,7 @@ test "on a phone, the map and the card both fit" {
 
 test "on a phone, where the desk has to scroll, the game can still be started again" {
   set_time_limit(5m)
-  tab = open_desk()
+  tab = open_page()
   tab.resize(390, 800)
   wait(400ms)
   expect tab.bounding_box("Start again from 1846").height > 0.0
@@ -277,7 +263,7 @@ test "on a phone, where the desk has to scroll, the game can still be started ag
 
 test "nothing on the desk is squashed, whatever the window's size and whichever card is open" {
   set_time_limit(5m)
-  tab = open_desk()
+  tab = open_page()
   (width, height) = each((390, 800), (800, 390), (1370, 600))
   tab.resize(width, height)
   wait(400ms)
@@ -293,11 +279,11 @@ test "nothing on the desk is squashed, whatever the window's size and whichever 
 
 test "on a phone, a town's card comes into sight even if the desk was scrolled to its end" {
   set_time_limit(5m)
-  tab = open_desk()
+  tab = open_page()
   tab.resize(390, 800)
   wait(400ms)
   tab.scroll_by(css("aside"), 0.0, 2000.0)
-  tab.click("Threeways")
+  choose_town(tab, "Threeways")
   wait(400ms)
   expect tab.bounding_box(css(".subject")).y >= tab.bounding_box(css("aside")).y
 }
@@ -315,7 +301,7 @@ fn click_line(tab: BrowserTab, line: Line) {
 
 test "whatever is chosen, even for a second time, all of its card comes into sight" {
   set_time_limit(5m)
-  tab = open_desk()
+  tab = open_page()
   (width, height) = each((390, 800), (1370, 450))
   tab.resize(width, height)
   wait(400ms)
@@ -324,7 +310,7 @@ test "whatever is chosen, even for a second time, all of its card comes into sig
   ] {
     tab.scroll_by(css("aside"), 0.0, 2000.0)
     match subject {
-      :town(town) => tab.click(css(".name", text: town.title))
+      :town(town) => choose_town(tab, town.title)
       :line(line) => click_line(tab, line)
     }
 
@@ -335,8 +321,7 @@ test "whatever is chosen, even for a second time, all of its card comes into sig
 }
 
 test "the keyboard can find out the companies' names, and what a delivery earns" {
-  tab = open_desk()
-  tab.click("Pause")
+  tab = new_game()
   var tips = List<Text>()
   for _ in 0..40 {
     tab.press("tab")
@@ -356,7 +341,7 @@ test "the keyboard can find out the companies' names, and what a delivery earns"
 
 // A browser only shows a `title` to a pointer.
 test "nothing is told only to a pointer" {
-  tab = open_desk()
+  tab = open_page()
   for opener in [
     css(".name", text: "Threeways"),
     css(".lines button", text: "Aldmoor"),
@@ -374,14 +359,13 @@ fn spoken(tab: BrowserTab, target: Str) -> Text {
 }
 
 test "a screen reader is told a project's price before it's ordered" {
-  tab = open_desk()
-  tab.click("Threeways")
+  tab = open_page()
+  choose_town(tab, "Threeways")
   expect spoken(tab, "Build a wheel-changing shed").contains("£400")
 }
 
 test "a screen reader is told all the words on each of a card's buttons" {
-  tab = open_desk()
-  tab.click("Pause")
+  tab = new_game()
   for opener in [css(".name", text: "Threeways"), css(".lines button", text: "Greyscar")] {
     tab.click(opener)
     expect tab.count(css(".offer")) > 0
@@ -394,7 +378,7 @@ test "a screen reader is told all the words on each of a card's buttons" {
 
 test "no run of clicks, keys and reloads makes the page panic" {
   set_time_limit(10m)
-  tab = open_desk()
+  tab = open_page()
   tab.click("Fast")
   tab.run_random_steps(150)
 }

@@ -1,13 +1,12 @@
 import test_tabs { BrowserTab, css }
-import ../helpers { NoOtherTabs, NoScrolling, choose_line }
-import ../keeping { new_game }
+import ../helpers {
+  NoOtherTabs, NoScrolling, choose_line, convert, date, lay_third_rail, new_game, play, purse,
+  stories,
+}
 import ../tabs { OtherTabs }
-import ./depot { play, purse }
 import ./desk { Scrolling }
 
 with test_tabs, OtherTabs = NoOtherTabs {}, Scrolling = NoScrolling {}
-
-fn stories(tab: BrowserTab) -> List<Text> { tab.texts(css(".gazette p")) }
 
 const rail_story =
   "May 1846. The standard rail is taken up from Eastport to Kingsferry, and its iron is sold."
@@ -15,16 +14,14 @@ const rail_story =
 // It's paused as May 1846 begins, with three lines closed and a rail taken up.
 fn busy_may() -> BrowserTab {
   tab = new_game()
-  choose_line(tab, "Eastport", "Kingsferry")
-  tab.click("Third rail for broad")
+  lay_third_rail(tab, "Eastport", "Kingsferry", "broad")
   play(tab, 16s)
   for (from, to, gauge) in [
     ("Skarn", "Tarnwick", "broad"),
     ("Highfell", "Greyscar", "standard"),
     ("Saltby", "Aldmoor", "narrow"),
   ] {
-    choose_line(tab, from, to)
-    tab.click("Convert to {gauge}")
+    convert(tab, from, to, gauge)
   }
 
   expect purse(tab) == "£143"
@@ -53,12 +50,12 @@ test "May's stories stay all through June, and by August there are only the late
   set_time_limit(2m)
   tab = busy_may()
   var in_june = List<Text>()
-  while tab.texts(css(".date")) != ["July 1846"] {
+  while date(tab) != "July 1846" {
     in_june = stories(tab)
     expect in_june.has(rail_story)
     play(tab, 200ms)
   }
 
   play(tab, 8s)
-  expect tab.texts(css(".date")) == ["August 1846"] and stories(tab) == in_june[..4]
+  expect date(tab) == "August 1846" and stories(tab) == in_june[..4]
 }

@@ -1,15 +1,11 @@
 // The orders on an open card stay where they are while the game runs. These all run in Chromium.
 import test_tabs { BoundingBox, BrowserTab, css, wait }
-import ../helpers { NoOtherTabs, choose_line }
-import ../keeping { kept_world, new_game }
+import ../helpers { NoOtherTabs, choose_town, convert, date, kept_world, new_game, play }
 import ../tabs { OtherTabs }
-import ./depot { choose_town, play, purse }
 
 with test_tabs, OtherTabs = NoOtherTabs {}
 
 fn places(tab: BrowserTab) -> List<BoundingBox> { tab.bounding_boxes(css(".offer")) }
-
-fn date(tab: BrowserTab) -> Text { tab.texts(css(".date")).join("") }
 
 fn has_porters(tab: BrowserTab) -> Bool { tab.has_text(css(".subject"), "porter") }
 
@@ -46,8 +42,7 @@ test "a click in June, where Buy stood in May, buys the train and builds no shed
 test "a train that comes in stranded adds its orders, and moves no other" {
   set_time_limit(5m)
   tab = new_game()
-  choose_line(tab, "Eastport", "Kingsferry")
-  tab.click("Convert to broad")
+  convert(tab, "Eastport", "Kingsferry", "broad")
   choose_town(tab, "Kingsferry")
   first = places(tab)
   play(tab, 7s)
