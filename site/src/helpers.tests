@@ -81,6 +81,16 @@ pub fn follow_crate(tab: BrowserTab, from: Str, to: Str) {
   tab.type(css("select"), to)
 }
 
+// Threeways is left with only the broad gauge, and with narrow and standard trains. Its card is
+// open.
+pub fn strand_two_gauges(tab: BrowserTab) {
+  fill_purse(tab)
+  for town in ["Greyscar", "Northgate", "Aldmoor"] { convert(tab, "Threeways", town, "broad") }
+
+  play(tab, 8s)
+  choose_town(tab, "Threeways")
+}
+
 pub fn start_again(tab: BrowserTab) {
   tab.click("Start again from 1846")
   tab.click("Start again")

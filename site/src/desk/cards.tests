@@ -1,135 +1,169 @@
-// Taking up a rail from a line's card.
-import test_tabs { BrowserTab, css }
+// What the cards say and offer. Their orders for the fleet are in depot.tests, and those for taking
+// up a rail in taking_up.tests.
+import test_tabs { BrowserTab, css, wait }
 import ../helpers {
-  NoOtherTabs, NoScrolling, choose_line, choose_town, is_paused, kept_text, kept_world,
-  latest_story, lay_third_rail, new_game, play, purse, reload_with, ticked_lessons,
+  NoOtherTabs, NoScrolling, advance, build_shed, choose_line, choose_town, convert, new_game,
+  open_page, purse,
 }
-import ../rules/railway { Railway }
+import ../rules/world { World }
 import ../tabs { OtherTabs }
 import ./desk { Scrolling }
 
 with test_tabs, OtherTabs = NoOtherTabs {}, Scrolling = NoScrolling {}
 
-// Orders a third rail in March 1846, and pauses with the line's card open as May begins.
-fn in_may(from: Str, to: Str, third: Str) -> BrowserTab {
+test "a line's card prices each project, and one that's ordered is paid for and carried out" {
   tab = new_game()
-  lay_third_rail(tab, from, to, third)
-  play(tab, 16s)
-  tab
+  choose_line(tab, "Greyscar", "Threeways")
+  expect tab.texts(css(".about")) == ["61 miles of narrow gauge, 3 ft"]
+  expect tab.texts(css(".offer .number")) == ["£122", "£122", "£244", "£244"]
+  expect tab.has_text("Third rail for broad", "6 fewer carries")
+
+  tab.click("Convert to broad")
+  expect purse(tab) == "£478"
+  expect tab.has_text(css(".work"), "Closed.") and tab.count(css(".offer")) == 0
+  tab.click("Play")
+  wait(14s)
+  expect tab.texts(css(".about")) == ["61 miles of broad gauge, 7 ft"]
 }
 
-fn proposals(tab: BrowserTab) -> List<Text> { tab.texts(css(".offer b")) }
+test "a card tells of the trains that a project would strand, and of those that it would free" {
+  tab = open_page()
+  convert(tab, "Kingsferry", "Eastport", "narrow")
+  wait(20s)
 
-fn carries_and_territories(tab: BrowserTab) -> List<Text> { tab.texts(css("dd"))[..2] }
-
-fn miles(tab: BrowserTab) -> List<Text> {
-  tab.texts(css(".companies li")).map(line => Text(line.cut_text(" miles").0))
+  // A standard train is left at Kingsferry, and the line has been given a narrow one.
+  expect tab.texts(css(".stranded")) == ["1 stranded"]
+  expect tab.has_text("Convert to standard", ", strands 1 train and frees 1")
+  expect tab.has_text("Convert to broad", ", and strands 1 train")
+  expect tab.has_text("Third rail for standard", ", and frees 1 train")
 }
 
-// Eastport to Kingsferry's, once it has a third rail for broad.
-const eastport_offers: List<Text> = [
-  "Take up the standard rail +£55 4 more carries",
-  "Take up the broad rail +£55 5 more carries",
-  "Convert to narrow £110 10 more carries",
-]
-
-test "a card offers to take up either rail, but only once the third is laid" {
+test "a stranded train is bad news, even if the project saves a carry" {
   tab = new_game()
   choose_line(tab, "Eastport", "Kingsferry")
-  expect not tab.has_text(css(".subject"), "Take up")
-  tab.click("Third rail for broad")
-  play(tab, 7s)
-  expect tab.has_text(css(".work"), "The gang is laying") and proposals(tab).is_empty()
-  play(tab, 9s)
-  expect tab.texts(css(".date, .purse")) == ["May 1846", "£457"]
-  expect tab.texts(css(".offer")) == eastport_offers
-  expect tab.attribute("Take up the broad rail", "aria-description") == some("+£55. 5 more carries")
+  expect tab.has_text("Convert to broad", "1 fewer carry, and strands 1 train")
+  offer = ".offer[aria-label='Convert to broad']"
+  expect tab.texts(css("{offer} .success")) == ["1 fewer carry"]
+  expect tab.texts(css("{offer} .danger")) == ["strands 1 train"]
 }
 
-test "the older rail comes up in a pause, and leaves a plain line that wasn't converted" {
-  tab = in_may("Eastport", "Kingsferry", "broad")
-  tab.click("Take up the standard rail")
-  expect purse(tab) == "£512" and tab.texts(css(".about")) == ["55 miles of broad gauge, 7 ft"]
-  expect carries_and_territories(tab) == ["51", "3"]
-  expect miles(tab) == ["Narrow 443", "Standard 404", "Broad 635"]
-  expect latest_story(tab)
-    == "May 1846. The standard rail is taken up from Eastport to Kingsferry, and its iron is sold."
-  expect ticked_lessons(tab) == ["Lay a third rail"]
-  expect proposals(tab) == [
-    "Convert to narrow",
-    "Convert to standard",
-    "Third rail for narrow",
-    "Third rail for standard",
+// How many times any of these words is said in the elements that match.
+fn mentions(tab: BrowserTab, selector: Str, words: [Str]) -> Int {
+  tab.texts(css(selector)).sum(text => text.words().list().count(word => words.has(word)))
+}
+
+// The first order leaves a train to free, so the cards have each mix of good and bad news.
+test "on every card, all of the good news is green, all of the bad is red, and nothing else is" {
+  set_time_limit(5m)
+  tab = open_page()
+  convert(tab, "Kingsferry", "Eastport", "narrow")
+  wait(20s)
+  tab.click("Pause")
+  (good, bad, neither) = (["fewer", "frees"], ["more", "strands"], ["change"])
+  var said = ""
+  for subject in Line.all.map(line => Subject.line(line)) + Town.all.map(town => :town(town)) {
+    match subject {
+      :line(line) => choose_line(tab, line.start.title, line.end.title)
+      :town(town) => choose_town(tab, town.title)
+    }
+
+    expect mentions(tab, ".offer .success", good) == mentions(tab, ".offer", good)
+    expect mentions(tab, ".offer .danger", bad) == mentions(tab, ".offer", bad)
+    expect mentions(tab, ".offer .success", bad[..] + neither) == 0
+    expect mentions(tab, ".offer .danger", good[..] + neither) == 0
+    said.add(tab.texts(css(".offer")).join(" "))
+  }
+
+  expect (good[..] + bad + neither).all(word => said.contains(word))
+}
+
+test "the gang isn't said to be waiting for trains on an empty line" {
+  tab = new_game()
+  expect not World.inherited(1).railway.trains.any(train => train.is_on(:skarn_tarnwick))
+  convert(tab, "Skarn", "Tarnwick", "broad")
+  expect tab.texts(css(".work")) == ["Closed. The line is clear for the gang."]
+}
+
+test "a closed line's card counts the trains that are still on it, and is relaid after the last" {
+  set_time_limit(2m)
+  line = each(Town.threeways.lines() + Town.skarn.lines())
+  tab = new_game()
+  var world = World.inherited(1)
+  choose_line(tab, line.start.title, line.end.title)
+  to: Gauge = if line.first_gauge == :broad { :narrow } else { :broad }
+  tab.click("Convert to {to.name}")
+  expect world.order(:convert(line, to))
+  while not world.railway.section(line).is_torn_up() {
+    expect tab.texts(css(".work")) == [
+      match world.railway.trains.count(train => train.is_on(line)) {
+        0 => "Closed. The line is clear for the gang."
+        1 => "Closed. The gang is waiting for 1 train to leave."
+        trains => "Closed. The gang is waiting for {trains} trains to leave."
+      },
+    ]
+    tab.click("Play")
+    wait(200ms)
+    advance(edit world, 200ms)
+  }
+
+  expect tab.has_text(css(".work"), "The gang is relaying it in {to.name} gauge.")
+}
+
+test "a town's card counts its heap, and a shed can't be had without the money" {
+  tab = new_game()
+  choose_town(tab, "Threeways")
+  expect tab.has_text(
+    css(".subject"),
+    "{World.inherited(1).backlog(:threeways)} crates are waiting",
+  )
+  tab.click("Build a wheel-changing shed")
+  expect tab.is_visible("Its shed changes wagons' wheels, so nothing is carried by hand.")
+  choose_town(tab, "Marlow")
+  expect tab.is_disabled("Build a wheel-changing shed")
+}
+
+test "a card and the ledger count the crates that wait for trains, which a shed adds to" {
+  tab = new_game()
+  choose_town(tab, "Marlow")
+  expect tab.texts(css(".for-trains, figcaption")) == [
+    "2 crates are waiting for a standard train and 1 for a broad one.",
+    "148 crates wait for porters, and 65 for trains",
+  ]
+  build_shed(tab, "Marlow")
+  expect tab.texts(css(".for-trains, figcaption")) == [
+    "38 crates are waiting for a standard train and 13 for a broad one.",
+    "100 crates wait for porters, and 113 for trains",
   ]
 }
 
-test "taking up the third rail leaves the track as it was inherited, even after a reload" {
-  tab = in_may("Eastport", "Kingsferry", "broad")
-  tab.click("Take up the broad rail")
-  for _ in 0..2 {
-    expect purse(tab) == "£512" and carries_and_territories(tab) == ["52", "3"]
-    expect miles(tab) == ["Narrow 443", "Standard 459", "Broad 580"]
-    expect kept_world(tab).railway.sections == Railway().sections
-    tab.reload()
-  }
-}
-
-test "a train that loses its rail is foretold and stranded, and can be scrapped or rebuilt" {
-  set_time_limit(2m)
-  tab = in_may("Skarn", "Tarnwick", "broad")
-  expect tab.has_text("Take up the broad rail", "No change in carries, and strands 1 train")
-  expect carries_and_territories(tab)[1] == "4"
-  tab.click("Take up the broad rail")
-  expect purse(tab) == "£521" and carries_and_territories(tab)[1] == "3"
-  expect tab.has_text(css(".label", showing: "Skarn"), "1 stranded")
-  choose_town(tab, "Skarn")
-  tab.click(each("Scrap a broad train", "Rebuild a broad train for narrow"))
-  expect tab.count(css(".stranded")) == 0
-}
-
-test "an empty purse is no bar" {
-  tab = in_may("Eastport", "Kingsferry", "broad")
-  reload_with(tab, kept_text(tab).replace(`"pounds":457`, `"pounds":0`))
-  choose_line(tab, "Eastport", "Kingsferry")
-  expect tab.texts(css(".offer .number.danger")) == ["£110"]
-  tab.click("Take up the broad rail")
-  expect purse(tab) == "£55"
-}
-
-test "a card says that a rail is waiting for its train, and a reload doesn't sell it again" {
-  tab = in_may("Highfell", "Northgate", "standard")
-  tab.click("Take up the standard rail")
-  tab.reload()
-  choose_line(tab, "Highfell", "Northgate")
-  expect purse(tab) == "£521" and proposals(tab).is_empty()
-  expect tab.texts(css(".work")) == ["Open. The standard rail is waiting for 1 train to leave it."]
-  expect latest_story(tab)
-    == "May 1846. Highfell to Northgate takes no more standard trains, as their rail is to come up."
-  expect miles(tab)[1] == "Standard 512"
-
-  play(tab, 4400ms)
-  expect tab.texts(css(".about")) == ["53 miles of narrow gauge, 3 ft"]
-  expect miles(tab)[1] == "Standard 459" and tab.count(css(".work")) == 0
-}
-
-// This runs in Chromium, where the second click lands on whatever is then there.
-test "a double click takes up a rail, and doesn't order the conversion that takes its place" {
-  set_time_limit(5m)
-  tab = in_may("Eastport", "Kingsferry", "broad")
-  spot = tab.bounding_box("Take up the standard rail")
-  tab.double_click("Take up the standard rail")
-  expect purse(tab) == "£512" and tab.bounding_box("Convert to narrow").overlaps(spot)
-}
-
-// The page wrote this before a rail could be taken up, as May began in a game with a third rail for
-// broad from Eastport to Kingsferry.
-const old_mixed_game: [u8] = embed "../kept_before_taking_up.json"
-
-test "a game that was kept before a rail could be taken up still opens, with its third rail" {
+test "crates only wait for a train of a gauge that has gone if their town has a shed" {
   tab = new_game()
-  reload_with(tab, old_mixed_game.utf8_lossy())
-  expect is_paused(tab) and tab.texts(css(".date, .purse")) == ["May 1846", "£457"]
-  choose_line(tab, "Eastport", "Kingsferry")
-  expect tab.texts(css(".about")) == ["55 miles of standard gauge, with a third rail for broad"]
-  expect tab.texts(css(".offer")) == eastport_offers
+  convert(tab, "Marlow", "Aldmoor", "broad")
+  choose_town(tab, "Marlow")
+  expect not tab.has_text(css(".for-trains"), "standard")
+  build_shed(tab, "Marlow")
+  expect tab.has_text(css(".for-trains"), "38 crates are waiting for a standard train")
+}
+
+// What a screen reader says of a control.
+fn spoken(tab: BrowserTab, target: Str) -> Text {
+  "{tab.name_of(target)} {tab.attribute(target, "aria-description") else ""}"
+}
+
+test "a screen reader is told a project's price before it's ordered" {
+  tab = open_page()
+  choose_town(tab, "Threeways")
+  expect spoken(tab, "Build a wheel-changing shed").contains("£400")
+}
+
+test "a screen reader is told all the words on each of a card's buttons" {
+  tab = new_game()
+  for opener in [css(".name", text: "Threeways"), css(".lines button", text: "Greyscar")] {
+    tab.click(opener)
+    expect tab.count(css(".offer")) > 0
+    for text in tab.texts(css(".subject button")).filter(text => not text.is_empty()) {
+      speech = spoken(tab, css(".subject button", text: text))
+      for word in text.words() { expect speech.contains(word) }
+    }
+  }
 }

@@ -3,7 +3,7 @@ import json
 import test_tabs { BrowserTab, css, wait }
 import ../helpers {
   NoOtherTabs, NoScrolling, build_shed, choose_town, convert, fill_purse, kept_world, latest_story,
-  new_game, play, purse, stories, ticked_lessons,
+  new_game, play, purse, stories, strand_two_gauges, ticked_lessons,
 }
 import ../rules/fleet { aldmoor_standard, with_aldmoor_converted }
 import ../tabs { OtherTabs }
@@ -15,29 +15,6 @@ fn offers(tab: BrowserTab) -> List<Text> { tab.texts(css(".depot button")) }
 
 fn companies(tab: BrowserTab) -> List<Text> {
   tab.texts(css(".companies li")).map(line => Text(line.cut_text("miles, ").1 else ""))
-}
-
-test "a card and the ledger count the crates that wait for trains, which a shed adds to" {
-  tab = new_game()
-  choose_town(tab, "Marlow")
-  expect tab.texts(css(".for-trains, figcaption")) == [
-    "2 crates are waiting for a standard train and 1 for a broad one.",
-    "148 crates wait for porters, and 65 for trains",
-  ]
-  build_shed(tab, "Marlow")
-  expect tab.texts(css(".for-trains, figcaption")) == [
-    "38 crates are waiting for a standard train and 13 for a broad one.",
-    "100 crates wait for porters, and 113 for trains",
-  ]
-}
-
-test "crates only wait for a train of a gauge that has gone if their town has a shed" {
-  tab = new_game()
-  convert(tab, "Marlow", "Aldmoor", "broad")
-  choose_town(tab, "Marlow")
-  expect not tab.has_text(css(".for-trains"), "standard")
-  build_shed(tab, "Marlow")
-  expect tab.has_text(css(".for-trains"), "38 crates are waiting for a standard train")
 }
 
 test "a train of any of a town's gauges can be bought, so long as there's the money" {
@@ -153,15 +130,6 @@ test "a game that's reloaded halfway through a rebuild goes on as one that was l
   expect tab.texts(css(".journey b")) == [words.months(left_open.journeys.average())]
 }
 
-// Threeways is left with only the broad gauge.
-fn strand_two_gauges(tab: BrowserTab) {
-  fill_purse(tab)
-  for town in ["Greyscar", "Northgate", "Aldmoor"] { convert(tab, "Threeways", town, "broad") }
-
-  play(tab, 8s)
-  choose_town(tab, "Threeways")
-}
-
 test "where two gauges are stranded, each has its own orders" {
   tab = new_game()
   strand_two_gauges(tab)
@@ -184,29 +152,4 @@ test "a rebuild that can't be paid for is disabled, and a scrapping never is" {
   tab.click("Scrap a standard train")
   tab.click("Rebuild a standard train for broad")
   expect purse(tab) == "£2"
-}
-
-test "on a phone, a card with every kind of order fits, and so does the ledger" {
-  set_time_limit(5m)
-  tab = new_game()
-  if each(true, false) {
-    strand_two_gauges(tab)
-  } else {
-    convert(tab, "Greyscar", "Threeways", "broad")
-    play(tab, 8s)
-    choose_town(tab, "Threeways")
-  }
-
-  tab.click("Rebuild a narrow train for broad")
-  for (width, height) in [(320, 568), (360, 740), (667, 375), (390, 844)] {
-    tab.resize(width, height)
-    wait(400ms)
-    card = tab.bounding_box(css(".subject"))
-    expect not tab.overflows_horizontally(css("aside"))
-    expect tab.bounding_boxes(css(".depot button, .depot button > *, .depot progress"))
-      .all(box => card.x < box.x and box.x + box.width < card.x + card.width and box.width > 16.0)
-    expect tab.bounding_boxes(css(".depot button")).all(box => box.height >= 40.0)
-  }
-
-  expect tab.bounding_box(css(".subject")).height <= tab.bounding_box(css("aside")).height
 }

@@ -1,0 +1,37 @@
+// Following a crate from a town's card.
+import test_tabs { css, wait }
+import ../helpers {
+  NoOtherTabs, NoScrolling, build_shed, choose_town, convert, follow_crate, new_game,
+}
+import ../tabs { OtherTabs }
+import ./desk { Scrolling }
+
+with test_tabs, OtherTabs = NoOtherTabs {}, Scrolling = NoScrolling {}
+
+test "a crate's route is listed with its miles and its handling, and changes with the track" {
+  tab = new_game()
+  follow_crate(tab, "Greyscar", "Aldmoor")
+  expect tab.texts(css(".itinerary li"))
+    == ["To Threeways 61", "Carried by hand to the standard gauge 90", "To Aldmoor 63"]
+  expect tab.texts(css(".total")) == ["124 miles + 90 for handling = 214"]
+
+  build_shed(tab, "Threeways")
+  choose_town(tab, "Greyscar")
+  tab.hover(css(".name", text: "Barleigh"))
+  expect tab.texts(css(".itinerary li"))
+    == ["To Threeways 61", "Wheels changed to broad 50", "To Barleigh 55"]
+}
+
+test "a route tells of a shorter way that's dearer, and not of one that's closed" {
+  tab = new_game()
+  convert(tab, "Skarn", "Tarnwick", "broad")
+  follow_crate(tab, "Skarn", "Wendle")
+  expect tab.texts(css(".total")) == ["166 miles + 0 for handling = 166"]
+
+  // Once it has reopened, the way by Tarnwick is 52 + 57 miles, with a carry between them.
+  tab.click("Play")
+  wait(14s)
+  expect tab.texts(css(".total")) == [
+    "166 miles + 0 for handling = 166. The shortest open way is 57 miles less, but isn't cheaper.",
+  ]
+}
