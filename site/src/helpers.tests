@@ -96,10 +96,6 @@ pub fn start_again(tab: BrowserTab) {
   tab.click("Start again")
 }
 
-pub fn advance(edit world: World, time: Duration) {
-  for _ in 0..time.ms() / 50 { world.tick() }
-}
-
 // ## Reading the page
 
 pub fn date(tab: BrowserTab) -> Text { tab.texts(css(".date")).join("") }

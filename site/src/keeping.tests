@@ -6,6 +6,7 @@ import ./helpers {
   play, purse, purse_and_lessons, reload_with, says_unsaved, start_again, stories, ticked_lessons,
 }
 import ./rules/calendar { ticks_per_month }
+import ./rules/fixtures { pass }
 import ./tabs { OtherTabs }
 
 with test_tabs, OtherTabs = NoOtherTabs {}, Scrolling = NoScrolling {}
@@ -107,7 +108,7 @@ test "a game that's reloaded again and again is, a year on, the game that was le
 
   reloaded = kept_world(tab)
   expect reloaded.now > left_open.now + 12 * ticks_per_month
-  while left_open.now < reloaded.now { left_open.tick() }
+  pass(edit left_open, reloaded.now - left_open.now)
   expect json.encode(reloaded.snapshot()) == json.encode(left_open.snapshot())
 }
 
@@ -167,7 +168,7 @@ test "an old game's average is a dash until a month begins with a new crate to c
   wait(1s)
   while new_crates_delivered(world, first_new) == 0 {
     expect tab.texts(css(".journey")) == ["Average journey — (inherited: 5.8 months)"]
-    for _ in 0..ticks_per_month { world.tick() }
+    pass(edit world, ticks_per_month)
     wait(8s)
     month += 1
   }

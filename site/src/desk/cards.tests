@@ -2,9 +2,10 @@
 // up a rail in taking_up.tests.
 import test_tabs { BrowserTab, css, wait }
 import ../helpers {
-  NoOtherTabs, NoScrolling, advance, build_shed, choose_line, choose_town, convert, new_game,
-  open_page, purse,
+  NoOtherTabs, NoScrolling, build_shed, choose_line, choose_town, convert, new_game, open_page,
+  purse,
 }
+import ../rules/fixtures { pass, ticks_in }
 import ../rules/world { World }
 import ../tabs { OtherTabs }
 import ./desk { Scrolling }
@@ -103,7 +104,7 @@ test "a closed line's card counts the trains that are still on it, and is relaid
     ]
     tab.click("Play")
     wait(200ms)
-    advance(edit world, 200ms)
+    pass(edit world, ticks_in(200ms))
   }
 
   expect tab.has_text(css(".work"), "The gang is relaying it in {to.name} gauge.")

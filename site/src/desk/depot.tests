@@ -5,7 +5,7 @@ import ../helpers {
   NoOtherTabs, NoScrolling, build_shed, choose_town, convert, fill_purse, kept_world, latest_story,
   new_game, play, purse, stories, strand_two_gauges, ticked_lessons,
 }
-import ../rules/fleet { aldmoor_standard, with_aldmoor_converted }
+import ../rules/fixtures { aldmoor_standard, pass, with_aldmoor_converted }
 import ../tabs { OtherTabs }
 import ./desk { Scrolling }
 
@@ -122,7 +122,7 @@ test "a game that's reloaded halfway through a rebuild goes on as one that was l
   play(tab, 100s)
 
   reloaded = kept_world(tab)
-  while left_open.now < reloaded.now { left_open.tick() }
+  pass(edit left_open, reloaded.now - left_open.now)
   expect json.encode(reloaded.snapshot()) == json.encode(left_open.snapshot())
   expect reloaded.news.filter(news => news.event is :rebuilt(_)).map(news => news.tick)
     == [3840 + 160]

@@ -1,7 +1,8 @@
 // The ledger's figures, and the counts on the map.
 import test_tabs { css, wait }
-import ../helpers { NoOtherTabs, NoScrolling, advance, convert, open_page }
+import ../helpers { NoOtherTabs, NoScrolling, convert, open_page }
 import ../rules/country { Town }
+import ../rules/fixtures { pass, ticks_in }
 import ../rules/world { World }
 import ../tabs { OtherTabs }
 import ./desk { Scrolling }
@@ -25,7 +26,7 @@ test "the ledger and the map's notes agree with the world" {
   convert(tab, "Greyscar", "Threeways", "broad")
   expect world.order(:convert(:greyscar_threeways, :broad))
   wait(16s)
-  advance(edit world, 16s)
+  pass(edit world, ticks_in(16s))
   stranded = world.stranded_in(:threeways)
   expect stranded > 0 and tab.texts(css(".stranded")) == ["{stranded} stranded"]
   expect tab.texts(css(".companies li"))[0] == "Narrow 382 miles, 8 trains ({stranded} stranded)"

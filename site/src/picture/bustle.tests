@@ -1,4 +1,4 @@
-import ../rules/fleet { aldmoor_standard, with_aldmoor_converted }
+import ../rules/fixtures { aldmoor_standard, with_aldmoor_converted }
 import ../rules/gauge { Gauge }
 import ../rules/railway { Project }
 import ./atlas

@@ -1,7 +1,8 @@
 // Opening the page with a GPU, and looking at places on its map.
 import shading { Vec2 }
 import test_tabs { BrowserTab, TestColor, css, wait }
-import ../helpers { advance, open_page_after }
+import ../helpers { open_page_after }
+import ../rules/fixtures { pass, ticks_in }
 import ../rules/world { World }
 
 // The window leaves the map 1050 by 832 pixels, which is three to every four of its units.
@@ -44,7 +45,7 @@ pub fn is_dark(color: TestColor) -> Bool { color.r + color.g + color.b < 400 }
 // is the page's world when `open_map` returns, three frames after it began.
 pub fn twin() -> World {
   var world = World.inherited(1)
-  advance(edit world, 600ms)
+  pass(edit world, ticks_in(600ms))
   world
 }
 
@@ -53,10 +54,10 @@ pub fn is_wood(color: TestColor) -> Bool { color.r > color.g + 20 and color.g > 
 // Takes the page and its twin on to the first frame at which there's something to look at.
 pub fn skip_until(tab: BrowserTab, edit world: World, is_ready: fn(World) -> Bool) {
   var time = 400ms
-  advance(edit world, time)
+  pass(edit world, ticks_in(time))
   while not is_ready(world) {
     expect time < 2m
-    advance(edit world, 200ms)
+    pass(edit world, ticks_in(200ms))
     time += 200ms
   }
 

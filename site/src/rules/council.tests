@@ -1,11 +1,12 @@
 import ./calendar
 import ./country { Town }
+import ./fixtures { pass }
 import ./gauge { Track }
 
 fn let_decide(edit world: World, months: Int) {
   for _ in 0..months {
     hold_vote(edit world)
-    for _ in 0..calendar.ticks_per_month { world.tick() }
+    pass(edit world, calendar.ticks_per_month)
   }
 }
 
@@ -64,7 +65,7 @@ test "the class converts no line while a train could be rebuilt, even if it has 
 test "a stranded train is left alone until the gauge that's being spread comes to its town" {
   var world = World(1)
   expect world.order(:convert(:highfell_northgate, :standard))
-  for _ in 0..2 * calendar.ticks_per_month { world.tick() }
+  pass(edit world, 2 * calendar.ticks_per_month)
   expect world.stranded_in(:northgate) == 1 and vote(world) is some(:convert(_, :broad))
   expect world.order(:third_rail(:northgate_threeways, :broad))
   expect vote(world) == some(:rebuild(Platform { town: :northgate, gauge: :narrow }, :broad))

@@ -1,24 +1,13 @@
 import ./calendar { ticks_per_month }
 import ./cargo { Crate }
 import ./country { Town }
+import ./fixtures { aldmoor_standard, pass, pass_until, save_up, with_aldmoor_converted }
 import ./porters { Errand }
+import ./railway { Project }
 import ./traffic { Driver }
 import ./world { World }
 
 const skarn_broad = Platform { town: :skarn, gauge: :broad }
-
-fn pass(edit world: World, ticks: Int) {
-  for _ in 0..ticks { world.tick() }
-}
-
-// Waits for the money, and gives the order.
-fn save_up_for(edit world: World, order: FleetOrder) {
-  deadline = world.now + 24 * ticks_per_month
-  while not world.order_fleet(order) {
-    expect world.now < deadline
-    world.tick()
-  }
-}
 
 test "a train can be bought for a gauge as soon as that's ordered, and not for one that's going" {
   var world = World.inherited(1)
@@ -38,19 +27,20 @@ test "a bought train takes a free one's place, and only free ones come once ther
   pass(edit world, 2 * ticks_per_month)
   expect world.railway.section(:skarn_tarnwick).work is none and world.railway.trains.size == 27
 
-  for _ in 27..40 { save_up_for(edit world, :buy(skarn_broad)) }
+  for _ in 27..40 {
+    save_up(edit world, 150)
+    expect world.order_fleet(:buy(skarn_broad))
+  }
+
   pass(edit world, 12 * ticks_per_month)
   expect world.railway.trains.size == 40 and world.treasury.pounds > 150
   expect not Platform.all().any(at => world.can_order_fleet(:buy(at)))
 
   // A stranded train still counts, until it's scrapped.
   stranded = Platform { town: :skarn, gauge: :narrow }
-  while world.would_strand(:convert(:skarn_highfell, :broad)) == 0 {
-    expect world.now < 200 * ticks_per_month
-    world.tick()
-  }
-
-  expect world.order(:convert(:skarn_highfell, :broad))
+  project: Project = :convert(:skarn_highfell, :broad)
+  pass_until(edit world, 24 * ticks_per_month, now => now.would_strand(project) > 0)
+  expect world.order(project)
   pass(edit world, 6 * ticks_per_month)
   expect world.stranded_in(:skarn) > 0 and not world.can_order_fleet(:buy(skarn_broad))
   expect world.order_fleet(:scrap(stranded)) and world.order_fleet(:buy(skarn_broad))
@@ -60,15 +50,6 @@ test "a bought train takes a free one's place, and only free ones come once ther
   expect world.order(:convert(:saltby_eastport, :narrow))
   pass(edit world, 2 * ticks_per_month)
   expect world.railway.trains.size == 41
-}
-
-pub const aldmoor_standard = Platform { town: :aldmoor, gauge: :standard }
-
-// Two standard trains stand stranded there, and one has 9 crates aboard.
-pub fn with_aldmoor_converted() -> World {
-  var world = World.inherited(1)
-  for line in Town.aldmoor.lines() { expect world.order(:convert(line, :broad)) }
-  world
 }
 
 fn rebuilding(world: World) -> Size {
@@ -111,11 +92,7 @@ test "a rebuild takes exactly a month, in which the train stands empty, even if 
 
   expect world.railway.trains[id] == Train { wheels: :standard, town: :threeways }
   expect world.news.last()?.event == some(:rebuilt(Platform { town: :threeways, gauge: :standard }))
-  deadline = world.now + 6 * ticks_per_month
-  while world.cargo.at(:train(id)).is_empty() {
-    expect world.now < deadline
-    world.tick()
-  }
+  pass_until(edit world, 6 * ticks_per_month, now => not now.cargo.at(:train(id)).is_empty())
 }
 
 test "a train whose new gauge is taken away is foretold, but isn't stranded until it's rebuilt" {

@@ -2,6 +2,7 @@
 import random
 import ./calendar { ticks_per_year }
 import ./country { Line, Platform, Town }
+import ./fixtures { pass }
 import ./gauge { Gauge }
 import ./railway { Project }
 import ./world { World }
@@ -31,7 +32,7 @@ test "with no orders for the fleet, every train and crate moves as it always has
       (line, gauge) = (Line.all[rng.below(Line.all.size)], Gauge.all[rng.below(3)])
       projects = [Project.convert(line, gauge), :third_rail(line, gauge), :shed(line.end)]
       _ = world.order(projects[if year < 4 { 0 } else { rng.below(3) }])
-      for _ in 0..ticks_per_year / 4 { world.tick() }
+      pass(edit world, ticks_per_year / 4)
     }
 
     prints.push(fingerprint(world))

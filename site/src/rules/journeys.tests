@@ -1,3 +1,4 @@
+import ./fixtures { pass }
 import ./world { World }
 
 // Delivers a crate for each of these journeys, which are in ticks, and lets the month end.
@@ -32,7 +33,7 @@ test "the class inherits an average of 5.8 months, which is of 422 crates, and i
   var world = World.inherited(1)
   expect world.journeys.average() == some(58) and inherited_average == 58
   expect world.journeys.whole_months.sum(month => Int(month.crates)) == 422
-  for _ in 0..calendar.ticks_per_year { world.tick() }
+  pass(edit world, calendar.ticks_per_year)
   expect world.journeys.average() == some(69)
 }
 

@@ -1,16 +1,9 @@
+import ./fixtures { pass, save_up_and_order }
 import ./railway { Project }
 
-// Waits for the money, and gives the order.
-fn order(edit world: World, project: Project) {
-  deadline = world.now + 10_000
-  while not world.order(project) {
-    expect world.now < deadline
-    world.tick()
-  }
-}
-
-fn finish_works(edit world: World) {
-  for _ in 0..400 { world.tick() }
+// It goes on well past the last gang's finish, in case a lesson is wrongly done later.
+fn wait_out_works(edit world: World) {
+  pass(edit world, 400)
   expect world.railway.sections.all(section => section.work is none)
 }
 
@@ -26,19 +19,19 @@ test "a project's lesson is done when the work is, and no other is done with it"
     (Project.shed(:marlow), Lesson.shed),
   )
   var world = World(1)
-  order(edit world, project)
+  save_up_and_order(edit world, project)
   expect done(world).is_empty() == (lesson != :shed)
-  finish_works(edit world)
+  wait_out_works(edit world)
   expect done(world) == [lesson]
 }
 
 test "it takes three stranded trains, and two won't do" {
   // Each of these lines is the only one of its gauge at the town where its train starts.
   var world = World(1)
-  order(edit world, :convert(:highfell_northgate, :standard))
-  order(edit world, :convert(:greyscar_threeways, :standard))
+  save_up_and_order(edit world, :convert(:highfell_northgate, :standard))
+  save_up_and_order(edit world, :convert(:greyscar_threeways, :standard))
   expect not done(world).has(:strand)
-  order(edit world, :convert(:aldmoor_marlow, :broad))
+  save_up_and_order(edit world, :convert(:aldmoor_marlow, :broad))
   expect done(world).has(:strand)
 }
 
@@ -51,11 +44,11 @@ test "the carries have to be cut to ten, and eleven won't do" {
 test "third rails can unite the country, but not until the last is laid" {
   var world = World(1)
   for line in Line.all.filter(line => line.first_gauge != :broad) {
-    order(edit world, :third_rail(line, :broad))
+    save_up_and_order(edit world, :third_rail(line, :broad))
     expect not done(world).has(:unite)
   }
 
-  finish_works(edit world)
+  wait_out_works(edit world)
   expect done(world) == [:third_rail, :cut_carries, :unite]
 }
 
@@ -63,10 +56,10 @@ test "the country isn't united while a line is being relaid in another gauge" {
   var world = World(1)
   last = Line.skarn_highfell
   for line in Line.all.filter(line => line.first_gauge != :broad and line != last) {
-    order(edit world, :third_rail(line, :broad))
+    save_up_and_order(edit world, :third_rail(line, :broad))
   }
 
-  for _ in 0..2000 { world.tick() }
+  pass(edit world, 2000)
   expect world.order(:third_rail(last, :broad)) and world.order(:convert(:marlow_pippin, :narrow))
   for _ in 0..400 {
     world.tick()
@@ -78,14 +71,14 @@ test "taking up a rail isn't a conversion, and a gauge that's going doesn't unit
   var world = World(1)
   last = Line.greyscar_threeways
   for line in Line.all.filter(line => line.first_gauge != :broad) {
-    order(edit world, :third_rail(line, :broad))
+    save_up_and_order(edit world, :third_rail(line, :broad))
   }
 
-  finish_works(edit world)
+  wait_out_works(edit world)
   expect done(world).has(:unite) and world.order(:take_up(last, :broad))
 
   // A broad train is on the line, so its rail is still down.
   expect world.railway.section(last).track.fits(:broad) and not done(world).has(:unite)
-  finish_works(edit world)
+  wait_out_works(edit world)
   expect done(world) == [:third_rail, :cut_carries]
 }

@@ -1,11 +1,11 @@
 // Orders for the fleet among orders for the track, with the inspector watching every crate.
 import random
 import ./country { Line, Platform }
+import ./fixtures { expect_alike, expect_all_to_arrive, reopened, rich_world }
 import ./fleet { FleetOrder }
 import ./gauge { Gauge }
 import ./inspector { Inspector }
 import ./railway { Project }
-import ./saving { expect_alike, reopened }
 import ./world { Event, World }
 
 // An order that's drawn blind is nearly always refused, so this picks among those on offer.
@@ -51,9 +51,7 @@ fn pick_rails(world: World, edit rng: random.Rng) -> List<Project> {
 // Gives some projects and an order for the fleet, and waits some ticks, for each of these pauses.
 // Then it waits for every crate that's under way. Returns the fleet's orders, and all the news.
 fn play(seed: Int, pauses: [u8], takes_up_rails: Bool = false) -> (List<FleetOrder>, List<Event>) {
-  var rich = World(seed).snapshot()
-  rich.treasury.earn(600 * pauses.size)
-  var world = World.restored(rich) else panic("a new game was refused")
+  var world = rich_world(seed, 600 * pauses.size)
   var inspector = Inspector(), rng = random.new(seed), given = List<FleetOrder>()
   for _ in 0..600 { inspector.tick(edit world) }
   for ticks in pauses {
@@ -68,12 +66,7 @@ fn play(seed: Int, pauses: [u8], takes_up_rails: Bool = false) -> (List<FleetOrd
     for _ in 0..ticks { inspector.tick(edit world) }
   }
 
-  (shipped, deadline) = (world.cargo.shipped, world.now + 20 * 60 * 30)
-  while world.cargo.holds.any((_, crates) => crates.any(crate => crate.id < shipped)) {
-    expect world.now < deadline
-    for _ in 0..100 { world.tick() }
-  }
-
+  expect_all_to_arrive(edit world)
   free = world.news.count(news => news.event is :train_delivered(_))
   (bought, scrapped) = (given.count(it => it is :buy(_)), given.count(it => it is :scrap(_)))
   expect world.railway.trains.size == 26 + free + bought - scrapped

@@ -4,25 +4,15 @@ import random
 import ./calendar { ticks_per_year }
 import ./cargo { Hold }
 import ./country { Line }
-import ./fleet { aldmoor_standard, with_aldmoor_converted }
+import ./fixtures {
+  aldmoor_standard, expect_alike, opened, pass, pass_until, reopened, rich_world, save_up_and_order,
+  with_aldmoor_converted, written,
+}
 import ./gauge { Gauge }
 import ./layout { Layout }
 import ./railway { Project }
 import ./routes { Routes }
 import ./world { Snapshot, World }
-
-fn written(world: World) -> Text { json.encode(world.snapshot()) }
-
-fn opened(text: Str) -> World? { World.restored(try json.try_decode<Snapshot>(text)) }
-
-pub fn reopened(world: World) -> World {
-  opened(written(world)) else panic("a real game was refused")
-}
-
-// The merchants' dice can only be compared as they're written.
-pub fn expect_alike(one: World, other: World) {
-  expect written(one) == written(other) and one.routes == other.routes and one.plan == other.plan
-}
 
 fn has_laden_porter(world: World) -> Bool {
   world.porters.errands.any(errand => errand is some(task) and task.is_carrying())
@@ -45,26 +35,15 @@ test "a game that's reopened under a porter, in a shed and under a gang is the s
     (Project.shed(:threeways), has_loaded_train_in_shed),
     (Project.convert(:eastport_kingsferry, :broad), has_laden_porter),
   ] {
-    while not left_open.can_order(project) {
-      left_open.tick()
-      reloaded.tick()
-    }
-
-    expect left_open.order(project) and reloaded.order(project)
-    while not is_the_moment(reloaded) {
-      expect reloaded.now < 4 * ticks_per_year
-      left_open.tick()
-      reloaded.tick()
-    }
-
+    save_up_and_order(edit left_open, project)
+    save_up_and_order(edit reloaded, project)
+    pass_until(edit reloaded, ticks_per_year / 2, is_the_moment)
+    pass(edit left_open, reloaded.now - left_open.now)
     reloaded = reopened(reloaded)
   }
 
-  for _ in 0..ticks_per_year {
-    left_open.tick()
-    reloaded.tick()
-  }
-
+  pass(edit left_open, ticks_per_year)
+  pass(edit reloaded, ticks_per_year)
   expect_alike(reloaded, left_open)
 }
 
@@ -72,10 +51,8 @@ type Orders = List<(Project, u8)> where it.size <= 12
 
 test "whatever is ordered and whenever, the game opens as it was kept" (seed: u8, orders: Orders) {
   set_time_limit(5m)
-  var rich = World(seed).snapshot()
-  rich.treasury.earn(5000)
-  var world = World.restored(rich) else panic("a new game was refused")
-  for _ in 0..600 { world.tick() }
+  var world = rich_world(seed, 5000)
+  pass(edit world, 600)
   for (project, ticks) in orders {
     _ = world.order(project)
     for tick in 0..=Int(ticks) {
@@ -89,10 +66,10 @@ test "whatever is ordered and whenever, the game opens as it was kept" (seed: u8
 fn busy_world() -> World {
   var world = World.inherited(1)
   expect world.order(:shed(:threeways))
-  for _ in 0..ticks_per_year { world.tick() }
+  pass(edit world, ticks_per_year)
   expect world.order(:convert(:skarn_tarnwick, :broad))
   expect world.order(:third_rail(:marlow_pippin, :standard))
-  while not has_gang_relaying(world) { world.tick() }
+  pass_until(edit world, 400, has_gang_relaying)
   world
 }
 
@@ -222,14 +199,14 @@ test "a game with any one word changed is refused, or else does no harm and play
     for word in odd_words {
       var world = opened(text[..from] + word + text[to..]) else continue
       expect_no_harm(world)
-      for _ in 0..150 { world.tick() }
+      pass(edit world, 150)
       expect_no_harm(world)
     }
   }
 }
 
 // Every pound goes on conversions, which make the most news and the most trains.
-pub fn after_fifty_years() -> World {
+fn after_fifty_years() -> World {
   var world = World.inherited(1), rng = random.new(1)
   for _ in 0..50 * ticks_per_year {
     if world.now % 20 == 0 {

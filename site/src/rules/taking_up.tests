@@ -1,9 +1,9 @@
 // Taking up one rail of a line that has three.
 import ./calendar { ticks_per_month }
 import ./country { Line, Platform }
+import ./fixtures { expect_alike, expect_all_to_arrive, pass, reopened }
 import ./gauge { Gauge, Track }
 import ./railway { Project, Section, run_ticks }
-import ./saving { expect_alike, reopened }
 import ./survey { Survey }
 import ./world { Event, World }
 
@@ -11,7 +11,7 @@ import ./world { Event, World }
 fn in_may(line: Line, third: Gauge) -> World {
   var world = World.inherited(1)
   expect world.order(:third_rail(line, third))
-  for _ in 0..2 * ticks_per_month { world.tick() }
+  pass(edit world, 2 * ticks_per_month)
   world
 }
 
@@ -97,9 +97,5 @@ test "track that's cut off from every train is given one, and every crate is del
   expect world.railway.trains.size == 28
   expect news_since(before, world)[1..]
     == [:train_delivered(Platform { town: :kingsferry, gauge: :broad })]
-
-  while world.cargo.holds.any((_, crates) => crates.any(crate => crate.id < before.cargo.shipped)) {
-    expect world.now < before.now + 20 * 60 * 30
-    for _ in 0..100 { world.tick() }
-  }
+  expect_all_to_arrive(edit world)
 }

@@ -1,16 +1,13 @@
 import ./cargo { Hold }
+import ./fixtures { expect_all_to_arrive, finish_works, pass, pass_until, ticks_in }
 import ./gauge { Gauge }
 import ./inspector { Docket, Inspector }
-
-fn run(edit world: World, seconds: Int) {
-  for _ in 0..seconds * 20 { world.tick() }
-}
 
 test "crates heap up where the gauges meet, and nowhere else" {
   // A quiet border's heap comes and goes, so this watches for a while.
   var world = World(1), highest = List.filled(Town.all.size, 0)
   for _ in 0..300 {
-    run(edit world, 1)
+    pass(edit world, ticks_in(1s))
     for town in Town.all {
       highest[Int(town)] = max(highest[Int(town)], world.backlog(town))
     }
@@ -26,9 +23,9 @@ test "crates heap up where the gauges meet, and nowhere else" {
 
 test "a shed clears its town's heap, by changing the wheels of loaded trains" {
   var world = World(1)
-  run(edit world, 180)
+  pass(edit world, ticks_in(180s))
   expect world.order(:shed(:threeways))
-  run(edit world, 120)
+  pass(edit world, ticks_in(120s))
   expect Gauge.all.sum(gauge => world.cargo.at(:heap(Platform { town: :threeways, gauge })).size)
     < 40
   expect world.backlog(:threeways) == 0
@@ -54,7 +51,7 @@ test "every crate really travels by a cheapest route" {
     _ = world.order(project)
   }
 
-  run(edit world, 8)
+  pass(edit world, ticks_in(8s))
   first_id = world.cargo.shipped
   for _ in 0..3000 {
     before = world
@@ -189,7 +186,7 @@ test "a project is paid for, deliveries earn it back, and one that's too dear is
   expect world.order(:shed(:marlow)) and world.order(:convert(:skarn_highfell, :broad))
   expect world.treasury.pounds == 600 - 400 - 112
   expect not world.order(:convert(:skarn_tarnwick, :broad))
-  run(edit world, 60)
+  pass(edit world, ticks_in(60s))
   expect world.treasury.pounds == 88 + world.cargo.delivered
 }
 
@@ -197,19 +194,19 @@ test "a conversion strands the train that it leaves behind, and a shed sets it f
   var world = World(1)
   project: Project = :convert(:highfell_northgate, :standard)
   expect world.would_strand(project) == 1 and world.order(project)
-  run(edit world, 60)
+  pass(edit world, ticks_in(60s))
   expect world.stranded_in(:northgate) == 1
   id = world.railway.trains.find_where(train => world.is_stranded(train)) else panic("none")
 
   expect world.would_free(:shed(:northgate)) == 1 and world.order(:shed(:northgate))
-  run(edit world, 60)
+  pass(edit world, ticks_in(60s))
   expect world.railway.trains[id].town != :northgate or world.railway.trains[id].wheels != :narrow
 }
 
 test "a train that would be stranded is foretold, even if another would be freed" {
   var world = World.inherited(1)
   expect world.order(:convert(:eastport_kingsferry, :narrow))
-  run(edit world, 20)
+  pass(edit world, ticks_in(20s))
 
   // The standard train at Kingsferry would get its line back, and the new narrow one would lose it.
   expect world.would_strand(:convert(:eastport_kingsferry, :standard)) == 1
@@ -217,7 +214,7 @@ test "a train that would be stranded is foretold, even if another would be freed
 
 // Lets the gangs finish, and then finds the trains that have no shed and no rails to leave by.
 fn stuck_in_the_end(take world: World) -> List<Int> {
-  while world.railway.sections.any(section => section.work is not none) { world.tick() }
+  finish_works(edit world)
   var stuck = List<Int>()
   for id, train in world.railway.trains {
     has_rails = train.town.lines().any(line => world.railway.section(line).track.fits(train.wheels))
@@ -231,11 +228,11 @@ fn stuck_in_the_end(take world: World) -> List<Int> {
 // work, or after that has finished.
 test "whatever has been ordered, a forecast is what then becomes of the trains" {
   set_time_limit(5m)
-  (first, gauge, seconds) = (each(Line.all), each(Gauge.all), each(1, 15))
+  (first, gauge, time) = (each(Line.all), each(Gauge.all), each(1s, 15s))
   var world = World(1)
   world.treasury.earn(400)
   if not world.order(:convert(first, gauge)) { return }
-  run(edit world, seconds)
+  pass(edit world, ticks_in(time))
   before = stuck_in_the_end(world)
   for line in Line.all.filter(line => line.touches(first.end)) {
     projects = Gauge.all.flat_map(to => [Project.convert(line, to), :third_rail(line, to)])
@@ -254,7 +251,7 @@ test "whichever rail is taken up, its forecast is what then becomes of the train
   (line, third) = (each(Line.all), each(Gauge.all))
   var world = World(1)
   if not world.order(:third_rail(line, third)) { return }
-  run(edit world, 30)
+  pass(edit world, ticks_in(30s))
   before = stuck_in_the_end(world)
   for gauge in [line.first_gauge, third] {
     project: Project = :take_up(line, gauge)
@@ -269,21 +266,20 @@ test "whichever rail is taken up, its forecast is what then becomes of the train
 test "a train isn't counted as stranded until it has come in" {
   var world = World(1)
   line = Line.greyscar_threeways
-  while not world.railway.trains.any(train => train.is_on(line) and train.town == :threeways) {
-    expect world.now < 2000
-    world.tick()
-  }
+  pass_until(edit world, 2000, now => {
+    now.railway.trains.any(train => train.is_on(line) and train.town == :threeways)
+  })
 
   id = world.railway.trains.find_where(train => train.is_on(line)) else panic("none")
   expect world.order(:convert(line, :broad)) and not world.is_stranded(world.railway.trains[id])
-  run(edit world, 6)
+  pass(edit world, ticks_in(6s))
   expect world.is_stranded(world.railway.trains[id])
 }
 
 test "the ledger keeps the heaps of the last 72 months, and the news has its dates" {
   var world = World(1), heaps = List<Int>()
   for _ in 0..75 {
-    run(edit world, 8)
+    pass(edit world, ticks_in(8s))
     heaps.push(world.whole_backlog())
   }
 
@@ -291,7 +287,7 @@ test "the ledger keeps the heaps of the last 72 months, and the news has its dat
 
   project: Project = :third_rail(:marlow_pippin, :standard)
   expect world.order(project)
-  run(edit world, 8)
+  pass(edit world, ticks_in(8s))
   expect world.news == [
     News { tick: 12_000, event: :begun(project) },
     News { tick: 12_141, event: :finished(project) },
@@ -301,7 +297,7 @@ test "the ledger keeps the heaps of the last 72 months, and the news has its dat
 test "track that no wagon can reach is given a train" {
   var world = World(1)
   expect world.order(:convert(:skarn_highfell, :broad))
-  run(edit world, 8)
+  pass(edit world, ticks_in(8s))
   expect world.news.last()?.event
     == some(:train_delivered(Platform { town: :skarn, gauge: :broad }))
   expect world.railway.trains.size == 27
@@ -311,38 +307,26 @@ test "no train is given to track that a shed, or a line that's still being relai
   var world = World(1)
   world.treasury.earn(400)
   expect world.order(:convert(:skarn_highfell, :standard))
-  run(edit world, 3)
+  pass(edit world, ticks_in(3s))
   expect world.order(each(Project.shed(:skarn), :convert(:highfell_northgate, :standard)))
-  run(edit world, 20)
+  pass(edit world, ticks_in(20s))
   expect world.railway.sections.all(section => section.work is none)
   expect world.railway.trains.size == 26
 }
 
-fn oldest_crate(world: World) -> Int {
-  world.cargo.holds.values().flat_map(crates => crates.map(crate => crate.id)).min()
-    else world.cargo.shipped
-}
-
 // Gives each order and waits some ticks, and expects what's then under way to arrive. So must
 // what's sent in the meantime, which is the first freight to be routed over the finished track.
-fn expect_all_to_arrive(seed: Int, orders: [(Project, u8)]) {
+fn expect_all_to_arrive_after(seed: Int, orders: [(Project, u8)]) {
   var world = World(seed)
-  run(edit world, 20)
+  pass(edit world, ticks_in(20s))
   for (project, ticks) in orders {
     world.treasury.earn(400)
     _ = world.order(project)
-    for _ in 0..ticks { world.tick() }
+    pass(edit world, ticks)
     expect world.routes.steps == Layout.open(world.railway).steps()
   }
 
-  for _ in 0..2 {
-    shipped = world.cargo.shipped
-    deadline = world.now + 20 * 60 * 30
-    while oldest_crate(world) < shipped {
-      expect world.now < deadline
-      run(edit world, 5)
-    }
-  }
+  for _ in 0..2 { expect_all_to_arrive(edit world) }
 }
 
 test "whatever is ordered and whenever, routes keep up and every crate gets there" (
@@ -350,12 +334,12 @@ test "whatever is ordered and whenever, routes keep up and every crate gets ther
   orders: List<(Project, u8)>,
 ) {
   set_time_limit(5m)
-  expect_all_to_arrive(seed, orders)
+  expect_all_to_arrive_after(seed, orders)
 }
 
 // The test above found this. A crate lay at Kingsferry for ever, as every train had work elsewhere.
 test "a crate on a quiet branch is fetched, even though every train is busy" {
-  expect_all_to_arrive(3, [
+  expect_all_to_arrive_after(3, [
     (:third_rail(:barleigh_port_regent, :standard), 5),
     (:convert(:highfell_northgate, :broad), 1),
     (:shed(:highfell), 5),
@@ -402,7 +386,7 @@ test "a project can take the last pound, and is refused for want of one" {
 // torn between two old heaps, and no other train would go to the one that it had been sent to.
 test "a train isn't torn between two neglected heaps" {
   set_time_limit(2m)
-  expect_all_to_arrive(3, [
+  expect_all_to_arrive_after(3, [
     (:convert(:marlow_pippin, :narrow), 10),
     (:third_rail(:barleigh_port_regent, :broad), 3),
     (:shed(:lowmouth), 8),
