@@ -129,6 +129,11 @@ pub fn is_paused(tab: BrowserTab) -> Bool { tab.attribute("Pause", "aria-pressed
 
 pub fn says_unsaved(tab: BrowserTab) -> Bool { tab.has_text(css("aside"), "isn't being saved") }
 
+pub fn says_moved(tab: BrowserTab) -> Bool { tab.is_visible("The game has moved to another tab") }
+
+// The buttons of the dialog that's open.
+pub fn choices(tab: BrowserTab) -> List<Text> { tab.texts(css("dialog footer button")) }
+
 // ## The kept game
 
 pub fn kept_text(tab: BrowserTab) -> Text { tab.stored(:local, "game") else panic("none is kept") }

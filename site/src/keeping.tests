@@ -1,9 +1,10 @@
 import test_tabs { BrowserTab, css, wait }
 import ./desk/desk { Scrolling }
 import ./helpers {
-  NoOtherTabs, NoScrolling, all_figures, build_shed, choose_line, convert, date, figures,
+  NoOtherTabs, NoScrolling, all_figures, build_shed, choices, choose_line, convert, date, figures,
   follow_crate, has_shed, is_paused, kept_text, kept_world, new_game, open_page, open_page_after,
-  play, purse, purse_and_lessons, reload_with, says_unsaved, start_again, stories, ticked_lessons,
+  play, purse, purse_and_lessons, reload_with, says_moved, says_unsaved, start_again, stories,
+  ticked_lessons,
 }
 import ./rules/calendar { ticks_per_month }
 import ./rules/fixtures { pass }
@@ -267,6 +268,15 @@ test "whatever is done in a tab, it never saves over play that it hasn't seen" {
   carry_out(tab, each(Deed.all))
   wait(9s)
   expect kept_world(tab).railway.has_shed(:marlow)
+}
+
+test "a tab that has an order of its own stops at play that it hasn't seen, and reloads to it" {
+  tab = open_too_soon(false)
+  build_shed(tab, "Threeways")
+  expect says_moved(tab) and choices(tab) == ["Reload"]
+  tab.click("Reload")
+  expect purse_and_lessons(tab) == ["£200", "Lessons 1 of 8"]
+  expect has_shed(tab, "Marlow") and not has_shed(tab, "Threeways")
 }
 
 test "a tab that hears of play that it opened too soon for takes it up, and keeps the game" {

@@ -1,12 +1,10 @@
 import test_tabs { BrowserTab, becomes_true, css, wait }
 import ./helpers {
-  all_figures, build_shed, figures, has_shed, is_paused, kept_text, kept_world, new_game, open_page,
-  open_page_after, purse_and_lessons, says_unsaved,
+  all_figures, build_shed, choices, choose_town, figures, has_shed, is_paused, kept_text,
+  kept_world, new_game, open_page, open_page_after, purse_and_lessons, says_moved, says_unsaved,
 }
 
 with test_tabs
-
-fn says_moved(tab: BrowserTab) -> Bool { tab.is_visible("The game has moved to another tab") }
 
 test "a second tab takes the game, and the first stops and saves nothing more" {
   set_time_limit(2m)
@@ -93,8 +91,6 @@ test "whichever turns three tabs take, just one has the game, and its play is ke
   expect becomes_true(1s, () => says_moved(keeper)) and has_shed(stopped, "Marlow")
 }
 
-fn choices(tab: BrowserTab) -> List<Text> { tab.texts(css("dialog footer button")) }
-
 test "a game that isn't being saved can be taken back from a second tab, and is saved in the end" {
   set_time_limit(2m)
   first = new_game()
@@ -115,6 +111,28 @@ test "a game that isn't being saved can be taken back from a second tab, and is 
   expect becomes_true(3s, () => not says_unsaved(first))
   first.reload()
   expect has_shed(first, "Marlow") and purse_and_lessons(first) == ["£200", "Lessons 1 of 8"]
+}
+
+test "a tab that took the game back loses it to a third, and then offers only to reload" {
+  set_time_limit(2m)
+  first = new_game()
+  first.set_storage_full(true)
+  build_shed(first, "Marlow")
+  wait(1s)
+  _ = open_page()
+  expect becomes_true(1s, () => says_moved(first))
+  first.click("Play on here")
+  expect says_unsaved(first)
+  first.set_storage_full(false)
+  expect becomes_true(3s, () => not says_unsaved(first))
+
+  third = open_page()
+  choose_town(third, "Skarn")
+  third.click("Buy a narrow train")
+  expect becomes_true(1s, () => says_moved(first)) and choices(first) == ["Reload"]
+  first.click("Reload")
+  expect purse_and_lessons(first) == ["£50", "Lessons 1 of 8"]
+  expect becomes_true(1s, () => says_moved(third)) and not says_moved(first)
 }
 
 test "a tab whose game was being saved offers only to reload" {

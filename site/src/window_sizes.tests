@@ -270,6 +270,10 @@ test "from 320 by 256 up, a mouse, a finger or the keyboard brings 150 pixels of
   }
 }
 
+fn is_zoomed_in(tab: BrowserTab) -> Bool {
+  tab.attribute("Zoom out", "aria-disabled") != some("true")
+}
+
 test "where the page scrolls, a pinch still zooms the map, and a finger or an arrow then moves it" {
   set_time_limit(5m)
   tab = new_game()
@@ -281,7 +285,7 @@ test "where the page scrolls, a pinch still zooms the map, and a finger or an ar
   tab.finger_move(map, 130.0, 130.0, finger: 2)
   tab.finger_up()
   tab.finger_up(finger: 2)
-  expect tab.attribute("Zoom out", "aria-disabled") != some("true")
+  expect is_zoomed_in(tab)
 
   before = tab.bounding_box(marlow).y
   if each(true, false) {
@@ -299,9 +303,20 @@ test "where the page scrolls, a pinch still zooms the map, and a finger or an ar
 test "where the page doesn't scroll, the wheel zooms the map" {
   set_time_limit(5m)
   tab = new_game()
-  expect tab.attribute("Zoom out", "aria-disabled") == some("true")
+  expect not is_zoomed_in(tab)
   tab.scroll_by(css("canvas"), 0.0, -200.0)
-  expect tab.attribute("Zoom out", "aria-disabled") != some("true")
+  expect is_zoomed_in(tab)
+}
+
+test "the wheel zooms the map unless the window is both under 568 wide and under 416 high" {
+  set_time_limit(5m)
+  (width, height, zooms) = each((567, 416, true), (568, 415, true), (567, 415, false))
+  tab = new_game()
+  tab.resize(width, height)
+  wait(400ms)
+  expect not is_zoomed_in(tab)
+  tab.scroll_by(css("canvas"), 0.0, -200.0)
+  expect is_zoomed_in(tab) == zooms
 }
 
 test "a tap on the map gives no order, though it scrolls a card under the finger" {

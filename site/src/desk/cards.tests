@@ -123,6 +123,14 @@ test "a town's card counts its heap, and a shed can't be had without the money" 
   expect tab.is_disabled("Build a wheel-changing shed")
 }
 
+test "a town's card says what it sends, and what's waiting there for porters and for trains" {
+  tab = new_game()
+  choose_town(tab, "Kingsferry")
+  expect tab.texts(css(".about")) == ["Sends herring, mostly in autumn"]
+  expect tab.is_visible("4 crates are waiting for 1 porter.")
+  expect tab.is_visible("3 crates are waiting for a standard train and 1 for a broad one.")
+}
+
 test "a card and the ledger count the crates that wait for trains, which a shed adds to" {
   tab = new_game()
   choose_town(tab, "Marlow")

@@ -2,8 +2,8 @@
 import json
 import test_tabs { BrowserTab, css, wait }
 import ../helpers {
-  NoOtherTabs, NoScrolling, build_shed, choose_town, convert, fill_purse, kept_world, latest_story,
-  new_game, play, purse, stories, strand_two_gauges, ticked_lessons,
+  NoOtherTabs, NoScrolling, build_shed, choose_town, convert, date, fill_purse, kept_world,
+  latest_story, new_game, play, purse, stories, strand_two_gauges, ticked_lessons,
 }
 import ../rules/fixtures { aldmoor_standard, pass, with_aldmoor_converted }
 import ../tabs { OtherTabs }
@@ -141,6 +141,35 @@ test "where two gauges are stranded, each has its own orders" {
   ]
   tab.click("Scrap a standard train")
   expect companies(tab)[0] == "8 trains (3 stranded)" and companies(tab)[1].starts_with("7 trains")
+}
+
+test "a newly stranded gauge's orders come last, until the card is opened again" {
+  set_time_limit(2m)
+  tab = new_game()
+  play(tab, 16s)
+  for town in ["Northgate", "Aldmoor", "Barleigh"] { convert(tab, "Threeways", town, "narrow") }
+  expect (date(tab), purse(tab)) == ("May 1846", "£319")
+  choose_town(tab, "Threeways")
+  buy: List<Text> = ["Buy £150 a narrow train"]
+  broad: List<Text> = ["Rebuild £60 a broad train for narrow", "Scrap +£20 a broad train"]
+  standard: List<Text> = ["Rebuild £60 a standard train for narrow", "Scrap +£20 a standard train"]
+
+  // From here a frame is one tick.
+  tab.set_frame_rate(20)
+  ordered_at = kept_world(tab).now
+  for (ticks, shown) in [
+    (90, buy),
+    (91, buy + broad),
+    (107, buy + broad),
+    (108, buy + broad + standard),
+  ] {
+    play(tab, 50ms * (ordered_at + ticks - kept_world(tab).now))
+    expect (kept_world(tab).now - ordered_at, offers(tab)) == (ticks, shown)
+  }
+
+  choose_town(tab, "Marlow")
+  choose_town(tab, "Threeways")
+  expect offers(tab) == buy + standard + broad
 }
 
 test "a rebuild that can't be paid for is disabled, and a scrapping never is" {

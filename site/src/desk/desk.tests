@@ -1,7 +1,7 @@
 import test_tabs { css, role, wait }
 import ../helpers {
-  NoOtherTabs, NoScrolling, build_shed, convert, date, follow_crate, lay_third_rail, new_game,
-  open_page, purse, start_again, stories, ticked_lessons,
+  NoOtherTabs, NoScrolling, build_shed, convert, date, figures, follow_crate, lay_third_rail,
+  new_game, open_page, purse, start_again, stories, ticked_lessons,
 }
 import ../tabs { OtherTabs }
 
@@ -50,6 +50,18 @@ test "the class orders projects only while it's left to decide" {
   expect told.count(story => story.ends_with("reopens in broad gauge.")) == 2
   wait(40s)
   expect stories(tab) == told
+}
+
+test "left to decide for five years, the class has made the whole island broad" {
+  set_time_limit(2m)
+  tab = new_game()
+  tab.click("Let the class decide, and watch")
+  tab.click("Fast")
+  wait(2m)
+  expect figures(tab) == ["March 1851", "£573", "0", "1", "3,372", "Lessons 5 of 8"]
+  expect tab.texts(css("dt")) == ["hand carries in 100 crates", "territory", "crates delivered"]
+  expect tab.texts(css(".journey b")) == ["3.5 months"]
+  expect tab.texts(css(".companies li"))[2] == "Broad 1,482 miles, 26 trains"
 }
 
 test "starting again asks first, and then brings back the inherited country" {

@@ -1,7 +1,8 @@
 // Following a crate from a town's card.
 import test_tabs { css, wait }
 import ../helpers {
-  NoOtherTabs, NoScrolling, build_shed, choose_town, convert, follow_crate, new_game,
+  NoOtherTabs, NoScrolling, build_shed, choose_town, convert, date, follow_crate, new_game, play,
+  purse, ticked_lessons,
 }
 import ../tabs { OtherTabs }
 import ./desk { Scrolling }
@@ -34,4 +35,21 @@ test "a route tells of a shorter way that's dearer, and not of one that's closed
   expect tab.texts(css(".total")) == [
     "166 miles + 0 for handling = 166. The shortest open way is 57 miles less, but isn't cheaper.",
   ]
+}
+
+test "a crate with no way ticks no lesson, and its route appears as the lines reopen" {
+  tab = new_game()
+  convert(tab, "Skarn", "Tarnwick", "broad")
+  convert(tab, "Skarn", "Highfell", "broad")
+  expect purse(tab) == "£384"
+  follow_crate(tab, "Skarn", "Wendle")
+  expect tab.is_visible("There's no way there while lines are closed.")
+  expect ticked_lessons(tab).is_empty()
+
+  play(tab, 8s)
+  expect date(tab) == "April 1846"
+  expect tab.texts(css(".itinerary li"))
+    == ["To Tarnwick 52", "Carried by hand to the narrow gauge 90", "To Wendle 57"]
+  expect tab.texts(css(".total")) == ["109 miles + 90 for handling = 199"]
+  expect ticked_lessons(tab) == ["Follow a crate across a border", "Convert a line"]
 }

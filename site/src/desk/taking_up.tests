@@ -1,8 +1,8 @@
 // Taking up a rail from a line's card.
 import test_tabs { BrowserTab, css }
 import ../helpers {
-  NoOtherTabs, NoScrolling, choose_line, choose_town, is_paused, kept_text, kept_world,
-  latest_story, lay_third_rail, new_game, play, purse, reload_with, ticked_lessons,
+  NoOtherTabs, NoScrolling, choose_line, choose_town, date, is_paused, kept_text, kept_world,
+  latest_story, lay_third_rail, new_game, play, purse, reload_with, stories, ticked_lessons,
 }
 import ../rules/railway { Railway }
 import ../tabs { OtherTabs }
@@ -132,4 +132,22 @@ test "a game that was kept before a rail could be taken up still opens, with its
   choose_line(tab, "Eastport", "Kingsferry")
   expect tab.texts(css(".about")) == ["55 miles of standard gauge, with a third rail for broad"]
   expect tab.texts(css(".offer")) == eastport_offers
+}
+
+test "a waiting rail counts its three trains, and lets a broad one set out beside it" {
+  tab = new_game()
+  lay_third_rail(tab, "Greyscar", "Threeways", "broad")
+  expect stories(tab) == ["March 1846. Work starts on a third rail from Greyscar to Threeways."]
+  play(tab, 8s)
+  expect (date(tab), purse(tab)) == ("April 1846", "£399")
+  tab.click("Take up the narrow rail")
+  expect purse(tab) == "£460"
+  expect tab.texts(css(".work")) == ["Open. The narrow rail is waiting for 3 trains to leave it."]
+
+  // These are the frames on either side of the 89th tick. rules/taking_up.tests has the very ticks.
+  play(tab, 4400ms)
+  expect tab.has_text(css(".work"), "The narrow rail is waiting")
+  expect kept_world(tab).railway.trains_on_rail(:greyscar_threeways, :broad) > 0
+  play(tab, 200ms)
+  expect tab.texts(css(".about")) == ["61 miles of broad gauge, 7 ft"]
 }

@@ -1,9 +1,9 @@
 // Taking up one rail of a line that has three.
 import ./calendar { ticks_per_month }
 import ./country { Line, Platform }
-import ./fixtures { expect_alike, expect_all_to_arrive, pass, reopened }
+import ./fixtures { expect_alike, expect_all_to_arrive, pass, pass_until, reopened }
 import ./gauge { Gauge, Track }
-import ./railway { Project, Section, run_ticks }
+import ./railway { Project, Section, Train, run_ticks }
 import ./survey { Survey }
 import ./world { Event, World }
 
@@ -84,6 +84,26 @@ test "a rail that has a train on it is paid for at once, and comes up as that tr
   expect news_since(before, world) == [:begun(project), :finished(project)]
   expect world.is_stranded(world.railway.trains[id])
   expect world.treasury.pounds == 468 + 53 + world.cargo.delivered - before.cargo.delivered
+}
+
+test "a driver of the gauge that stays sets out while the other's rail is waiting to come up" {
+  line = Line.greyscar_threeways
+  var world = World.inherited(1)
+  expect world.order(:third_rail(line, :broad))
+  pass(edit world, ticks_per_month)
+  expect world.order(:take_up(line, :narrow)) and world.treasury.pounds == 399 + 61
+  ordered = copy world
+
+  pass_until(edit world, ticks_per_month, now => now.railway.trains_on_rail(line, :broad) > 0)
+  id = world.railway.trains.find_where(train => train.is_on(line) and train.wheels == :broad)
+    else panic("one has set out")
+  expect ordered.railway.trains[id] == Train { wheels: :broad, town: :threeways }
+  expect (world.now - ordered.now, world.cargo.at(:train(id)).size) == (10, 12)
+  expect world.railway.section(line).work == some(:taking_up(:narrow))
+
+  pass_until(edit world, ticks_per_month, now => now.railway.section(line).work is none)
+  expect world.now - ordered.now == 89
+  expect world.railway.section(line) == Section { track: Track { gauge: :broad } }
 }
 
 test "track that's cut off from every train is given one, and every crate is delivered" {
