@@ -144,7 +144,7 @@ fn name_size(scale: F64) -> F64 { min((scale * 19.0).clamp(9.0, 24.0), scale * 4
 view TownName(town: Town) {
   live at = viewport.to_screen(atlas.site(town).label)
   live room = viewport.room_around(@at)
-  live waiting = game.world.backlog(town)
+  live waiting = game.world.porter_backlog(town)
   live stranded = game.world.stranded_in(town)
 
   <div

@@ -70,7 +70,7 @@ view Progress(line: Line, work: Work) {
 }
 
 view TownCard(town: Town) {
-  live waiting = game.world.backlog(town)
+  live waiting = game.world.porter_backlog(town)
   live porters = game.world.porters.in_town(town).size
   live stranded = game.world.stranded_in(town)
 
@@ -129,7 +129,9 @@ view Offer(project: Project) {
     on.click={game.order(project)}
   >
     <b>{words.proposal(project)}</b>
-    <span class="number" class.danger={not game.world.treasury.can_pay_for(project)}>{@price}</span>
+    <span class="number" class.danger={not game.world.treasury.can_pay(treasury.price(project))}>
+      {@price}
+    </span>
     <small>
       for k, phrase in @forecast key k {
         <span class.success={phrase.tone == :good} class.danger={phrase.tone == :bad}>

@@ -115,7 +115,7 @@ test "a town's card counts its heap, and a shed can't be had without the money" 
   choose_town(tab, "Threeways")
   expect tab.has_text(
     css(".subject"),
-    "{World.inherited(1).backlog(:threeways)} crates are waiting",
+    "{World.inherited(1).porter_backlog(:threeways)} crates are waiting",
   )
   tab.click("Build a wheel-changing shed")
   expect tab.is_visible("Its shed changes wagons' wheels, so nothing is carried by hand.")

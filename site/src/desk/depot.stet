@@ -65,7 +65,12 @@ view Order(order: FleetOrder, gauge: Gauge) {
     on.click={game.order_fleet(order)}
   >
     <b>{deed}</b>
-    <span class="number" class.danger={not game.world.treasury.can_settle(order)}>{price}</span>
+    <span
+      class="number"
+      class.danger={not game.world.treasury.can_pay(treasury.fleet_price(order))}
+    >
+      {price}
+    </span>
     <small>{train}</small>
   </button>
 }

@@ -34,7 +34,7 @@ pub view Ledger() {
 
 view HeapChart() {
   live months = game.world.monthly_backlogs
-  live now = game.world.whole_backlog()
+  live now = game.world.whole_porter_backlog()
   live for_trains = game.world.whole_train_backlog()
 
   <figure>

@@ -14,10 +14,11 @@ test "the ledger and the map's notes agree with the world" {
   var world = World.inherited(1)
   expect tab.texts(css("dd")) == ["52", "3", "{world.cargo.delivered}"]
   expect tab.texts(css("figcaption")) == [
-    "{world.whole_backlog()} crates wait for porters, and {world.whole_train_backlog()} for trains",
+    "{world.whole_porter_backlog()} crates wait for porters, and {world.whole_train_backlog()} for trains",
   ]
-  expect tab.texts(css(".waiting"))
-    == Town.all.filter(town => world.backlog(town) > 0).map(town => "{world.backlog(town)} waiting")
+  expect tab.texts(css(".waiting")) == Town.all
+    .filter(town => world.porter_backlog(town) > 0)
+    .map(town => "{world.porter_backlog(town)} waiting")
   expect tab.count(css("rect")) == 24
   expect tab.texts(css(".companies li"))
     == ["Narrow 443 miles, 8 trains", "Standard 459 miles, 8 trains", "Broad 580 miles, 10 trains"]

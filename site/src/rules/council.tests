@@ -24,7 +24,7 @@ test "left to itself, the class unites the country, the heaps go, and every trai
 
   let_decide(edit world, 24)
   expect world.journeys.average() is some(tenths) and tenths < 40
-  expect is_finished(world) and vote(world) is none and world.whole_backlog() == 0
+  expect is_finished(world) and vote(world) is none and world.whole_porter_backlog() == 0
   expect not world.railway.sheds.has(true)
   expect not world.news.any(news => news.event is :bought(_) | :scrapped(_, _))
 }

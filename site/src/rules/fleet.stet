@@ -12,14 +12,15 @@ pub type FleetOrder = rebuild(Platform, to: Gauge) | scrap(Platform) | buy(Platf
 
 pub fn is_full(trains: [Train]) -> Bool { trains.size >= full_size }
 
-// A train that's on its way in, or is being rebuilt, isn't stranded yet.
-pub fn stands_stranded(train: Train, plan: Layout) -> Bool {
-  train.is_at_hand() and survey.is_stranded(train, plan)
+// A stranded train stands in a town with no way out. One that's on its way in, or is being rebuilt,
+// isn't stranded yet.
+pub fn is_stranded(train: Train, plan: Layout) -> Bool {
+  train.is_at_hand() and survey.has_no_way_out(train, plan)
 }
 
 // The id of the train that an order at this platform would take.
 pub fn first_stranded(at: Platform, trains: [Train], plan: Layout) -> Size? {
-  trains.find_where(train => train.platform() == at and stands_stranded(train, plan))
+  trains.find_where(train => train.platform() == at and is_stranded(train, plan))
 }
 
 // Whether the order could be given, if there were the money.

@@ -125,7 +125,9 @@ fn jobs(town: Town, cargo: Cargo, routes: Routes) -> List<Job> {
 }
 
 // How many crates are waiting for a porter in this town.
-pub fn backlog(town: Town, cargo: Cargo, routes: Routes) -> Int { jobs(town, cargo, routes).size }
+pub fn porter_backlog(town: Town, cargo: Cargo, routes: Routes) -> Int {
+  jobs(town, cargo, routes).size
+}
 
 pub fn Porters.tick(edit self, edit cargo: Cargo, routes: Routes, now: Int) {
   proved require @account_for(cargo)

@@ -13,7 +13,7 @@ test "a porter carries a crate to the gauge that it needs, and leaves one that n
   routes = Routes(Layout.open(Railway()))
   cargo.ship(narrow_side, :skarn, 0)
   cargo.ship(narrow_side, :pippin, 0)
-  expect backlog(:threeways, cargo, routes) == 1
+  expect porter_backlog(:threeways, cargo, routes) == 1
 
   work(edit porters, edit cargo, routes, carry_ticks)
   expect cargo.at(:heap(narrow_side)).size == 1 and cargo.at(:heap(broad_side)).is_empty()

@@ -148,20 +148,23 @@ pub proof fn no_journey_is_cheaper(routes: Routes, from: Platform, to: Town, ste
   if steps.size > 0 { no_journey_is_cheaper(routes, steps[0].to(), to, steps[1..]) }
 }
 
-// Each signpost points along a step that's allowed, which takes exactly its price off the cost. The
-// cost is never negative, and the signposts only stop in the town. So following them gets there,
-// for the cost that they gave.
-pub proof fn each_step_pays_its_way(routes: Routes, from: Platform, to: Town) {
+// The move that drivers and porters are given is one that the layout allows, and takes exactly its
+// price off what's left, which is never negative. They're given none only for a crate that has
+// arrived, or that has no way. So following the moves gets there, for the cost that was given.
+pub proof fn each_move_pays_its_way(routes: Routes, from: Platform, to: Town) {
   spec signposts = routes.to(to)
-  claim if signposts.cost(from) is some(cost) {
-    match signposts.next(from) {
-      none => from.town == to and cost == 0
-      some(step) => step.from == from
+  spec left = signposts.cost(from)
+  claim match routes.next(from, to) {
+    none => signposts.next(from) is none and (left is none or (from.town == to and left == some(0)))
+    some(move) => {
+      step = Step { from, move }
+      signposts.next(from) == some(step)
         and routes.steps.has(step)
+        and signposts.cost(step.to()) is some(rest)
+        and rest >= 0
+        and left is some(cost)
         and cost > 0
-        and signposts.cost(step.to()) == some(cost - step.move.price())
+        and cost == move.price() + rest
     }
   }
-
-  claim if signposts.cost(from) is none { signposts.next(from) is none }
 }

@@ -47,12 +47,13 @@ fn unreached(layout: Layout, steps: [Step], starts: [Platform]) -> List<Platform
   }
 }
 
-// A train is stranded if its town has no line of its gauge, and no shed to give it other wheels.
-pub fn is_stranded(train: Train, layout: Layout) -> Bool {
+// The town that the train is in, or is bound for, has no line of its gauge, and no shed to give it
+// other wheels.
+pub fn has_no_way_out(train: Train, layout: Layout) -> Bool {
   not layout.has_shed(train.town) and not layout.reaches(train.platform())
 }
 
-// How many trains are stranded by the layout `after`, and weren't by the one `before`.
-pub fn newly_stranded(trains: [Train], before: Layout, after: Layout) -> Int {
-  trains.count(train => is_stranded(train, after) and not is_stranded(train, before))
+// How many trains have a way out in the layout `before`, and none in the one `after`.
+pub fn count_losing_way_out(trains: [Train], before: Layout, after: Layout) -> Int {
+  trains.count(train => has_no_way_out(train, after) and not has_no_way_out(train, before))
 }

@@ -34,9 +34,9 @@ test "a town whose lines are all of another gauge has all of its freight carried
   expect Survey.of(after(projects)).carries == 0
 }
 
-test "a train is stranded without its gauge, unless there's a shed" {
+test "a train has no way out without its gauge, unless there's a shed" {
   train = Train { wheels: :narrow, town: :northgate }
   cut: Project = :convert(:highfell_northgate, :standard)
-  expect not is_stranded(train, after([])) and is_stranded(train, after([cut]))
-  expect not is_stranded(train, after([cut, :shed(:northgate)]))
+  expect not has_no_way_out(train, after([])) and has_no_way_out(train, after([cut]))
+  expect not has_no_way_out(train, after([cut, :shed(:northgate)]))
 }

@@ -62,6 +62,7 @@ fn Trade.pick_customer(edit self, seller: Town) -> Town {
   Town.all[@rng.weighted(weights) else panic("every town has a size")]
 }
 
-pub fn Trade.settle(edit self, delivered: [Crate]) {
+// Each crate that has arrived leaves its town room to send another.
+pub fn Trade.note_arrivals(edit self, delivered: [Crate]) {
   for crate in delivered { @unpaid[Int(crate.from)] -= 1 }
 }

@@ -18,7 +18,7 @@ test "a town that's at its limit sends again once its own crates have arrived, a
   for now in 0..20_000 { trade.tick(edit cargo, routes, now) }
 
   var later = Cargo()
-  trade.settle(List.filled_by(3, id => Crate { id, from: :marlow, to: :skarn }))
+  trade.note_arrivals(List.filled_by(3, id => Crate { id, from: :marlow, to: :skarn }))
   for now in 0..20_000 { trade.tick(edit later, routes, now) }
   expect later.holds.values().flat_map(crates => crates.map(crate => crate.from))
     == [:marlow, :marlow, :marlow]
@@ -32,7 +32,7 @@ test "a town sends about twice as much in its busy season" {
     trade.tick(edit cargo, routes, now)
     for _, crates in cargo.holds {
       by_season[Int(calendar.season(now))] += crates.count(crate => crate.from == :greyscar)
-      trade.settle(crates)
+      trade.note_arrivals(crates)
     }
   }
 

@@ -404,7 +404,7 @@ fn needs_wagon(platform: Platform, below: Int, cargo: Cargo, routes: Routes) -> 
 }
 
 // How many crates on this platform are waiting for a ride, or to go through a shed.
-pub fn backlog(platform: Platform, cargo: Cargo, routes: Routes) -> Int {
+pub fn train_backlog(platform: Platform, cargo: Cargo, routes: Routes) -> Int {
   claim result == cargo.at(:heap(platform))
     .count(crate => routes.next(platform, crate.to) is some(:ride(_) | :through_shed(_)))
 

@@ -39,18 +39,11 @@ pub fn Treasury.new() -> Treasury { Treasury {} }
 
 pub fn Treasury.earn(edit self, crates: Size) { @pounds += crates * fare }
 
-pub fn Treasury.can_pay_for(self, project: Project) -> Bool { @pounds >= price(project) }
+pub fn Treasury.can_pay(self, cost: Int) -> Bool { @pounds >= cost }
 
-pub fn Treasury.pay_for(edit self, project: Project) {
-  proved require @can_pay_for(project)
+// A negative cost is money earned.
+pub fn Treasury.pay(edit self, cost: Int) {
+  proved require @can_pay(cost)
 
-  @pounds -= price(project)
-}
-
-pub fn Treasury.can_settle(self, order: FleetOrder) -> Bool { @pounds >= fleet_price(order) }
-
-pub fn Treasury.settle(edit self, order: FleetOrder) {
-  proved require @can_settle(order)
-
-  @pounds -= fleet_price(order)
+  @pounds -= cost
 }

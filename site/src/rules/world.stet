@@ -36,6 +36,7 @@ pub Event is Json
 pub data News is Json { tick: Int, event: Event }
 
 // `plan` is the layout once the gangs have finished, and `routes` are for what's open today.
+// `monthly_backlogs` has the crates that were waiting for porters as each month began.
 pub type World {
   pub readonly now: Int = 0,
   pub readonly railway: Railway,
@@ -131,7 +132,7 @@ pub fn World.can_order(self, project: Project) -> Bool {
   // The last pound may be spent, and no more.
   claim result == (@railway.allows(project) and @treasury.pounds >= treasury.price(project))
 
-  @railway.allows(project) and @treasury.can_pay_for(project)
+  @railway.allows(project) and @treasury.can_pay(treasury.price(project))
 }
 
 // No driver has longer to wait, and a train of any other gauge may set out just where it could.
@@ -162,8 +163,8 @@ pub fn World.order(edit self, project: Project) -> Bool {
   // The layout that a card's forecast was made from is the one that the class gets.
   claim if result { @plan == (old @plan).after(project) }
 
-  if not @treasury.can_pay_for(project) or not @railway.begin(project) { return false }
-  @treasury.pay_for(project)
+  if not @treasury.can_pay(treasury.price(project)) or not @railway.begin(project) { return false }
+  @treasury.pay(treasury.price(project))
   (@routes, @plan) = (Routes(Layout.open(@railway)), Layout.planned(@railway))
   proof layout.plan_is_as_forecast(project, old @railway, @railway, old @plan, @plan)
 
@@ -204,7 +205,7 @@ pub fn World.can_order_fleet(self, order: FleetOrder) -> Bool {
 
   prove every at: Platform { @plan.reaches(at) == @will_have(at) }
 
-  fleet.allows(order, @railway.trains, @plan) and @treasury.can_settle(order)
+  fleet.allows(order, @railway.trains, @plan) and @treasury.can_pay(treasury.fleet_price(order))
 }
 
 // One stranded train has been emptied and has begun its rebuild, for £60. No other has changed.
@@ -272,10 +273,10 @@ fn World.stranded_at(self, at: Platform) -> Size {
 }
 
 fn World.rebuild(edit self, id: Size, at: Platform, to: Gauge) {
-  proved require @has_stranded(id, at) and @treasury.can_settle(:rebuild(at, to))
+  proved require @has_stranded(id, at) and @treasury.can_pay(treasury.fleet_price(:rebuild(at, to)))
   claim has_rebuilt(id, at, to, old self, self) and leaves_all_in_place(old self, self)
 
-  @treasury.settle(:rebuild(at, to))
+  @treasury.pay(treasury.fleet_price(:rebuild(at, to)))
   @traffic.begin_rebuild(id, to, edit @railway, edit @cargo)
   @news.push(News { tick: @now, event: :rebuild_begun(at, to) })
 }
@@ -284,16 +285,16 @@ fn World.scrap(edit self, id: Size, at: Platform) {
   proved require @has_stranded(id, at)
   claim has_scrapped(id, at, old self, self) and leaves_all_in_place(old self, self)
 
-  @treasury.settle(:scrap(at))
+  @treasury.pay(treasury.fleet_price(:scrap(at)))
   @traffic.scrap(id, edit @railway, edit @cargo)
   @news.push(News { tick: @now, event: :scrapped(at, id) })
 }
 
 fn World.buy(edit self, at: Platform) {
-  proved require @treasury.can_settle(:buy(at))
+  proved require @treasury.can_pay(treasury.fleet_price(:buy(at)))
   claim has_bought(at, old self, self) and leaves_all_in_place(old self, self)
 
-  @treasury.settle(:buy(at))
+  @treasury.pay(treasury.fleet_price(:buy(at)))
   @traffic.add_train(edit @railway, at)
   @news.push(News { tick: @now, event: :bought(at) })
 }
@@ -327,7 +328,7 @@ pub fn World.tick(edit self) {
   @work_on_trains()
   @work_on_lines()
   if @now % calendar.ticks_per_month == 0 {
-    @monthly_backlogs.push(@whole_backlog())
+    @monthly_backlogs.push(@whole_porter_backlog())
     if @monthly_backlogs.size > months_remembered { _ = @monthly_backlogs.remove(0) }
     @journeys.begin_month()
   }
@@ -393,7 +394,7 @@ fn World.deliver(edit self) {
   for train in @railway.trains {
     if train.run is not none { continue }
     arrived = @cargo.deliver(train.platform())
-    @trade.settle(arrived)
+    @trade.note_arrivals(arrived)
     @journeys.record(arrived, @now)
     @treasury.earn(arrived.size)
   }
@@ -452,32 +453,35 @@ fn World.serve_all_track(edit self) {
 }
 
 // How many crates are waiting for a porter in this town.
-pub fn World.backlog(self, town: Town) -> Int { porters.backlog(town, @cargo, @routes) }
+pub fn World.porter_backlog(self, town: Town) -> Int {
+  porters.porter_backlog(town, @cargo, @routes)
+}
 
-pub fn World.whole_backlog(self) -> Int { Town.all.sum(town => @backlog(town)) }
+pub fn World.whole_porter_backlog(self) -> Int { Town.all.sum(town => @porter_backlog(town)) }
 
 pub fn World.train_backlog(self, platform: Platform) -> Int {
-  traffic.backlog(platform, @cargo, @routes)
+  traffic.train_backlog(platform, @cargo, @routes)
 }
 
 pub fn World.whole_train_backlog(self) -> Int {
   Platform.all().sum(platform => @train_backlog(platform))
 }
 
-pub fn World.is_stranded(self, train: Train) -> Bool { fleet.stands_stranded(train, @plan) }
+pub fn World.is_stranded(self, train: Train) -> Bool { fleet.is_stranded(train, @plan) }
 
 pub fn World.stranded_in(self, town: Town) -> Int {
   @railway.trains.count(train => train.town == town and @is_stranded(train))
 }
 
-// How many trains a project would leave with nowhere to go.
+// How many trains a project would leave with nowhere to go. This counts those that will only be
+// stranded once they have come in, or been rebuilt.
 pub fn World.would_strand(self, project: Project) -> Int {
-  survey.newly_stranded(@railway.trains, @plan, @plan.after(project))
+  survey.count_losing_way_out(@railway.trains, @plan, @plan.after(project))
 }
 
 // How many it would give somewhere to go. One project can strand some trains and free others.
 pub fn World.would_free(self, project: Project) -> Int {
-  survey.newly_stranded(@railway.trains, @plan.after(project), @plan)
+  survey.count_losing_way_out(@railway.trains, @plan.after(project), @plan)
 }
 
 // ## Saving
@@ -584,19 +588,11 @@ pub proof fn no_open_journey_is_cheaper(world: World, from: Platform, to: Town, 
   routes.no_journey_is_cheaper(world.routes, from, to, steps)
 }
 
-// The move that drivers and porters are given is open today, and takes exactly its price off what's
-// left. They're given none only for a crate that has arrived, or that has no way.
-pub proof fn each_move_is_open_and_pays_its_way(world: World, from: Platform, to: Town) {
-  spec left = world.routes.to(to).cost(from)
-  claim match world.routes.next(from, to) {
-    none => left is none or (from.town == to and left == some(0))
-    some(move) => {
-      step = Step { from, move }
-      step.is_open_on(world.railway)
-        and world.routes.to(to).cost(step.to()) is some(rest)
-        and rest >= 0
-        and left is some(cost)
-        and cost == move.price() + rest
-    }
+// The move that drivers and porters are given is open today.
+pub proof fn each_move_is_open(world: World, from: Platform, to: Town) {
+  claim if world.routes.next(from, to) is some(move) {
+    Step { from, move }.is_open_on(world.railway)
   }
+
+  routes.each_move_pays_its_way(world.routes, from, to)
 }

@@ -9,7 +9,7 @@ test "crates heap up where the gauges meet, and nowhere else" {
   for _ in 0..300 {
     pass(edit world, ticks_in(1s))
     for town in Town.all {
-      highest[Int(town)] = max(highest[Int(town)], world.backlog(town))
+      highest[Int(town)] = max(highest[Int(town)], world.porter_backlog(town))
     }
   }
 
@@ -28,7 +28,7 @@ test "a shed clears its town's heap, by changing the wheels of loaded trains" {
   pass(edit world, ticks_in(120s))
   expect Gauge.all.sum(gauge => world.cargo.at(:heap(Platform { town: :threeways, gauge })).size)
     < 40
-  expect world.backlog(:threeways) == 0
+  expect world.porter_backlog(:threeways) == 0
   expect world.railway.trains.map(train => train.wheels) != Line.all.map(line => line.first_gauge)
 }
 
@@ -280,7 +280,7 @@ test "the ledger keeps the heaps of the last 72 months, and the news has its dat
   var world = World(1), heaps = List<Int>()
   for _ in 0..75 {
     pass(edit world, ticks_in(8s))
-    heaps.push(world.whole_backlog())
+    heaps.push(world.whole_porter_backlog())
   }
 
   expect world.monthly_backlogs == heaps[3..]
