@@ -1,4 +1,5 @@
-// What each part of a tick tells the next. The rules that these add up to are in world.stet.
+// What each part of a tick tells the next. The rules that these add up to are in world.stet
+// and world/tick.stet.
 part of world
 
 // Each train has had one turn, and the track is as it was.
