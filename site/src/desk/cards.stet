@@ -25,14 +25,7 @@ pub view Card(subject: Subject) {
 
 view LineCard(line: Line) {
   live section = game.world.railway.section(line)
-
-  // A mixed line gets down to one of its own gauges by losing a rail, and not by a conversion.
-  live other_gauges = Gauge.all.filter(gauge => not @section.track.fits(gauge))
-  live projects = (
-    Gauge.all.map(gauge => Project.take_up(line, gauge))
-      + @other_gauges.map(gauge => Project.convert(line, gauge))
-      + Gauge.all.map(gauge => Project.third_rail(line, gauge))
-  ).filter(project => game.world.railway.allows(project))
+  live projects = game.world.railway.offers(line)
 
   <h2>{line.title()}</h2>
   <p class="about">"{line.miles} miles of {words.track(@section.track)}"</p>

@@ -92,7 +92,7 @@ pub fn Layout.planned(railway: Railway) -> Layout {
   claim result.is_plan_of(railway)
 
   Layout {
-    tracks: railway.sections.map(section => some(finished_track(section))),
+    tracks: railway.sections.map(section => some(section.finished_track())),
     sheds: railway.sheds,
   }
 }
@@ -100,15 +100,6 @@ pub fn Layout.planned(railway: Railway) -> Layout {
 pub spec fn Layout.is_plan_of(self, railway: Railway) -> Bool {
   @sheds == railway.sheds
     and every line: Line { @track(line) == some(railway.section(line).intended()) }
-}
-
-fn finished_track(section: Section) -> Track {
-  match section.work {
-    none => section.track
-    some(:clearing(gauge) | :relaying(gauge, _)) => Track { gauge }
-    some(:adding_rail(gauge, _)) => Track { ..section.track, third_rail: gauge }
-    some(:taking_up(gauge)) => section.track.without(gauge)
-  }
 }
 
 // What there would be after one more project.

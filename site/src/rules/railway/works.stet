@@ -97,6 +97,18 @@ pub fn Railway.allows(self, project: Project) -> Bool {
   }
 }
 
+// The projects that the class is offered on a line, in the order of its card. They're all that are
+// allowed, but for converting a mixed line to one of its own two gauges. Taking up the other rail
+// leaves the same track, without the closure or the cost. The rules still allow that conversion,
+// since a game that was kept before a rail could be taken up may have one under way.
+pub fn Railway.offers(self, line: Line) -> List<Project> {
+  other_gauges = Gauge.all.filter(gauge => not @section(line).track.fits(gauge))
+  projects = Gauge.all.map(gauge => Project.take_up(line, gauge))
+    + other_gauges.map(gauge => Project.convert(line, gauge))
+    + Gauge.all.map(gauge => Project.third_rail(line, gauge))
+  projects.filter(project => @allows(project))
+}
+
 // Returns whether the project was begun. No rail moves yet.
 pub fn Railway.begin(edit self, project: Project) -> Bool {
   claim result == old @allows(project)
@@ -162,15 +174,15 @@ pub fn Railway.work_on(edit self, line: Line) -> Project? {
     :adding_rail(gauge, ticks) if ticks < work_ticks =>
       section.work = :adding_rail(gauge, ticks + 1)
     :relaying(to, _) => {
-      section = Section { track: Track { gauge: to } }
+      section.finish_work()
       return :convert(line, to)
     }
     :adding_rail(gauge, _) => {
-      section = Section { track: Track { ..section.track, third_rail: gauge } }
+      section.finish_work()
       return :third_rail(line, gauge)
     }
     :taking_up(gauge) => if not @trains.any(train => train.is_on_rail(line, gauge)) {
-      section = Section { track: section.track.without(gauge) }
+      section.finish_work()
       return :take_up(line, gauge)
     }
   }
