@@ -1,5 +1,6 @@
-// The state of play.
-import ./keeping { Kept }
+// The state of play. Whatever changes the game calls `autosave.keep`, which sees to the saving.
+import ./autosave
+import ./keeping { Opening }
 import ./picture/pointing { Subject }
 import ./rules/calendar
 import ./rules/council
@@ -18,30 +19,26 @@ pub table Speed | label: Str | rate: F64 {
   fast          | "Fast"     | 4.0
 }
 
-var began_at = Clock.now()
-var opening = keeping.open()
+// `open` sets these before the page is first drawn, so nobody sees the values that they have here.
+pub var world = World(1)
+pub var learned = Set<Lesson>()
+pub var speed = Speed.paused
 
-pub var world = @opening.world
-pub var learned = @opening.learned
-pub var speed: Speed = if @opening.origin == :reopened { :paused } else { :steady }
+// The share of the next tick that has passed.
+pub var between = 0.0
 
 // A game that has come back waits for the class to carry on with it, or to begin another.
-pub var is_resuming = @opening.origin == :reopened
-pub live was_unreadable = @opening.origin == :unreadable
+pub var is_resuming = false
 
-// Once the game has moved, this stays as it was.
-pub var is_saved = true
+// It goes up whenever another world takes this one's place, so that the picture starts afresh.
+pub var world_number = 0
 
 pub var class_decides = false
-pub var restarts = 0
 pub var chosen: Subject? = none
 pub var hovered: Subject? = none
 
 // The town that a crate from the chosen one is being followed to.
 pub var destination: Town? = none
-
-// The share of the next tick that has passed.
-pub var between = @opening.between
 
 // The plan seldom changes, so what's worked out from it needn't be at every tick.
 pub live plan = @world.plan
@@ -54,53 +51,16 @@ fn follow_crate() -> Waybill? {
   Waybill.of(@world.routes, from, try @destination)
 }
 
-task begin {
-  // What other tabs have saved while this one was loading only reaches it once it waits.
-  if Clock.now() > @began_at { await sleep(1ms) }
-  keep()
+pub fn open(opening: Opening) {
+  replace_world(opening.world)
+  (@between, @learned) = (opening.between, opening.learned)
+  @is_resuming = opening.origin == :reopened
+  @speed = if @is_resuming { :paused } else { :steady }
 }
 
-// Room may be made while the game is paused, when nothing else would save it.
-task try_again {
-  run while not @is_saved and not tabs.has_moved
-
-  loop {
-    await sleep(2s)
-    keep()
-  }
-}
-
-task watch_storage {
-  run while not tabs.has_moved
-
-  loop {
-    await Window.wait_for(["storage"])
-    if keeping.has_unseen_play() { keep() }
-  }
-}
-
-// A tab that read the game too soon reads it again, unless it has an order or a lesson to lose.
-fn catch_up() {
-  is_unplayed = @world.news == @opening.world.news and @learned == @opening.learned
-  if tabs.was_taken_back or not is_unplayed or not keeping.has_unseen_play() { return }
-  keeping.look_again()
-  @opening = keeping.open()
-  (@world, @between, @learned) = (@opening.world, @opening.between, @opening.learned)
-  (@speed, @is_resuming, @class_decides) = (:paused, true, false)
-  @restarts += 1
-}
-
-// It's called as each month begins, and after anything that the class does to the game.
-fn keep() {
-  catch_up()
-  kept = Kept { world: @world.snapshot(), between: @between, learned: @learned }
-  is_kept = keeping.save(kept, tabs.was_taken_back)
-  if not tabs.has_moved { @is_saved = is_kept }
-}
-
-pub fn play_on_here() {
-  tabs.take_game_back()
-  set_speed(:paused)
+fn replace_world(take next: World) {
+  (@world, @class_decides) = (next, false)
+  @world_number += 1
 }
 
 pub fn pass(seconds: F64) {
@@ -115,20 +75,20 @@ pub fn pass(seconds: F64) {
     }
   }
 
-  if @world.now / calendar.ticks_per_month != month { keep() }
+  if @world.now / calendar.ticks_per_month != month { autosave.keep() }
 }
 
 pub fn let_class_decide(decides: Bool) {
   @class_decides = decides
   if decides { council.hold_vote(edit @world) }
-  keep()
+  autosave.keep()
 }
 
 pub fn start_again() {
-  (@world, @class_decides, @is_resuming) = (World.inherited(1), false, false)
+  replace_world(World.inherited(1))
+  @is_resuming = false
   choose(none)
-  @restarts += 1
-  keep()
+  autosave.keep()
 }
 
 // A new class starts as a first visit does.
@@ -140,12 +100,12 @@ pub fn start_new_class() {
 pub fn set_speed(next: Speed) {
   @speed = next
   if next != :paused { @is_resuming = false }
-  keep()
+  autosave.keep()
 }
 
 pub fn learn(lesson: Lesson) {
   @learned.add(lesson)
-  keep()
+  autosave.keep()
 }
 
 pub fn choose(subject: Subject?) {
@@ -164,9 +124,9 @@ pub fn hover(subject: Subject?) {
 pub fn follow_to(town: Town?) { @destination = town }
 
 pub fn order(project: Project) {
-  if @world.order(project) { keep() }
+  if @world.order(project) { autosave.keep() }
 }
 
 pub fn order_fleet(order: FleetOrder) {
-  if @world.order_fleet(order) { keep() }
+  if @world.order_fleet(order) { autosave.keep() }
 }

@@ -1,4 +1,4 @@
-// Keeping the game in the browser, from one visit to the next.
+// The game as it's kept in the browser from one visit to the next, and whether a tab may save it.
 import json { Json }
 import ./rules/lessons { Lesson }
 import ./rules/world { Snapshot, World }
@@ -15,7 +15,7 @@ Kept is Json { is_saved = true }
 
 pub type Origin = first_visit | reopened | unreadable
 
-// The game that the page begins with.
+// The game that a tab begins with.
 pub data Opening { origin: Origin, world: World, between: F64 = 0.0, learned: Set<Lesson> = Set() }
 
 // The kept game, as this tab last read or wrote it.
@@ -42,23 +42,29 @@ fn reopen(text: Str) -> Opening? {
   Opening { origin: :reopened, world, between: kept.between, learned: kept.learned }
 }
 
-// Returns whether the game was kept.
-pub fn save(kept: Kept, was_taken_back: Bool) -> Bool {
-  claim before Storage.set(_, key, _) { key != game_key or tabs.hold_game returned true }
+// A save is `not_stored` if the storage is full or turned off, and `overtaken` if the game is now
+// another tab's.
+pub type Outcome = saved | not_stored | overtaken
+
+// A tab may save if it has the latest turn, and there's no play that it hasn't seen. The class can
+// waive the second of those, by choosing "Play on here".
+pub fn save(kept: Kept) -> Outcome {
   claim before Storage.set(_, key, _) {
-    key != game_key or was_taken_back or has_unseen_play returned false
+    key != game_key or (tabs.has_latest_turn returned true and tabs.store_turn returned true)
   }
 
-  if not was_taken_back and has_unseen_play() {
-    tabs.give_up_game()
-    return false
+  claim before Storage.set(_, key, _) {
+    key != game_key or tabs.was_taken_back returned true or has_unseen_play returned false
   }
 
-  if not tabs.hold_game() { return false }
+  if not tabs.was_taken_back() and has_unseen_play() { return :overtaken }
+  if not tabs.has_latest_turn() { return :overtaken }
+  if not tabs.store_turn() { return :not_stored }
 
   // Another tab's last save may still be on its way, so this one mustn't write back what it read.
   text = json.encode(kept)
   is_kept = Storage.get(:local, game_key) == some(text) or Storage.set(:local, game_key, text)
-  if is_kept { @seen = text }
-  is_kept
+  if not is_kept { return :not_stored }
+  @seen = text
+  :saved
 }

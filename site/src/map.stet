@@ -52,7 +52,7 @@ task keep_time {
 
 task draw {
   run while @has_gpu == true and @screen is some(canvas)
-  restart on game.restarts
+  restart on game.world_number
 
   scene = Scene()
   var bustle = Bustle(), last_frame = -1e9

@@ -15,10 +15,16 @@ var turn = next_turn(none)
 // The number of the turn that this tab last gave way to.
 var heard: Int? = none
 
-pub var has_moved = false
+// A tab has the game from when it's `opened` until it's `stopped`. It's `taken_back` if the class
+// has then chosen this tab's game over whatever was done in the others.
+type Standing = opened | stopped | taken_back
 
-// The class has chosen this tab's game over whatever was done in the others.
-pub var was_taken_back = false
+var standing = Standing.opened
+
+pub live has_moved = @standing == :stopped
+
+// It's a function so that the claims of `keeping.save` can name it.
+pub fn was_taken_back() -> Bool { @standing == :taken_back }
 
 // The clock puts tabs in order if they can't save, and the turns that are known do if the clock's
 // set back.
@@ -62,19 +68,19 @@ task give_way {
   run while not @has_moved
 
   if await OtherTabs.wait_for_later(@turn) is :heard(later) {
-    (@has_moved, @heard) = (true, later.number)
+    (@standing, @heard) = (:stopped, later.number)
   }
 }
 
-// Returns whether this tab may save. A tab that was asleep may not have heard of a later one, so
-// the turn is stored too.
-pub fn hold_game() -> Bool {
-  if stored_turn() is some(latest) and latest > @turn.number { @has_moved = true }
-  not @has_moved and Storage.set(:local, turn_key, "{@turn.number}")
+// A tab that was asleep may not have heard of a later one, so this goes by the stored turn too.
+pub fn has_latest_turn() -> Bool {
+  is_overtaken = stored_turn() is some(latest) and latest > @turn.number
+  not is_overtaken and not @has_moved
 }
 
-pub fn give_up_game() { @has_moved = true }
+// Returns whether the browser stored it.
+pub fn store_turn() -> Bool { Storage.set(:local, turn_key, "{@turn.number}") }
 
-pub fn take_game_back() {
-  (@turn, @has_moved, @was_taken_back) = (next_turn(@heard), false, true)
-}
+pub fn stop() { @standing = :stopped }
+
+pub fn take_game_back() { (@turn, @standing) = (next_turn(@heard), :taken_back) }

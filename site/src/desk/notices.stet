@@ -1,12 +1,13 @@
 // What the class is told about the game that's kept for it.
 import widgets/dialog
 import widgets/toasts
+import ../autosave
 import ../game
 import ../rules/calendar
 import ../tabs
 
 task tell_of_lost_game {
-  if game.was_unreadable {
+  if autosave.was_unreadable {
     text = "The old game couldn't be opened, so a new one has begun."
     toasts.show(text, kind: :warning, duration: 0s)
   }
@@ -14,7 +15,7 @@ task tell_of_lost_game {
 
 // It lies over the title, so that it moves nothing as it comes and goes.
 pub view UnsavedWarning() {
-  if not game.is_saved and not tabs.has_moved {
+  if not autosave.is_saved and not tabs.has_moved {
     <p class="alert warning" role="alert">
       "This game isn't being saved. The browser's storage is full, or is turned off."
     </p>
@@ -27,16 +28,16 @@ pub view Notices() {
     <dialog.AlertDialog aria-labelledby="moved" on.close={}>
       <h2 id="moved">"The game has moved to another tab"</h2>
       <p>"Play on there, or reload this page to bring it back."</p>
-      if not game.is_saved {
+      if not autosave.is_saved {
         <p>
           "This tab's game wasn't being saved, so reloading loses it. "
           "You can play on here, but that gives up anything done in the other tab."
         </p>
       }
       <footer>
-        <button class.primary={game.is_saved} on.click={Nav.reload()}>"Reload"</button>
-        if not game.is_saved {
-          <button on.click={game.play_on_here()}>"Play on here"</button>
+        <button class.primary={autosave.is_saved} on.click={Nav.reload()}>"Reload"</button>
+        if not autosave.is_saved {
+          <button on.click={autosave.play_on_here()}>"Play on here"</button>
         }
       </footer>
     </dialog.AlertDialog>
