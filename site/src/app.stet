@@ -2,7 +2,8 @@
 import widgets/dialog
 import widgets/toasts
 import widgets/tooltips
-import ./desk/desk { Desk, ScrollEvents, Scrolling }
+import ./desk/desk { Desk }
+import ./desk/steady { ScrollEvents, Scrolling }
 import ./game
 import ./keeping
 import ./map { MapView }

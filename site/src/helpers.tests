@@ -2,7 +2,7 @@
 import browser
 import json
 import test_tabs { BrowserTab, css, open_blank_tab, wait }
-import ./desk/desk { Scrolling }
+import ./desk/steady { Scrolling }
 import ./keeping { Kept }
 import ./rules/world { World }
 import ./tabs { OtherTabs, Turn }

@@ -1,5 +1,5 @@
 import test_tabs { BrowserTab, css, wait }
-import ./desk/desk { Scrolling }
+import ./desk/steady { Scrolling }
 import ./helpers {
   NoOtherTabs, NoScrolling, all_figures, build_shed, choices, choose_line, convert, date, figures,
   follow_crate, has_shed, is_paused, kept_text, kept_world, new_game, open_page, open_page_after,

@@ -4,10 +4,8 @@ canvas { position: absolute; inset: 0; width: 100%; height: 100%; touch-action: 
 .pointing { cursor: pointer; }
 .alert { position: absolute; top: 1rem; left: 1rem; }
 
-/* The map can fill a page that scrolls, so a finger has to be able to get past it. */
-@media (max-width: 567px) and (height < 416px) {
-  canvas:not(.zoomed) { touch-action: pan-y; }
-}
+/* A finger always moves a map that's zoomed in. Otherwise style.css may let it scroll the page. */
+canvas:not(.zoomed) { touch-action: var(--map-touch-action); }
 
 /* The name is centered on its place, unless it or its counts would then run out of room. */
 .label {

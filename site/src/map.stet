@@ -94,9 +94,15 @@ fn move_pointer(event: PointerEvent) {
   }
 }
 
+// style.css decides this, by the size of the window.
+fn page_scrolls() -> Bool {
+  canvas = @screen else return false
+  window.get_computed_style(canvas).get_property_value("--page-scrolls") == "yes"
+}
+
 // In a window so small that the page scrolls, the wheel does that, and only zooms with Ctrl.
 fn turn_wheel(event: PointerEvent) {
-  if not event.ctrl and Window.matches_media("(max-width: 567px) and (height < 416px)") { return }
+  if not event.ctrl and page_scrolls() { return }
   event.prevent_default()
   viewport.follow(gestures.wheel(event, always_zooms: true))
 }

@@ -7,7 +7,7 @@ import ../helpers {
 }
 import ../rules/fixtures { aldmoor_standard, pass, with_aldmoor_converted }
 import ../tabs { OtherTabs }
-import ./desk { Scrolling }
+import ./steady { Scrolling }
 
 with test_tabs, OtherTabs = NoOtherTabs {}, Scrolling = NoScrolling {}
 

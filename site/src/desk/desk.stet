@@ -1,5 +1,4 @@
 // The class's desk, beside the map.
-import browser
 import icons { Icon }
 import widgets/dialog
 import ../game { Speed }
@@ -8,39 +7,12 @@ import ./cards { Card }
 import ./gazette { Gazette }
 import ./ledger { Ledger }
 import ./notices { Notices, UnsavedWarning }
+import ./steady { SteadyPane }
 import ./syllabus { Syllabus }
 import ./words
 
-// desk.css needs to know how far the desk is scrolled. It's a port so that a test can do without
-// Chromium.
-pub port Scrolling {
-  wait_for_scroll(element: HTMLElement) within forever -> scrolled(top: F64)
-}
-
-pub data ScrollEvents {}
-
-pub ScrollEvents is Scrolling {
-  fn wait_for_scroll(self, element: HTMLElement) -> Scrolling.wait_for_scroll {
-    _ = await element.next_scroll()
-    :scrolled(element.scroll_top)
-  }
-}
-
 pub view Desk() {
-  var desk: HTMLElement? = none
-  var scrolled = 0.0
-
-  task follow_scrolling {
-    run while @desk is some(desk)
-
-    while await Scrolling.wait_for_scroll(desk) is :scrolled(top) { @scrolled = top }
-  }
-
-  <aside
-    class.with-card={game.chosen is not none}
-    style.--scrolled="{@scrolled}px"
-    on.mount={@desk = element}
-  >
+  <SteadyPane has_card={game.chosen is not none}>
     <header><h1>"Where the Gauges Meet"</h1><UnsavedWarning/></header>
     <div class="clock">
       <span class="date">{calendar.date(game.world.now)}</span>
@@ -78,7 +50,7 @@ pub view Desk() {
     <button class="link again" on.click={await ask_to_start_again()}>
       "Start again from 1846"
     </button>
-  </aside>
+  </SteadyPane>
 }
 
 fn ask_to_start_again() {

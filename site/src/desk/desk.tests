@@ -4,6 +4,7 @@ import ../helpers {
   new_game, open_page, purse, start_again, stories, ticked_lessons,
 }
 import ../tabs { OtherTabs }
+import ./steady { Scrolling }
 
 with test_tabs, OtherTabs = NoOtherTabs {}, Scrolling = NoScrolling {}
 

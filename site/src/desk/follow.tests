@@ -5,7 +5,7 @@ import ../helpers {
   purse, ticked_lessons,
 }
 import ../tabs { OtherTabs }
-import ./desk { Scrolling }
+import ./steady { Scrolling }
 
 with test_tabs, OtherTabs = NoOtherTabs {}, Scrolling = NoScrolling {}
 

@@ -4,7 +4,7 @@ import ../helpers {
   stories,
 }
 import ../tabs { OtherTabs }
-import ./desk { Scrolling }
+import ./steady { Scrolling }
 
 with test_tabs, OtherTabs = NoOtherTabs {}, Scrolling = NoScrolling {}
 

@@ -5,7 +5,7 @@ import ../rules/country { Town }
 import ../rules/fixtures { pass, ticks_in }
 import ../rules/world { World }
 import ../tabs { OtherTabs }
-import ./desk { Scrolling }
+import ./steady { Scrolling }
 
 with test_tabs, OtherTabs = NoOtherTabs {}, Scrolling = NoScrolling {}
 

@@ -6,7 +6,7 @@ import ../helpers {
 }
 import ../rules/railway { Railway }
 import ../tabs { OtherTabs }
-import ./desk { Scrolling }
+import ./steady { Scrolling }
 
 with test_tabs, OtherTabs = NoOtherTabs {}, Scrolling = NoScrolling {}
 
