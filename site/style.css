@@ -66,22 +66,5 @@ h1, h2, p, ul, ol, dl { margin: 0; }
   font-variant: small-caps;
 }
 
-.offer {
-  display: grid;
-  grid-template-columns: 1fr auto;
-  gap: 0 8px;
-  width: 100%;
-  padding: 4px 8px;
-  border: 1px solid var(--rule);
-  border-left: 7px solid var(--gauge, var(--ink));
-  background: white;
-  line-height: 1.25;
-  text-align: left;
-}
-
-.offer:hover:enabled { background: #fff3c4; }
-.offer:disabled { opacity: 0.55; }
-.offer small { grid-column: 1 / -1; }
-
 .toasts { --toasts-inset: auto auto 0.75rem 0.75rem; }
 .toast { border: 1px solid var(--ink); color: var(--ink); background: var(--paper); }

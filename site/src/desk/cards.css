@@ -4,7 +4,3 @@ h2 { padding-right: 24px; font-size: 1.15rem; }
 .about { margin-top: -4px; font-style: italic; }
 .work { font-weight: 400; }
 .lines { display: flex; flex-wrap: wrap; gap: 0 8px; }
-
-/* The longest forecast lies unseen behind the real one, so that an offer's height never changes. */
-.offer small { grid-row: 2; }
-.offer::after { content: attr(data-longest); grid-area: 2 / 1 / 3 / -1; font-size: var(--small); visibility: hidden; }

@@ -9,6 +9,7 @@ import ../rules/survey { Survey }
 import ../rules/treasury
 import ./depot { Depot }
 import ./follow { Follow }
+import ./order_button { OrderButton }
 import ./words
 
 pub view Card(subject: Subject) {
@@ -100,39 +101,36 @@ view TownCard(town: Town) {
   <Follow from={town}/>
 }
 
+// A forecast keeps room for this many trains, which is the longest count that has two digits.
+const roomy_count = 99
+
 view Offer(project: Project) {
   live carries = Survey.of(game.plan.after(project)).carries
   live strands = game.world.would_strand(project)
   live frees = game.world.would_free(project)
   live forecast = words.forecast(game.survey.carries, @carries, @strands, @frees)
-  live price = words.price(treasury.price(project))
 
   // The trains come and go as the game runs, so there's room for the most that could be said of
-  // them.
-  live most_stranded = if project is :shed(_) { 0 } else { 99 }
-  live longest = words.forecast(game.survey.carries, @carries, @most_stranded, 99)
+  // them. A shed never strands one.
+  live most_stranded = if project is :shed(_) { 0 } else { roomy_count }
+  live longest = words.forecast(game.survey.carries, @carries, @most_stranded, roomy_count)
 
-  <button
-    class="offer plain"
-    data-gauge={gauge_of(project)?.name}
-    data-longest={words.sentence(@longest)}
-    aria-label={words.proposal(project)}
-    aria-description="{@price}. {words.sentence(@forecast)}"
-    disabled={not game.world.can_order(project)}
-    on.click={game.order(project)}
+  <OrderButton
+    deed={words.proposal(project)}
+    label={words.proposal(project)}
+    cost={treasury.price(project)}
+    gauge={gauge_of(project)}
+    can_order={game.world.can_order(project)}
+    forecast={words.sentence(@forecast)}
+    longest={words.sentence(@longest)}
+    on.order={game.order(project)}
   >
-    <b>{words.proposal(project)}</b>
-    <span class="number" class.danger={not game.world.treasury.can_pay(treasury.price(project))}>
-      {@price}
-    </span>
-    <small>
-      for k, phrase in @forecast key k {
-        <span class.success={phrase.tone == :good} class.danger={phrase.tone == :bad}>
-          {phrase.text}
-        </span>
-      }
-    </small>
-  </button>
+    for k, phrase in @forecast key k {
+      <span class.success={phrase.tone == :good} class.danger={phrase.tone == :bad}>
+        {phrase.text}
+      </span>
+    }
+  </OrderButton>
 }
 
 fn gauge_of(project: Project) -> Gauge? {

@@ -5,6 +5,7 @@ import ../rules/fleet { FleetOrder }
 import ../rules/gauge { Gauge }
 import ../rules/railway { rebuild_ticks }
 import ../rules/treasury
+import ./order_button { OrderButton }
 import ./words
 
 pub view Depot(town: Town) {
@@ -54,23 +55,15 @@ pub view Depot(town: Town) {
 // `gauge` gives the button its color.
 view Order(order: FleetOrder, gauge: Gauge) {
   (deed, train) = words.fleet_order(order)
-  price = words.price(treasury.fleet_price(order))
 
-  <button
-    class="offer plain"
-    data-gauge={gauge.name}
-    aria-label="{deed} {train}"
-    aria-description={price}
-    disabled={not game.world.can_order_fleet(order)}
-    on.click={game.order_fleet(order)}
+  <OrderButton
+    deed={deed}
+    label="{deed} {train}"
+    cost={treasury.fleet_price(order)}
+    gauge={gauge}
+    can_order={game.world.can_order_fleet(order)}
+    on.order={game.order_fleet(order)}
   >
-    <b>{deed}</b>
-    <span
-      class="number"
-      class.danger={not game.world.treasury.can_pay(treasury.fleet_price(order))}
-    >
-      {price}
-    </span>
-    <small>{train}</small>
-  </button>
+    {train}
+  </OrderButton>
 }
