@@ -71,8 +71,8 @@ These hold of the code in site/src/rules, after every order and every tick of th
   Its routes are worked out again, so they're the cheapest.
 - **If a kept game opens, it's the very game that was kept,** down to what the towns will send next
   and the choice between equal routes. That's so long as the browser gives back what it was given.
-- **The Gazette picks every story of this month and last,** newest first with none skipped, and older
-  ones only to make up four. So each is picked for at least a whole month.
+- **Of the news so far, the Gazette picks every story of this month and last,** newest first, and
+  older ones only to make up four. So each is picked for at least a whole month.
 - **The lesson on one gauge is done just when every line is open to one gauge.**
 
 One thing is proved of the page. A tab only saves once it's been told that it still has the game, and
@@ -91,8 +91,8 @@ table of towns and lines is right, or that the program never stops with an error
   The average journey is compared with a stopwatch, and a recorded game has to replay exactly.
 - Tests time the runs, the gangs, the sheds, a waiting rail and a month. They check what the towns
   send, the porters who turn out, the free trains, and which stranded train an order takes.
-- They read back the cards, a route's detour and split of costs, the ledger, the Gazette, the other
-  lessons, the class's votes and the first lesson above.
+- They read back the cards, a route's detour and split of costs, the ledger, what gets into the news
+  and how it's printed, the other lessons, the class's votes and the first lesson above.
 - They check when the game is saved, the notices, and which tab has the game. An undamaged game must
   reopen unchanged, and one with a driverless train or an impossible count must be refused.
 - Two scripts load tabs together, and watch the orders on all 43 cards at three sizes of window. The
